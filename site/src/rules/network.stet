@@ -1,0 +1,64 @@
+// What the player has built: the trampolines that take bookings, and the arcs between them.
+import ./canyon { FlightTime, Peg, Stop, flight_time, is_basket, is_nest }
+
+// An arc runs one way.
+pub data Arc { from: Stop, to: Stop, beats: FlightTime }
+
+pub type Refusal = bad_start | bad_end | same_stop | too_far | already_linked
+
+pub type Network { pub readonly trampolines: Set<Stop> = Set(), pub readonly arcs: List<Arc> = [] }
+  claim every stop in @trampolines { canyon.is_peg(stop) }
+  // There's something to bounce from at the start of each arc, and to land on at its end.
+  claim every arc in @arcs { is_nest(arc.from) or @trampolines.has(arc.from) }
+  claim every arc in @arcs { is_basket(arc.to) or @trampolines.has(arc.to) }
+  // An arc's length sets its flight time.
+  claim every arc in @arcs { flight_time(arc.from, arc.to) == arc.beats }
+
+pub fn Network.new() -> Network { Network {} }
+
+pub fn Network.place(edit self, peg: Peg) { @trampolines.add(peg) }
+
+// Its arcs go with it.
+pub fn Network.remove(edit self, peg: Peg) {
+  claim every stop: Stop {
+    @trampolines.has(stop) == (stop != peg and old @trampolines.has(stop))
+  }
+
+  @arcs.retain(arc => arc.from != peg and arc.to != peg)
+  @trampolines.swap_remove(peg)
+}
+
+pub fn Network.link(edit self, from: Stop, to: Stop) {
+  claim identical(@trampolines, old @trampolines)
+  claim if fails { identical(self, old self) } else { @is_linked(from, to) }
+
+  if not is_nest(from) and not @trampolines.has(from) { fail Refusal.bad_start }
+  if not is_basket(to) and not @trampolines.has(to) { fail Refusal.bad_end }
+  if from == to { fail Refusal.same_stop }
+  if @is_linked(from, to) { fail Refusal.already_linked }
+  beats = flight_time(from, to) else fail Refusal.too_far
+  @arcs.push(Arc { from, to, beats })
+}
+
+pub fn Network.cut(edit self, from: Stop, to: Stop) {
+  @arcs.retain(arc => arc.from != from or arc.to != to)
+}
+
+pub fn Network.is_linked(self, from: Stop, to: Stop) -> Bool {
+  @arcs.any(arc => arc.from == from and arc.to == to)
+}
+
+// The stops from which some run of arcs leads to the goal, and the goal itself.
+pub fn Network.stops_leading_to(self, goal: Stop) -> Set<Stop> {
+  claim result.has(goal)
+  claim every arc in @arcs {
+    if result.has(arc.to) { result.has(arc.from) }
+  }
+
+  var found = Set<Stop>.of([goal])
+  loop {
+    feeders = @arcs.filter(arc => found.has(arc.to) and not found.has(arc.from))
+    if feeders.is_empty() { return found }
+    for arc in feeders { found.add(arc.from) }
+  }
+}
