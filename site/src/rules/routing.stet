@@ -1,0 +1,116 @@
+// Finds the earliest flight that an egg could book now. It works forward a beat at a time, marking
+// every stop that the egg could be at, until one of them is the basket.
+import ./breed { Breed }
+import ./canyon { Stop, basket, flight_time, is_peg, longest_flight, nest, stop_count }
+import ./flight { Flight, Landing, is_on_time }
+import ./network { Arc, Network }
+import ./timetable { Timetable }
+
+part proofs/routing
+
+// An available flight leaves on this beat, follows the arcs, and has every landing free. It may be
+// of any length, and may go round a loop.
+pub spec fn is_available(flight: Flight, network: Network, timetable: Timetable) -> Bool {
+  chain = flight.chain
+  flight.is_complete()
+    and flight.departure() == timetable.beat
+    and every i in 1..chain.size { network.is_linked(chain[i - 1].stop, chain[i].stop) }
+    and every landing in chain { timetable.is_free(landing) }
+}
+
+// Row n of a search marks the stops that the egg could land on n beats from now.
+type Row = [Bool; stop_count]
+
+pub fn earliest_flight(breed: Breed, network: Network, timetable: Timetable) -> Flight? {
+  claim if result is some(found) {
+    found.breed == breed and is_available(found, network, timetable)
+  }
+
+  claim every rival: Flight {
+    if rival.breed == breed and is_available(rival, network, timetable) {
+      result is some(found) and found.arrival() <= rival.arrival()
+    }
+  }
+
+  // Dead ends are left out, or the search could go round a loop in one for ever.
+  useful = network.stops_leading_to(basket(breed))
+  arcs = network.arcs.filter(arc => useful.has(arc.to))
+
+  var rows: List<Row> = [first_row(breed)], last_marked = 0
+  while not rows[rows.size - 1][basket(breed)] and rows.size <= last_marked + longest_flight {
+    invariant is_search(rows, breed, arcs, timetable)
+    invariant 0 <= last_marked < rows.size
+    invariant every n in 0..rows.size - 1 { not rows[n][basket(breed)] }
+    invariant is_blank_after(rows, last_marked)
+
+    row = next_row(rows, arcs, timetable)
+    if row.has(true) { last_marked = rows.size }
+    rows.push(row)
+  }
+
+  last = rows.size - 1
+  prove every rival: Flight {
+    if rival.breed == breed and is_available(rival, network, timetable) {
+      rows[last][basket(breed)] and timetable.beat + last <= rival.arrival()
+    }
+  } by {
+    uses_no_dead_end(rival, network, useful, arcs, 0)
+    marks_every_landing(rival, rows, last_marked, arcs, timetable, rival.chain.size - 1)
+  }
+
+  if not rows[last][basket(breed)] { return none }
+  Flight { breed, chain: chain_to(basket(breed), last, rows, breed, arcs, timetable) }
+}
+
+fn first_row(breed: Breed) -> Row {
+  var row = [false; stop_count]
+  row[nest(breed)] = true
+  row
+}
+
+fn next_row(rows: [Row], arcs: [Arc], timetable: Timetable) -> Row {
+  claim every stop: Stop {
+    result[stop] == can_land(stop, rows.size, rows, arcs, timetable)
+  }
+
+  beat = timetable.beat + rows.size
+  var row = [false; stop_count]
+  for done, arc in arcs {
+    invariant every stop: Stop {
+      row[stop] == can_land(stop, rows.size, rows, arcs[..done], timetable)
+    }
+
+    if can_fly(arc, rows.size, rows) and timetable.is_free(Landing { stop: arc.to, beat }) {
+      row[arc.to] = true
+    }
+  }
+
+  row
+}
+
+// Whether the egg could be at the arc's start in time to reach its end n beats from now.
+fn can_fly(arc: Arc, n: Size, rows: [Row]) -> Bool {
+  0 <= n - arc.beats < rows.size and rows[n - arc.beats][arc.from]
+}
+
+// Follows the marks back from one in row n to the nest.
+fn chain_to(
+  stop: Stop,
+  n: Size,
+  rows: [Row],
+  breed: Breed,
+  arcs: [Arc],
+  timetable: Timetable,
+) -> List<Landing> {
+  proved require is_search(rows, breed, arcs, timetable) and n < rows.size and rows[n][stop]
+  claim result.size >= 1 and follows(result, arcs)
+  claim result[0].stop == nest(breed) and result[0].beat == timetable.beat
+  claim result[result.size - 1].stop == stop and result[result.size - 1].beat == timetable.beat + n
+  claim every landing in result { timetable.is_free(landing) }
+
+  here = Landing { stop, beat: timetable.beat + n }
+  if n == 0 { return [here] }
+  last_hop = arcs.first_where(arc => arc.to == stop and can_fly(arc, n, rows))
+    else panic("a marked stop has an arc to it")
+  chain_to(last_hop.from, n - last_hop.beats, rows, breed, arcs, timetable) + [here]
+}
