@@ -1,0 +1,171 @@
+// The whole relay: the nests, the network, the eggs in the air and the baskets. Nothing else can
+// change those, so its claims hold whatever the player and the hens do.
+import ./breed { Breed, breed_count }
+import ./canyon { Peg, Stop }
+import ./flight { Flight, Landing }
+import ./network { Network }
+import ./routing { earliest_flight, is_available }
+import ./timetable { Timetable, eggs_at }
+
+// A hen stops laying while her nest is full.
+pub const nest_capacity = 15
+
+pub data Tally { laid: Int = 0, waiting: Int = 0, delivered: Int = 0 }
+
+// A trampoline that has been removed is `leaving`. It takes no new bookings, but is still there.
+pub type Relay {
+  pub readonly network: Network = Network(),
+  pub readonly leaving: Set<Stop> = Set(),
+  pub readonly timetable: Timetable = Timetable(),
+  tallies: [Tally; breed_count] = [Tally {}; breed_count],
+}
+  // Every booked landing has a trampoline under it.
+  claim every landing in @timetable.booked {
+    @network.trampolines.has(landing.stop) or @leaving.has(landing.stop)
+  }
+  // A removed trampoline stays no longer than it's needed.
+  claim every stop in @leaving {
+    @timetable.has_booking_on(stop) and not @network.trampolines.has(stop)
+  }
+  // Every egg that was ever laid is in its nest, in the air or in its basket.
+  claim every breed: Breed {
+    tally = @tallies[Int(breed)]
+    tally.laid == tally.waiting + count_of(breed, @timetable.flights) + tally.delivered
+  }
+  claim every tally in @tallies { 0 <= tally.waiting <= nest_capacity }
+
+fn count_of(breed: Breed, flights: [Flight]) -> Int {
+  flights.count(flight => flight.breed == breed)
+}
+
+pub fn Relay.new() -> Relay { Relay {} }
+
+pub fn Relay.tally(self, breed: Breed) -> Tally { @tallies[Int(breed)] }
+
+pub fn Relay.has_trampoline(self, stop: Stop) -> Bool {
+  @network.trampolines.has(stop) or @leaving.has(stop)
+}
+
+// Wherever an egg in the air comes down, on this beat or a later one, a trampoline is there.
+pub proof fn no_egg_breaks(relay: Relay, egg: Size, landing: Landing) {
+  require egg < relay.timetable.flights.size and landing.beat >= relay.timetable.beat
+  require relay.timetable.flights[egg].bounces_at(landing)
+  claim relay.has_trampoline(landing.stop)
+
+  prove eggs_at(relay.timetable.flights, landing) >= 1
+}
+
+// ## Building
+// None of these touches an egg that's in the air. It still flies an arc that has been cut.
+
+// A trampoline that was leaving this peg stays after all.
+pub fn Relay.place(edit self, peg: Peg) {
+  claim identical(@timetable, old @timetable)
+
+  @network.place(peg)
+  @leaving.swap_remove(peg)
+}
+
+pub fn Relay.remove(edit self, peg: Peg) {
+  claim identical(@timetable, old @timetable)
+  claim not @network.trampolines.has(peg)
+  claim @has_trampoline(peg) == @timetable.has_booking_on(peg)
+
+  @network.remove(peg)
+  if @timetable.has_booking_on(peg) { @leaving.add(peg) }
+}
+
+pub fn Relay.link(edit self, from: Stop, to: Stop) {
+  claim identical(@timetable, old @timetable)
+
+  @network.link(from, to)
+}
+
+pub fn Relay.cut(edit self, from: Stop, to: Stop) {
+  claim identical(@timetable, old @timetable)
+
+  @network.cut(from, to)
+}
+
+// ## Eggs
+
+pub fn Relay.lay(edit self, breed: Breed) {
+  claim identical(@timetable, old @timetable)
+
+  edit tally = @tallies[Int(breed)]
+  if tally.waiting == nest_capacity { return }
+  tally.laid += 1
+  tally.waiting += 1
+}
+
+// Sends one egg on its way, and returns false if there's none or it has to go on waiting.
+pub fn Relay.launch(edit self, breed: Breed) -> Bool {
+  spec before = old @timetable
+  claim identical(@network, old @network) and @timetable.beat == before.beat
+  claim every landing in before.booked { @timetable.booked.has(landing) }
+  claim every other: Breed { @tally(other).waiting <= old @tally(other).waiting }
+  claim if not result { identical(self, old self) }
+  claim if result {
+    @timetable.flights.last() is some(booked)
+      and identical(@timetable.flights, before.flights + [booked])
+      and booked.breed == breed
+      and is_available(booked, @network, before)
+  }
+
+  // An egg goes if it can, and no flight that it could have booked would have arrived sooner.
+  claim every rival: Flight {
+    if old @tally(breed).waiting > 0
+        and rival.breed == breed
+        and is_available(rival, @network, before) {
+      result and @timetable.flights.last() is some(booked) and booked.arrival() <= rival.arrival()
+    }
+  }
+
+  if @tally(breed).waiting == 0 { return false }
+  flight = earliest_flight(breed, @network, @timetable) else return false
+  @timetable.book(flight)
+  @tallies[Int(breed)].waiting -= 1
+  true
+}
+
+// Launches every egg that can go on this beat. The hens take turns, and a different one is first on
+// each beat.
+pub fn Relay.launch_all(edit self) {
+  claim every flight: Flight {
+    if @tally(flight.breed).waiting > 0 { not is_available(flight, @network, @timetable) }
+  }
+
+  var queue = Breed.all.sorted_by(breed => (Int(breed) - @timetable.beat).floor_mod(breed_count))
+  while not queue.is_empty() {
+    invariant every flight: Flight {
+      if @tally(flight.breed).waiting > 0 and is_available(flight, @network, @timetable) {
+        queue.has(flight.breed)
+      }
+    }
+
+    breed = queue.remove(0)
+    if @launch(breed) { queue.push(breed) }
+  }
+}
+
+// Moves on a beat, and puts the eggs that arrive into their baskets.
+pub fn Relay.advance(edit self) {
+  claim @timetable.beat == old @timetable.beat + 1
+  claim identical(
+    @timetable.flights,
+    (old @timetable).flights.filter(flight => flight.arrival() != @timetable.beat),
+  )
+
+  arrived = @timetable.advance()
+  for i in 0..breed_count { @tallies[i].delivered += count_of(Breed.all[i], arrived) }
+  keep_booked(edit @leaving, @timetable)
+}
+
+fn keep_booked(edit stops: Set<Stop>, timetable: Timetable) {
+  claim every stop in stops { (old stops).has(stop) and timetable.has_booking_on(stop) }
+  claim every landing in timetable.booked {
+    stops.has(landing.stop) == (old stops).has(landing.stop)
+  }
+
+  stops.retain(stop => timetable.has_booking_on(stop))
+}
