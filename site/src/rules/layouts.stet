@@ -1,0 +1,87 @@
+// Ready-made networks to start from.
+import ./breed { Breed }
+import ./canyon { Cable, Peg, Stop, basket, nest, peg }
+import ./relay { Relay }
+
+pub table Layout | title: Str {
+  braid          | "Braid"
+  loom           | "Loom"
+  juggler        | "Juggler"
+  bottleneck     | "Bottleneck"
+  empty          | "Empty canyon"
+}
+
+// The pegs that lie between a breed's nest and its basket.
+data Route { breed: Breed, via: List<Peg> }
+
+// Takes down whatever was there. The old trampolines stay for the eggs that are in the air.
+pub fn Layout.build(self, edit relay: Relay) {
+  for old_peg in 0..canyon.peg_count { relay.remove(old_peg) }
+  for route in @routes() {
+    var from: Stop = nest(route.breed)
+    for next in route.via {
+      relay.place(next)
+      join(edit relay, from, next)
+      from = next
+    }
+
+    join(edit relay, from, basket(route.breed))
+  }
+}
+
+fn join(edit relay: Relay, from: Stop, to: Stop) {
+  relay.link(from, to) catch _ { panic("a layout's arcs are all different, and within reach") }
+}
+
+fn Layout.routes(self) -> List<Route> {
+  match self {
+    :braid => braid
+    :loom => Breed.all.flat_map(loom_lanes)
+    :juggler => Breed.all.map(switchback)
+    :bottleneck => Breed.all.map(through_the_middle)
+    :empty => []
+  }
+}
+
+// Each hen has two routes, and shares some of their trampolines with her neighbors.
+const braid: List<Route> = [
+  Route { breed: :red, via: [peg(0, 1), peg(0, 5), peg(3, 9)] },
+  Route { breed: :red, via: [peg(0, 3), peg(0, 7), peg(1, 10)] },
+  Route { breed: :yellow, via: [peg(1, 1), peg(1, 5), peg(2, 9)] },
+  Route { breed: :yellow, via: [peg(2, 3), peg(3, 6), peg(4, 11)] },
+  Route { breed: :green, via: [peg(2, 3), peg(2, 7), peg(1, 10)] },
+  Route { breed: :green, via: [peg(3, 0), peg(4, 5), peg(4, 9)] },
+  Route { breed: :blue, via: [peg(4, 3), peg(3, 6), peg(2, 11)] },
+  Route { breed: :blue, via: [peg(3, 2), peg(1, 3), peg(0, 9)] },
+  Route { breed: :violet, via: [peg(5, 1), peg(5, 6), peg(2, 9), peg(0, 12)] },
+  Route { breed: :violet, via: [peg(5, 3), peg(5, 8), peg(3, 12), peg(0, 11)] },
+]
+
+// The four cables that each breed visits in turn. No two breeds share a cable at the same stage.
+table cables(breed: Breed) -> [Cable; 4] {
+  :red    => [0, 2, 4, 4]
+  :yellow => [1, 0, 2, 3]
+  :green  => [2, 5, 5, 2]
+  :blue   => [3, 4, 3, 1]
+  :violet => [4, 3, 1, 0]
+}
+
+fn loom_lanes(breed: Breed) -> List<Route> {
+  [a, b, c, d] = cables(breed)
+  List.filled_by(3, lane => Route {
+    breed,
+    via: [peg(a, lane), peg(b, lane + 3), peg(c, lane + 7), peg(d, lane + 10)],
+  })
+}
+
+// The eggs cross the canyon, come most of the way back, and cross it again.
+fn switchback(breed: Breed) -> Route {
+  [a, b, c, d] = cables(breed)
+  out: List<Peg> = [peg(a, 0), peg(a, 4), peg(a, 8), peg(a, 12)]
+  Route { breed, via: out + [peg(b, 7), peg(b, 2), peg(c, 6), peg(d, 10)] }
+}
+
+fn through_the_middle(breed: Breed) -> Route {
+  [first, _, _, last] = cables(breed)
+  Route { breed, via: [peg(first, 2), peg(2, 6), peg(last, 10)] }
+}

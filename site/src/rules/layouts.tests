@@ -1,0 +1,29 @@
+fn lay_and_launch(edit relay: Relay) {
+  for breed in Breed.all { relay.lay(breed) }
+  relay.launch_all()
+  relay.advance()
+}
+
+test "every layout but the empty one gives each hen a way across" {
+  layout = each(Layout.braid, Layout.loom, Layout.juggler, Layout.bottleneck, Layout.empty)
+  for breed in Breed.all {
+    var relay = Relay()
+    layout.build(edit relay)
+    relay.lay(breed)
+    expect relay.launch(breed) == (layout != :empty)
+  }
+}
+
+test "the eggs in the air still arrive when the layout is changed under them" {
+  var relay = Relay()
+  for layout in Layout.all {
+    layout.build(edit relay)
+    for _ in 0..10 { lay_and_launch(edit relay) }
+  }
+
+  expect relay.network.arcs.is_empty() and not relay.leaving.is_empty()
+  in_the_air = relay.timetable.flights.size
+  for _ in 0..200 { relay.advance() }
+  expect Breed.all.sum(breed => relay.tally(breed).delivered) == in_the_air > 100
+  expect relay.leaving.is_empty()
+}
