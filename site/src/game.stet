@@ -1,0 +1,49 @@
+// The page's state, and the loop that moves it and draws it.
+import browser
+import gpu
+import graphics
+import shading { vec2 }
+import ./camera { Camera }
+import ./scene/scene
+import ./world { World }
+
+const beats_per_second = 6
+
+pub var has_gpu: Bool? = none
+var screen: HTMLCanvasElement? = none
+var world = World()
+var camera = Camera()
+
+pub fn show_on(canvas: HTMLCanvasElement) { @screen = canvas }
+
+// A browser may take its GPU away, as after a long sleep. The world keeps nothing there, so it goes
+// on from where it was once there's a GPU again.
+task find_gpu {
+  loop {
+    @has_gpu = await gpu.start()
+    if @has_gpu == true {
+      await gpu.lost()
+      @has_gpu = none
+    }
+
+    await sleep(2s)
+  }
+}
+
+task play {
+  run while @has_gpu == true and @screen is some(canvas)
+
+  var last_frame = await Window.next_frame()
+  loop {
+    now = await Window.next_frame()
+
+    // A hidden tab gets no frames, so the gap is limited.
+    seconds = F32(min(now - last_frame, 250.0) / 1000.0)
+    last_frame = now
+    @world.run(seconds * beats_per_second)
+
+    graphics.resize_to_display(canvas)
+    @camera.resize(vec2(F32(canvas.client_width), F32(canvas.client_height)))
+    scene.draw(canvas, @world, @camera.shown())
+  }
+}
