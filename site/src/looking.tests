@@ -1,6 +1,7 @@
 // Helps the page's tests to look at the picture. Places are in the canyon's units.
 import shading { Vec2, vec2 }
 import test_tabs { BrowserTab, TestColor, css, open_blank_tab, wait }
+import ./rules/breed { Breed }
 
 // The GPU is slow, so the window is small and nothing is drawn until a test asks.
 pub fn open_canyon() -> BrowserTab {
@@ -28,3 +29,20 @@ pub fn color(tab: BrowserTab, at: Vec2) -> TestColor {
 }
 
 pub fn brightness(seen: TestColor) -> Int { seen.r + seen.g + seen.b }
+
+pub fn is_color_of(breed: Breed, seen: TestColor) -> Bool {
+  (r, g, b) = (seen.r, seen.g, seen.b)
+  match breed {
+    :red => r > 200 and r > g + 30 and (g - b).abs() < 25
+    :yellow => r > 200 and g > 160 and g > b + 20 and r < g + 65
+    :green => g > 170 and g > r + 20 and g > b + 15
+    :blue => b > 180 and b > g + 10 and g > r + 15
+    :violet => b > 190 and r > 180 and r > g + 15
+  }
+}
+
+// A thread is thinner than a pixel, so this looks across it for one that's brighter than both ends.
+pub fn shows_thread(tab: BrowserTab, at: Vec2) -> Bool {
+  across = List.filled_by(5, k => brightness(color(tab, at + vec2(F32(k - 2) * 2, 0))))
+  across.any(level => level > max(across[0], across[4]) + 40)
+}

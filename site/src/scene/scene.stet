@@ -1,9 +1,13 @@
 // Draws the world, from back to front.
 import browser
-import graphics { Frame }
+import gpu
+import graphics { Frame, RenderPass }
 import shading { Camera2d, black }
 import ../world { World }
+import ./arcs
+import ./eggs
 import ./landscape
+import ./ink { Figure }
 import ./light { Light }
 import ./stage { Stage }
 
@@ -19,5 +23,21 @@ pub fn draw(canvas: HTMLCanvasElement, world: World, camera: Camera2d) {
   frame.render_to_screen(black, (edit pass) => {
     pass.camera = camera
     pass.fill(pixel => landscape.color_at(pixel.position_2d(), stage))
+    pass.draw_quads(
+      gpu.Buffer.of(arcs.all(world.relay.network)),
+      :alpha,
+      piece => piece.quad(stage),
+      (pixel, piece) => piece.color_at(pixel.uv, stage),
+    )
+    draw_all(edit pass, eggs.all(world.relay.timetable, world.phase), stage)
   })
+}
+
+fn draw_all<T: Figure + Plain>(edit pass: RenderPass, figures: [T], stage: Stage) {
+  pass.draw_quads(
+    gpu.Buffer.of(figures),
+    :premultiplied,
+    figure => figure.quad(),
+    (pixel, figure) => figure.color_at(pixel.position_2d(), stage),
+  )
 }
