@@ -1,6 +1,8 @@
 import shading { Vec2, vec2 }
 import test_tabs { css, open_tab, wait }
-import ./looking { brightness, color, draw, is_color_of, open_canyon, shows_thread }
+import ./looking {
+  brightness, color, color_by, draw, is_color_of, open_canyon, shows_thread, shows_trampoline,
+}
 import ./rules/canyon { nest, peg }
 import ./scene/curve { Curve }
 
@@ -33,6 +35,21 @@ test "eggs fly along the arcs, and an arc without any is a thread" {
     .any(at => is_color_of(:red, color(tab, at)))
   expect shows_thread(tab, Curve(peg(5, 1), peg(5, 6), 16).at(0.9))
   expect not shows_thread(tab, vec2(480, 800))
+}
+
+test "trampolines stand on their pegs, show their bookings, and glow when overbooked" {
+  set_time_limit(3m)
+  tab = open_canyon()
+  wait(2s)
+  draw(tab)
+  (unused, bare, overbooked) = (peg(5, 1), peg(5, 11), peg(5, 3))
+  expect shows_trampoline(tab, unused) and not shows_trampoline(tab, bare)
+  expect color_by(tab, bare, 0, 21).r > color_by(tab, bare, 0, 35).r + 60
+  expect brightness(color_by(tab, bare, 20, 20)) < brightness(color_by(tab, bare, 20, 26)) - 10
+
+  expect is_color_of(:violet, color_by(tab, overbooked, 0, 29))
+  expect brightness(color_by(tab, unused, 0, 29)) < 250
+  expect color_by(tab, overbooked, 24, 16).r > 170 and color_by(tab, unused, 24, 16).r < 110
 }
 
 test "a browser that has no GPU is told so" {

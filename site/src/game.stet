@@ -41,6 +41,7 @@ task play {
     seconds = F32(min(now - last_frame, 250.0) / 1000.0)
     last_frame = now
     @world.run(seconds * beats_per_second)
+    @world.ease_looks(seconds)
 
     graphics.resize_to_display(canvas)
     @camera.resize(vec2(F32(canvas.client_width), F32(canvas.client_height)))

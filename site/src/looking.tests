@@ -2,6 +2,8 @@
 import shading { Vec2, vec2 }
 import test_tabs { BrowserTab, TestColor, css, open_blank_tab, wait }
 import ./rules/breed { Breed }
+import ./rules/canyon { Stop }
+import ./scene/stage { place_of }
 
 // The GPU is slow, so the window is small and nothing is drawn until a test asks.
 pub fn open_canyon() -> BrowserTab {
@@ -45,4 +47,13 @@ pub fn is_color_of(breed: Breed, seen: TestColor) -> Bool {
 pub fn shows_thread(tab: BrowserTab, at: Vec2) -> Bool {
   across = List.filled_by(5, k => brightness(color(tab, at + vec2(F32(k - 2) * 2, 0))))
   across.any(level => level > max(across[0], across[4]) + 40)
+}
+
+pub fn color_by(tab: BrowserTab, stop: Stop, right: F32, down: F32) -> TestColor {
+  color(tab, place_of(stop) + vec2(right, down))
+}
+
+// It looks at both ends of the rim, since an egg may be in front of one.
+pub fn shows_trampoline(tab: BrowserTab, peg: Stop) -> Bool {
+  [color_by(tab, peg, -23, 0), color_by(tab, peg, 23, 0)].any(rim => rim.r > 215 and rim.g > 160)
 }

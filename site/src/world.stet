@@ -1,16 +1,23 @@
 // Keeps the beat. On each one the eggs land, the hens lay, and every egg that can go is launched.
 import ./rules/breed { Breed }
+import ./rules/canyon { Stop, peg_count }
+import ./rules/congestion
 import ./rules/laying { Flock }
 import ./rules/layouts { Layout }
 import ./rules/relay { Relay }
 
 const beats_per_day = 1440
 
+// A trampoline grows, shrinks, warms and cools gradually. Both numbers go from 0.0 to 1.0.
+pub data Look { size: F32 = 0, heat: F32 = 0 }
+
 // `phase` is how much of this beat has gone, from 0.0 to 1.0.
 pub type World {
   pub relay: Relay = Relay(),
   pub flock: Flock = Flock(),
   pub readonly phase: F32 = 0,
+  pub readonly overbooked: Set<Stop> = Set(),
+  pub readonly looks: [Look; peg_count] = [Look {}; peg_count],
 }
 
 // The relay has been running a little while, so that the first picture has a sky full of eggs.
@@ -40,4 +47,20 @@ fn World.tick(edit self) {
   }
 
   @relay.launch_all()
+  @overbooked = congestion.overbooked(@relay)
+}
+
+// This goes by the clock and not by the beat, so that building still shows while the relay is
+// paused.
+pub fn World.ease_looks(edit self, seconds: F32) {
+  for peg in 0..peg_count {
+    edit look = @looks[peg]
+    look.size = eased(look.size, @relay.has_trampoline(peg), seconds * 14)
+    look.heat = eased(look.heat, @overbooked.has(peg), seconds * 3)
+  }
+}
+
+fn eased(level: F32, is_on: Bool, rate: F32) -> F32 {
+  goal: F32 = if is_on { 1 } else { 0 }
+  goal + (level - goal) * (-rate).exp()
 }

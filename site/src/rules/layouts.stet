@@ -52,9 +52,9 @@ const braid: List<Route> = [
   Route { breed: :green, via: [peg(2, 3), peg(2, 7), peg(1, 10)] },
   Route { breed: :green, via: [peg(3, 0), peg(4, 5), peg(4, 9)] },
   Route { breed: :blue, via: [peg(4, 3), peg(3, 6), peg(2, 11)] },
-  Route { breed: :blue, via: [peg(3, 2), peg(1, 3), peg(0, 9)] },
+  Route { breed: :blue, via: [peg(3, 2), peg(2, 5), peg(0, 9)] },
   Route { breed: :violet, via: [peg(5, 1), peg(5, 6), peg(2, 9), peg(0, 12)] },
-  Route { breed: :violet, via: [peg(5, 3), peg(5, 8), peg(3, 12), peg(0, 11)] },
+  Route { breed: :violet, via: [peg(5, 3), peg(5, 8), peg(3, 12)] },
 ]
 
 // The four cables that each breed visits in turn. No two breeds share a cable at the same stage.

@@ -62,3 +62,13 @@ pub fn Network.stops_leading_to(self, goal: Stop) -> Set<Stop> {
     for arc in feeders { found.add(arc.from) }
   }
 }
+
+// The stops that some run of arcs leads to from the start, and the start itself.
+pub fn Network.stops_reached_from(self, start: Stop) -> Set<Stop> {
+  var found = Set<Stop>.of([start])
+  loop {
+    exits = @arcs.filter(arc => found.has(arc.from) and not found.has(arc.to))
+    if exits.is_empty() { return found }
+    for arc in exits { found.add(arc.to) }
+  }
+}

@@ -3,6 +3,7 @@ import shading {
   Rgb, Vec2, abs, clamp, floor, fract, noise, rgb, round, sin, smoothstep, srgb, vec2,
 }
 import ../rules/canyon { ledge_step, top_ledge }
+import ./cables
 import ./shapes { box, stroke }
 import ./sky
 import ./stage { Stage }
@@ -22,7 +23,7 @@ const far_wall_count = 4
 pub fn color_at(at: Vec2, stage: Stage) -> Rgb {
   var color = if at.y < 470 { sky.color_at(at, stage) } else { valley_floor(at, stage) }
   for wall in 0..far_wall_count { color = with_far_wall(color, at, F32(wall), stage) }
-  with_cliffs(color, at, stage)
+  with_cliffs(cables.over(color, at, stage), at, stage)
 }
 
 fn valley_floor(at: Vec2, stage: Stage) -> Rgb {

@@ -5,11 +5,13 @@ import graphics { Frame, RenderPass }
 import shading { Camera2d, black }
 import ../world { World }
 import ./arcs
+import ./cables
 import ./eggs
 import ./landscape
 import ./ink { Figure }
 import ./light { Light }
 import ./stage { Stage }
+import ./trampolines
 
 pub fn draw(canvas: HTMLCanvasElement, world: World, camera: Camera2d) {
   frame = Frame(canvas)
@@ -29,6 +31,8 @@ pub fn draw(canvas: HTMLCanvasElement, world: World, camera: Camera2d) {
       piece => piece.quad(stage),
       (pixel, piece) => piece.color_at(pixel.uv, stage),
     )
+    draw_all(edit pass, cables.knobs(), stage)
+    draw_all(edit pass, trampolines.all(world), stage)
     draw_all(edit pass, eggs.all(world.relay.timetable, world.phase), stage)
   })
 }

@@ -1,0 +1,31 @@
+import ./canyon { peg }
+import ./layouts { Layout }
+
+fn after_laying(eggs_each_beat: [Breed]) -> Relay {
+  var relay = Relay()
+  Layout.bottleneck.build(edit relay)
+  for _ in 0..80 {
+    relay.advance()
+    for breed in eggs_each_beat { relay.lay(breed) }
+    relay.launch_all()
+  }
+
+  relay
+}
+
+test "a route that's full isn't overbooked until eggs have to wait for it" {
+  expect overbooked(after_laying([:red])).is_empty()
+  expect overbooked(after_laying([:red, :red])) == Set<Stop>.of([peg(0, 2), peg(2, 6), peg(4, 10)])
+}
+
+test "where two routes meet, only the trampoline that they share is overbooked" {
+  expect overbooked(after_laying([:red, :violet])) == Set<Stop>.of([peg(2, 6)])
+}
+
+test "no hop is quicker than the beats that count as settled" {
+  for from in 0..canyon.stop_count {
+    for to in 0..from {
+      if canyon.flight_time(from, to) is some(beats) { expect beats >= settled_beats }
+    }
+  }
+}

@@ -1,0 +1,84 @@
+// A trampoline stands on a cog that turns one notch a beat, like the drum of a music box. Each pin
+// on the cog is a booked egg, which lands as its pin comes to the top.
+import math { tau }
+import shading { Quad, Rgb, Rgba, Vec2, abs, cos, direction, exp, rgb, smoothstep, srgb, vec2 }
+import ../rules/canyon { is_peg, peg_count }
+import ../rules/congestion { settled_beats }
+import ../world { World }
+import ./cables { brass, peg_drop }
+import ./ink { Figure, Ink }
+import ./shapes { circle, ellipse, stroke }
+import ./stage { Stage, color_of, place_of }
+
+const empty_pin = srgb(0x46384c)
+const dark_face = srgb(0x241a30)
+const cool_rim = srgb(0xf4ecdc)
+const hot_rim = rgb(1.6, 0.5, 0.05)
+const embers = rgb(1, 0.2, 0.02)
+
+pub data Trampoline {
+  at: Vec2,
+  size: F32,
+  heat: F32,
+  is_leaving: Bool,
+  pins: [Rgb; settled_beats] = [empty_pin; settled_beats],
+  is_struck: Bool = false,
+}
+
+pub fn all(world: World) -> List<Trampoline> {
+  var on_pegs = List.filled_by(peg_count, peg => Trampoline {
+    at: place_of(peg),
+    size: world.looks[peg].size,
+    heat: world.looks[peg].heat,
+    is_leaving: not world.relay.network.trampolines.has(peg),
+  })
+
+  for flight in world.relay.timetable.flights {
+    for landing in flight.chain {
+      wait = landing.beat - world.beat()
+      if not is_peg(landing.stop) or not (0 <= wait < settled_beats) { continue }
+      on_pegs[landing.stop].pins[wait] = color_of(flight.breed)
+      if wait == 0 { on_pegs[landing.stop].is_struck = true }
+    }
+  }
+
+  on_pegs.filter(trampoline => trampoline.size > 0.05)
+}
+
+pub Trampoline is Figure {
+  fn quad(self) -> Quad { Quad.square(@at, @halo_radius()) }
+
+  fn color_at(self, at: Vec2, stage: Stage) -> Rgba {
+    from_peg = (at - @at - vec2(0, peg_drop)) / @size
+    var ink = Ink(stage, glow: 0.6)
+    nearness = smoothstep(@halo_radius(), 0, (at - @at).length())
+    ink.shine(embers * (nearness.powi(3) * @heat * 1.1))
+    ink.outlined(stroke(vec2(abs(from_peg.x), from_peg.y), vec2(0, 0), vec2(22, -19), 1.3), brass)
+    @paint_cog(edit ink, from_peg, stage.phase)
+    @paint_bed(edit ink, from_peg + vec2(0, peg_drop), stage.phase)
+    ink.color * (if @is_leaving { 0.3 } else { 1 })
+  }
+}
+
+fn Trampoline.halo_radius(self) -> F32 { 40 + @heat * 45 }
+
+// The cog rests for the first part of a beat, and then snaps on to the next notch.
+fn Trampoline.paint_cog(self, edit ink: Ink, at: Vec2, phase: F32) {
+  notch: F32 = tau / F32(settled_beats)
+  turned = at.rotate(direction(smoothstep(0.55, 1, phase) * notch + tau / 4))
+  teeth = smoothstep(-0.5, 0.5, cos(turned.y.atan2(turned.x + 0.001) * 16))
+  ink.outlined(turned.length() - 13 - teeth * 1.8, brass)
+  ink.fill(turned.length() - 11.6, dark_face)
+  ink.fill(turned.length() - 2.4, brass)
+  for wait in 0..settled_beats {
+    ink.fill(circle(turned, direction(F32(wait) * notch) * 7.8, 2.6), @pins[wait])
+  }
+}
+
+fn Trampoline.paint_bed(self, edit ink: Ink, at: Vec2, phase: F32) {
+  recoil = if @is_struck { exp(-phase * 3) * cos(phase * 8) } else { 0 }
+  bent = at - vec2(0, recoil * 5 * smoothstep(27, 0, abs(at.x)))
+  ink.outlined(ellipse(bent, Vec2.zero(), vec2(26, 6.5)), cool_rim.mix(hot_rim, @heat))
+  mat = dark_face.mix(embers, @heat * 0.5).mix(@pins[0], max(recoil, 0) * 0.25)
+  ink.fill(ellipse(bent, vec2(0, -0.6), vec2(20.5, 3.4)), mat)
+}
