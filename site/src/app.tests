@@ -3,7 +3,8 @@ import test_tabs { css, open_tab, wait }
 import ./looking {
   brightness, color, color_by, draw, is_color_of, open_canyon, shows_thread, shows_trampoline,
 }
-import ./rules/canyon { nest, peg }
+import ./rules/breed { Breed }
+import ./rules/canyon { basket, nest, peg }
 import ./scene/curve { Curve }
 
 with test_tabs
@@ -50,6 +51,20 @@ test "trampolines stand on their pegs, show their bookings, and glow when overbo
   expect is_color_of(:violet, color_by(tab, overbooked, 0, 29))
   expect brightness(color_by(tab, unused, 0, 29)) < 250
   expect color_by(tab, overbooked, 24, 16).r > 170 and color_by(tab, unused, 24, 16).r < 110
+}
+
+test "each hen has a basket and a balloon of her color, and her waiting eggs pile up" {
+  set_time_limit(3m)
+  tab = open_canyon()
+  draw(tab)
+  for breed in Breed.all {
+    expect is_color_of(breed, color_by(tab, nest(breed), -88, -2))
+    expect is_color_of(breed, color_by(tab, basket(breed), 20, -6))
+    expect is_color_of(breed, color_by(tab, basket(breed), 84, -2))
+  }
+
+  expect is_color_of(:green, color_by(tab, nest(:green), -60, 18))
+  expect not is_color_of(:red, color_by(tab, nest(:red), -42, -11))
 }
 
 test "a browser that has no GPU is told so" {

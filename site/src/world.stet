@@ -8,6 +8,12 @@ import ./rules/relay { Relay }
 
 const beats_per_day = 1440
 
+pub const eggs_per_balloon = 144
+pub const voyage_beats = 300
+
+// A balloon left the breed's basket on this beat.
+pub data Shipment { breed: Breed, beat: Int }
+
 // A trampoline grows, shrinks, warms and cools gradually. Both numbers go from 0.0 to 1.0.
 pub data Look { size: F32 = 0, heat: F32 = 0 }
 
@@ -17,6 +23,7 @@ pub type World {
   pub flock: Flock = Flock(),
   pub readonly phase: F32 = 0,
   pub readonly overbooked: Set<Stop> = Set(),
+  pub readonly shipments: List<Shipment> = [],
   pub readonly looks: [Look; peg_count] = [Look {}; peg_count],
 }
 
@@ -41,13 +48,28 @@ pub fn World.run(edit self, beats: F32) {
 }
 
 fn World.tick(edit self) {
-  @relay.advance()
+  @land_eggs()
   for breed in Breed.all {
     for _ in 0..@flock.mood(breed, @beat()).eggs_on(@beat()) { @relay.lay(breed) }
   }
 
   @relay.launch_all()
   @overbooked = congestion.overbooked(@relay)
+}
+
+fn World.land_eggs(edit self) {
+  shipped = Breed.all.map(breed => @balloons_filled(breed))
+  @relay.advance()
+  beat = @beat()
+  for breed in Breed.all {
+    if @balloons_filled(breed) > shipped[Int(breed)] { @shipments.push(Shipment { breed, beat }) }
+  }
+
+  @shipments.retain(shipment => beat - shipment.beat < voyage_beats)
+}
+
+fn World.balloons_filled(self, breed: Breed) -> Int {
+  @relay.tally(breed).delivered / eggs_per_balloon
 }
 
 // This goes by the clock and not by the beat, so that building still shows while the relay is

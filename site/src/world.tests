@@ -10,3 +10,13 @@ test "left alone, every hen gets eggs across" {
   world.run(300)
   for breed in Breed.all { expect world.relay.tally(breed).delivered > 150 }
 }
+
+test "a balloon leaves for each gross of eggs" {
+  var world = World()
+  world.run(250)
+  for breed in Breed.all {
+    expect world.shipments.count(it => it.breed == breed)
+      == world.relay.tally(breed).delivered / 144
+      > 0
+  }
+}

@@ -1,5 +1,5 @@
-// When the hens lay. Each goes through the same round of moods at her own pace, so the traffic
-// keeps changing, and a hen who has been crowded out gets her turn while the others doze.
+// When the hens lay. They go through one round of moods, each a step ahead of the last. So the
+// traffic keeps changing, and only one hen dozes at a time.
 import ./breed { Breed, breed_count }
 
 const bar = 8
@@ -12,8 +12,8 @@ pub table Mood | eggs_per_bar: Int {
   fed          | 24
 }
 
-const moods: [Mood; _] = [:steady, :busy, :steady, :idle, :dozing, :idle]
-const shortest_mood = 7 * bar
+const moods: [Mood; _] = [:busy, :steady, :busy, :steady, :busy, :steady, :idle, :dozing]
+const mood_beats = 7 * bar
 const meal_beats = 12 * bar
 
 pub type Flock { fed_until: [Int; breed_count] = [0; breed_count] }
@@ -24,8 +24,7 @@ pub fn Flock.feed(edit self, breed: Breed, beat: Int) { @fed_until[Int(breed)] =
 
 pub fn Flock.mood(self, breed: Breed, beat: Int) -> Mood {
   if beat < @fed_until[Int(breed)] { return :fed }
-  mood_beats = shortest_mood + Int(breed) * bar
-  moods[(beat / mood_beats - Int(breed) % 2 + Int(breed) / 2).floor_mod(moods.size)]
+  moods[(beat / mood_beats + Int(breed)).floor_mod(moods.size)]
 }
 
 // A bar's eggs are spread as evenly as whole beats allow, which gives each mood a rhythm.

@@ -18,3 +18,7 @@ test "corn hurries one hen for a while" {
   expect flock.mood(:green, 195) == :fed
   expect flock.mood(:green, 196) != :fed and flock.mood(:blue, 150) != :fed
 }
+
+test "no two hens doze at once" (beat: u16) {
+  expect Breed.all.count(breed => Flock().mood(breed, beat) == :dozing) <= 1
+}

@@ -103,9 +103,9 @@ fn with_alcoves(rock: Rgb, at: Vec2, stage: Stage) -> Rgb {
 
 // A row of saguaros, whose feet are where y is 0.
 fn cacti(at: Vec2) -> F32 {
-  nearest = min(round((at.x + 14) / 130), 0)
+  nearest = min(round((at.x + 26) / 130), 0)
   size = 1 + sin(nearest * 4) * 0.25
-  local = vec2(at.x + 14 - nearest * 130, at.y) / size
+  local = vec2(at.x + 26 - nearest * 130, at.y) / size
   trunk = stroke(local, vec2(0, 0), vec2(0, -74), 7)
   left = min(
     stroke(local, vec2(0, -26), vec2(-17, -30), 5),

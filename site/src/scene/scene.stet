@@ -5,9 +5,11 @@ import graphics { Frame, RenderPass }
 import shading { Camera2d, black }
 import ../world { World }
 import ./arcs
+import ./baskets
 import ./cables
 import ./eggs
 import ./landscape
+import ./hens
 import ./ink { Figure }
 import ./light { Light }
 import ./stage { Stage }
@@ -25,6 +27,7 @@ pub fn draw(canvas: HTMLCanvasElement, world: World, camera: Camera2d) {
   frame.render_to_screen(black, (edit pass) => {
     pass.camera = camera
     pass.fill(pixel => landscape.color_at(pixel.position_2d(), stage))
+    draw_all(edit pass, hens.all(world), stage)
     pass.draw_quads(
       gpu.Buffer.of(arcs.all(world.relay.network)),
       :alpha,
@@ -34,6 +37,8 @@ pub fn draw(canvas: HTMLCanvasElement, world: World, camera: Camera2d) {
     draw_all(edit pass, cables.knobs(), stage)
     draw_all(edit pass, trampolines.all(world), stage)
     draw_all(edit pass, eggs.all(world.relay.timetable, world.phase), stage)
+    draw_all(edit pass, baskets.all(world), stage)
+    draw_all(edit pass, baskets.balloons(world), stage)
   })
 }
 
