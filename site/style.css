@@ -4,3 +4,42 @@
 html, body { margin: 0; height: 100%; overflow: hidden; background: #231a38; }
 canvas { position: fixed; inset: 0; width: 100%; height: 100%; touch-action: none; }
 .no-gpu { position: fixed; inset: 45% 1rem auto; text-align: center; }
+
+/* The header and the footer lie over the canyon, and let the pointer through to it. */
+main > header, main > footer {
+  position: fixed;
+  display: flex;
+  padding: 0.7rem 1.1rem;
+  color: #fff3df;
+  pointer-events: none;
+  user-select: none;
+}
+main > header {
+  inset: 0 0 auto;
+  flex-wrap: wrap;
+  justify-content: space-between;
+  gap: 0.4rem 2rem;
+  text-shadow: 0 1px 6px #1b1436cc;
+}
+main > footer { inset: auto 0 0; flex-direction: column; align-items: center; gap: 0.35rem; }
+
+h1 { margin: 0; font: italic 700 1.6rem/1.2 Georgia, "Times New Roman", serif; }
+
+.scoreboard { display: flex; gap: 1.2rem; margin: 0; text-align: right; }
+.scoreboard div { display: block; min-width: 3.6rem; }
+.scoreboard dt { font-size: 0.68rem; letter-spacing: 0.08em; text-transform: uppercase; color: inherit; }
+.scoreboard dd { margin: 0; font-size: 1.3rem; font-weight: 600; line-height: 1.1; font-variant-numeric: tabular-nums; }
+
+.toolbar { display: flex; flex-wrap: wrap; justify-content: center; gap: 0.4rem; }
+.toolbar > [role="group"] {
+  display: flex;
+  align-items: center;
+  gap: 2px;
+  padding: 3px;
+  border: 1px solid #e0b06044;
+  border-radius: 0.7rem;
+  background: #1c1429e6;
+  pointer-events: auto;
+}
+.toolbar button[aria-pressed="true"] { color: #2a1a08; background: #ffc457; }
+.toolbar input { width: 5.5rem; margin: 0 0.5rem; }

@@ -1,11 +1,14 @@
 import shading { Vec2, vec2 }
 import test_tabs { css, open_tab, wait }
 import ./looking {
-  brightness, color, color_by, draw, is_color_of, open_canyon, shows_thread, shows_trampoline,
+  brightness, choose_layout, count, color, color_by, draw, is_color_of, open_canyon, shows_thread,
+  shows_trampoline,
 }
 import ./rules/breed { Breed }
 import ./rules/canyon { basket, nest, peg }
 import ./scene/curve { Curve }
+import ./scene/eggs { Egg }
+import ./world { World }
 
 with test_tabs
 
@@ -65,6 +68,78 @@ test "each hen has a basket and a balloon of her color, and her waiting eggs pil
 
   expect is_color_of(:green, color_by(tab, nest(:green), -60, 18))
   expect not is_color_of(:red, color_by(tab, nest(:red), -42, -11))
+}
+
+fn world_on_beat(beat: Int) -> World {
+  var world = World()
+  while world.beat() < beat { world.finish_beat() }
+  world
+}
+
+test "the scoreboard counts the eggs, and each egg is drawn where its booking puts it" {
+  set_time_limit(3m)
+  tab = open_canyon()
+  tab.click("Step one beat")
+  draw(tab)
+  beat = count(tab, "Beat")
+  relay = world_on_beat(beat).relay
+  flights = relay.timetable.flights
+  expect count(tab, "In the air") == flights.size
+  expect count(tab, "Waiting") == Breed.all.sum(breed => relay.tally(breed).waiting) > 0
+  expect count(tab, "Delivered") == Breed.all.sum(breed => relay.tally(breed).delivered) > 0
+
+  // An egg that's close to another, or to a basket, may be hidden.
+  places = flights.map(flight => Egg(flight, beat, 0).at)
+  var seen = Set<Breed>()
+  for i, at in places {
+    if at.x > 1250 or places.count(other => (other - at).length() < 30) > 1 { continue }
+    expect is_color_of(flights[i].breed, color(tab, at))
+    seen.add(flights[i].breed)
+  }
+
+  expect seen.size == 5
+}
+
+test "the beat follows the tempo, and can be paused and stepped" {
+  set_time_limit(3m)
+  tab = open_canyon()
+  tab.click("Step one beat")
+  start = count(tab, "Beat")
+  wait(1s)
+  tab.press(".")
+  expect count(tab, "Beat") == start + 1
+
+  tab.type("Beats a second", "12")
+  tab.click("Pause")
+  wait(2s)
+  expect 23 <= count(tab, "Beat") - start <= 27
+}
+
+test "the loom holds a thousand eggs once the hens are fed, and an empty canyon lets them land" {
+  set_time_limit(3m)
+  tab = open_canyon()
+  tab.type("Beats a second", "16")
+  choose_layout(tab, "Loom")
+  tab.click("Feed every hen")
+  wait(5500ms)
+  expect count(tab, "In the air") > 1000
+
+  choose_layout(tab, "Empty canyon")
+  launched = count(tab, "In the air") + count(tab, "Delivered")
+  wait(6s)
+  expect count(tab, "In the air") == 0 and count(tab, "Delivered") == launched
+  draw(tab)
+  expect not shows_trampoline(tab, peg(5, 4))
+}
+
+test "the relay goes on from where it was when the GPU comes back" {
+  set_time_limit(3m)
+  tab = open_canyon()
+  wait(5s)
+  before = count(tab, "Beat")
+  tab.lose_gpu(missing_for: 1s)
+  wait(3s)
+  expect count(tab, "Beat") > before
 }
 
 test "a browser that has no GPU is told so" {

@@ -4,17 +4,38 @@ import gpu
 import graphics
 import shading { vec2 }
 import ./camera { Camera }
+import ./rules/breed { Breed }
+import ./rules/layouts { Layout }
 import ./scene/scene
 import ./world { World }
-
-const beats_per_second = 6
 
 pub var has_gpu: Bool? = none
 var screen: HTMLCanvasElement? = none
 var world = World()
 var camera = Camera()
 
+pub var is_paused = false
+
+// It's in beats a second.
+pub var tempo = 6
+
+pub live score = @world.score()
+
 pub fn show_on(canvas: HTMLCanvasElement) { @screen = canvas }
+
+pub fn set_tempo(beats_a_second: Int) { @tempo = beats_a_second }
+pub fn toggle_pause() { @is_paused = not @is_paused }
+
+pub fn step() {
+  @is_paused = true
+  @world.finish_beat()
+}
+
+pub fn feed_every_hen() {
+  for breed in Breed.all { @world.feed(breed) }
+}
+
+pub fn build(layout: Layout) { layout.build(edit @world.relay) }
 
 // A browser may take its GPU away, as after a long sleep. The world keeps nothing there, so it goes
 // on from where it was once there's a GPU again.
@@ -40,7 +61,7 @@ task play {
     // A hidden tab gets no frames, so the gap is limited.
     seconds = F32(min(now - last_frame, 250.0) / 1000.0)
     last_frame = now
-    @world.run(seconds * beats_per_second)
+    if not @is_paused { @world.run(seconds * F32(@tempo)) }
     @world.ease_looks(seconds)
 
     graphics.resize_to_display(canvas)

@@ -57,3 +57,15 @@ pub fn color_by(tab: BrowserTab, stop: Stop, right: F32, down: F32) -> TestColor
 pub fn shows_trampoline(tab: BrowserTab, peg: Stop) -> Bool {
   [color_by(tab, peg, -23, 0), color_by(tab, peg, 23, 0)].any(rim => rim.r > 215 and rim.g > 160)
 }
+
+// One of the scoreboard's numbers.
+pub fn count(tab: BrowserTab, label: Str) -> Int {
+  place = tab.texts(css(".scoreboard dt")).find_where(it => it.equals_no_case_ascii(label))
+    else panic("no such count")
+  tab.texts(css(".scoreboard dd"))[place].replace(",", "").to_int() else panic("not a number")
+}
+
+pub fn choose_layout(tab: BrowserTab, title: Str) {
+  tab.click("Layouts")
+  tab.click(title)
+}

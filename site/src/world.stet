@@ -20,7 +20,7 @@ pub data Look { size: F32 = 0, heat: F32 = 0 }
 // `phase` is how much of this beat has gone, from 0.0 to 1.0.
 pub type World {
   pub relay: Relay = Relay(),
-  pub flock: Flock = Flock(),
+  pub readonly flock: Flock = Flock(),
   pub readonly phase: F32 = 0,
   pub readonly overbooked: Set<Stop> = Set(),
   pub readonly shipments: List<Shipment> = [],
@@ -38,6 +38,24 @@ pub fn World.new() -> World {
 pub fn World.beat(self) -> Int { @relay.timetable.beat }
 
 pub fn World.days(self) -> F32 { F32((F64(@beat()) + F64(@phase)) / F64(beats_per_day)) }
+
+pub data Score { beat: Int, waiting: Int, flying: Int, delivered: Int }
+
+pub fn World.score(self) -> Score {
+  Score {
+    beat: @beat(),
+    waiting: Breed.all.sum(breed => @relay.tally(breed).waiting),
+    flying: @relay.timetable.flights.size,
+    delivered: Breed.all.sum(breed => @relay.tally(breed).delivered),
+  }
+}
+
+pub fn World.feed(edit self, breed: Breed) { @flock.feed(breed, @beat()) }
+
+pub fn World.finish_beat(edit self) {
+  @phase = 0
+  @tick()
+}
 
 pub fn World.run(edit self, beats: F32) {
   @phase += beats

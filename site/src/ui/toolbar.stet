@@ -1,0 +1,51 @@
+import icons { Icon }
+import widgets/menus
+import ../game
+import ../rules/layouts { Layout }
+import ./commands { Command }
+
+pub view Toolbar() {
+  <div class="toolbar">
+    <div role="group" aria-label="Canyon">
+      <LayoutMenu/>
+      <IconButton command={:feed} icon={icons.wheat}/>
+    </div>
+    <div role="group" aria-label="Time">
+      <IconButton command={:pause} icon={icons.pause} aria-pressed={game.is_paused}/>
+      <IconButton command={:step} icon={icons.step_forward}/>
+      <input
+        type="range"
+        min="1"
+        max="16"
+        aria-label="Beats a second"
+        data-tip="{game.tempo.with_noun("beat", "beats")} a second"
+        value={game.tempo}
+        on.input={game.set_tempo(value)}
+      />
+    </div>
+  </div>
+}
+
+view LayoutMenu() {
+  <menus.Menu class="ghost" aria-label="Layouts">
+    view label() {
+      <Icon name={icons.waypoints}/><span class="wide-only">"Layouts"</span>
+    }
+    for layout in Layout.all {
+      <menus.MenuItem on.click={game.build(layout)}>{layout.title}</menus.MenuItem>
+    }
+  </menus.Menu>
+}
+
+view IconButton(command: Command, icon: icons.Drawing, ...button) {
+  <button
+    class="ghost icon"
+    aria-label={command.label}
+    data-tip={command.label}
+    data-tip-keys={command.keys.upper_ascii()}
+    on.click={commands.run(command)}
+    ...
+  >
+    <Icon name={icon}/>
+  </button>
+}
