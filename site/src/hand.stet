@@ -1,0 +1,59 @@
+// The player's hand: its tool, where it is, and what letting go there would do.
+import shading { Vec2 }
+import ./picking
+import ./rules/breed { Breed }
+import ./rules/canyon { Peg, Stop, is_basket, is_nest, owner }
+import ./rules/changes { Change }
+import ./rules/network { Network }
+
+pub type Tool = build | move | cut
+
+pub type Intent = change(Change) | feed(Breed)
+
+// `held` is the stop that a drag began on.
+pub data Hand { tool: Tool = :build, at: Vec2? = none, held: Stop? = none }
+
+pub fn Hand.grab(edit self, at: Vec2, network: Network) {
+  @at = at
+  stop = picking.stop_at(at)
+  @held = match @tool {
+    :build => stop
+    :move => if stop is some(peg) and network.trampolines.has(peg) { stop } else { none }
+    :cut => none
+  }
+}
+
+pub fn Hand.intent(self, network: Network) -> Intent? {
+  at = try @at
+  match @tool {
+    :build => {
+      stop = try picking.stop_at(at)
+      if @held is some(held) and held != stop {
+        :change(link_between(held, stop))
+      } else {
+        tap(stop, network)
+      }
+    }
+    :move => :change(:move(try Peg.of(try @held), try bare_peg(try picking.stop_at(at), network)))
+    :cut => :change(try cut_at(at, network))
+  }
+}
+
+fn tap(stop: Stop, network: Network) -> Intent? {
+  if is_nest(stop) { :feed(try owner(stop)) } else { :change(:place(try bare_peg(stop, network))) }
+}
+
+// Eggs only ever leave a nest or enter a basket, so those arcs can be dragged from either end.
+fn link_between(held: Stop, other: Stop) -> Change {
+  if is_basket(held) or is_nest(other) { :link(other, held) } else { :link(held, other) }
+}
+
+fn bare_peg(stop: Stop, network: Network) -> Peg? {
+  if network.trampolines.has(stop) { none } else { Peg.of(stop) }
+}
+
+fn cut_at(at: Vec2, network: Network) -> Change? {
+  if picking.trampoline_at(at, network) is some(peg) { return :remove(peg) }
+  arc = try picking.arc_at(at, network)
+  :cut(arc.from, arc.to)
+}

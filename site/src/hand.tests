@@ -1,0 +1,47 @@
+import shading { vec2 }
+import ./rules/canyon { basket, nest, peg }
+import ./scene/stage { place_of }
+
+const left = peg(2, 4)
+const right = peg(2, 8)
+const bare = peg(3, 6)
+
+fn after_drag(tool: Tool, from: Vec2, to: Vec2) -> Intent? {
+  var network = Network()
+  network.place(left)
+  network.place(right)
+  network.link(left, right)
+  var hand = Hand { tool }
+  hand.grab(from, network)
+  hand.at = to
+  hand.intent(network)
+}
+
+fn after_tap(tool: Tool, at: Vec2) -> Intent? { after_drag(tool, at, at) }
+
+test "a tap places a trampoline on a bare peg, or feeds a hen" {
+  expect after_tap(:build, place_of(bare) + vec2(20, 25)) == Intent.change(:place(bare))
+  expect after_tap(:build, place_of(nest(:blue)) - vec2(100, 20)) == Intent.feed(:blue)
+  expect after_tap(:build, place_of(left)) is none
+  expect after_tap(:build, vec2(800, 100)) is none
+}
+
+test "a link runs the way it's dragged, unless that's out of a basket or into a nest" {
+  expect after_drag(:build, place_of(right), place_of(left)) == Intent.change(:link(right, left))
+  expect after_drag(:build, place_of(left), place_of(nest(:red)))
+    == Intent.change(:link(nest(:red), left))
+  expect after_drag(:build, place_of(basket(:red)), place_of(bare))
+    == Intent.change(:link(bare, basket(:red)))
+}
+
+test "only a trampoline can be moved, and only to a bare peg" {
+  expect after_drag(:move, place_of(left), place_of(bare)) == Intent.change(:move(left, bare))
+  expect after_drag(:move, place_of(left), place_of(right)) is none
+  expect after_drag(:move, place_of(peg(0, 0)), place_of(bare)) is none
+}
+
+test "the scissors take a trampoline, or an arc that's tapped on its curve" {
+  expect after_tap(:cut, place_of(left)) == Intent.change(:remove(left))
+  expect after_tap(:cut, vec2(782, 375)) == Intent.change(:cut(left, right))
+  expect after_tap(:cut, vec2(782, 550)) is none
+}

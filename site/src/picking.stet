@@ -1,0 +1,45 @@
+// Finds what the pointer is on.
+import shading { Vec2, vec2 }
+import ./rules/canyon { Stop, is_basket, is_nest, stop_count }
+import ./rules/network { Arc, Network }
+import ./scene/curve { Curve }
+import ./scene/shapes { stroke }
+import ./scene/stage { place_of }
+
+// It's generous, so that a finger can't land between two pegs.
+const stop_reach: F32 = 50
+const arc_reach: F32 = 14
+const trampoline_reach: F32 = 26
+
+const stops: List<Stop> = List.filled_by(stop_count, stop => stop)
+
+pub fn stop_at(at: Vec2) -> Stop? {
+  stops.filter(stop => distance_to_stop(at, stop) < stop_reach).min_by(stop => distance_to_stop(at, stop))
+}
+
+pub fn trampoline_at(at: Vec2, network: Network) -> canyon.Peg? {
+  stop = try stop_at(at)
+  if not network.trampolines.has(stop) or distance_to_stop(at, stop) > trampoline_reach { return none }
+  canyon.Peg.of(stop)
+}
+
+// A nest or a basket takes in its whole ledge.
+fn distance_to_stop(at: Vec2, stop: Stop) -> F32 {
+  center = place_of(stop) + vec2(0, 8)
+  depth: F32 = if is_nest(stop) { -110 } else if is_basket(stop) { 110 } else { 0 }
+  stroke(at, center, center + vec2(depth, -depth.abs() / 10), 0)
+}
+
+pub fn arc_at(at: Vec2, network: Network) -> Arc? {
+  network.arcs.filter(arc => distance_to_arc(at, arc) < arc_reach).min_by(arc => distance_to_arc(at, arc))
+}
+
+fn distance_to_arc(at: Vec2, arc: Arc) -> F32 {
+  curve = Curve(arc.from, arc.to, arc.beats)
+  var nearest = (at - curve.from).length()
+  for beat in 0..arc.beats {
+    nearest = min(nearest, stroke(at, curve.at(F32(beat)), curve.at(F32(beat + 1)), 0))
+  }
+
+  nearest
+}
