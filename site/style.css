@@ -2,7 +2,7 @@
 @palette { color: #ffc457 }
 
 html, body { margin: 0; height: 100%; overflow: hidden; background: #231a38; }
-canvas { position: fixed; inset: 0; width: 100%; height: 100%; touch-action: none; }
+canvas { position: fixed; inset: 0; width: 100%; height: 100%; touch-action: none; cursor: crosshair; }
 .no-gpu { position: fixed; inset: 45% 1rem auto; text-align: center; }
 
 /* The header and the footer lie over the canyon, and let the pointer through to it. */
@@ -43,3 +43,6 @@ h1 { margin: 0; font: italic 700 1.6rem/1.2 Georgia, "Times New Roman", serif; }
 }
 .toolbar button[aria-pressed="true"] { color: #2a1a08; background: #ffc457; }
 .toolbar input { width: 5.5rem; margin: 0 0.5rem; }
+
+.hint { margin: 0; font-size: 0.95rem; text-align: center; text-shadow: 0 1px 4px #120c22; }
+.toasts { --toasts-inset: 4.5rem 1rem auto auto; }

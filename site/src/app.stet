@@ -1,14 +1,18 @@
 // The page: a canvas that fills the window, with the controls over it.
 import browser
 import widgets/shortcuts
+import widgets/toasts
 import widgets/tooltips
 import ./game
 import ./ui/commands
+import ./ui/hints
+import ./ui/pointer
 import ./ui/scoreboard { Scoreboard }
 import ./ui/toolbar { Toolbar }
 
 view Page() {
   var keys = shortcuts.Listener()
+  live hint = hints.hint(pointer.hand, game.world.relay.network)
 
   <main
     class="dark"
@@ -20,17 +24,24 @@ view Page() {
       role="img"
       aria-label="Hens on one rim of a canyon bounce their eggs over trampolines to baskets on the other."
       on.mount={game.show_on(element)}
+      on.pointerdown={pointer.press(event)}
+      on.pointermove={pointer.move(event)}
+      on.pointerup={pointer.lift(event)}
+      on.pointercancel={pointer.let_go()}
+      on.pointerleave={pointer.let_go()}
     ></canvas>
     <header>
       <h1>"Egg Relay Canyon"</h1>
       <Scoreboard/>
     </header>
     <footer>
+      <p class="hint">{@hint}</p>
       <Toolbar/>
     </footer>
     if game.has_gpu == false {
       <p class="no-gpu" role="alert">"This page needs a browser with WebGPU."</p>
     }
+    <toasts.ToastList/>
     <tooltips.Tooltips/>
   </main>
 }

@@ -1,13 +1,14 @@
 import shading { Vec2, vec2 }
 import test_tabs { css, open_tab, wait }
 import ./looking {
-  brightness, choose_layout, count, color, color_by, draw, is_color_of, open_canyon, shows_thread,
-  shows_trampoline,
+  brightness, choose_layout, count, drag, hint, point_to, tap, color, color_by, draw, is_color_of,
+  open_canyon, shows_thread, shows_trampoline,
 }
 import ./rules/breed { Breed }
-import ./rules/canyon { basket, nest, peg }
+import ./rules/canyon { Stop, basket, nest, peg }
 import ./scene/curve { Curve }
 import ./scene/eggs { Egg }
+import ./scene/stage { place_of }
 import ./world { World }
 
 with test_tabs
@@ -144,4 +145,66 @@ test "the relay goes on from where it was when the GPU comes back" {
 
 test "a browser that has no GPU is told so" {
   expect open_tab("/").is_visible("This page needs a browser with WebGPU.")
+}
+
+// ## Building
+
+test "a route that's dragged across an empty canyon carries its hen's eggs" {
+  set_time_limit(3m)
+  tab = open_canyon()
+  tab.type("Beats a second", "16")
+  choose_layout(tab, "Empty canyon")
+  wait(6s)
+  expect count(tab, "In the air") == 0 and count(tab, "Waiting") == 75
+
+  route: List<Stop> = [nest(:red), peg(0, 2), peg(2, 6), peg(2, 10), basket(:red)]
+  for i in 1..route.size {
+    expect count(tab, "In the air") == 0
+    drag(tab, place_of(route[i - 1]), place_of(route[i]))
+  }
+
+  wait(1s)
+  expect count(tab, "In the air") >= 14
+}
+
+test "a drag shows its arc and its flight time, and says when it's too long" {
+  set_time_limit(3m)
+  tab = open_canyon()
+  expect hint(tab) == "Drag from a hen to a peg, and on from peg to peg to her basket."
+  point_to(tab, place_of(peg(0, 4)))
+  tab.pointer_down()
+  point_to(tab, place_of(peg(0, 9)))
+  expect hint(tab) == "This arc takes 19 beats."
+  draw(tab)
+  expect color(tab, vec2(821, 130)).r > 180
+
+  point_to(tab, place_of(peg(0, 11)))
+  expect hint(tab) == "That's too far for one bounce."
+  tab.pointer_up()
+  expect tab.has_text(css(".toast"), "That's too far for one bounce.")
+}
+
+test "a removed trampoline turns faint, and goes only once its eggs have bounced" {
+  set_time_limit(3m)
+  tab = open_canyon()
+  removed = peg(3, 12)
+  tab.click("Cut")
+  tap(tab, place_of(removed))
+  wait(4s)
+  draw(tab)
+  expect not shows_trampoline(tab, removed) and color_by(tab, removed, 23, 0).g > 120
+
+  wait(7s)
+  draw(tab)
+  expect color_by(tab, removed, 23, 0).g < 80
+}
+
+test "a trampoline is placed by a tap, and moved by a drag" {
+  set_time_limit(3m)
+  tab = open_canyon()
+  tap(tab, place_of(peg(2, 0)))
+  tab.press("m")
+  drag(tab, place_of(peg(2, 0)), place_of(peg(2, 12)))
+  draw(tab)
+  expect shows_trampoline(tab, peg(2, 12)) and not shows_trampoline(tab, peg(2, 0))
 }

@@ -19,3 +19,5 @@ pub fn Camera.shown(self) -> Camera2d {
   size = @window * @scale()
   Camera2d { top_left: whole_center - size / 2, size }
 }
+
+pub fn Camera.place_under(self, pixel: Vec2) -> Vec2 { @shown().top_left + pixel * @scale() }

@@ -5,14 +5,17 @@ import graphics
 import shading { vec2 }
 import ./camera { Camera }
 import ./rules/breed { Breed }
+import ./rules/changes { Change }
 import ./rules/layouts { Layout }
 import ./scene/scene
+import ./ui/pointer
 import ./world { World }
 
 pub var has_gpu: Bool? = none
 var screen: HTMLCanvasElement? = none
-var world = World()
-var camera = Camera()
+
+pub var world = World()
+pub var camera = Camera()
 
 pub var is_paused = false
 
@@ -31,10 +34,8 @@ pub fn step() {
   @world.finish_beat()
 }
 
-pub fn feed_every_hen() {
-  for breed in Breed.all { @world.feed(breed) }
-}
-
+pub fn feed(breed: Breed) { @world.feed(breed) }
+pub fn apply(change: Change) { change.apply(edit @world.relay) }
 pub fn build(layout: Layout) { layout.build(edit @world.relay) }
 
 // A browser may take its GPU away, as after a long sleep. The world keeps nothing there, so it goes
@@ -66,6 +67,6 @@ task play {
 
     graphics.resize_to_display(canvas)
     @camera.resize(vec2(F32(canvas.client_width), F32(canvas.client_height)))
-    scene.draw(canvas, @world, @camera.shown())
+    scene.draw(canvas, @world, pointer.hand, @camera.shown())
   }
 }

@@ -69,3 +69,19 @@ pub fn choose_layout(tab: BrowserTab, title: Str) {
   tab.click("Layouts")
   tab.click(title)
 }
+
+pub fn point_to(tab: BrowserTab, at: Vec2) {
+  (x, y) = in_window(at)
+  tab.point_at(css("canvas"), x, y)
+}
+
+pub fn drag(tab: BrowserTab, from: Vec2, to: Vec2) {
+  point_to(tab, from)
+  tab.pointer_down()
+  point_to(tab, to)
+  tab.pointer_up()
+}
+
+pub fn tap(tab: BrowserTab, at: Vec2) { drag(tab, at, at) }
+
+pub fn hint(tab: BrowserTab) -> Text { tab.texts(css(".hint"))[0] }

@@ -14,12 +14,17 @@ const trampoline_reach: F32 = 26
 const stops: List<Stop> = List.filled_by(stop_count, stop => stop)
 
 pub fn stop_at(at: Vec2) -> Stop? {
-  stops.filter(stop => distance_to_stop(at, stop) < stop_reach).min_by(stop => distance_to_stop(at, stop))
+  stops
+    .filter(stop => distance_to_stop(at, stop) < stop_reach)
+    .min_by(stop => distance_to_stop(at, stop))
 }
 
 pub fn trampoline_at(at: Vec2, network: Network) -> canyon.Peg? {
   stop = try stop_at(at)
-  if not network.trampolines.has(stop) or distance_to_stop(at, stop) > trampoline_reach { return none }
+  if not network.trampolines.has(stop) or distance_to_stop(at, stop) > trampoline_reach {
+    return none
+  }
+
   canyon.Peg.of(stop)
 }
 
@@ -31,7 +36,9 @@ fn distance_to_stop(at: Vec2, stop: Stop) -> F32 {
 }
 
 pub fn arc_at(at: Vec2, network: Network) -> Arc? {
-  network.arcs.filter(arc => distance_to_arc(at, arc) < arc_reach).min_by(arc => distance_to_arc(at, arc))
+  network.arcs
+    .filter(arc => distance_to_arc(at, arc) < arc_reach)
+    .min_by(arc => distance_to_arc(at, arc))
 }
 
 fn distance_to_arc(at: Vec2, arc: Arc) -> F32 {

@@ -3,20 +3,23 @@ import browser
 import gpu
 import graphics { Frame, RenderPass }
 import shading { Camera2d, black }
+import ../hand { Hand }
 import ../world { World }
 import ./arcs
 import ./baskets
 import ./cables
 import ./eggs
 import ./landscape
+import ./guides { Guides }
 import ./hens
 import ./ink { Figure }
 import ./light { Light }
 import ./stage { Stage }
 import ./trampolines
 
-pub fn draw(canvas: HTMLCanvasElement, world: World, camera: Camera2d) {
+pub fn draw(canvas: HTMLCanvasElement, world: World, hand: Hand, camera: Camera2d) {
   frame = Frame(canvas)
+  guides = Guides(hand, world.relay.network)
   stage = Stage {
     pixel: camera.size.y / F32(frame.height),
     phase: world.phase,
@@ -28,17 +31,13 @@ pub fn draw(canvas: HTMLCanvasElement, world: World, camera: Camera2d) {
     pass.camera = camera
     pass.fill(pixel => landscape.color_at(pixel.position_2d(), stage))
     draw_all(edit pass, hens.all(world), stage)
-    pass.draw_quads(
-      gpu.Buffer.of(arcs.all(world.relay.network)),
-      :alpha,
-      piece => piece.quad(stage),
-      (pixel, piece) => piece.color_at(pixel.uv, stage),
-    )
+    draw_threads(edit pass, arcs.all(world.relay.network) + guides.threads, stage)
     draw_all(edit pass, cables.knobs(), stage)
     draw_all(edit pass, trampolines.all(world), stage)
     draw_all(edit pass, eggs.all(world.relay.timetable, world.phase), stage)
     draw_all(edit pass, baskets.all(world), stage)
     draw_all(edit pass, baskets.balloons(world), stage)
+    draw_all(edit pass, guides.rings, stage)
   })
 }
 
@@ -48,5 +47,14 @@ fn draw_all<T: Figure + Plain>(edit pass: RenderPass, figures: [T], stage: Stage
     :premultiplied,
     figure => figure.quad(),
     (pixel, figure) => figure.color_at(pixel.position_2d(), stage),
+  )
+}
+
+fn draw_threads(edit pass: RenderPass, pieces: [arcs.Piece], stage: Stage) {
+  pass.draw_quads(
+    gpu.Buffer.of(pieces),
+    :alpha,
+    piece => piece.quad(stage),
+    (pixel, piece) => piece.color_at(pixel.uv, stage),
   )
 }

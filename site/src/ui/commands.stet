@@ -1,8 +1,13 @@
 // What the buttons and the keys do.
 import widgets/shortcuts
 import ../game
+import ../rules/breed { Breed }
+import ./pointer
 
 pub table Command | label: Str       | keys: Str {
+  build           | "Build"          | "b"
+  move            | "Move"           | "m"
+  cut             | "Cut"            | "c"
   feed            | "Feed every hen" | "h"
   pause           | "Pause"          | "p"
   step            | "Step one beat"  | "."
@@ -13,7 +18,10 @@ pub live all_shortcuts =
 
 pub fn run(command: Command) {
   match command {
-    :feed => game.feed_every_hen()
+    :build => pointer.take_up(:build)
+    :move => pointer.take_up(:move)
+    :cut => pointer.take_up(:cut)
+    :feed => for breed in Breed.all { game.feed(breed) }
     :pause => game.toggle_pause()
     :step => game.step()
   }

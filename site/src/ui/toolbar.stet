@@ -3,9 +3,17 @@ import widgets/menus
 import ../game
 import ../rules/layouts { Layout }
 import ./commands { Command }
+import ./pointer
 
 pub view Toolbar() {
+  live tool = pointer.hand.tool
+
   <div class="toolbar">
+    <div role="group" aria-label="Tools">
+      <ToolButton command={:build} icon={icons.spline} is_chosen={@tool == :build}/>
+      <ToolButton command={:move} icon={icons.move} is_chosen={@tool == :move}/>
+      <ToolButton command={:cut} icon={icons.scissors} is_chosen={@tool == :cut}/>
+    </div>
     <div role="group" aria-label="Canyon">
       <LayoutMenu/>
       <IconButton command={:feed} icon={icons.wheat}/>
@@ -35,6 +43,12 @@ view LayoutMenu() {
       <menus.MenuItem on.click={game.build(layout)}>{layout.title}</menus.MenuItem>
     }
   </menus.Menu>
+}
+
+view ToolButton(command: Command, icon: icons.Drawing, is_chosen: Bool) {
+  <button class="ghost" aria-pressed={is_chosen} on.click={commands.run(command)}>
+    <Icon name={icon}/>{command.label}
+  </button>
 }
 
 view IconButton(command: Command, icon: icons.Drawing, ...button) {

@@ -1,0 +1,42 @@
+// The line above the toolbar, which says what the hand can do, or is about to.
+import ../hand { Hand, Tool }
+import ../rules/canyon { flight_time }
+import ../rules/changes { Change }
+import ../rules/network { Network, Refusal }
+
+pub fn hint(hand: Hand, network: Network) -> Text {
+  match hand.intent(network) {
+    none => instructions(hand.tool)
+    some(:feed(breed)) => "Feed {breed.hen}, and she'll lay faster."
+    some(:change(change)) => if change.refusal(network) is some(refusal) {
+      reason(refusal)
+    } else {
+      describe(change)
+    }
+  }
+}
+
+table instructions(tool: Tool) -> Str {
+  :build => "Drag from a hen to a peg, and on from peg to peg to her basket."
+  :move  => "Drag a trampoline to a bare peg, and its arcs go with it."
+  :cut   => "Tap a trampoline or an arc to take it away."
+}
+
+pub table reason(refusal: Refusal) -> Str {
+  :bad_start      => "An arc can't start at a basket."
+  :bad_end        => "An arc can't end at a nest."
+  :same_stop      => "An arc has to go somewhere else."
+  :too_far        => "That's too far for one bounce."
+  :already_linked => "That arc is already there."
+}
+
+fn describe(change: Change) -> Text {
+  match change {
+    :place(_) => "Tap to place a trampoline, or drag to link it."
+    :remove(_) => "Remove this trampoline. It will stay for the eggs that have booked it."
+    :link(from, to) =>
+      "This arc takes {flight_time(from, to) else panic("it wasn't refused")} beats."
+    :cut(_, _) => "Cut this arc. The eggs that have booked it will still fly it."
+    :move(_, _) => "Move it here."
+  }
+}
