@@ -27,7 +27,8 @@ view Page() {
       on.pointerdown={pointer.press(event)}
       on.pointermove={pointer.move(event)}
       on.pointerup={pointer.lift(event)}
-      on.pointercancel={pointer.let_go()}
+      on.pointercancel={pointer.cancel(event)}
+      on.wheel={pointer.turn_wheel(event)}
       on.pointerleave={pointer.let_go()}
     ></canvas>
     <header>

@@ -208,3 +208,24 @@ test "a trampoline is placed by a tap, and moved by a drag" {
   draw(tab)
   expect shows_trampoline(tab, peg(2, 12)) and not shows_trampoline(tab, peg(2, 0))
 }
+
+test "a finger links trampolines, and two fingers zoom without building anything" {
+  set_time_limit(3m)
+  tab = open_canyon()
+  canvas = css("canvas")
+  tab.finger_down(canvas, 242.0, 372.0)
+  tab.finger_move(canvas, 304.0, 377.0)
+  tab.finger_up()
+
+  // These start on bare pegs, and zoom to twice the size about the canyon's (800, 750).
+  tab.finger_down(canvas, 374.0, 375.0, finger: 1)
+  tab.finger_down(canvas, 466.0, 375.0, finger: 2)
+  tab.finger_move(canvas, 328.0, 375.0, finger: 1)
+  tab.finger_move(canvas, 512.0, 375.0, finger: 2)
+  for finger in 1..=2 { tab.finger_up(finger: finger) }
+  draw(tab)
+  for (column, is_there) in [(2, true), (4, false), (7, false)] {
+    rim = (place_of(peg(5, column)) + vec2(23, 0)) * 2 - vec2(800, 750)
+    expect (color(tab, rim).g > 200) == is_there
+  }
+}

@@ -1,5 +1,6 @@
 // The page's state, and the loop that moves it and draws it.
 import browser
+import extra/gestures
 import gpu
 import graphics
 import shading { vec2 }
@@ -25,6 +26,11 @@ pub var tempo = 6
 pub live score = @world.score()
 
 pub fn show_on(canvas: HTMLCanvasElement) { @screen = canvas }
+
+pub fn move_camera(motion: gestures.Motion) {
+  to = vec2(F32(motion.x), F32(motion.y))
+  @camera.drag(to - vec2(F32(motion.dx), F32(motion.dy)), to, F32(motion.scale))
+}
 
 pub fn set_tempo(beats_a_second: Int) { @tempo = beats_a_second }
 pub fn toggle_pause() { @is_paused = not @is_paused }

@@ -1,4 +1,6 @@
-// Passes the mouse or a finger to the hand, and does what the hand intends.
+// Passes the mouse or a finger to the hand, and does what the hand intends. A pinch, the wheel, or a
+// drag that holds nothing moves the camera.
+import extra/gestures
 import shading { Vec2, vec2 }
 import widgets/toasts
 import ../game
@@ -8,23 +10,45 @@ import ./hints
 const main_button = 0
 
 pub var hand = Hand {}
+var pointers = gestures.Pointers()
 
 pub fn take_up(tool: Tool) { @hand = Hand { tool, at: @hand.at } }
 
+pub fn let_go() { @hand = Hand { tool: @hand.tool } }
+
 pub fn press(event: PointerEvent) {
-  if event.button == main_button { @hand.grab(place_under(event), game.world.relay.network) }
+  if event.button != main_button { return }
+  @pointers.press(event)
+  if @pointers.count() == 1 { @hand.grab(place_under(event), game.world.relay.network) } else { let_go() }
 }
 
-pub fn move(event: PointerEvent) { @hand.at = place_under(event) }
+pub fn move(event: PointerEvent) {
+  if @pointers.move(event) is some(motion) and @hand.held is none {
+    let_go()
+    game.move_camera(motion)
+  } else {
+    @hand.at = place_under(event)
+  }
+}
 
 pub fn lift(event: PointerEvent) {
-  if event.button != main_button { return }
-  if @hand.intent(game.world.relay.network) is some(intent) { carry_out(intent) }
-  @hand.held = none
-  if event.touch { @hand.at = none }
+  is_tap = @pointers.lift(event)
+  if is_tap or @hand.held is not none {
+    if @hand.intent(game.world.relay.network) is some(intent) { carry_out(intent) }
+  }
+
+  let_go()
 }
 
-pub fn let_go() { @hand = Hand { tool: @hand.tool } }
+pub fn cancel(event: PointerEvent) {
+  @pointers.cancel(event)
+  let_go()
+}
+
+pub fn turn_wheel(event: PointerEvent) {
+  event.prevent_default()
+  game.move_camera(gestures.wheel(event, always_zooms: true))
+}
 
 fn place_under(event: PointerEvent) -> Vec2 {
   game.camera.place_under(vec2(F32(event.x), F32(event.y)))
