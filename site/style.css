@@ -46,3 +46,38 @@ h1 { margin: 0; font: italic 700 1.6rem/1.2 Georgia, "Times New Roman", serif; }
 
 .hint { margin: 0; font-size: 0.95rem; text-align: center; text-shadow: 0 1px 4px #120c22; }
 .toasts { --toasts-inset: 4.5rem 1rem auto auto; }
+
+.ticket {
+  position: fixed;
+  inset: auto auto 0.7rem 0.7rem;
+  width: 12rem;
+  max-height: 45dvh;
+  padding: 0.5rem 0.7rem;
+  overflow: auto;
+  border-left: 0.5rem solid;
+  border-radius: 0.3rem;
+  font-size: 0.78rem;
+  line-height: 1.35;
+  color: #3a2618;
+  background: #fff3df;
+  box-shadow: 0 2px 10px #1b143688;
+}
+.ticket h2 { margin: 0 0 0.2rem; font: italic 700 1rem Georgia, serif; color: inherit; }
+.ticket ol { margin: 0; padding: 0; }
+.ticket li { display: flex; justify-content: space-between; margin: 0; }
+.ticket .punched { opacity: 0.5; text-decoration: line-through; }
+.ticket-red { border-color: #ff5a4f; }
+.ticket-yellow { border-color: #ffd23e; }
+.ticket-green { border-color: #5fe08a; }
+.ticket-blue { border-color: #4fc3ff; }
+.ticket-violet { border-color: #e2a0ff; }
+
+/* In a narrower window, the toolbar would be in the ticket's way. */
+@media (max-width: 76rem) {
+  .ticket { inset: 3.4rem auto auto 0.7rem; }
+}
+
+@media (max-width: 42rem) {
+  main > header { justify-content: center; }
+  .ticket { top: 6.5rem; }
+}

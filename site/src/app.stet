@@ -8,11 +8,12 @@ import ./ui/commands
 import ./ui/hints
 import ./ui/pointer
 import ./ui/scoreboard { Scoreboard }
+import ./ui/ticket { Ticket }
 import ./ui/toolbar { Toolbar }
 
 view Page() {
   var keys = shortcuts.Listener()
-  live hint = hints.hint(pointer.hand, game.world.relay.network)
+  live hint = hints.hint(pointer.hand, game.network)
 
   <main
     class="dark"
@@ -35,6 +36,7 @@ view Page() {
       <h1>"Egg Relay Canyon"</h1>
       <Scoreboard/>
     </header>
+    <Ticket/>
     <footer>
       <p class="hint">{@hint}</p>
       <Toolbar/>

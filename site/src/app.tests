@@ -156,6 +156,7 @@ test "a route that's dragged across an empty canyon carries its hen's eggs" {
   choose_layout(tab, "Empty canyon")
   wait(6s)
   expect count(tab, "In the air") == 0 and count(tab, "Waiting") == 75
+  expect hint(tab) == "Poppy has no route. Drag from her nest, peg by peg, to the red basket."
 
   route: List<Stop> = [nest(:red), peg(0, 2), peg(2, 6), peg(2, 10), basket(:red)]
   for i in 1..route.size {
@@ -228,4 +229,25 @@ test "a finger links trampolines, and two fingers zoom without building anything
     rim = (place_of(peg(5, column)) + vec2(23, 0)) * 2 - vec2(800, 750)
     expect (color(tab, rim).g > 200) == is_there
   }
+}
+
+// ## Following
+
+test "a tapped egg shows its ticket and the rest of its route" {
+  set_time_limit(3m)
+  tab = open_canyon()
+  tab.click("Step one beat")
+  beat = count(tab, "Beat")
+  tab.click("Follow")
+  tap(tab, Curve(peg(5, 3), peg(5, 8), 16).at(2))
+  expect tab.texts(css(".ticket h2")) == ["Damson's egg"]
+  expect tab.texts(css(".ticket span"))
+    == ["Nest", "Cable 6, peg 4", "Cable 6, peg 9", "Cable 4, peg 13", "Basket"]
+  expect tab.texts(css(".ticket b"))[1..3] == ["beat {beat - 2}", "beat {beat + 14}"]
+  expect tab.count(css(".punched")) == 2
+  draw(tab)
+  expect color_by(tab, peg(5, 8), 0, 44).b > 190 and color_by(tab, peg(5, 3), 0, 44).b < 120
+
+  tab.click("Build")
+  expect tab.count(css(".ticket")) == 0
 }

@@ -8,8 +8,10 @@ import ./camera { Camera }
 import ./rules/breed { Breed }
 import ./rules/changes { Change }
 import ./rules/layouts { Layout }
+import ./scene/guides { Guides }
 import ./scene/scene
 import ./ui/pointer
+import ./ui/ticket
 import ./world { World }
 
 pub var has_gpu: Bool? = none
@@ -23,6 +25,7 @@ pub var is_paused = false
 // It's in beats a second.
 pub var tempo = 6
 
+pub live network = @world.relay.network
 pub live score = @world.score()
 
 pub fn show_on(canvas: HTMLCanvasElement) { @screen = canvas }
@@ -73,6 +76,6 @@ task play {
 
     graphics.resize_to_display(canvas)
     @camera.resize(vec2(F32(canvas.client_width), F32(canvas.client_height)))
-    scene.draw(canvas, @world, pointer.hand, @camera.shown())
+    scene.draw(canvas, @world, Guides(@world, pointer.hand, ticket.followed), @camera.shown())
   }
 }

@@ -6,9 +6,9 @@ import ./rules/canyon { Peg, Stop, is_basket, is_nest, owner }
 import ./rules/changes { Change }
 import ./rules/network { Network }
 
-pub type Tool = build | move | cut
+pub type Tool = build | move | cut | follow
 
-pub type Intent = change(Change) | feed(Breed)
+pub type Intent = change(Change) | feed(Breed) | follow(Vec2)
 
 // `held` is the stop that a drag began on.
 pub data Hand { tool: Tool = :build, at: Vec2? = none, held: Stop? = none }
@@ -19,7 +19,7 @@ pub fn Hand.grab(edit self, at: Vec2, network: Network) {
   @held = match @tool {
     :build => stop
     :move => if stop is some(peg) and network.trampolines.has(peg) { stop } else { none }
-    :cut => none
+    :cut | :follow => none
   }
 }
 
@@ -36,6 +36,7 @@ pub fn Hand.intent(self, network: Network) -> Intent? {
     }
     :move => :change(:move(try Peg.of(try @held), try bare_peg(try picking.stop_at(at), network)))
     :cut => :change(try cut_at(at, network))
+    :follow => :follow(at)
   }
 }
 

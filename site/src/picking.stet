@@ -1,10 +1,13 @@
 // Finds what the pointer is on.
 import shading { Vec2, vec2 }
-import ./rules/canyon { Stop, is_basket, is_nest, stop_count }
+import ./rules/canyon { Peg, Stop, is_basket, is_nest, stop_count }
+import ./rules/flight { Flight }
 import ./rules/network { Arc, Network }
 import ./scene/curve { Curve }
+import ./scene/eggs { Egg }
 import ./scene/shapes { stroke }
 import ./scene/stage { place_of }
+import ./world { World }
 
 // It's generous, so that a finger can't land between two pegs.
 const stop_reach: F32 = 50
@@ -19,13 +22,13 @@ pub fn stop_at(at: Vec2) -> Stop? {
     .min_by(stop => distance_to_stop(at, stop))
 }
 
-pub fn trampoline_at(at: Vec2, network: Network) -> canyon.Peg? {
+pub fn trampoline_at(at: Vec2, network: Network) -> Peg? {
   stop = try stop_at(at)
   if not network.trampolines.has(stop) or distance_to_stop(at, stop) > trampoline_reach {
     return none
   }
 
-  canyon.Peg.of(stop)
+  Peg.of(stop)
 }
 
 // A nest or a basket takes in its whole ledge.
@@ -49,4 +52,8 @@ fn distance_to_arc(at: Vec2, arc: Arc) -> F32 {
   }
 
   nearest
+}
+
+pub fn egg_nearest(at: Vec2, world: World) -> Flight? {
+  world.relay.timetable.flights.min_by(flight => (Egg(flight, world.beat(), world.phase).at - at).length())
 }

@@ -1,25 +1,32 @@
-// Shows what the hand is about to do, with rings around stops and bold threads along arcs.
+// Rings and bold threads, which show what the hand is about to do and where a followed egg is going.
 import shading { Quad, Rgba, Vec2, abs, rgba, vec2 }
 import ../hand { Hand }
+import ../picking
 import ../rules/canyon { Stop, flight_time, longest_flight, peg_count }
 import ../rules/changes { Change }
+import ../rules/flight { Flight }
 import ../rules/network { Network }
+import ../world { World }
 import ./arcs { Piece, thread }
 import ./cables { peg_drop }
 import ./curve { Curve }
+import ./eggs { Egg }
 import ./ink { Figure }
 import ./shapes { circle }
-import ./stage { Stage, place_of }
+import ./stage { Stage, color_of, place_of }
 
 const welcome = rgba(1, 1, 1, 1)
 const warning = rgba(1, 0.08, 0.06, 1)
-const in_reach = rgba(1, 0.9, 0.6, 0.5)
+const faint = rgba(1, 0.9, 0.6, 0.5)
 
 pub data Ring { at: Vec2, radius: F32, color: Rgba }
 pub data Guides { rings: List<Ring> = [], threads: List<Piece> = [] }
 
-pub fn Guides.new(hand: Hand, network: Network) -> Guides {
+pub fn Guides.new(world: World, hand: Hand, followed: Flight?) -> Guides {
+  network = world.relay.network
   var guides = Guides {}
+  if followed is some(flight) { guides.trace_flight(flight, world) }
+  if hand.at is some(at) and picking.stop_at(at) is some(stop) { guides.light_arcs_of(stop, network) }
   if hand.held is some(held) {
     guides.ring(held, welcome)
     if hand.tool == :build { guides.mark_pegs_in_reach(held, network) }
@@ -40,10 +47,28 @@ fn Guides.show(edit self, change: Change, network: Network) {
   }
 }
 
+fn Guides.trace_flight(edit self, flight: Flight, world: World) {
+  if flight.arrival() <= world.beat() { return }
+  for i in 1..flight.chain.size {
+    (from, to) = (flight.chain[i - 1], flight.chain[i])
+    if to.beat <= world.beat() { continue }
+    @arc(from.stop, to.stop, welcome)
+    @ring(to.stop, color_of(flight.breed).opaque())
+  }
+
+  @rings.push(Ring { at: Egg(flight, world.beat(), world.phase).at, radius: 14, color: welcome })
+}
+
+fn Guides.light_arcs_of(edit self, stop: Stop, network: Network) {
+  for arc in network.arcs {
+    if arc.from == stop or arc.to == stop { @arc(arc.from, arc.to, faint) }
+  }
+}
+
 fn Guides.mark_pegs_in_reach(edit self, from: Stop, network: Network) {
   for peg in 0..peg_count {
     if flight_time(from, peg) is none or network.trampolines.has(peg) { continue }
-    @rings.push(Ring { at: place_of(peg) + vec2(0, peg_drop), radius: 7, color: in_reach })
+    @rings.push(Ring { at: place_of(peg) + vec2(0, peg_drop), radius: 7, color: faint })
   }
 }
 

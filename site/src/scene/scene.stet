@@ -3,7 +3,6 @@ import browser
 import gpu
 import graphics { Frame, RenderPass }
 import shading { Camera2d, black }
-import ../hand { Hand }
 import ../world { World }
 import ./arcs
 import ./baskets
@@ -17,9 +16,8 @@ import ./light { Light }
 import ./stage { Stage }
 import ./trampolines
 
-pub fn draw(canvas: HTMLCanvasElement, world: World, hand: Hand, camera: Camera2d) {
+pub fn draw(canvas: HTMLCanvasElement, world: World, guides: Guides, camera: Camera2d) {
   frame = Frame(canvas)
-  guides = Guides(hand, world.relay.network)
   stage = Stage {
     pixel: camera.size.y / F32(frame.height),
     phase: world.phase,

@@ -8,6 +8,7 @@ pub table Command | label: Str       | keys: Str {
   build           | "Build"          | "b"
   move            | "Move"           | "m"
   cut             | "Cut"            | "c"
+  follow | "Follow" | "f"
   feed            | "Feed every hen" | "h"
   pause           | "Pause"          | "p"
   step            | "Step one beat"  | "."
@@ -21,6 +22,7 @@ pub fn run(command: Command) {
     :build => pointer.take_up(:build)
     :move => pointer.take_up(:move)
     :cut => pointer.take_up(:cut)
+    :follow => pointer.take_up(:follow)
     :feed => for breed in Breed.all { game.feed(breed) }
     :pause => game.toggle_pause()
     :step => game.step()

@@ -1,12 +1,14 @@
 // The line above the toolbar, which says what the hand can do, or is about to.
 import ../hand { Hand, Tool }
-import ../rules/canyon { flight_time }
+import ../rules/breed { Breed }
+import ../rules/canyon { basket, flight_time, nest }
 import ../rules/changes { Change }
 import ../rules/network { Network, Refusal }
 
 pub fn hint(hand: Hand, network: Network) -> Text {
   match hand.intent(network) {
-    none => instructions(hand.tool)
+    none if hand.tool == :build and stranded(network) is some(breed) => "{breed.hen} has no route. Drag from her nest, peg by peg, to the {breed.name} basket."
+    none | some(:follow(_)) => instructions(hand.tool)
     some(:feed(breed)) => "Feed {breed.hen}, and she'll lay faster."
     some(:change(change)) => if change.refusal(network) is some(refusal) {
       reason(refusal)
@@ -16,10 +18,15 @@ pub fn hint(hand: Hand, network: Network) -> Text {
   }
 }
 
+fn stranded(network: Network) -> Breed? {
+  Breed.all.first_where(breed => not network.stops_reached_from(nest(breed)).has(basket(breed)))
+}
+
 table instructions(tool: Tool) -> Str {
   :build => "Drag from a hen to a peg, and on from peg to peg to her basket."
   :move  => "Drag a trampoline to a bare peg, and its arcs go with it."
   :cut   => "Tap a trampoline or an arc to take it away."
+  :follow => "Tap an egg to see every bounce that it has booked."
 }
 
 pub table reason(refusal: Refusal) -> Str {

@@ -6,6 +6,7 @@ import widgets/toasts
 import ../game
 import ../hand { Hand, Intent, Tool }
 import ./hints
+import ./ticket
 
 const main_button = 0
 
@@ -19,7 +20,7 @@ pub fn let_go() { @hand = Hand { tool: @hand.tool } }
 pub fn press(event: PointerEvent) {
   if event.button != main_button { return }
   @pointers.press(event)
-  if @pointers.count() == 1 { @hand.grab(place_under(event), game.world.relay.network) } else { let_go() }
+  if @pointers.count() == 1 { @hand.grab(place_under(event), game.network) } else { let_go() }
 }
 
 pub fn move(event: PointerEvent) {
@@ -34,7 +35,7 @@ pub fn move(event: PointerEvent) {
 pub fn lift(event: PointerEvent) {
   is_tap = @pointers.lift(event)
   if is_tap or @hand.held is not none {
-    if @hand.intent(game.world.relay.network) is some(intent) { carry_out(intent) }
+    if @hand.intent(game.network) is some(intent) { carry_out(intent) }
   }
 
   let_go()
@@ -56,6 +57,7 @@ fn place_under(event: PointerEvent) -> Vec2 {
 
 fn carry_out(intent: Intent) {
   match intent {
+    :follow(at) => ticket.follow_egg_at(at)
     :feed(breed) => game.feed(breed)
     :change(change) => game.apply(change) catch refusal {
       toasts.show(hints.reason(refusal), kind: :warning, duration: 3s)
