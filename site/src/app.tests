@@ -13,6 +13,11 @@ import ./world { World }
 
 with test_tabs
 
+const first_hint = "Drag from a hen to a peg, and on from peg to peg to her basket."
+const stranded_hint = "Poppy has no route. Drag from her nest, peg by peg, to the red basket."
+
+// ## Watching
+
 test "there's a blue sky with a sun, a red cliff on each side, and a river between them" {
   set_time_limit(3m)
   tab = open_canyon()
@@ -156,7 +161,7 @@ test "a route that's dragged across an empty canyon carries its hen's eggs" {
   choose_layout(tab, "Empty canyon")
   wait(6s)
   expect count(tab, "In the air") == 0 and count(tab, "Waiting") == 75
-  expect hint(tab) == "Poppy has no route. Drag from her nest, peg by peg, to the red basket."
+  expect hint(tab) == stranded_hint
 
   route: List<Stop> = [nest(:red), peg(0, 2), peg(2, 6), peg(2, 10), basket(:red)]
   for i in 1..route.size {
@@ -171,7 +176,7 @@ test "a route that's dragged across an empty canyon carries its hen's eggs" {
 test "a drag shows its arc and its flight time, and says when it's too long" {
   set_time_limit(3m)
   tab = open_canyon()
-  expect hint(tab) == "Drag from a hen to a peg, and on from peg to peg to her basket."
+  expect hint(tab) == first_hint
   point_to(tab, place_of(peg(0, 4)))
   tab.pointer_down()
   point_to(tab, place_of(peg(0, 9)))
@@ -250,4 +255,36 @@ test "a tapped egg shows its ticket and the rest of its route" {
 
   tab.click("Build")
   expect tab.count(css(".ticket")) == 0
+}
+
+// ## Saving
+
+test "a layout can be undone, and is kept for the next visit" {
+  tab = open_tab("/")
+  choose_layout(tab, "Empty canyon")
+  expect hint(tab) == stranded_hint
+  tab.click("Undo")
+  tab.reload()
+  expect hint(tab) == first_hint
+
+  choose_layout(tab, "Empty canyon")
+  tab.reload()
+  expect hint(tab) == stranded_hint and count(tab, "In the air") == 0
+}
+
+test "a change by hand is kept for the next visit" {
+  set_time_limit(3m)
+  tab = open_canyon()
+  tab.click("Cut")
+  tap(tab, place_of(peg(3, 9)))
+  tap(tab, place_of(peg(1, 10)))
+  tab.reload()
+  expect hint(tab) == stranded_hint
+}
+
+test "a saved canyon that can't be read gives way to the first layout" {
+  tab = open_tab("/")
+  tab.store(:local, "canyon", `{"trampolines": [999], "links": []}`)
+  tab.reload()
+  expect hint(tab) == first_hint
 }

@@ -1,10 +1,12 @@
 // The page's state, and the loop that moves it and draws it.
 import browser
-import extra/gestures
 import gpu
 import graphics
 import shading { vec2 }
+import storage
+import extra/gestures
 import ./camera { Camera }
+import ./rules/blueprint { Blueprint }
 import ./rules/breed { Breed }
 import ./rules/changes { Change }
 import ./rules/layouts { Layout }
@@ -17,7 +19,9 @@ import ./world { World }
 pub var has_gpu: Bool? = none
 var screen: HTMLCanvasElement? = none
 
-pub var world = World()
+live saved = storage.slot("canyon", Layout.braid.blueprint())
+
+pub var world = World(@saved.value)
 pub var camera = Camera()
 
 pub var is_paused = false
@@ -44,8 +48,18 @@ pub fn step() {
 }
 
 pub fn feed(breed: Breed) { @world.feed(breed) }
-pub fn apply(change: Change) { change.apply(edit @world.relay) }
-pub fn build(layout: Layout) { layout.build(edit @world.relay) }
+
+pub fn apply(change: Change) {
+  change.apply(edit @world.relay)
+  save()
+}
+
+pub fn build(blueprint: Blueprint) {
+  blueprint.build(edit @world.relay)
+  save()
+}
+
+fn save() { @saved.set(Blueprint.of_network(@network)) }
 
 // A browser may take its GPU away, as after a long sleep. The world keeps nothing there, so it goes
 // on from where it was once there's a GPU again.

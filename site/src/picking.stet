@@ -55,5 +55,7 @@ fn distance_to_arc(at: Vec2, arc: Arc) -> F32 {
 }
 
 pub fn egg_nearest(at: Vec2, world: World) -> Flight? {
-  world.relay.timetable.flights.min_by(flight => (Egg(flight, world.beat(), world.phase).at - at).length())
+  world.relay.timetable.flights.min_by(
+    flight => (Egg(flight, world.beat(), world.phase).at - at).length()
+  )
 }

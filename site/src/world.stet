@@ -1,4 +1,5 @@
 // Keeps the beat. On each one the eggs land, the hens lay, and every egg that can go is launched.
+import ./rules/blueprint { Blueprint }
 import ./rules/breed { Breed }
 import ./rules/canyon { Stop, peg_count }
 import ./rules/congestion
@@ -28,9 +29,9 @@ pub type World {
 }
 
 // The relay has been running a little while, so that the first picture has a sky full of eggs.
-pub fn World.new() -> World {
+pub fn World.new(blueprint: Blueprint = Layout.braid.blueprint()) -> World {
   var world = World {}
-  Layout.braid.build(edit world.relay)
+  blueprint.build(edit world.relay)
   world.run(80)
   world
 }

@@ -1,4 +1,5 @@
 // The changes that a player can make to the network. Each is made whole or not at all.
+import ./blueprint { Link }
 import ./canyon { Peg, Stop }
 import ./network { Network, Refusal }
 import ./relay { Relay }
@@ -10,8 +11,6 @@ pub type Change =
   | link(from: Stop, to: Stop)
   | cut(from: Stop, to: Stop)
   | move(from: Peg, to: Peg)
-
-pub data Link { from: Stop, to: Stop }
 
 fn Change.new_trampolines(self) -> List<Peg> {
   match self {

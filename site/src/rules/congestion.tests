@@ -3,7 +3,7 @@ import ./layouts { Layout }
 
 fn after_laying(eggs_each_beat: [Breed]) -> Relay {
   var relay = Relay()
-  Layout.bottleneck.build(edit relay)
+  Layout.bottleneck.blueprint().build(edit relay)
   for _ in 0..80 {
     relay.advance()
     for breed in eggs_each_beat { relay.lay(breed) }

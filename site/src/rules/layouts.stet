@@ -1,7 +1,7 @@
 // Ready-made networks to start from.
+import ./blueprint { Blueprint, Link }
 import ./breed { Breed }
 import ./canyon { Cable, Peg, Stop, basket, nest, peg }
-import ./relay { Relay }
 
 pub table Layout | title: Str {
   braid          | "Braid"
@@ -14,23 +14,20 @@ pub table Layout | title: Str {
 // The pegs that lie between a breed's nest and its basket.
 data Route { breed: Breed, via: List<Peg> }
 
-// Takes down whatever was there. The old trampolines stay for the eggs that are in the air.
-pub fn Layout.build(self, edit relay: Relay) {
-  for old_peg in 0..canyon.peg_count { relay.remove(old_peg) }
+pub fn Layout.blueprint(self) -> Blueprint {
+  var blueprint = Blueprint {}
   for route in @routes() {
     var from: Stop = nest(route.breed)
-    for next in route.via {
-      relay.place(next)
-      join(edit relay, from, next)
-      from = next
+    for to in route.via {
+      blueprint.trampolines.push(to)
+      blueprint.links.push(Link { from, to })
+      from = to
     }
 
-    join(edit relay, from, basket(route.breed))
+    blueprint.links.push(Link { from, to: basket(route.breed) })
   }
-}
 
-fn join(edit relay: Relay, from: Stop, to: Stop) {
-  relay.link(from, to) catch _ { panic("a layout's arcs are all different, and within reach") }
+  blueprint
 }
 
 fn Layout.routes(self) -> List<Route> {

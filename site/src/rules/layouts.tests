@@ -1,3 +1,5 @@
+import ./relay { Relay }
+
 fn lay_and_launch(edit relay: Relay) {
   for breed in Breed.all { relay.lay(breed) }
   relay.launch_all()
@@ -8,7 +10,7 @@ test "every layout but the empty one gives each hen a way across" {
   layout = each(Layout.braid, Layout.loom, Layout.juggler, Layout.bottleneck, Layout.empty)
   for breed in Breed.all {
     var relay = Relay()
-    layout.build(edit relay)
+    layout.blueprint().build(edit relay)
     relay.lay(breed)
     expect relay.launch(breed) == (layout != :empty)
   }
@@ -17,7 +19,7 @@ test "every layout but the empty one gives each hen a way across" {
 test "the eggs in the air still arrive when the layout is changed under them" {
   var relay = Relay()
   for layout in Layout.all {
-    layout.build(edit relay)
+    layout.blueprint().build(edit relay)
     for _ in 0..10 { lay_and_launch(edit relay) }
   }
 

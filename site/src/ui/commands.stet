@@ -8,7 +8,7 @@ pub table Command | label: Str       | keys: Str {
   build           | "Build"          | "b"
   move            | "Move"           | "m"
   cut             | "Cut"            | "c"
-  follow | "Follow" | "f"
+  follow          | "Follow"         | "f"
   feed            | "Feed every hen" | "h"
   pause           | "Pause"          | "p"
   step            | "Step one beat"  | "."

@@ -7,7 +7,8 @@ import ../rules/network { Network, Refusal }
 
 pub fn hint(hand: Hand, network: Network) -> Text {
   match hand.intent(network) {
-    none if hand.tool == :build and stranded(network) is some(breed) => "{breed.hen} has no route. Drag from her nest, peg by peg, to the {breed.name} basket."
+    none if hand.tool == :build and stranded(network) is some(breed) =>
+      "{breed.hen} has no route. Drag from her nest, peg by peg, to the {breed.name} basket."
     none | some(:follow(_)) => instructions(hand.tool)
     some(:feed(breed)) => "Feed {breed.hen}, and she'll lay faster."
     some(:change(change)) => if change.refusal(network) is some(refusal) {
@@ -23,9 +24,9 @@ fn stranded(network: Network) -> Breed? {
 }
 
 table instructions(tool: Tool) -> Str {
-  :build => "Drag from a hen to a peg, and on from peg to peg to her basket."
-  :move  => "Drag a trampoline to a bare peg, and its arcs go with it."
-  :cut   => "Tap a trampoline or an arc to take it away."
+  :build  => "Drag from a hen to a peg, and on from peg to peg to her basket."
+  :move   => "Drag a trampoline to a bare peg, and its arcs go with it."
+  :cut    => "Tap a trampoline or an arc to take it away."
   :follow => "Tap an egg to see every bounce that it has booked."
 }
 

@@ -1,7 +1,7 @@
-// Passes the mouse or a finger to the hand, and does what the hand intends. A pinch, the wheel, or a
-// drag that holds nothing moves the camera.
-import extra/gestures
+// Passes the mouse or a finger to the hand, and does what the hand intends. A pinch, the wheel, or
+// a drag that holds nothing moves the camera.
 import shading { Vec2, vec2 }
+import extra/gestures
 import widgets/toasts
 import ../game
 import ../hand { Hand, Intent, Tool }

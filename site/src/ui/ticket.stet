@@ -24,6 +24,7 @@ task follow_the_next {
 
 pub view Ticket() {
   flight = @followed else return
+
   <aside class="ticket ticket-{flight.breed.name}" aria-label="Ticket">
     <h2>"{flight.breed.hen}'s egg"</h2>
     <ol>

@@ -1,6 +1,8 @@
 import icons { Icon }
 import widgets/menus
+import widgets/toasts
 import ../game
+import ../rules/blueprint { Blueprint }
 import ../rules/layouts { Layout }
 import ./commands { Command }
 import ./pointer
@@ -35,13 +37,23 @@ pub view Toolbar() {
   </div>
 }
 
+action switch_to(layout: Layout) {
+  restart if running
+
+  before = Blueprint.of_network(game.network)
+  game.build(layout.blueprint())
+  if await toasts.show_with_button("The layout is now “{layout.title}”.", "Undo") {
+    game.build(before)
+  }
+}
+
 view LayoutMenu() {
   <menus.Menu class="ghost" aria-label="Layouts">
     view label() {
       <Icon name={icons.waypoints}/><span class="wide-only">"Layouts"</span>
     }
     for layout in Layout.all {
-      <menus.MenuItem on.click={game.build(layout)}>{layout.title}</menus.MenuItem>
+      <menus.MenuItem on.click={switch_to(layout)}>{layout.title}</menus.MenuItem>
     }
   </menus.Menu>
 }
