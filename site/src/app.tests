@@ -236,7 +236,7 @@ test "a finger links trampolines, and two fingers zoom without building anything
   }
 }
 
-// ## Following
+// ## Following and listening
 
 test "a tapped egg shows its ticket and the rest of its route" {
   set_time_limit(3m)
@@ -255,6 +255,15 @@ test "a tapped egg shows its ticket and the rest of its route" {
 
   tab.click("Build")
   expect tab.count(css(".ticket")) == 0
+}
+
+test "with the music box on, a ripple spreads from a trampoline that rings" {
+  set_time_limit(3m)
+  tab = open_canyon()
+  tab.click("Music box")
+  while count(tab, "Beat") < 88 { tab.click("Step one beat") }
+  draw(tab)
+  expect color_by(tab, peg(5, 8), -20, 20).g > 180 and color_by(tab, peg(5, 3), -20, 20).g < 150
 }
 
 // ## Saving

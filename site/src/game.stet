@@ -13,6 +13,7 @@ import ./rules/layouts { Layout }
 import ./scene/guides { Guides }
 import ./scene/scene
 import ./ui/pointer
+import ./ui/sound
 import ./ui/ticket
 import ./world { World }
 
@@ -87,9 +88,14 @@ task play {
     last_frame = now
     if not @is_paused { @world.run(seconds * F32(@tempo)) }
     @world.ease_looks(seconds)
-
-    graphics.resize_to_display(canvas)
-    @camera.resize(vec2(F32(canvas.client_width), F32(canvas.client_height)))
-    scene.draw(canvas, @world, Guides(@world, pointer.hand, ticket.followed), @camera.shown())
+    draw(canvas)
   }
+}
+
+fn draw(canvas: HTMLCanvasElement) {
+  graphics.resize_to_display(canvas)
+  @camera.resize(vec2(F32(canvas.client_width), F32(canvas.client_height)))
+  var guides = Guides(@world, pointer.hand, ticket.followed)
+  if sound.is_on { guides.show_tune(@world) }
+  scene.draw(canvas, @world, guides, @camera.shown())
 }

@@ -7,6 +7,7 @@ import ../rules/canyon { Stop, flight_time, longest_flight, peg_count }
 import ../rules/changes { Change }
 import ../rules/flight { Flight }
 import ../rules/network { Network }
+import ../tune
 import ../world { World }
 import ./arcs { Piece, thread }
 import ./cables { peg_drop }
@@ -38,6 +39,17 @@ pub fn Guides.new(world: World, hand: Hand, followed: Flight?) -> Guides {
 
   if hand.intent(network) is some(:change(change)) { guides.show(change, network) }
   guides
+}
+
+// A ripple spreads from each trampoline that's sounding a note.
+pub fn Guides.show_tune(edit self, world: World) {
+  for peg in tune.ringing(world.relay.timetable) {
+    @rings.push(Ring {
+      at: place_of(peg),
+      radius: 28 + world.phase * 16,
+      color: faint.rgb().with_alpha(1 - world.phase),
+    })
+  }
 }
 
 fn Guides.show(edit self, change: Change, network: Network) {

@@ -3,6 +3,7 @@ import widgets/shortcuts
 import ../game
 import ../rules/breed { Breed }
 import ./pointer
+import ./sound
 
 pub table Command | label: Str       | keys: Str {
   build           | "Build"          | "b"
@@ -12,6 +13,7 @@ pub table Command | label: Str       | keys: Str {
   feed            | "Feed every hen" | "h"
   pause           | "Pause"          | "p"
   step            | "Step one beat"  | "."
+  music           | "Music box"      | "s"
 }
 
 pub live all_shortcuts =
@@ -26,5 +28,6 @@ pub fn run(command: Command) {
     :feed => for breed in Breed.all { game.feed(breed) }
     :pause => game.toggle_pause()
     :step => game.step()
+    :music => sound.toggle()
   }
 }

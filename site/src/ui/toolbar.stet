@@ -6,6 +6,7 @@ import ../rules/blueprint { Blueprint }
 import ../rules/layouts { Layout }
 import ./commands { Command }
 import ./pointer
+import ./sound
 
 pub view Toolbar() {
   live tool = pointer.hand.tool
@@ -33,6 +34,7 @@ pub view Toolbar() {
         value={game.tempo}
         on.input={game.set_tempo(value)}
       />
+      <IconButton command={:music} icon={icons.music} aria-pressed={sound.is_on}/>
     </div>
   </div>
 }
