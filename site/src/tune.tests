@@ -14,5 +14,5 @@ test "one full route rings a note for each of its trampolines, over the bass" {
     relay.advance()
   }
 
-  expect heard == [(0, 130.8125), (2, 783.99), (6, 587.33), (8, 130.8125), (10, 440.0)]
+  expect heard == [(0, 130.8125), (3, 783.99), (6, 783.99), (8, 130.8125), (10, 440.0)]
 }

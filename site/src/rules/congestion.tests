@@ -15,11 +15,11 @@ fn after_laying(eggs_each_beat: [Breed]) -> Relay {
 
 test "a route that's full isn't overbooked until eggs have to wait for it" {
   expect overbooked(after_laying([:red])).is_empty()
-  expect overbooked(after_laying([:red, :red])) == Set<Stop>.of([peg(0, 2), peg(2, 6), peg(4, 10)])
+  expect overbooked(after_laying([:red, :red])) == Set<Stop>.of([peg(0, 3), peg(0, 6), peg(4, 10)])
 }
 
 test "where two routes meet, only the trampoline that they share is overbooked" {
-  expect overbooked(after_laying([:red, :violet])) == Set<Stop>.of([peg(2, 6)])
+  expect overbooked(after_laying([:red, :violet])) == Set<Stop>.of([peg(0, 6)])
 }
 
 test "no hop is quicker than the beats that count as settled" {

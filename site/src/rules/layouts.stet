@@ -1,13 +1,14 @@
 // Ready-made networks to start from.
 import ./blueprint { Blueprint, Link }
 import ./breed { Breed }
-import ./canyon { Cable, Peg, Stop, basket, nest, peg }
+import ./canyon { Cable, Peg, Stop, basket, cable_of, nest, peg }
 
 pub table Layout | title: Str {
   braid          | "Braid"
   loom           | "Loom"
   juggler        | "Juggler"
   bottleneck     | "Bottleneck"
+  carousel       | "Carousel"
   empty          | "Empty canyon"
 }
 
@@ -36,6 +37,7 @@ fn Layout.routes(self) -> List<Route> {
     :loom => Breed.all.flat_map(loom_lanes)
     :juggler => Breed.all.map(switchback)
     :bottleneck => Breed.all.map(through_the_middle)
+    :carousel => Breed.all.map(holding_pattern)
     :empty => []
   }
 }
@@ -78,7 +80,23 @@ fn switchback(breed: Breed) -> Route {
   Route { breed, via: out + [peg(b, 7), peg(b, 2), peg(c, 6), peg(d, 10)] }
 }
 
+// By these pegs, every hen is the same number of beats from the middle. One who was farther would
+// always book it first, and shut the others out.
+table approach(breed: Breed) -> Peg {
+  :red    => peg(0, 3)
+  :yellow => peg(2, 2)
+  :green  => peg(3, 2)
+  :blue   => peg(4, 2)
+  :violet => peg(5, 1)
+}
+
 fn through_the_middle(breed: Breed) -> Route {
-  [first, _, _, last] = cables(breed)
-  Route { breed, via: [peg(first, 2), peg(2, 6), peg(last, 10)] }
+  Route { breed, via: [approach(breed), peg(0, 6), peg(cables(breed)[3], 10)] }
+}
+
+// It's the bottleneck again, but with a loop in which eggs can circle until their turn comes.
+fn holding_pattern(breed: Breed) -> Route {
+  cable = cable_of(approach(breed))
+  lap: List<Peg> = [approach(breed), peg(cable, 5), peg(cable, 9), peg(cable, 4), peg(cable, 0)]
+  Route { breed, via: lap + through_the_middle(breed).via }
 }
