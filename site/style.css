@@ -41,11 +41,15 @@ h1 { margin: 0; font: italic 700 1.6rem/1.2 Georgia, "Times New Roman", serif; }
   background: #1c1429e6;
   pointer-events: auto;
 }
-.toolbar button[aria-pressed="true"] { color: #2a1a08; background: #ffc457; }
+.toolbar [role="group"] > button { color: inherit; }
+.toolbar [role="group"] > button[aria-pressed="true"] { color: #2a1a08; background: #ffc457; }
 .toolbar input { width: 5.5rem; margin: 0 0.5rem; }
 
-.hint { margin: 0; font-size: 0.95rem; text-align: center; text-shadow: 0 1px 4px #120c22; }
+.hint { margin: 0; padding: 0 0.7rem; border-radius: 0.7rem; text-align: center; background: #1c142999; }
+dialog, .toast, .floating-panel:not([role="tooltip"]) { background: #231a38; }
 .toasts { --toasts-inset: 4.5rem 1rem auto auto; }
+
+.help .shortcuts { display: grid; grid-template-columns: 1fr 1fr; gap: 0 2rem; }
 
 .ticket {
   position: fixed;
@@ -79,5 +83,6 @@ h1 { margin: 0; font: italic 700 1.6rem/1.2 Georgia, "Times New Roman", serif; }
 
 @media (max-width: 42rem) {
   main > header { justify-content: center; }
+  .scoreboard { gap: 0.5rem; text-align: center; }
   .ticket { top: 6.5rem; }
 }

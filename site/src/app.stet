@@ -5,6 +5,7 @@ import widgets/toasts
 import widgets/tooltips
 import ./game
 import ./ui/commands
+import ./ui/help { Help }
 import ./ui/hints
 import ./ui/pointer
 import ./ui/scoreboard { Scoreboard }
@@ -44,6 +45,7 @@ view Page() {
     if game.has_gpu == false {
       <p class="no-gpu" role="alert">"This page needs a browser with WebGPU."</p>
     }
+    <Help/>
     <toasts.ToastList/>
     <tooltips.Tooltips/>
   </main>

@@ -85,11 +85,14 @@ fn world_on_beat(beat: Int) -> World {
 test "the scoreboard counts the eggs, and each egg is drawn where its booking puts it" {
   set_time_limit(3m)
   tab = open_canyon()
+  wait(3s)
   tab.click("Step one beat")
   draw(tab)
   beat = count(tab, "Beat")
   relay = world_on_beat(beat).relay
   flights = relay.timetable.flights
+  arrivals = count(tab, "Delivered") - world_on_beat(beat - 16).score().delivered
+  expect tab.texts(css(".scoreboard dd"))[3] == (F64(arrivals) / 16.0).to_fixed(1)
   expect count(tab, "In the air") == flights.size
   expect count(tab, "Waiting") == Breed.all.sum(breed => relay.tally(breed).waiting) > 0
   expect count(tab, "Delivered") == Breed.all.sum(breed => relay.tally(breed).delivered) > 0
@@ -150,6 +153,15 @@ test "the relay goes on from where it was when the GPU comes back" {
 
 test "a browser that has no GPU is told so" {
   expect open_tab("/").is_visible("This page needs a browser with WebGPU.")
+}
+
+test "the help gives the rules and the keys" {
+  tab = open_tab("/")
+  tab.press("?")
+  expect tab.is_visible("Nothing can wait in midair")
+    and tab.has_text(css("dialog"), "Step one beat")
+  tab.click("Back to the canyon")
+  expect not tab.is_visible("Nothing can wait in midair")
 }
 
 // ## Building

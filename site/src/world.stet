@@ -9,6 +9,9 @@ import ./rules/relay { Relay }
 
 const beats_per_day = 1440
 
+// The rate of deliveries is an average over this many beats.
+const rate_beats = 16
+
 pub const eggs_per_balloon = 144
 pub const voyage_beats = 300
 
@@ -25,6 +28,7 @@ pub type World {
   pub readonly phase: F32 = 0,
   pub readonly overbooked: Set<Stop> = Set(),
   pub readonly shipments: List<Shipment> = [],
+  recent_arrivals: [Int; rate_beats] = [0; rate_beats],
   pub readonly looks: [Look; peg_count] = [Look {}; peg_count],
 }
 
@@ -40,7 +44,7 @@ pub fn World.beat(self) -> Int { @relay.timetable.beat }
 
 pub fn World.days(self) -> F32 { F32((F64(@beat()) + F64(@phase)) / F64(beats_per_day)) }
 
-pub data Score { beat: Int, waiting: Int, flying: Int, delivered: Int }
+pub data Score { beat: Int, waiting: Int, flying: Int, delivered: Int, rate: F64 }
 
 pub fn World.score(self) -> Score {
   Score {
@@ -48,6 +52,7 @@ pub fn World.score(self) -> Score {
     waiting: Breed.all.sum(breed => @relay.tally(breed).waiting),
     flying: @relay.timetable.flights.size,
     delivered: Breed.all.sum(breed => @relay.tally(breed).delivered),
+    rate: F64(@recent_arrivals.sum()) / F64(rate_beats),
   }
 }
 
@@ -78,8 +83,10 @@ fn World.tick(edit self) {
 
 fn World.land_eggs(edit self) {
   shipped = Breed.all.map(breed => @balloons_filled(breed))
+  flying = @relay.timetable.flights.size
   @relay.advance()
   beat = @beat()
+  @recent_arrivals[beat % rate_beats] = flying - @relay.timetable.flights.size
   for breed in Breed.all {
     if @balloons_filled(breed) > shipped[Int(breed)] { @shipments.push(Shipment { breed, beat }) }
   }

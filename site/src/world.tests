@@ -20,3 +20,15 @@ test "a balloon leaves for each gross of eggs" {
       > 0
   }
 }
+
+test "with every hen fed, the loom delivers 15 eggs a beat and the bottleneck one" {
+  for (layout, rate) in [(Layout.loom, 15.0), (Layout.bottleneck, 1.0)] {
+    var world = World(layout.blueprint())
+    for _ in 0..120 {
+      for breed in Breed.all { world.feed(breed) }
+      world.finish_beat()
+    }
+
+    expect world.score().rate.round() == rate
+  }
+}

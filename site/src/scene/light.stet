@@ -15,8 +15,8 @@ const hours: [Light; _] = [
   light(0x0b1236, 0x5a3f80, 0x2b2758, 0x8886c4, 0.9),
   light(0x060b24, 0x213a6e, 0x172248, 0x6c7cb8, 1.0),
   light(0x2c4284, 0xffab9c, 0x655b96, 0xf0cdd0, 0.2),
-  light(0x2f7fc8, 0xd6ecea, 0x7386b4, 0xfffaf0, 0.0),
-  light(0x2874c4, 0xe6e8d0, 0x7f7fac, 0xffffff, 0.0),
+  light(0x2f7fc8, 0xdfe6d8, 0x7278c0, 0xfffaf0, 0.0),
+  light(0x2874c4, 0xf4dfb4, 0x8670b4, 0xffffff, 0.0),
 ]
 
 pub fn Light.at(days: F32) -> Light {

@@ -2,6 +2,7 @@
 import widgets/shortcuts
 import ../game
 import ../rules/breed { Breed }
+import ./help
 import ./pointer
 import ./sound
 
@@ -14,6 +15,7 @@ pub table Command | label: Str       | keys: Str {
   pause           | "Pause"          | "p"
   step            | "Step one beat"  | "."
   music           | "Music box"      | "s"
+  help            | "How it works"   | "?"
 }
 
 pub live all_shortcuts =
@@ -29,5 +31,6 @@ pub fn run(command: Command) {
     :pause => game.toggle_pause()
     :step => game.step()
     :music => sound.toggle()
+    :help => help.open()
   }
 }

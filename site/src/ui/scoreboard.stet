@@ -1,14 +1,17 @@
 import ../game
 
 pub view Scoreboard() {
+  score = game.score
+
   <dl class="scoreboard">
-    <Count label="Beat" amount={game.score.beat}/>
-    <Count label="Waiting" amount={game.score.waiting}/>
-    <Count label="In the air" amount={game.score.flying}/>
-    <Count label="Delivered" amount={game.score.delivered}/>
+    <Count label="Beat" amount={score.beat.with_commas()}/>
+    <Count label="Waiting" amount={score.waiting.with_commas()}/>
+    <Count label="In the air" amount={score.flying.with_commas()}/>
+    <Count label="Per beat" amount={score.rate.to_fixed(1)}/>
+    <Count label="Delivered" amount={score.delivered.with_commas()}/>
   </dl>
 }
 
-view Count(label: Str, amount: Int) {
-  <div><dt>{label}</dt><dd>{amount.with_commas()}</dd></div>
+view Count(label: Str, amount: Str) {
+  <div><dt>{label}</dt><dd>{amount}</dd></div>
 }

@@ -30,11 +30,12 @@ pub view Toolbar() {
         min="1"
         max="16"
         aria-label="Beats a second"
-        data-tip="{game.tempo.with_noun("beat", "beats")} a second"
+        data-tip="Tempo"
         value={game.tempo}
         on.input={game.set_tempo(value)}
       />
       <IconButton command={:music} icon={icons.music} aria-pressed={sound.is_on}/>
+      <IconButton command={:help} icon={icons.info}/>
     </div>
   </div>
 }
@@ -61,8 +62,13 @@ view LayoutMenu() {
 }
 
 view ToolButton(command: Command, icon: icons.Drawing, is_chosen: Bool) {
-  <button class="ghost" aria-pressed={is_chosen} on.click={commands.run(command)}>
-    <Icon name={icon}/>{command.label}
+  <button
+    class="ghost"
+    aria-label={command.label}
+    aria-pressed={is_chosen}
+    on.click={commands.run(command)}
+  >
+    <Icon name={icon}/><span class="wide-only">{command.label}</span>
   </button>
 }
 
