@@ -6,6 +6,7 @@ import ./looking {
 }
 import ./rules/breed { Breed }
 import ./rules/canyon { Stop, basket, nest, peg }
+import ./scene/baskets { balloons }
 import ./scene/curve { Curve }
 import ./scene/eggs { Egg }
 import ./scene/stage { place_of }
@@ -76,6 +77,18 @@ test "each hen has a basket and a balloon of her color, and her waiting eggs pil
   expect not is_color_of(:red, color_by(tab, nest(:red), -42, -11))
 }
 
+test "a tapped hen is fed, and lays faster" {
+  set_time_limit(3m)
+  tab = open_canyon()
+  hen = place_of(nest(:red)) - vec2(100, 0)
+  point_to(tab, hen)
+  expect hint(tab) == "Feed Poppy, and she'll lay faster."
+  tap(tab, hen)
+  wait(3s)
+  draw(tab)
+  expect is_color_of(:red, color_by(tab, nest(:red), -42, 4))
+}
+
 fn world_on_beat(beat: Int) -> World {
   var world = World()
   while world.beat() < beat { world.finish_beat() }
@@ -107,6 +120,22 @@ test "the scoreboard counts the eggs, and each egg is drawn where its booking pu
   }
 
   expect seen.size == 5
+}
+
+test "a minute on, it's night, and full balloons are drifting away" {
+  set_time_limit(3m)
+  tab = open_canyon()
+  tab.type("Beats a second", "16")
+  wait(24s)
+  tab.click("Step one beat")
+  draw(tab)
+  expect brightness(color(tab, vec2(60, 30))) < 200
+  aloft =
+    balloons(world_on_beat(count(tab, "Beat"))).filter(it => it.at.y < 300 and it.opacity > 0.8)
+  expect not aloft.is_empty()
+  for balloon in aloft {
+    expect brightness(color(tab, balloon.at - vec2(0, 45 * balloon.size))) > 330
+  }
 }
 
 test "the beat follows the tempo, and can be paused and stepped" {

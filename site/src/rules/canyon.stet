@@ -36,7 +36,8 @@ pub fn owner(stop: Stop) -> Breed? {
 // ## Where things are
 
 // x runs from the hens to the baskets, and y runs down.
-pub data Point { x: Int, y: Int }
+pub data Point { x: Coordinate, y: Coordinate }
+pub type Coordinate = Int where 0 <= it <= width
 
 // Each rim steps down into the canyon in ledges, one for each breed.
 pub const top_ledge = Point { x: 140, y: 300 }
@@ -89,6 +90,8 @@ pub type FlightTime = Int where 1 <= it <= longest_flight
 
 // It's none if the stops are out of each other's reach.
 pub fn flight_time(from: Stop, to: Stop) -> FlightTime? {
+  claim never panics
+
   (a, b) = (position(from), position(to))
   time_to_cover((a.x - b.x) * (a.x - b.x) + (a.y - b.y) * (a.y - b.y))
 }
