@@ -33,8 +33,5 @@ pub proof fn arrives_last(flight: Flight, from: Size) {
   require flight.is_complete()
   claim every i in from..flight.chain.size - 1 { flight.chain[i].beat < flight.arrival() }
 
-  if from < flight.chain.size - 1 {
-    arrives_last(flight, from + 1)
-    prove is_on_time(flight.chain[from], flight.chain[from + 1])
-  }
+  if from < flight.chain.size - 1 { arrives_last(flight, from + 1) }
 }

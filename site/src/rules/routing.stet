@@ -36,12 +36,12 @@ pub fn earliest_flight(breed: Breed, network: Network, timetable: Timetable) -> 
   useful = network.stops_leading_to(basket(breed))
   arcs = network.arcs.filter(arc => useful.has(arc.to))
 
+  // Once there are more blank rows than any hop could cross, the egg has nowhere left to go.
   var rows: List<Row> = [first_row(breed)], last_marked = 0
   while not rows[rows.size - 1][basket(breed)] and rows.size <= last_marked + longest_flight {
-    invariant is_search(rows, breed, arcs, timetable)
-    invariant 0 <= last_marked < rows.size
+    // The rows mark just the stops that the egg could reach, and only the last may have the basket.
+    invariant is_search(rows, breed, arcs, timetable) and is_blank_after(rows, last_marked)
     invariant every n in 0..rows.size - 1 { not rows[n][basket(breed)] }
-    invariant is_blank_after(rows, last_marked)
 
     row = next_row(rows, arcs, timetable)
     if row.has(true) { last_marked = rows.size }
@@ -75,11 +75,7 @@ fn next_row(rows: [Row], arcs: [Arc], timetable: Timetable) -> Row {
 
   beat = timetable.beat + rows.size
   var row = [false; stop_count]
-  for done, arc in arcs {
-    invariant every stop: Stop {
-      row[stop] == can_land(stop, rows.size, rows, arcs[..done], timetable)
-    }
-
+  for arc in arcs {
     if can_fly(arc, rows.size, rows) and timetable.is_free(Landing { stop: arc.to, beat }) {
       row[arc.to] = true
     }

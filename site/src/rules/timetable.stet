@@ -40,6 +40,15 @@ pub fn Timetable.book(edit self, take flight: Flight) {
     if is_peg(landing.stop) { @booked.add(landing) }
   }
 
+  // The new egg adds one to each of its own landings, which had none.
+  prove every landing: Landing {
+    @booked.has(landing) == (old @booked.has(landing) or flight.bounces_at(landing))
+  }
+
+  prove every landing: Landing {
+    not (old @booked.has(landing) and flight.bounces_at(landing))
+  }
+
   @flights.push(flight)
 }
 
@@ -80,7 +89,6 @@ proof fn arrivals_free_nothing(flights: [Flight], now: Int, landing: Landing) {
 
   if flights.last() is some(last) {
     arrives_last(last, 0)
-    prove if last.arrival() == now { not last.bounces_at(landing) }
     arrivals_free_nothing(flights[..flights.size - 1], now, landing)
   }
 }
@@ -90,9 +98,4 @@ pub proof fn no_two_eggs_meet(timetable: Timetable, first: Size, second: Size, l
   require first < second < timetable.flights.size and landing.beat >= timetable.beat
   claim not (timetable.flights[first].bounces_at(landing)
     and timetable.flights[second].bounces_at(landing))
-
-  (before, after) = (timetable.flights[..second], timetable.flights[second..])
-  prove eggs_at(timetable.flights, landing) == eggs_at(before, landing) + eggs_at(after, landing)
-  prove if before[first].bounces_at(landing) { eggs_at(before, landing) >= 1 }
-  prove if after[0].bounces_at(landing) { eggs_at(after, landing) >= 1 }
 }

@@ -63,8 +63,6 @@ proof fn uses_no_dead_end(
     uses_no_dead_end(flight, network, useful, arcs, from + 1)
     (here, next) = (flight.chain[from], flight.chain[from + 1])
     prove network.is_linked(here.stop, next.stop) and is_on_time(here, next)
-    prove any arc in network.arcs { joins(arc, here, next) }
-    prove any arc in arcs { joins(arc, here, next) }
   }
 }
 
@@ -94,8 +92,5 @@ proof fn marks_every_landing(
 
   if i > 0 {
     marks_every_landing(flight, rows, last_marked, arcs, timetable, i - 1)
-    prove any arc in arcs { joins(arc, flight.chain[i - 1], flight.chain[i]) }
-    prove timetable.is_free(flight.chain[i])
-    prove if n < rows.size { can_land(flight.chain[i].stop, n, rows, arcs, timetable) }
   }
 }
