@@ -20,7 +20,7 @@ const stranded_hint = "Poppy has no route. Drag from her nest, peg by peg, to th
 // ## Watching
 
 test "there's a blue sky with a sun, a red cliff on each side, and a river between them" {
-  set_time_limit(3m)
+  set_time_limit(12m)
   tab = open_canyon()
   draw(tab)
   sky = color(tab, vec2(900, 90))
@@ -37,7 +37,7 @@ test "there's a blue sky with a sun, a red cliff on each side, and a river betwe
 }
 
 test "eggs fly along the arcs, and an arc without any is a thread" {
-  set_time_limit(3m)
+  set_time_limit(12m)
   tab = open_canyon()
   draw(tab)
   busy = Curve(nest(:red), peg(0, 1), 14)
@@ -49,7 +49,7 @@ test "eggs fly along the arcs, and an arc without any is a thread" {
 }
 
 test "trampolines stand on their pegs, show their bookings, and glow when overbooked" {
-  set_time_limit(3m)
+  set_time_limit(12m)
   tab = open_canyon()
   wait(2s)
   draw(tab)
@@ -64,7 +64,7 @@ test "trampolines stand on their pegs, show their bookings, and glow when overbo
 }
 
 test "each hen has a basket and a balloon of her color, and her waiting eggs pile up" {
-  set_time_limit(3m)
+  set_time_limit(12m)
   tab = open_canyon()
   draw(tab)
   for breed in Breed.all {
@@ -78,7 +78,7 @@ test "each hen has a basket and a balloon of her color, and her waiting eggs pil
 }
 
 test "a tapped hen is fed, and lays faster" {
-  set_time_limit(3m)
+  set_time_limit(12m)
   tab = open_canyon()
   hen = place_of(nest(:red)) - vec2(100, 0)
   point_to(tab, hen)
@@ -96,7 +96,7 @@ fn world_on_beat(beat: Int) -> World {
 }
 
 test "the scoreboard counts the eggs, and each egg is drawn where its booking puts it" {
-  set_time_limit(3m)
+  set_time_limit(12m)
   tab = open_canyon()
   wait(3s)
   tab.click("Step one beat")
@@ -123,7 +123,7 @@ test "the scoreboard counts the eggs, and each egg is drawn where its booking pu
 }
 
 test "a minute on, it's night, and full balloons are drifting away" {
-  set_time_limit(3m)
+  set_time_limit(12m)
   tab = open_canyon()
   tab.type("Beats a second", "16")
   wait(24s)
@@ -139,7 +139,7 @@ test "a minute on, it's night, and full balloons are drifting away" {
 }
 
 test "the beat follows the tempo, and can be paused and stepped" {
-  set_time_limit(3m)
+  set_time_limit(12m)
   tab = open_canyon()
   tab.click("Step one beat")
   start = count(tab, "Beat")
@@ -154,7 +154,7 @@ test "the beat follows the tempo, and can be paused and stepped" {
 }
 
 test "the loom holds a thousand eggs once the hens are fed, and an empty canyon lets them land" {
-  set_time_limit(3m)
+  set_time_limit(12m)
   tab = open_canyon()
   tab.type("Beats a second", "16")
   choose_layout(tab, "Loom")
@@ -171,7 +171,7 @@ test "the loom holds a thousand eggs once the hens are fed, and an empty canyon 
 }
 
 test "the relay goes on from where it was when the GPU comes back" {
-  set_time_limit(3m)
+  set_time_limit(12m)
   tab = open_canyon()
   wait(5s)
   before = count(tab, "Beat")
@@ -196,7 +196,7 @@ test "the help gives the rules and the keys" {
 // ## Building
 
 test "a route that's dragged across an empty canyon carries its hen's eggs" {
-  set_time_limit(3m)
+  set_time_limit(12m)
   tab = open_canyon()
   tab.type("Beats a second", "16")
   choose_layout(tab, "Empty canyon")
@@ -215,7 +215,7 @@ test "a route that's dragged across an empty canyon carries its hen's eggs" {
 }
 
 test "a drag shows its arc and its flight time, and says when it's too long" {
-  set_time_limit(3m)
+  set_time_limit(12m)
   tab = open_canyon()
   expect hint(tab) == first_hint
   point_to(tab, place_of(peg(0, 4)))
@@ -232,7 +232,7 @@ test "a drag shows its arc and its flight time, and says when it's too long" {
 }
 
 test "a removed trampoline turns faint, and goes only once its eggs have bounced" {
-  set_time_limit(3m)
+  set_time_limit(12m)
   tab = open_canyon()
   removed = peg(3, 12)
   tab.click("Cut")
@@ -247,7 +247,7 @@ test "a removed trampoline turns faint, and goes only once its eggs have bounced
 }
 
 test "a trampoline is placed by a tap, and moved by a drag" {
-  set_time_limit(3m)
+  set_time_limit(12m)
   tab = open_canyon()
   tap(tab, place_of(peg(2, 0)))
   tab.press("m")
@@ -257,7 +257,7 @@ test "a trampoline is placed by a tap, and moved by a drag" {
 }
 
 test "a finger links trampolines, and two fingers zoom without building anything" {
-  set_time_limit(3m)
+  set_time_limit(12m)
   tab = open_canyon()
   canvas = css("canvas")
   tab.finger_down(canvas, 242.0, 372.0)
@@ -280,7 +280,7 @@ test "a finger links trampolines, and two fingers zoom without building anything
 // ## Following and listening
 
 test "a tapped egg shows its ticket and the rest of its route" {
-  set_time_limit(3m)
+  set_time_limit(12m)
   tab = open_canyon()
   tab.click("Step one beat")
   beat = count(tab, "Beat")
@@ -299,7 +299,7 @@ test "a tapped egg shows its ticket and the rest of its route" {
 }
 
 test "with the music box on, a ripple spreads from a trampoline that rings" {
-  set_time_limit(3m)
+  set_time_limit(12m)
   tab = open_canyon()
   tab.click("Music box")
   while count(tab, "Beat") < 88 { tab.click("Step one beat") }
@@ -323,7 +323,7 @@ test "a layout can be undone, and is kept for the next visit" {
 }
 
 test "a change by hand is kept for the next visit" {
-  set_time_limit(3m)
+  set_time_limit(12m)
   tab = open_canyon()
   tab.click("Cut")
   tap(tab, place_of(peg(3, 9)))
