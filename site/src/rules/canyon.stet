@@ -88,9 +88,25 @@ pub const longest_flight = rise_beats + reach / stride
 
 pub type FlightTime = Int where 1 <= it <= longest_flight
 
+// Lengths are compared by their squares, which are whole numbers.
+pub spec fn squared_distance(from: Stop, to: Stop) -> Int {
+  square(position(to).x - position(from).x) + square(position(to).y - position(from).y)
+}
+
+spec fn square(n: Int) -> Int { n * n }
+
 // It's none if the stops are out of each other's reach.
 pub fn flight_time(from: Stop, to: Stop) -> FlightTime? {
   claim never panics
+
+  // The numbers are written out, as README.md gives them, so a slip in a constant is caught too.
+  claim (result is none) == (squared_distance(from, to) > square(450))
+  claim if result is some(beats) {
+    strides = beats - 5
+    strides >= 0
+      and squared_distance(from, to) <= square(strides * 30)
+      and (strides == 0 or squared_distance(from, to) > square((strides - 1) * 30))
+  }
 
   (a, b) = (position(from), position(to))
   time_to_cover((a.x - b.x) * (a.x - b.x) + (a.y - b.y) * (a.y - b.y))
@@ -102,4 +118,12 @@ fn time_to_cover(length_squared: Int) -> FlightTime? {
   }
 
   none
+}
+
+// So two arcs of one length take the same time, wherever they are and whichever way they run.
+pub proof fn longer_is_never_quicker(a: Stop, b: Stop, c: Stop, d: Stop) {
+  require squared_distance(a, b) <= squared_distance(c, d)
+  claim if flight_time(c, d) is some(longer) {
+    flight_time(a, b) is some(shorter) and shorter <= longer
+  }
 }

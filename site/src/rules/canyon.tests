@@ -12,6 +12,18 @@ test "a flight is timed by both the width and the drop between its stops" {
   expect flight_time(peg(3, 8), peg(0, 6)) == 14
 }
 
+test "every pair of stops is timed as a tape measure would have it" {
+  for from in 0..stop_count {
+    for to in 0..stop_count {
+      (across, down) = (position(to).x - position(from).x, position(to).y - position(from).y)
+      length = F64(across.pow(2) + down.pow(2)).sqrt()
+      beats = if length <= 450.0 { some(5.0 + (length / 30.0).ceil()) } else { none }
+      expect flight_time(from, to).map(it => F64(it)) == beats
+      if from != to and flight_time(from, to) is some(time) { expect 8 <= time <= 20 }
+    }
+  }
+}
+
 test "each breed has its nest on the left and its basket on the right" {
   for breed in Breed.all {
     expect is_nest(nest(breed)) and is_basket(basket(breed))
