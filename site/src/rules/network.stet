@@ -13,15 +13,30 @@ pub type Network { pub readonly trampolines: Set<Stop> = Set(), pub readonly arc
   claim every arc in @arcs { is_basket(arc.to) or @trampolines.has(arc.to) }
   // An arc's length sets its flight time.
   claim every arc in @arcs { flight_time(arc.from, arc.to) == arc.beats }
+  // No arc comes straight back to its start, and none is there twice.
+  claim every arc in @arcs { arc.from != arc.to }
+  claim @arcs.all_distinct(arc => (arc.from, arc.to))
 
 pub fn Network.new() -> Network { Network {} }
 
-pub fn Network.place(edit self, peg: Peg) { @trampolines.add(peg) }
+pub fn Network.place(edit self, peg: Peg) {
+  claim every stop: Stop {
+    @trampolines.has(stop) == (stop == peg or old @trampolines.has(stop))
+  }
+
+  claim identical(@arcs, old @arcs)
+
+  @trampolines.add(peg)
+}
 
 // Its arcs go with it.
 pub fn Network.remove(edit self, peg: Peg) {
   claim every stop: Stop {
     @trampolines.has(stop) == (stop != peg and old @trampolines.has(stop))
+  }
+
+  claim every from: Stop, to: Stop {
+    @is_linked(from, to) == (old @is_linked(from, to) and from != peg and to != peg)
   }
 
   @arcs.retain(arc => arc.from != peg and arc.to != peg)
@@ -31,6 +46,10 @@ pub fn Network.remove(edit self, peg: Peg) {
 pub fn Network.link(edit self, from: Stop, to: Stop) {
   claim identical(@trampolines, old @trampolines)
   claim if fails { identical(self, old self) } else { @is_linked(from, to) }
+  claim succeeds == (@can_carry(from, to) and not old @is_linked(from, to))
+  claim every a: Stop, b: Stop {
+    if a != from or b != to { @is_linked(a, b) == old @is_linked(a, b) }
+  }
 
   if not is_nest(from) and not @trampolines.has(from) { fail Refusal.bad_start }
   if not is_basket(to) and not @trampolines.has(to) { fail Refusal.bad_end }
@@ -40,7 +59,20 @@ pub fn Network.link(edit self, from: Stop, to: Stop) {
   @arcs.push(Arc { from, to, beats })
 }
 
+// An egg could leave the one stop, reach the other, and land there.
+pub spec fn Network.can_carry(self, from: Stop, to: Stop) -> Bool {
+  (is_nest(from) or @trampolines.has(from))
+    and (is_basket(to) or @trampolines.has(to))
+    and from != to
+    and flight_time(from, to) is not none
+}
+
 pub fn Network.cut(edit self, from: Stop, to: Stop) {
+  claim identical(@trampolines, old @trampolines)
+  claim every a: Stop, b: Stop {
+    @is_linked(a, b) == (old @is_linked(a, b) and not (a == from and b == to))
+  }
+
   @arcs.retain(arc => arc.from != from or arc.to != to)
 }
 
