@@ -33,6 +33,33 @@ pub type Relay {
     tally.laid == tally.waiting + count_of(breed, @timetable.flights) + tally.delivered
   }
   claim every tally in @tallies { 0 <= tally.waiting <= nest_capacity }
+  // These cover any method that's added later, too.
+  claim every method { @carries_on_from(old self) }
+  // An egg leaves its nest only by being launched.
+  claim every method except [launch, launch_all] {
+    every breed: Breed { @tally(breed).waiting >= old @tally(breed).waiting }
+  }
+  claim every method except [lay] {
+    every breed: Breed { @tally(breed).laid == old @tally(breed).laid }
+  }
+  claim every method except [advance] {
+    every breed: Breed { @tally(breed).delivered == old @tally(breed).delivered }
+  }
+  claim every method except [launch, launch_all, advance] { identical(@timetable, old @timetable) }
+  claim every method except [place, remove, link, cut] { identical(@network, old @network) }
+
+// Time hasn't gone back, each egg that was in the air is on the same flight unless that has ended,
+// and no egg that was laid or delivered has been forgotten.
+pub spec fn Relay.carries_on_from(self, earlier: Relay) -> Bool {
+  @timetable.beat >= earlier.timetable.beat
+    and every flight in earlier.timetable.flights {
+      @timetable.flights.has(flight) or flight.arrival() <= @timetable.beat
+    }
+    and every breed: Breed {
+      @tally(breed).laid >= earlier.tally(breed).laid
+        and @tally(breed).delivered >= earlier.tally(breed).delivered
+    }
+}
 
 fn count_of(breed: Breed, flights: [Flight]) -> Int {
   flights.count(flight => flight.breed == breed)
@@ -91,6 +118,8 @@ pub fn Relay.cut(edit self, from: Stop, to: Stop) {
 
 pub fn Relay.lay(edit self, breed: Breed) {
   claim identical(@timetable, old @timetable)
+  claim @tally(breed).waiting == min(old @tally(breed).waiting + 1, nest_capacity)
+  claim every other: Breed { other == breed or @tally(other) == old @tally(other) }
 
   edit tally = @tallies[Int(breed)]
   if tally.waiting == nest_capacity { return }
@@ -103,7 +132,11 @@ pub fn Relay.launch(edit self, breed: Breed) -> Bool {
   spec before = old @timetable
   claim identical(@network, old @network) and @timetable.beat == before.beat
   claim every landing in before.booked { @timetable.booked.has(landing) }
-  claim every other: Breed { @tally(other).waiting <= old @tally(other).waiting }
+  claim every other: Breed {
+    gone = if result and other == breed { 1 } else { 0 }
+    @tally(other).waiting == old @tally(other).waiting - gone
+  }
+
   claim if not result { identical(self, old self) }
   claim if result {
     @timetable.flights.last() is some(booked)
@@ -155,6 +188,10 @@ pub fn Relay.advance(edit self) {
     @timetable.flights,
     (old @timetable).flights.filter(flight => flight.arrival() != @timetable.beat),
   )
+  claim every breed: Breed {
+    due = (old @timetable).flights.filter(flight => flight.arrival() == @timetable.beat)
+    @tally(breed).delivered == old @tally(breed).delivered + count_of(breed, due)
+  }
 
   arrived = @timetable.advance()
   for i in 0..breed_count { @tallies[i].delivered += count_of(Breed.all[i], arrived) }
