@@ -35,3 +35,10 @@ pub proof fn arrives_last(flight: Flight, from: Size) {
 
   if from < flight.chain.size - 1 { arrives_last(flight, from + 1) }
 }
+
+pub proof fn departs_first(flight: Flight, to: Size) {
+  require flight.is_complete() and to < flight.chain.size
+  claim every i in 0..to + 1 { flight.chain[i].beat >= flight.departure() }
+
+  if to > 0 { departs_first(flight, to - 1) }
+}

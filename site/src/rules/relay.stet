@@ -4,7 +4,7 @@ import ./breed { Breed, breed_count }
 import ./canyon { Peg, Stop }
 import ./flight { Flight, Landing }
 import ./network { Network }
-import ./routing { earliest_flight, is_available }
+import ./routing { earliest_flight, fits_around, fits_if_available, is_available, is_earliest }
 import ./timetable { Timetable, eggs_at }
 
 // A hen stops laying while her nest is full.
@@ -154,6 +154,18 @@ pub fn Relay.launch(edit self, breed: Breed) -> Bool {
     }
   }
 
+  // launch_all needs that in terms of the flights.
+  claim if result {
+    is_earliest(@timetable.flights[before.flights.size], before.flights, @network, before.beat)
+  }
+
+  prove every rival: Flight {
+    is_available(rival, @network, before)
+      == fits_around(rival, before.flights, @network, before.beat)
+  } by {
+    fits_if_available(rival, @network, before)
+  }
+
   if @tally(breed).waiting == 0 { return false }
   flight = earliest_flight(breed, @network, @timetable) else return false
   @timetable.book(flight)
@@ -161,15 +173,34 @@ pub fn Relay.launch(edit self, breed: Breed) -> Bool {
   true
 }
 
+// Each flight after the first `kept` left on this beat, and was the earliest when its turn came.
+pub spec fn Relay.has_launched_earliest(self, kept: Size) -> Bool {
+  flights = @timetable.flights
+  every i in kept..flights.size {
+    is_earliest(flights[i], flights[..i], @network, @timetable.beat)
+  }
+}
+
 // Launches every egg that can go on this beat. The hens take turns, and a different one is first on
 // each beat.
 pub fn Relay.launch_all(edit self) {
+  spec kept = (old @timetable).flights
+  claim @timetable.beat == old @timetable.beat and kept.is_prefix_of(@timetable.flights)
+  claim @has_launched_earliest(kept.size)
+
+  // Each egg that has left its nest is on one of the new flights.
+  claim every breed: Breed {
+    launched = count_of(breed, @timetable.flights) - count_of(breed, kept)
+    @tally(breed).waiting == old @tally(breed).waiting - launched
+  }
+
   claim every flight: Flight {
     if @tally(flight.breed).waiting > 0 { not is_available(flight, @network, @timetable) }
   }
 
   var queue = Breed.all.sorted_by(breed => (Int(breed) - @timetable.beat).floor_mod(breed_count))
   while not queue.is_empty() {
+    invariant kept.is_prefix_of(@timetable.flights) and @has_launched_earliest(kept.size)
     invariant every flight: Flight {
       if @tally(flight.breed).waiting > 0 and is_available(flight, @network, @timetable) {
         queue.has(flight.breed)

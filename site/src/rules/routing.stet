@@ -2,9 +2,9 @@
 // every stop that the egg could be at, until one of them is the basket.
 import ./breed { Breed }
 import ./canyon { Stop, basket, flight_time, is_peg, longest_flight, nest, stop_count }
-import ./flight { Flight, Landing, is_on_time }
+import ./flight { Flight, Landing, departs_first, is_on_time }
 import ./network { Arc, Network }
-import ./timetable { Timetable }
+import ./timetable { Timetable, eggs_at }
 
 part proofs/routing
 
@@ -16,6 +16,32 @@ pub spec fn is_available(flight: Flight, network: Network, timetable: Timetable)
     and flight.departure() == timetable.beat
     and every i in 1..chain.size { network.is_linked(chain[i - 1].stop, chain[i].stop) }
     and every landing in chain { timetable.is_free(landing) }
+}
+
+// This says the same by the other eggs' flights, and not by their bookings. So it can still be
+// asked of a launch once later ones have been booked.
+pub spec fn fits_around(flight: Flight, others: [Flight], network: Network, beat: Int) -> Bool {
+  chain = flight.chain
+  flight.is_complete()
+    and flight.departure() == beat
+    and every i in 1..chain.size { network.is_linked(chain[i - 1].stop, chain[i].stop) }
+    and every landing in chain { eggs_at(others, landing) == 0 }
+}
+
+pub proof fn fits_if_available(flight: Flight, network: Network, timetable: Timetable) {
+  claim is_available(flight, network, timetable)
+    == fits_around(flight, timetable.flights, network, timetable.beat)
+
+  if flight.is_complete() { departs_first(flight, flight.chain.size - 1) }
+}
+
+// The flight fits around those that were booked before it, and none that does would arrive sooner.
+pub spec fn is_earliest(flight: Flight, others: [Flight], network: Network, beat: Int) -> Bool {
+  fits_around(flight, others, network, beat) and every rival: Flight {
+    if rival.breed == flight.breed and fits_around(rival, others, network, beat) {
+      flight.arrival() <= rival.arrival()
+    }
+  }
 }
 
 // Row n of a search marks the stops that the egg could land on n beats from now.
