@@ -1,6 +1,6 @@
 // The changes that a player can make to the network. Each is made whole or not at all.
 import ./blueprint { Link }
-import ./canyon { Peg, Stop }
+import ./canyon { Peg, Stop, flight_time, is_basket, is_nest }
 import ./network { Network, Refusal }
 import ./relay { Relay }
 
@@ -13,6 +13,8 @@ pub type Change =
   | move(from: Peg, to: Peg)
 
 fn Change.new_trampolines(self) -> List<Peg> {
+  claim every peg: Peg { result.has(peg) == @adds_trampoline(peg) }
+
   match self {
     :place(peg) | :move(_, peg) => [peg]
     :link(from, to) => [from, to].filter_map(stop => Peg.of(stop))
@@ -21,6 +23,9 @@ fn Change.new_trampolines(self) -> List<Peg> {
 }
 
 pub fn Change.new_links(self, network: Network) -> List<Link> {
+  claim if @is_allowed(network) { result.all_distinct(link => link) }
+  claim every link: Link { result.has(link) == @adds_arc(link.from, link.to, network) }
+
   match self {
     :link(from, to) => [Link { from, to }]
     :move(from, to) => network.arcs.filter_map(arc => {
@@ -33,9 +38,20 @@ pub fn Change.new_links(self, network: Network) -> List<Link> {
 
 // Tries the change on a copy of the network.
 pub fn Change.refusal(self, network: Network) -> Refusal? {
+  claim (result is none) == @is_allowed(network)
+
   var trial = copy network
-  for peg in @new_trampolines() { trial.place(peg) }
-  for link in @new_links(network) {
+  (pegs, links) = (@new_trampolines(), @new_links(network))
+  for at, peg in pegs {
+    invariant is_extended(trial, network, pegs[..at], [])
+
+    trial.place(peg)
+  }
+
+  for at, link in links {
+    invariant is_extended(trial, network, pegs, links[..at])
+    invariant every done in links[..at] { not network.is_linked(done.from, done.to) }
+
     trial.link(link.from, link.to) catch refusal { return refusal }
   }
 
@@ -43,12 +59,102 @@ pub fn Change.refusal(self, network: Network) -> Refusal? {
 }
 
 pub fn Change.apply(self, edit relay: Relay) {
+  spec before = old relay.network
+  claim relay.has_same_eggs_as(old relay)
+  claim succeeds == @is_allowed(before)
+  claim if fails { identical(relay, old relay) } else { @turns(before, relay.network) }
+
   if @refusal(relay.network) is some(refusal) { fail refusal }
-  for peg in @new_trampolines() { relay.place(peg) }
-  for link in @new_links(relay.network) { relay.link(link.from, link.to) }
+  (pegs, links) = (@new_trampolines(), @new_links(relay.network))
+  for at, peg in pegs {
+    invariant is_extended(relay.network, before, pegs[..at], [])
+
+    relay.place(peg)
+  }
+
+  for at, link in links {
+    invariant is_extended(relay.network, before, pegs, links[..at])
+
+    relay.link(link.from, link.to)
+  }
+
+  spec extended = relay.network
+  prove every a: Stop, b: Stop {
+    extended.is_linked(a, b) == (before.is_linked(a, b) or @adds_arc(a, b, before))
+  }
+
   match self {
     :remove(peg) | :move(peg, _) => relay.remove(peg)
     :cut(from, to) => relay.cut(from, to)
     :place(_) | :link(_, _) => {}
   }
+
+  prove every a: Stop, b: Stop {
+    relay.network.is_linked(a, b) == (extended.is_linked(a, b) and not @takes_arc(a, b))
+  }
+}
+
+// The network is the one before, with these trampolines and arcs added.
+spec fn is_extended(network: Network, before: Network, pegs: [Peg], links: [Link]) -> Bool {
+  every peg: Peg {
+    network.trampolines.has(peg) == (before.trampolines.has(peg) or pegs.has(peg))
+  }
+    and every from: Stop, to: Stop {
+      network.is_linked(from, to) == (before.is_linked(from, to) or links.has(Link { from, to }))
+    }
+}
+
+// ## What each change should do
+
+// A change is refused only for the sake of an arc that it would add.
+pub spec fn Change.is_allowed(self, network: Network) -> Bool {
+  every from: Stop, to: Stop {
+    if @adds_arc(from, to, network) {
+      not is_basket(from)
+        and not is_nest(to)
+        and from != to
+        and flight_time(from, to) is not none
+        and not network.is_linked(from, to)
+    }
+  }
+}
+
+// The two networks differ by this change, and by nothing else.
+pub spec fn Change.turns(self, before: Network, after: Network) -> Bool {
+  every stop: Stop {
+    after.trampolines.has(stop)
+      == ((before.trampolines.has(stop) or @adds_trampoline(stop)) and not @takes_trampoline(stop))
+  }
+    and every a: Stop, b: Stop {
+      after.is_linked(a, b)
+        == ((before.is_linked(a, b) or @adds_arc(a, b, before)) and not @takes_arc(a, b))
+    }
+}
+
+spec fn Change.adds_trampoline(self, stop: Stop) -> Bool {
+  match self {
+    :place(peg) | :move(_, peg) => stop == peg
+    :link(from, to) => canyon.is_peg(stop) and (stop == from or stop == to)
+    :remove(_) | :cut(_, _) => false
+  }
+}
+
+spec fn Change.takes_trampoline(self, stop: Stop) -> Bool {
+  match self {
+    :remove(peg) | :move(peg, _) => stop == peg
+    :place(_) | :link(_, _) | :cut(_, _) => false
+  }
+}
+
+spec fn Change.adds_arc(self, a: Stop, b: Stop, network: Network) -> Bool {
+  match self {
+    :link(from, to) => a == from and b == to
+    :move(from, to) =>
+      (a == to and network.is_linked(from, b)) or (b == to and network.is_linked(a, from))
+    :place(_) | :remove(_) | :cut(_, _) => false
+  }
+}
+
+spec fn Change.takes_arc(self, a: Stop, b: Stop) -> Bool {
+  self == Change.cut(a, b) or @takes_trampoline(a) or @takes_trampoline(b)
 }

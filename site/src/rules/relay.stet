@@ -85,6 +85,10 @@ pub proof fn no_egg_breaks(relay: Relay, egg: Size, landing: Landing) {
 // ## Building
 // None of these touches an egg that's in the air. It still flies an arc that has been cut.
 
+pub spec fn Relay.has_same_eggs_as(self, other: Relay) -> Bool {
+  identical(@timetable, other.timetable) and identical(@tallies, other.tallies)
+}
+
 // A trampoline that was leaving this peg stays after all.
 pub fn Relay.place(edit self, peg: Peg) {
   claim identical(@timetable, old @timetable)
