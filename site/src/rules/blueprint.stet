@@ -10,7 +10,17 @@ pub Link is Json
 pub data Blueprint { trampolines: List<Peg> = [], links: List<Link> = [] }
 pub Blueprint is Json
 
+// The network has just these trampolines, and just those of these arcs that can be flown.
+pub spec fn Blueprint.describes(self, network: Network) -> Bool {
+  every peg: Peg { network.trampolines.has(peg) == @trampolines.has(peg) }
+    and every from: Stop, to: Stop {
+      network.is_linked(from, to) == (@links.has(Link { from, to }) and network.can_carry(from, to))
+    }
+}
+
 pub fn Blueprint.of_network(network: Network) -> Blueprint {
+  claim result.describes(network)
+
   var blueprint = Blueprint { links: network.arcs.map(arc => Link { from: arc.from, to: arc.to }) }
   for stop in network.trampolines { blueprint.trampolines.push(stop) }
   blueprint
@@ -18,11 +28,37 @@ pub fn Blueprint.of_network(network: Network) -> Blueprint {
 
 // Takes down whatever was there. The old trampolines stay for the eggs that are in the air.
 pub fn Blueprint.build(self, edit relay: Relay) {
-  for peg in 0..peg_count { relay.remove(peg) }
-  for peg in @trampolines { relay.place(peg) }
+  claim relay.has_same_eggs_as(old relay)
+  claim @describes(relay.network)
+
+  for peg in 0..peg_count {
+    invariant every stop in relay.network.trampolines { stop >= peg }
+
+    relay.remove(peg)
+  }
+
+  for at, peg in @trampolines {
+    invariant every other: Peg {
+      relay.network.trampolines.has(other) == @trampolines[..at].has(other)
+    }
+
+    relay.place(peg)
+  }
 
   // A saved blueprint may have been edited by hand, so an arc that can't be flown is left out.
-  for link in @links {
+  for at, link in @links {
+    invariant every from: Stop, to: Stop {
+      relay.network.is_linked(from, to)
+        == (@links[..at].has(Link { from, to }) and relay.network.can_carry(from, to))
+    }
+
     relay.link(link.from, link.to) catch _ { continue }
   }
+}
+
+// So a network that's written down and built again, as by Undo or on the next visit, is the same.
+pub proof fn describes_one_network(blueprint: Blueprint, one: Network, other: Network) {
+  require blueprint.describes(one) and blueprint.describes(other)
+  claim every stop: Stop { one.trampolines.has(stop) == other.trampolines.has(stop) }
+  claim every from: Stop, to: Stop { one.is_linked(from, to) == other.is_linked(from, to) }
 }
