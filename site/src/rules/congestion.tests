@@ -22,6 +22,13 @@ test "where two routes meet, only the trampoline that they share is overbooked" 
   expect overbooked(after_laying([:red, :violet])) == Set<Stop>.of([peg(0, 6)])
 }
 
+test "a route that has been cut isn't overbooked on either side of the gap" {
+  var relay = after_laying([:red, :red])
+  relay.cut(peg(0, 3), peg(0, 6))
+  expect relay.tally(:red).waiting > 0 and is_booked_solid(peg(0, 6), relay.timetable)
+  expect overbooked(relay).is_empty()
+}
+
 test "no hop is quicker than the beats that count as settled" {
   for from in 0..canyon.stop_count {
     for to in 0..from {

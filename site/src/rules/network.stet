@@ -1,5 +1,7 @@
 // What the player has built: the trampolines that take bookings, and the arcs between them.
-import ./canyon { FlightTime, Peg, Stop, flight_time, is_basket, is_nest }
+import ./canyon { FlightTime, Peg, Stop, flight_time, is_basket, is_nest, stop_count }
+
+part proofs/network
 
 // An arc runs one way.
 pub data Arc { from: Stop, to: Stop, beats: FlightTime }
@@ -80,8 +82,23 @@ pub fn Network.is_linked(self, from: Stop, to: Stop) -> Bool {
   @arcs.any(arc => arc.from == from and arc.to == to)
 }
 
+// ## Routes
+
+// Some run of arcs leads from one stop to the other, or they're the same stop.
+pub spec fn Network.leads_to(self, from: Stop, to: Stop) -> Bool {
+  any hops: Size { @is_within(hops, from, to) }
+}
+
+pub spec fn Network.is_within(self, hops: Size, from: Stop, to: Stop) -> Bool {
+  from == to
+    or (hops > 0 and any arc in @arcs { arc.from == from and @is_within(hops - 1, arc.to, to) })
+}
+
 // The stops from which some run of arcs leads to the goal, and the goal itself.
 pub fn Network.stops_leading_to(self, goal: Stop) -> Set<Stop> {
+  claim terminates
+  claim every stop: Stop { result.has(stop) == @leads_to(stop, goal) }
+  claim every stop in result { @is_within(stop_count, stop, goal) }
   claim result.has(goal)
   claim every arc in @arcs {
     if result.has(arc.to) { result.has(arc.from) }
@@ -89,18 +106,60 @@ pub fn Network.stops_leading_to(self, goal: Stop) -> Set<Stop> {
 
   var found = Set<Stop>.of([goal])
   loop {
+    invariant found.has(goal) and found.size <= stop_count
+    invariant every stop in found { @is_within(found.size, stop, goal) }
+    decreases stop_count - found.size
+
     feeders = @arcs.filter(arc => found.has(arc.to) and not found.has(arc.from))
-    if feeders.is_empty() { return found }
-    for arc in feeders { found.add(arc.from) }
+    if feeders.is_empty() { break }
+    spec before = found
+    for arc in feeders {
+      invariant every stop in found { @is_within(before.size + 1, stop, goal) }
+
+      found.add(arc.from)
+    }
+
+    proof has_grown(before, found, feeders[0].from)
   }
+
+  prove every stop: Stop, hops: Size {
+    if @is_within(hops, stop, goal) { found.has(stop) }
+  } by {
+    has_no_way_in(self, found, hops, stop, goal)
+  }
+
+  found
 }
 
 // The stops that some run of arcs leads to from the start, and the start itself.
 pub fn Network.stops_reached_from(self, start: Stop) -> Set<Stop> {
+  claim terminates
+  claim every stop: Stop { result.has(stop) == @leads_to(start, stop) }
+
   var found = Set<Stop>.of([start])
   loop {
+    invariant found.has(start) and found.size <= stop_count
+    invariant every stop in found { @is_within(found.size, start, stop) }
+    decreases stop_count - found.size
+
     exits = @arcs.filter(arc => found.has(arc.from) and not found.has(arc.to))
-    if exits.is_empty() { return found }
-    for arc in exits { found.add(arc.to) }
+    if exits.is_empty() { break }
+    spec before = found
+    for arc in exits {
+      invariant every stop in found { @is_within(before.size + 1, start, stop) }
+
+      proof goes_one_further(self, before.size, start, arc)
+      found.add(arc.to)
+    }
+
+    proof has_grown(before, found, exits[0].to)
   }
+
+  prove every stop: Stop, hops: Size {
+    if @is_within(hops, start, stop) { found.has(stop) }
+  } by {
+    has_no_way_out(self, found, hops, start, stop)
+  }
+
+  found
 }
