@@ -189,6 +189,7 @@ pub spec fn Relay.has_launched_earliest(self, kept: Size) -> Bool {
 // each beat.
 pub fn Relay.launch_all(edit self) {
   spec kept = (old @timetable).flights
+  claim terminates
   claim @timetable.beat == old @timetable.beat and kept.is_prefix_of(@timetable.flights)
   claim @has_launched_earliest(kept.size)
 
@@ -210,6 +211,8 @@ pub fn Relay.launch_all(edit self) {
         queue.has(flight.breed)
       }
     }
+
+    decreases @tallies.sum(tally => tally.waiting) + queue.size
 
     breed = queue.remove(0)
     if @launch(breed) { queue.push(breed) }

@@ -6,6 +6,7 @@ import ./flight { Flight, Landing, departs_first, is_on_time }
 import ./network { Arc, Network }
 import ./timetable { Timetable, eggs_at }
 
+part proofs/ending
 part proofs/routing
 
 // An available flight leaves on this beat, follows the arcs, and has every landing free. It may be
@@ -48,6 +49,7 @@ pub spec fn is_earliest(flight: Flight, others: [Flight], network: Network, beat
 type Row = [Bool; stop_count]
 
 pub fn earliest_flight(breed: Breed, network: Network, timetable: Timetable) -> Flight? {
+  claim terminates
   claim if result is some(found) {
     found.breed == breed and is_available(found, network, timetable)
   }
@@ -68,6 +70,16 @@ pub fn earliest_flight(breed: Breed, network: Network, timetable: Timetable) -> 
     // The rows mark just the stops that the egg could reach, and only the last may have the basket.
     invariant is_search(rows, breed, arcs, timetable) and is_blank_after(rows, last_marked)
     invariant every n in 0..rows.size - 1 { not rows[n][basket(breed)] }
+    invariant 0 <= last_marked < rows.size and rows[last_marked].has(true)
+    decreases most_rows(timetable) + 1 - rows.size
+
+    prove every stop: Stop {
+      if last_marked > beats_booked(timetable) and rows[last_marked][stop] {
+        rows.size <= most_rows(timetable)
+      }
+    } by {
+      ends_soon(rows, breed, arcs, network, timetable, last_marked, stop)
+    }
 
     row = next_row(rows, arcs, timetable)
     if row.has(true) { last_marked = rows.size }
