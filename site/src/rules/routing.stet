@@ -50,6 +50,7 @@ type Row = [Bool; stop_count]
 
 pub fn earliest_flight(breed: Breed, network: Network, timetable: Timetable) -> Flight? {
   claim terminates
+  claim never panics except ["deep recursion"]
   claim if result is some(found) {
     found.breed == breed and is_available(found, network, timetable)
   }

@@ -1,9 +1,9 @@
 // The eggs that are in the air, and the landings that they've booked.
 import ./canyon { Stop, is_peg }
-import ./flight { Flight, Landing, arrives_last }
+import ./flight { Flight, Landing, arrives_last, departs_first }
 
 pub type Timetable {
-  pub readonly beat: Int = 0,
+  pub readonly beat: Size = 0,
   pub readonly flights: List<Flight> = [],
   pub readonly booked: Set<Landing> = Set(),
 }
@@ -47,6 +47,11 @@ pub fn Timetable.book(edit self, take flight: Flight) {
 
   prove every landing: Landing {
     not (old @booked.has(landing) and flight.bounces_at(landing))
+  }
+
+  // None of them is in the past.
+  prove every landing in @booked { landing.beat >= @beat } by {
+    departs_first(flight, flight.chain.size - 1)
   }
 
   @flights.push(flight)
