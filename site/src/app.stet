@@ -4,6 +4,7 @@ import widgets/shortcuts
 import widgets/toasts
 import widgets/tooltips
 import ./game
+import ./rules/relay { Relay }
 import ./ui/commands
 import ./ui/help { Help }
 import ./ui/hints
@@ -11,6 +12,14 @@ import ./ui/pointer
 import ./ui/scoreboard { Scoreboard }
 import ./ui/ticket { Ticket }
 import ./ui/toolbar { Toolbar }
+import ./world { World }
+
+// The page makes one world, as it opens. A new one would have none of the eggs that are in the air.
+claim never uses World.new except [game.opening_world]
+
+// So what's claimed of a tick is true of every beat.
+claim never uses Relay.advance except [World.tick]
+claim never uses Relay.launch except [World.tick]
 
 view Page() {
   var keys = shortcuts.Listener()

@@ -256,6 +256,28 @@ test "a trampoline is placed by a tap, and moved by a drag" {
   expect shows_trampoline(tab, peg(2, 12)) and not shows_trampoline(tab, peg(2, 0))
 }
 
+test "no way of building changes the beat or the count of eggs" {
+  set_time_limit(12m)
+  tab = open_canyon()
+  tab.click("Step one beat")
+  score = tab.texts(css(".scoreboard dd"))
+  expect count(tab, "In the air") > 250
+
+  tap(tab, place_of(peg(2, 0)))
+  drag(tab, place_of(peg(2, 0)), place_of(peg(2, 3)))
+  tab.press("m")
+  drag(tab, place_of(peg(1, 10)), place_of(peg(2, 10)))
+  tab.press("c")
+  for removed in [peg(3, 9), peg(2, 10)] { tap(tab, place_of(removed)) }
+  tab.press("b")
+  expect hint(tab) == stranded_hint and tab.texts(css(".scoreboard dd")) == score
+
+  choose_layout(tab, "Loom")
+  expect hint(tab) == first_hint and tab.texts(css(".scoreboard dd")) == score
+  tab.click("Undo")
+  expect hint(tab) == stranded_hint and tab.texts(css(".scoreboard dd")) == score
+}
+
 test "a finger links trampolines, and two fingers zoom without building anything" {
   set_time_limit(12m)
   tab = open_canyon()

@@ -22,7 +22,7 @@ var screen: HTMLCanvasElement? = none
 
 live saved = storage.slot("canyon", Layout.braid.blueprint())
 
-pub var world = World(@saved.value)
+pub var world = opening_world()
 pub var camera = Camera()
 
 pub var is_paused = false
@@ -32,6 +32,8 @@ pub var tempo = 6
 
 pub live network = @world.relay.network
 pub live score = @world.score()
+
+fn opening_world() -> World { World(@saved.value) }
 
 pub fn show_on(canvas: HTMLCanvasElement) { @screen = canvas }
 
@@ -51,12 +53,12 @@ pub fn step() {
 pub fn feed(breed: Breed) { @world.feed(breed) }
 
 pub fn apply(change: Change) {
-  change.apply(edit @world.relay)
+  @world.apply(change)
   save()
 }
 
 pub fn build(blueprint: Blueprint) {
-  blueprint.build(edit @world.relay)
+  @world.build(blueprint)
   save()
 }
 

@@ -2,10 +2,13 @@
 import ./rules/blueprint { Blueprint }
 import ./rules/breed { Breed }
 import ./rules/canyon { Stop, peg_count }
+import ./rules/changes { Change }
 import ./rules/congestion
+import ./rules/flight { Flight }
 import ./rules/laying { Flock }
 import ./rules/layouts { Layout }
 import ./rules/relay { Relay }
+import ./rules/routing { is_available }
 
 const beats_per_day = 1440
 
@@ -23,7 +26,7 @@ pub data Look { size: F32 = 0, heat: F32 = 0 }
 
 // `phase` is how much of this beat has gone, from 0.0 to 1.0.
 pub type World {
-  pub relay: Relay = Relay(),
+  pub readonly relay: Relay = Relay(),
   pub readonly flock: Flock = Flock(),
   pub readonly phase: F32 = 0,
   pub readonly overbooked: Set<Stop> = Set(),
@@ -31,11 +34,19 @@ pub type World {
   recent_arrivals: [Int; rate_beats] = [0; rate_beats],
   pub readonly looks: [Look; peg_count] = [Look {}; peg_count],
 }
+  // Only these methods can change the relay, and none may swap it for one that has lost an egg.
+  claim every method { @relay.carries_on_from(old @relay) }
+  claim every method except [apply, build] { identical(@relay.network, old @relay.network) }
+  claim every method except [run, finish_beat, tick, land_eggs] {
+    @relay.has_same_eggs_as(old @relay)
+  }
 
 // The relay has been running a little while, so that the first picture has a sky full of eggs.
 pub fn World.new(blueprint: Blueprint = Layout.braid.blueprint()) -> World {
+  claim blueprint.describes(result.relay.network)
+
   var world = World {}
-  blueprint.build(edit world.relay)
+  world.build(blueprint)
   world.run(80)
   world
 }
@@ -58,6 +69,20 @@ pub fn World.score(self) -> Score {
 
 pub fn World.feed(edit self, breed: Breed) { @flock.feed(breed, @beat()) }
 
+pub fn World.apply(edit self, change: Change) {
+  spec before = old @relay.network
+  claim succeeds == change.is_allowed(before)
+  claim if fails { identical(self, old self) } else { change.turns(before, @relay.network) }
+
+  change.apply(edit @relay)
+}
+
+pub fn World.build(edit self, blueprint: Blueprint) {
+  claim blueprint.describes(@relay.network)
+
+  blueprint.build(edit @relay)
+}
+
 pub fn World.finish_beat(edit self) {
   @phase = 0
   @tick()
@@ -72,6 +97,17 @@ pub fn World.run(edit self, beats: F32) {
 }
 
 fn World.tick(edit self) {
+  spec now = old @beat() + 1
+  spec kept = (old @relay).timetable.flights.filter(flight => flight.arrival() != now)
+  claim terminates
+  claim @beat() == now and kept.is_prefix_of(@relay.timetable.flights)
+  claim @relay.has_launched_earliest(kept.size)
+  claim every flight: Flight {
+    if @relay.tally(flight.breed).waiting > 0 {
+      not is_available(flight, @relay.network, @relay.timetable)
+    }
+  }
+
   @land_eggs()
   for breed in Breed.all {
     for _ in 0..@flock.mood(breed, @beat()).eggs_on(@beat()) { @relay.lay(breed) }
