@@ -40,10 +40,20 @@ pub type World {
   claim every method except [run, finish_beat, tick, land_eggs] {
     @relay.has_same_eggs_as(old @relay)
   }
+  claim every method except [land_eggs] {
+    if old @is_glow_current() { @is_glow_current() }
+  }
+
+// `overbooked` is saved so that a frame needn't work it out.
+pub spec fn World.is_glow_current(self) -> Bool {
+  every stop: Stop {
+    @overbooked.has(stop) == congestion.is_overbooked(stop, @relay)
+  }
+}
 
 // The relay has been running a little while, so that the first picture has a sky full of eggs.
 pub fn World.new(blueprint: Blueprint = Layout.braid.blueprint()) -> World {
-  claim blueprint.describes(result.relay.network)
+  claim blueprint.describes(result.relay.network) and result.is_glow_current()
 
   var world = World {}
   world.build(blueprint)
@@ -75,12 +85,14 @@ pub fn World.apply(edit self, change: Change) {
   claim if fails { identical(self, old self) } else { change.turns(before, @relay.network) }
 
   change.apply(edit @relay)
+  @overbooked = congestion.overbooked(@relay)
 }
 
 pub fn World.build(edit self, blueprint: Blueprint) {
   claim blueprint.describes(@relay.network)
 
   blueprint.build(edit @relay)
+  @overbooked = congestion.overbooked(@relay)
 }
 
 pub fn World.finish_beat(edit self) {

@@ -1,3 +1,5 @@
+import ./rules/canyon { peg }
+
 test "parts of a beat add up to whole ones" {
   var world = World {}
   for _ in 0..9 { world.run(0.25) }
@@ -31,4 +33,30 @@ test "with every hen fed, the loom delivers 15 eggs a beat and the bottleneck on
 
     expect world.score().rate.round() == rate
   }
+}
+
+// ## Glowing
+
+const neck = peg(0, 6)
+
+// The pegs that are hot once the looks have settled. Every other one has to be cold.
+fn glowing(edit world: World) -> List<Int> {
+  world.ease_looks(2)
+  expect world.looks.all(look => look.heat < 0.01 or look.heat > 0.99)
+  List.filled_by(peg_count, it => it).filter(it => world.looks[it].heat > 0.99)
+}
+
+test "the glow follows a change that's made while the relay is paused" {
+  var world = World(Layout.bottleneck.blueprint())
+  expect glowing(edit world) == [neck]
+  world.apply(:remove(neck))
+  expect glowing(edit world).is_empty() and world.looks[neck].size > 0.99
+}
+
+test "the glow follows a layout that's chosen while the relay is paused" {
+  var world = World(Layout.bottleneck.blueprint())
+  world.build(Layout.empty.blueprint())
+  expect glowing(edit world).is_empty()
+  world.build(Layout.bottleneck.blueprint())
+  expect glowing(edit world) == [neck]
 }
