@@ -1,4 +1,5 @@
-import ./rules/canyon { peg }
+import ./rules/blueprint { Link }
+import ./rules/canyon { basket, flight_time, nest, peg }
 
 test "parts of a beat add up to whole ones" {
   var world = World {}
@@ -33,6 +34,34 @@ test "with every hen fed, the loom delivers 15 eggs a beat and the bottleneck on
 
     expect world.score().rate.round() == rate
   }
+}
+
+// Every peg has a trampoline, and every long arc is there to circle on, but only one way leads out.
+fn whirlpool() -> Blueprint {
+  way_out = peg(2, 11)
+  var blueprint = Blueprint { links: Breed.all.map(it => Link { from: way_out, to: basket(it) }) }
+  for to in 0..peg_count {
+    blueprint.trampolines.push(to)
+    for breed in Breed.all { blueprint.links.push(Link { from: nest(breed), to }) }
+    for from in 0..peg_count {
+      if from != way_out and flight_time(from, to) == 20 { blueprint.links.push(Link { from, to }) }
+    }
+  }
+
+  blueprint
+}
+
+test "a flight can be booked a thousand beats ahead, and ends well though the canyon is cleared" {
+  set_time_limit(2m)
+  var world = World(whirlpool())
+  for breed in Breed.all { world.feed(breed) }
+  world.run(50)
+  expect world.relay.timetable.flights.any(flight => flight.arrival() > world.beat() + 1000)
+
+  launched = world.score().flying + world.score().delivered
+  world.build(Blueprint {})
+  world.run(1100)
+  expect world.score().delivered == launched > 1000 and world.relay.leaving.is_empty()
 }
 
 // ## Glowing
