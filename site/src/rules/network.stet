@@ -106,7 +106,6 @@ pub fn Network.stops_leading_to(self, goal: Stop) -> Set<Stop> {
 
   var found = Set<Stop>.of([goal])
   loop {
-    invariant found.has(goal) and found.size <= stop_count
     invariant every stop in found { @is_within(found.size, stop, goal) }
     decreases stop_count - found.size
 

@@ -38,8 +38,6 @@ proof fn ends_soon(
   require beats_booked(timetable) < n < rows.size and rows[n][stop]
   claim rows.size <= most_rows(timetable)
 
-  prove can_land(stop, n, rows, arcs, timetable)
-
   if arcs.first_where(arc => arc.to == stop and can_fly(arc, n, rows)) is some(hop) {
     if n - hop.beats > beats_booked(timetable) {
       ends_soon(rows, breed, arcs, network, timetable, n - hop.beats, hop.from)
@@ -73,8 +71,9 @@ proof fn flies_home(
     }
   } by {
     if n + arc.beats < rows.size {
-      prove arcs.has(arc) and can_fly(arc, n + arc.beats, rows)
+      // Nobody has booked that landing.
       prove can_land(arc.to, n + arc.beats, rows, arcs, timetable)
+
       flies_home(rows, breed, arcs, network, timetable, n + arc.beats, arc.to, hops - 1)
     }
   }

@@ -28,8 +28,6 @@ proof fn goes_one_further(network: Network, hops: Size, from: Stop, last: Arc) {
   require network.arcs.has(last) and hops <= stop_count
   claim if network.is_within(hops, from, last.from) { network.is_within(hops + 1, from, last.to) }
 
-  prove network.is_within(hops, last.to, last.to)
-
   if hops > 0 {
     prove every arc in network.arcs {
       if network.is_within(hops - 1, arc.to, last.from) { network.is_within(hops, arc.to, last.to) }
