@@ -52,6 +52,7 @@ pub fn Model.apply(edit self, change: Change) -> Bool {
         from: if link.from == from { to } else { link.from },
         to: if link.to == from { to } else { link.to },
       })
+
       if not moved.all(link => @can_add(link)) { return false }
       @trampolines.add(to)
       @links.extend(moved)
@@ -84,7 +85,8 @@ fn Model.can_add(self, link: Link) -> Bool {
 
 // ## Beats
 
-// Two chains may tie, so each launch takes the real world's, once it has found that to be a best one.
+// Two chains may tie, so each launch takes the real world's, once it has found that to be a best
+// one.
 pub fn Model.tick(edit self, real_flights: [Flight]) {
   @beat += 1
   for flight in @flights {
@@ -100,7 +102,10 @@ pub fn Model.tick(edit self, real_flights: [Flight]) {
 
   loop {
     before = @flights.size
-    for turn in 0..breed_count { @launch(Breed.all[(@beat + turn) % breed_count], real_flights) }
+    for turn in 0..breed_count {
+      @launch(Breed.all[(@beat + turn) % breed_count], real_flights)
+    }
+
     if @flights.size == before { return }
   }
 }
