@@ -14,24 +14,37 @@ Five hens on one rim of a canyon send their eggs to matching baskets on the othe
 - Start from one of six layouts, change the tempo, step a beat at a time, zoom in, or turn on the music box, which plays the landings. What you've built is kept for your next visit.
 
 ## The rules
-These are proved, whatever is built or removed, and whenever. The files are in site/src/rules.
+These are proved, whatever is built or removed, and whenever. `World` is in site/src/world.stet, and the rest are in site/src/rules.
 
 | Rule | Where |
 |-|-|
 | No two eggs land on one trampoline on the same beat. | `no_two_eggs_meet` in timetable.stet |
 | No egg breaks. Each one in the air has a chain of hops from its nest to its own basket, and there's a trampoline under every bounce that it has still to make. | `Timetable`, and `no_egg_breaks` in relay.stet |
+| An arc takes 5 beats, and one more for each 30 units of its length or part of that. None is longer than 450 units, and a longer one is never quicker. | `flight_time` and `longer_is_never_quicker` in canyon.stet, and `Network` |
 | Each hop takes exactly its flight time, so no egg waits in midair. | `Timetable` |
-| A launch books a chain of free landings along the arcs, and no such chain that leaves on that beat arrives sooner, however long it is. | `Relay.launch` |
-| Once a beat's launches are over, no waiting egg has such a chain. | `Relay.launch_all` |
+| Each of a beat's launches books a chain of free landings along the arcs. Given the flights that were booked before it, no such chain that leaves on that beat arrives sooner, however long it is. | `World.tick`, `Relay.launch_all` and `Relay.launch` |
+| Once a beat's launches are over, no waiting egg has such a chain. | `World.tick` and `Relay.launch_all` |
+| A beat's work always ends, and so does each search for a chain. A search can't panic, short of running out of stack or memory. | `World.tick`, and `earliest_flight` in routing.stet |
+| A booked flight stays as it is until it arrives, and the counts of eggs laid and delivered never fall. | every method of `World` and of `Relay` |
+| Every egg that was laid is in its nest, in the air or delivered. It leaves its nest only by being launched, and is delivered just when its flight ends. | `Relay`, with its `lay`, `launch_all` and `advance` |
 | A removed trampoline takes no new bookings, and stays just as long as it has one. | `Relay` and `Relay.remove` |
-| Placing, removing, linking and cutting never change a flight that's booked. | those four methods of `Relay` |
-| Every egg that was laid is in its nest, in the air or delivered. | `Relay` |
+| Placing, removing, linking, cutting or moving makes that change and no other, and touches no egg. | `World.apply`, `Change.apply`, and the methods of `Network` |
+| A change is refused just when it would add an arc that can't be flown or is there already, and then nothing changes. The preview gets the same verdict. | `World.apply`, `Change.apply` and `Change.refusal` |
+| A layout or a saved canyon builds just its trampolines and those of its arcs that can be flown, and touches no egg. A network that's written down is built again as it was. | `World.build`, and blueprint.stet |
+| A trampoline is marked as overbooked just when it has an egg for this beat and each of the next seven, and lies on a route of a hen whose eggs are waiting. The marks are right after every beat and every change. | `overbooked` in congestion.stet, and `World` |
 
-The rest is only tested:
-- That an arc's length gives the right number of beats, and that the search for a chain always ends and never panics.
-- That the page runs the landings, the laying and the launches on each beat.
-- The hens' moods, the layouts, which trampolines glow, the controls, saving, and the tune's notes. No test hears the sound.
-- That the picture matches the timetable. The page's tests read pixels for each kind of thing that's drawn. They use Chromium's software GPU, and the page hasn't been tried on a real one.
+**Where the proofs stop.**
+- They're about one `World`, which only its own methods can change. By the claims in app.stet, the compiler checks that the page makes a world only in `game.opening_world`, and lands or launches eggs only in `World.tick`. Nothing but a test stops game.stet from calling `opening_world` again, or putting back a copy of an earlier world.
+- That a beat ends doesn't say how soon. With 385 arcs and 1,100 eggs circling for one way out, a beat took about 40 ms as JavaScript, and with 4,200 arcs it took 300 ms.
+- Apart from the search and `flight_time`, no code is proved never to panic. Its indexes and sums are checked as it runs, and the rules are about the calls that return.
+
+**The rest is only tested.**
+- Where the stops are, and so that no hop takes under 8 beats. The tests try every pair.
+- That the page's frames and buttons move the beat on, how many eggs the hens lay, and that they take turns.
+- The reason that's given for a refusal, the layouts, the controls, the browser's storage, and the tune's notes. No test hears the sound.
+- That the picture matches the timetable, and that a trampoline glows when it's marked. The page's tests read pixels for each kind of thing that's drawn. They use Chromium's software GPU, and the page hasn't been tried on a real one.
+
+A claim can be wrong too, so playing.tests compares the world with a slow model of it, after every beat and change. It plays on random networks and the layouts, with all five hens and every kind of change.
 
 ## Where the brief was silent
 - An egg leaves on the first beat that it has any chain, and "earliest" is among the chains that leave then. It may take a long way round, though waiting a beat would have got it there sooner.
@@ -39,6 +52,6 @@ The rest is only tested:
 - Trampolines stand on the 78 pegs of six cables. A basket takes any number of eggs at once, eggs pass each other in the air, and a hen stops laying while 15 are waiting.
 
 ## The code
-In site/src, start with world.stet, which keeps the beat. rules/ is all in whole numbers, and knows nothing of the page. scene/ draws it, with no images, and ui/ has the controls. game.stet holds the state and runs the frames.
+In site/src, start with world.stet, which keeps the beat. rules/ is all in whole numbers, and knows nothing of the page. Its longer lemmas are in rules/proofs. scene/ draws it, with no images, and ui/ has the controls. game.stet holds the state and runs the frames.
 
 The page uses Stet's look, icons, dialog, menus, toasts, tooltips, shortcuts and gestures. It leaves extra/zoomable, which enlarges markup and takes drags for panning. Here a drag usually draws an arc, and the canvas has to be drawn again at each zoom.
