@@ -1,6 +1,8 @@
 // Helps the page's tests to look at the picture. Places are in the canyon's units.
+import json
 import shading { Vec2, vec2 }
 import test_tabs { BrowserTab, TestColor, css, open_blank_tab, wait }
+import ./rules/blueprint { Blueprint }
 import ./rules/breed { Breed }
 import ./rules/canyon { Stop }
 import ./scene/stage { place_of }
@@ -85,3 +87,7 @@ pub fn drag(tab: BrowserTab, from: Vec2, to: Vec2) {
 pub fn tap(tab: BrowserTab, at: Vec2) { drag(tab, at, at) }
 
 pub fn hint(tab: BrowserTab) -> Text { tab.texts(css(".hint"))[0] }
+
+pub fn saved_canyon(tab: BrowserTab) -> Blueprint {
+  json.decode<Blueprint>(tab.stored(:local, "canyon") else panic("nothing is saved"))
+}
