@@ -1,8 +1,16 @@
 // Plays with no pointer. These tests draw nothing, so they need no GPU.
-import test_tabs { css, open_tab }
-import ./looking { choose_layout, saved_canyon }
-import ./rules/blueprint { Link }
+import random
+import shading { Vec2, vec2 }
+import test_tabs { BrowserTab, css, open_tab }
+import ./hand { Hand, Tool }
+import ./looking { choose_layout, count, hint, saved_canyon }
+import ./picking
+import ./rules/blueprint { Blueprint, Link }
 import ./rules/canyon { nest, peg }
+import ./scene/stage { place_of }
+import ./ui/commands { Command }
+import ./ui/hints
+import ./world { World }
 
 with test_tabs
 
@@ -13,4 +21,60 @@ test "the keys link a nest to a peg, and go on from there" {
   for key in ["down", "enter", "right", "enter", "space", "right", "space"] { tab.press(key) }
   expect saved_canyon(tab).links
     == [Link { from: nest(:yellow), to: peg(0, 0) }, Link { from: peg(0, 0), to: peg(0, 1) }]
+}
+
+// The hand wanders at random with every tool. A second world is given the same taps and drags.
+test "the keys do whatever a tap or a drag would, anywhere in the canyon" {
+  set_time_limit(5m)
+  tab = open_tab("/")
+  choose_layout(tab, "Braid")
+  tab.focus(css("canvas"))
+  var world = World(), dice = random.new(1), at = place_of(nest(:red)), useful = Set<Tool>()
+  for _ in 0..150 {
+    var mouse = Hand { tool: Tool.all[dice.below(Tool.all.size)] }
+    tab.press(Command.from_name(mouse.tool.name)?.keys else panic("each tool has a key"))
+    wander(tab, edit at, edit dice)
+    mouse.grab(at, world.relay.network)
+    if mouse.held is not none {
+      tab.press("enter")
+      wander(tab, edit at, edit dice)
+      mouse.at = at
+    }
+
+    expect hint(tab) == hints.hint(mouse, world.relay.network)
+    tab.press("enter")
+    intent = mouse.intent(world.relay.network) else continue
+    match intent {
+      :change(change) => world.apply(change) catch _ { continue }
+      :feed(breed) => world.feed(breed)
+      :follow(place) => {
+        egg = picking.egg_nearest(place, world) else panic("the sky is never empty")
+        expect tab.texts(css(".ticket b")) == egg.chain.map(landing => "beat {landing.beat}")
+      }
+    }
+
+    useful.add(mouse.tool)
+    tab.press(".")
+    world.finish_beat()
+    expect saved_canyon(tab).links == Blueprint.of_network(world.relay.network).links
+    expect saved_canyon(tab).trampolines.sorted()
+      == Blueprint.of_network(world.relay.network).trampolines.sorted()
+    expect count(tab, "Waiting") == world.score().waiting
+  }
+
+  expect useful == Set.of(Tool.all)
+}
+
+// It goes a short way, and stays among the stops.
+fn wander(tab: BrowserTab, edit at: Vec2, edit dice: random.Rng) {
+  step = vec2(F32(dice.below(41) - 20), F32(dice.below(21) - 10)) * 10
+  goal = (at + step).max(vec2(100, 280)).min(vec2(1500, 780))
+  for (key, way) in [
+    ("left", vec2(-1, 0)), ("right", vec2(1, 0)), ("up", vec2(0, -1)), ("down", vec2(0, 1)),
+  ] {
+    while (goal - at).dot(way) > 0 {
+      tab.press("shift+{key}")
+      at += way * 10
+    }
+  }
 }
