@@ -3,6 +3,7 @@
 
 html, body { margin: 0; height: 100%; overflow: hidden; background: #231a38; }
 canvas { position: fixed; inset: 0; width: 100%; height: 100%; touch-action: none; cursor: crosshair; }
+canvas:focus-visible { outline: 3px solid #ffc457; outline-offset: -3px; }
 .no-gpu { position: fixed; inset: 45% 1rem auto; text-align: center; }
 
 /* The header and the footer lie over the canyon, and let the pointer through to it. */
@@ -24,6 +25,9 @@ main > header {
 main > footer { inset: auto 0 0; flex-direction: column; align-items: center; gap: 0.35rem; }
 
 h1 { margin: 0; font: italic 700 1.6rem/1.2 Georgia, "Times New Roman", serif; }
+
+#keys { display: none; width: 100%; max-width: none; margin: 0; font-size: 0.85rem; }
+canvas:focus-visible ~ header #keys { display: block; }
 
 .scoreboard { display: flex; gap: 1.2rem; margin: 0; text-align: right; }
 .scoreboard div { display: block; min-width: 3.6rem; }

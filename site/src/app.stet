@@ -32,7 +32,9 @@ view Page() {
     }
   >
     <canvas
-      role="img"
+      role="application"
+      tabindex="0"
+      aria-describedby="keys"
       aria-label="Hens on one rim of a canyon bounce their eggs over trampolines to baskets on the other."
       on.mount={game.show_on(element)}
       on.pointerdown={pointer.press(event)}
@@ -41,10 +43,13 @@ view Page() {
       on.pointercancel={pointer.cancel(event)}
       on.wheel={pointer.turn_wheel(event)}
       on.pointerleave={pointer.let_go()}
+      on.keydown={pointer.press_key(event)}
+      on.blur={pointer.let_go()}
     ></canvas>
     <header>
       <h1>"Egg Relay Canyon"</h1>
       <Scoreboard/>
+      <p id="keys">{hints.keys}</p>
     </header>
     <Ticket/>
     <footer>

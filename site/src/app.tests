@@ -299,6 +299,20 @@ test "a finger links trampolines, and two fingers zoom without building anything
   }
 }
 
+test "the keys zoom in on the hand, which is drawn as a ring" {
+  set_time_limit(12m)
+  tab = open_canyon()
+  tab.press("tab")
+  expect tab.is_focused(css("canvas"))
+  for key in ["down", "right", "right", "+", "+", "+", "-", "right"] { tab.press(key) }
+  draw(tab)
+
+  // The ring's radius is 9, and it's in the middle of a picture that's 2.25 times the size.
+  for side in [vec2(20, 0), vec2(-20, 0), vec2(0, 20), vec2(0, -20)] {
+    expect brightness(color(tab, vec2(800, 450) + side)) > 700
+  }
+}
+
 // ## Following and listening
 
 test "a tapped egg shows its ticket and the rest of its route" {

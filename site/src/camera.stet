@@ -31,6 +31,11 @@ pub fn Camera.drag(edit self, from: Vec2, to: Vec2, factor: F32) {
   @keep_in_bounds()
 }
 
+// Zooms by this factor, and brings the place as near to the middle as the canyon's edges allow.
+pub fn Camera.look_at(edit self, place: Vec2, factor: F32) {
+  @drag((place - @shown().top_left) / @scale(), @window / 2, factor)
+}
+
 // How many of the canyon's units one of the window's pixels covers.
 fn Camera.scale(self) -> F32 { (whole_size / @window).max_abs_component() / @zoom }
 

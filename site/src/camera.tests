@@ -17,3 +17,12 @@ test "a zoom keeps its place under the pointer, and a pan stops at the canyon's 
   camera.drag(pointer, pointer, 0.1)
   expect camera == Camera()
 }
+
+test "a place that's looked at is in the middle, unless it's near an edge" {
+  var camera = Camera()
+  camera.look_at(vec2(700, 400), 2)
+  expect camera.shown() == Camera2d { top_left: vec2(280, 175), size: vec2(840, 450) }
+
+  camera.look_at(vec2(140, 300), 1)
+  expect camera.shown() == Camera2d { top_left: vec2(-40, 75), size: vec2(840, 450) }
+}

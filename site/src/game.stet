@@ -2,7 +2,7 @@
 import browser
 import gpu
 import graphics
-import shading { vec2 }
+import shading { Vec2, vec2 }
 import storage
 import extra/gestures
 import ./camera { Camera }
@@ -41,6 +41,8 @@ pub fn move_camera(motion: gestures.Motion) {
   to = vec2(F32(motion.x), F32(motion.y))
   @camera.drag(to - vec2(F32(motion.dx), F32(motion.dy)), to, F32(motion.scale))
 }
+
+pub fn look_at(place: Vec2, zoom: F32) { @camera.look_at(place, zoom) }
 
 pub fn set_tempo(beats_a_second: Int) { @tempo = beats_a_second }
 pub fn toggle_pause() { @is_paused = not @is_paused }

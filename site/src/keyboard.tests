@@ -23,6 +23,14 @@ test "the keys link a nest to a peg, and go on from there" {
     == [Link { from: nest(:yellow), to: peg(0, 0) }, Link { from: peg(0, 0), to: peg(0, 1) }]
 }
 
+test "Escape drops what the hand holds, and leaves the hand where it is" {
+  tab = open_tab("/")
+  choose_layout(tab, "Empty canyon")
+  tab.focus(css("canvas"))
+  for key in ["down", "enter", "right", "escape", "enter", "enter"] { tab.press(key) }
+  expect saved_canyon(tab) == Blueprint { trampolines: [peg(0, 0)] }
+}
+
 // The hand wanders at random with every tool. A second world is given the same taps and drags.
 test "the keys do whatever a tap or a drag would, anywhere in the canyon" {
   set_time_limit(5m)

@@ -22,6 +22,16 @@ pub fn stop_at(at: Vec2) -> Stop? {
     .min_by(stop => distance_to_stop(at, stop))
 }
 
+// The next stop that lies more that way than to either side of it.
+pub fn stop_toward(at: Vec2, way: Vec2) -> Stop? {
+  stops
+    .filter(stop => {
+      offset = place_of(stop) - at
+      offset.dot(way) > offset.dot(way.perpendicular()).abs()
+    })
+    .min_by(stop => (place_of(stop) - at).length())
+}
+
 pub fn trampoline_at(at: Vec2, network: Network) -> Peg? {
   stop = try stop_at(at)
   if not network.trampolines.has(stop) or distance_to_stop(at, stop) > trampoline_reach {

@@ -1,5 +1,5 @@
-// Rings and bold threads, which show what the hand is about to do and where a followed egg is
-// going.
+// Rings and bold threads, which show where the hand is, what it's about to do, and where a followed
+// egg is going.
 import shading { Quad, Rgba, Vec2, abs, rgba, vec2 }
 import ../hand { Hand }
 import ../picking
@@ -28,8 +28,9 @@ pub fn Guides.new(world: World, hand: Hand, followed: Flight?) -> Guides {
   network = world.relay.network
   var guides = Guides {}
   if followed is some(flight) { guides.trace_flight(flight, world) }
-  if hand.at is some(at) and picking.stop_at(at) is some(stop) {
-    guides.light_arcs_of(stop, network)
+  if hand.at is some(at) {
+    guides.rings.push(Ring { at, radius: 9, color: welcome })
+    if picking.stop_at(at) is some(stop) { guides.light_arcs_of(stop, network) }
   }
 
   if hand.held is some(held) {

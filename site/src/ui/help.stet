@@ -1,6 +1,7 @@
 import widgets/dialog
 import widgets/shortcuts
 import ./commands
+import ./hints
 
 var is_open = false
 
@@ -20,6 +21,7 @@ pub view Help() {
       <li>"One that glows is booked solid while eggs wait for it. Build a way around it."</li>
       <li>"Tap a hen to feed her. With all five fed, a good canyon carries 15 eggs a beat."</li>
       <li>"Scroll or pinch to look closer."</li>
+      <li>"To play by the keys, Tab to the canyon. {hints.keys}"</li>
     </ul>
     <shortcuts.Sheet commands={commands.all_shortcuts}/>
     <button class="primary" on.click={@is_open = false}>"Back to the canyon"</button>

@@ -5,6 +5,9 @@ import ../rules/canyon { basket, flight_time, nest }
 import ../rules/changes { Change }
 import ../rules/network { Network, Refusal }
 
+pub const keys = "The arrows go from peg to peg, or with Shift a little way. Enter takes hold and "
+  + "lets go, Escape cancels, and + and − zoom."
+
 pub fn hint(hand: Hand, network: Network) -> Text {
   match hand.intent(network) {
     none if hand.tool == :build and stranded(network) is some(breed) =>

@@ -1,14 +1,22 @@
-// Passes the mouse or a finger to the hand, and does what the hand intends. A pinch, the wheel, or
-// a drag that holds nothing moves the camera.
+// Passes the mouse, a finger or the keys to the hand, and does what the hand intends. A pinch, the
+// wheel, or a drag that holds nothing moves the camera.
 import shading { Vec2, vec2 }
 import extra/gestures
 import widgets/toasts
 import ../game
 import ../hand { Hand, Intent, Tool }
+import ../picking
+import ../rules/canyon { nest }
+import ../scene/stage { place_of }
 import ./hints
 import ./ticket
 
 const main_button = 0
+
+// A nudge is short enough that it can't jump over an arc.
+const nudge: F32 = 10
+const zoom_step: F32 = 1.5
+const far_corner = vec2(F32(canyon.width), F32(canyon.height))
 
 pub var hand = Hand {}
 var pointers = gestures.Pointers()
@@ -34,10 +42,7 @@ pub fn move(event: PointerEvent) {
 
 pub fn lift(event: PointerEvent) {
   is_tap = @pointers.lift(event)
-  if is_tap or @hand.held is not none {
-    if @hand.intent(game.network) is some(intent) { carry_out(intent) }
-  }
-
+  if is_tap or @hand.held is not none { carry_out() }
   let_go()
 }
 
@@ -55,7 +60,44 @@ fn place_under(event: PointerEvent) -> Vec2 {
   game.camera.place_under(vec2(F32(event.x), F32(event.y)))
 }
 
-fn carry_out(intent: Intent) {
+pub fn press_key(event: KeyEvent) {
+  if event.ctrl or event.alt or event.meta { return }
+  var at = @hand.at else place_of(nest(:red)), zoom: F32 = 1
+  match event.key {
+    "ArrowLeft" => at = steered(at, vec2(-1, 0), event.shift)
+    "ArrowRight" => at = steered(at, vec2(1, 0), event.shift)
+    "ArrowUp" => at = steered(at, vec2(0, -1), event.shift)
+    "ArrowDown" => at = steered(at, vec2(0, 1), event.shift)
+    "Enter" | " " => if not event.repeat { grab_or_drop(at) }
+    "Escape" => let_go()
+    "+" | "=" => zoom = zoom_step
+    "-" => zoom = 1 / zoom_step
+    else => return
+  }
+
+  event.prevent_default()
+  @hand.at = at
+  game.look_at(at, zoom)
+}
+
+fn steered(at: Vec2, way: Vec2, is_nudge: Bool) -> Vec2 {
+  if is_nudge { return (at + way * nudge).max(Vec2.zero()).min(far_corner) }
+  picking.stop_toward(at, way).map(place_of) else at
+}
+
+// With nothing there to hold, one press is a whole tap.
+fn grab_or_drop(at: Vec2) {
+  if @hand.held is none {
+    @hand.grab(at, game.network)
+    if @hand.held is not none { return }
+  }
+
+  carry_out()
+  let_go()
+}
+
+fn carry_out() {
+  intent = @hand.intent(game.network) else return
   match intent {
     :follow(at) => ticket.follow_egg_at(at)
     :feed(breed) => game.feed(breed)
