@@ -45,3 +45,12 @@ test "the scissors take a trampoline, or an arc that's tapped on its curve" {
   expect after_tap(:cut, vec2(782, 375)) == Intent.change(:cut(left, right))
   expect after_tap(:cut, vec2(782, 550)) is none
 }
+
+test "of two arcs that run both ways along one curve, the scissors can take either" {
+  var network = Network()
+  for end in [left, right] { network.place(end) }
+  network.link(left, right)
+  network.link(right, left)
+  expect cut_at(vec2(700, 425), network) == Change.cut(left, right)
+  expect cut_at(vec2(862, 425), network) == Change.cut(right, left)
+}
