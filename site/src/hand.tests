@@ -1,5 +1,9 @@
 import shading { vec2 }
-import ./rules/canyon { basket, nest, peg }
+import ./rules/canyon { basket, flight_time, nest, peg, peg_count }
+import ./rules/layouts { Layout }
+import ./rules/network { Arc }
+import ./rules/relay { Relay }
+import ./scene/curve { Curve }
 import ./scene/stage { place_of }
 
 const left = peg(2, 4)
@@ -46,11 +50,44 @@ test "the scissors take a trampoline, or an arc that's tapped on its curve" {
   expect after_tap(:cut, vec2(782, 550)) is none
 }
 
-test "of two arcs that run both ways along one curve, the scissors can take either" {
+fn there_and_back(one: Peg, other: Peg) -> Network {
   var network = Network()
-  for end in [left, right] { network.place(end) }
-  network.link(left, right)
-  network.link(right, left)
+  for end in [one, other] { network.place(end) }
+  network.link(one, other)
+  network.link(other, one)
+  network
+}
+
+test "of two arcs that run both ways along one curve, the scissors can take either" {
+  network = there_and_back(left, right)
   expect cut_at(vec2(700, 425), network) == Change.cut(left, right)
   expect cut_at(vec2(862, 425), network) == Change.cut(right, left)
+}
+
+// Somewhere along the arc, a tap cuts it though the hand shakes a little.
+fn can_be_cut(arc: Arc, network: Network) -> Bool {
+  curve = Curve(arc.from, arc.to, arc.beats)
+  shakes = List.filled_by(9, k => vec2(F32(k % 3 - 1), F32(k / 3 - 1)) * 2)
+  List.filled_by(arc.beats * 10, k => curve.at(F32(k) / 10)).any(at => {
+    shakes.all(shake => cut_at(at + shake, network) == Change.cut(arc.from, arc.to))
+  })
+}
+
+test "every arc can be cut, in each layout and in a loop between any two pegs" {
+  set_time_limit(2m)
+  var networks = Layout.all.map(layout => {
+    var relay = Relay()
+    layout.blueprint().build(edit relay)
+    relay.network
+  })
+
+  for one in 0..peg_count {
+    for other in 0..one {
+      if flight_time(one, other) is not none { networks.push(there_and_back(one, other)) }
+    }
+  }
+
+  for network in networks {
+    expect network.arcs.filter(arc => not can_be_cut(arc, network)) == []
+  }
 }
