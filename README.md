@@ -8,7 +8,7 @@ Five hens on one rim of a canyon send their eggs to matching baskets on the othe
 
 ## What you can do
 - **Build.** Tap a peg to place a trampoline, or drag between a nest, pegs and a basket to link them. An arc runs one way, and takes from 8 to 20 beats by its length. Loops are allowed, and eggs circle in them to pass the time.
-- **Move** a trampoline with its arcs, or **cut** a trampoline or an arc.
+- **Move** a trampoline with its arcs, or **cut** a trampoline or an arc. Where arcs run both ways, a tap cuts the one that starts nearer to it.
 - **Follow** an egg, and read its ticket.
 - **Feed** a hen by tapping her, and see whether your canyon keeps up. The pins on a trampoline's cog are its bookings. It glows when it's booked solid and lies on the route of a hen whose eggs are waiting.
 - **Use the keys** for any of that. Tab to the canyon, and the arrows take the hand from stop to stop, or with Shift a little way, to reach an arc or an egg. Enter or Space takes hold and lets go, so two presses place a trampoline or feed a hen. Escape cancels, and + and − zoom.

@@ -48,10 +48,14 @@ fn distance_to_stop(at: Vec2, stop: Stop) -> F32 {
   stroke(at, center, center + vec2(depth, -depth.abs() / 10), 0)
 }
 
+// An arc and its reverse share one curve, so each has the half that it starts from.
 pub fn arc_at(at: Vec2, network: Network) -> Arc? {
-  network.arcs
+  nearest = try network.arcs
     .filter(arc => distance_to_arc(at, arc) < arc_reach)
     .min_by(arc => distance_to_arc(at, arc))
+  network.arcs
+    .filter(arc => arc == nearest or (arc.from == nearest.to and arc.to == nearest.from))
+    .min_by(arc => distance_to_stop(at, arc.from))
 }
 
 fn distance_to_arc(at: Vec2, arc: Arc) -> F32 {
