@@ -29,3 +29,12 @@ test "a move that would overstretch one arc changes nothing" {
   expect Change.move(peg(0, 2), peg(0, 0)).apply(edit relay) fails Refusal.too_far
   expect relay == two_hops()
 }
+
+test "a move needs a trampoline to move, and a bare peg to put it on" {
+  (from, to) = each((peg(3, 3), peg(3, 4)), (peg(0, 2), peg(0, 3)), (peg(0, 3), peg(0, 3)))
+  var relay = two_hops()
+  relay.place(peg(0, 3))
+  before = copy relay
+  expect Change.move(from, to).apply(edit relay) fails _
+  expect relay == before
+}
