@@ -131,6 +131,22 @@ pub spec fn Change.turns(self, before: Network, after: Network) -> Bool {
     }
 }
 
+// A move neither makes nor loses a trampoline or an arc. It's as if two pegs had changed places.
+pub proof fn move_keeps_everything(from: Peg, to: Peg, before: Network, after: Network) {
+  require Change.move(from, to).is_allowed(before) and Change.move(from, to).turns(before, after)
+  claim every stop: Stop {
+    after.trampolines.has(swapped(stop, from, to)) == before.trampolines.has(stop)
+  }
+
+  claim every a: Stop, b: Stop {
+    after.is_linked(swapped(a, from, to), swapped(b, from, to)) == before.is_linked(a, b)
+  }
+}
+
+spec fn swapped(stop: Stop, one: Peg, other: Peg) -> Stop {
+  if stop == one { other } else if stop == other { one } else { stop }
+}
+
 spec fn Change.adds_trampoline(self, stop: Stop) -> Bool {
   match self {
     :place(peg) | :move(_, peg) => stop == peg
