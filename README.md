@@ -30,7 +30,8 @@ These are proved, whatever is built or removed, and whenever. `World` is in site
 | Every egg that was laid is in its nest, in the air or delivered. It leaves its nest only by being launched, and is delivered just when its flight ends. | `Relay`, with its `lay`, `launch_all` and `advance` |
 | A removed trampoline takes no new bookings, and stays just as long as it has one. | `Relay` and `Relay.remove` |
 | Placing, removing, linking, cutting or moving makes that change and no other, and touches no egg. | `World.apply`, `Change.apply`, and the methods of `Network` |
-| A change is refused just when it would add an arc that can't be flown or is there already, and then nothing changes. The preview gets the same verdict. | `World.apply`, `Change.apply` and `Change.refusal` |
+| A move neither makes nor loses a trampoline or an arc. | `move_keeps_everything` in changes.stet |
+| A change is refused just when it would add an arc that can't be flown or is there already, or is a move that doesn't take a trampoline to a bare peg, and then nothing changes. The preview gets the same verdict. | `World.apply`, `Change.apply` and `Change.refusal` |
 | A layout or a saved canyon builds just its trampolines and those of its arcs that can be flown, and touches no egg. A network that's written down is built again as it was. | `World.build`, and blueprint.stet |
 | A trampoline is marked as overbooked just when it has an egg for this beat and each of the next seven, and lies on a route of a hen whose eggs are waiting. The marks are right after every beat and every change. | `overbooked` in congestion.stet, and `World` |
 

@@ -48,6 +48,7 @@ pub fn Model.apply(edit self, change: Change) -> Bool {
       @links.add(Link { from, to })
     }
     :move(from, to) => {
+      if not @trampolines.has(from) or @trampolines.has(to) { return false }
       moved = @links.filter(link => link.from == from or link.to == from).map(link => Link {
         from: if link.from == from { to } else { link.from },
         to: if link.to == from { to } else { link.to },

@@ -40,6 +40,11 @@ pub fn Change.new_links(self, network: Network) -> List<Link> {
 pub fn Change.refusal(self, network: Network) -> Refusal? {
   claim (result is none) == @is_allowed(network)
 
+  if self is :move(from, to) {
+    if not network.trampolines.has(from) { return :nothing_to_move }
+    if network.trampolines.has(to) { return :peg_taken }
+  }
+
   var trial = copy network
   (pegs, links) = (@new_trampolines(), @new_links(network))
   for at, peg in pegs {
@@ -106,8 +111,13 @@ spec fn is_extended(network: Network, before: Network, pegs: [Peg], links: [Link
 
 // ## What each change should do
 
-// A change is refused only for the sake of an arc that it would add.
+// A move takes a trampoline to a bare peg. Otherwise a change is refused only for the sake of an
+// arc that it would add.
 pub spec fn Change.is_allowed(self, network: Network) -> Bool {
+  if self is :move(start, end) {
+    if not network.trampolines.has(start) or network.trampolines.has(end) { return false }
+  }
+
   every from: Stop, to: Stop {
     if @adds_arc(from, to, network) {
       not is_basket(from)

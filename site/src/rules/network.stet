@@ -6,7 +6,14 @@ part proofs/network
 // An arc runs one way.
 pub data Arc { from: Stop, to: Stop, beats: FlightTime }
 
-pub type Refusal = bad_start | bad_end | same_stop | too_far | already_linked
+pub type Refusal =
+  | bad_start
+  | bad_end
+  | same_stop
+  | too_far
+  | already_linked
+  | nothing_to_move
+  | peg_taken
 
 pub type Network { pub readonly trampolines: Set<Stop> = Set(), pub readonly arcs: List<Arc> = [] }
   claim every stop in @trampolines { canyon.is_peg(stop) }

@@ -34,11 +34,13 @@ table instructions(tool: Tool) -> Str {
 }
 
 pub table reason(refusal: Refusal) -> Str {
-  :bad_start      => "An arc can't start at a basket."
-  :bad_end        => "An arc can't end at a nest."
-  :same_stop      => "An arc has to go somewhere else."
-  :too_far        => "That's too far for one bounce."
-  :already_linked => "That arc is already there."
+  :bad_start       => "An arc can't start at a basket."
+  :bad_end         => "An arc can't end at a nest."
+  :same_stop       => "An arc has to go somewhere else."
+  :too_far         => "That's too far for one bounce."
+  :already_linked  => "That arc is already there."
+  :nothing_to_move => "That trampoline has gone."
+  :peg_taken       => "That peg already has a trampoline."
 }
 
 fn describe(change: Change) -> Text {
