@@ -3,7 +3,7 @@ import random
 import shading { Vec2, vec2 }
 import test_tabs { BrowserTab, css, open_tab }
 import ./hand { Hand, Tool }
-import ./looking { choose_layout, count, hint, saved_canyon }
+import ./looking { choose_layout, count, hint, saved_canyon, steer }
 import ./picking
 import ./rules/blueprint { Blueprint, Link }
 import ./rules/canyon { nest, peg }
@@ -76,13 +76,5 @@ test "the keys do whatever a tap or a drag would, anywhere in the canyon" {
 // It goes a short way, and stays among the stops.
 fn wander(tab: BrowserTab, edit at: Vec2, edit dice: random.Rng) {
   step = vec2(F32(dice.below(41) - 20), F32(dice.below(21) - 10)) * 10
-  goal = (at + step).max(vec2(100, 280)).min(vec2(1500, 780))
-  for (key, way) in [
-    ("left", vec2(-1, 0)), ("right", vec2(1, 0)), ("up", vec2(0, -1)), ("down", vec2(0, 1)),
-  ] {
-    while (goal - at).dot(way) > 0 {
-      tab.press("shift+{key}")
-      at += way * 10
-    }
-  }
+  steer(tab, edit at, (at + step).max(vec2(100, 280)).min(vec2(1500, 780)))
 }

@@ -4,7 +4,7 @@ import shading { Vec2, vec2 }
 import test_tabs { BrowserTab, TestColor, css, open_blank_tab, wait }
 import ./rules/blueprint { Blueprint }
 import ./rules/breed { Breed }
-import ./rules/canyon { Stop }
+import ./rules/canyon { Stop, nest }
 import ./scene/stage { place_of }
 
 // The GPU is slow, so the window is small and nothing is drawn until a test asks.
@@ -85,6 +85,29 @@ pub fn drag(tab: BrowserTab, from: Vec2, to: Vec2) {
 }
 
 pub fn tap(tab: BrowserTab, at: Vec2) { drag(tab, at, at) }
+
+// Nudges the hand by the keys, until it's as near to the goal as it can get.
+pub fn steer(tab: BrowserTab, edit at: Vec2, goal: Vec2) {
+  for (key, way) in [
+    ("left", vec2(-1, 0)), ("right", vec2(1, 0)), ("up", vec2(0, -1)), ("down", vec2(0, 1)),
+  ] {
+    while (goal - at).dot(way) > 5 {
+      tab.press("shift+{key}")
+      at += way * 10
+    }
+  }
+}
+
+// Unlike a drag, this needs no GPU. Once the focus has been away, the hand starts at the top nest.
+pub fn link_by_keys(tab: BrowserTab, from: Stop, to: Stop) {
+  tab.click("Build")
+  tab.focus(css("canvas"))
+  var at = place_of(nest(:red))
+  for stop in [from, to] {
+    steer(tab, edit at, place_of(stop))
+    tab.press("enter")
+  }
+}
 
 pub fn hint(tab: BrowserTab) -> Text { tab.texts(css(".hint"))[0] }
 
