@@ -1,6 +1,7 @@
 // Nothing that the player has built should be lost.
-import test_tabs { open_tab }
-import ./looking { choose_layout, link_by_keys, saved_canyon }
+import random
+import test_tabs { css, open_tab }
+import ./looking { choose_layout, count, hint, link_by_keys, saved_canyon }
 import ./rules/blueprint { Link }
 import ./rules/canyon { nest, peg }
 
@@ -13,4 +14,31 @@ test "a change in one tab keeps what was built in another" {
   link_by_keys(second, nest(:yellow), peg(1, 2))
   expect saved_canyon(first).links
     == [Link { from: nest(:red), to: peg(0, 2) }, Link { from: nest(:yellow), to: peg(1, 2) }]
+}
+
+test "every arc is kept, whichever tabs build and reload, and in whatever order" {
+  set_time_limit(5m)
+  tabs = [open_tab("/"), open_tab("/"), open_tab("/")]
+  var dice = random.new(each(1..4)), built = Set<Link>()
+  choose_layout(tabs[0], "Empty canyon")
+  for _ in 0..16 {
+    tab = tabs[dice.below(tabs.size)]
+    if dice.below(4) == 0 {
+      tab.reload()
+    } else {
+      link = Link { from: peg(dice.below(4), 0), to: peg(dice.below(4), 1 + dice.below(2)) }
+      link_by_keys(tab, link.from, link.to)
+      built.add(link)
+    }
+
+    expect Set.of(saved_canyon(tab).links) == built
+  }
+}
+
+test "a tab takes up another's canyon at once, and keeps its own eggs" {
+  (first, second) = (open_tab("/"), open_tab("/"))
+  score = second.texts(css(".scoreboard dd"))
+  choose_layout(first, "Empty canyon")
+  expect hint(second).starts_with("Poppy has no route.")
+  expect second.texts(css(".scoreboard dd")) == score and count(second, "In the air") > 250
 }
