@@ -12,7 +12,7 @@ Five hens on one rim of a canyon send their eggs to matching baskets on the othe
 - **Follow** an egg, and read its ticket.
 - **Feed** a hen by tapping her, and see whether your canyon keeps up. The pins on a trampoline's cog are its bookings. It glows when it's booked solid and lies on the route of a hen whose eggs are waiting.
 - **Use the keys** for any of that. Tab to the canyon, and the arrows take the hand from stop to stop, or with Shift a little way, to reach an arc or an egg. Enter or Space takes hold and lets go, so two presses place a trampoline or feed a hen. Escape cancels, and + and − zoom.
-- Start from one of six layouts, change the tempo, step a beat at a time, zoom in, or turn on the music box, which plays the landings. What you've built is kept for your next visit.
+- Start from one of six layouts, change the tempo, step a beat at a time, zoom in, or turn on the music box, which plays the landings. What you've built is kept for your next visit, and is the same in every tab, though each has its own eggs.
 
 ## The rules
 These are proved, whatever is built or removed, and whenever. `World` is in site/src/world.stet, and the rest are in site/src/rules.

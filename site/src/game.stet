@@ -20,7 +20,7 @@ import ./world { World }
 pub var has_gpu: Bool? = none
 var screen: HTMLCanvasElement? = none
 
-live saved = storage.slot("canyon", Layout.braid.blueprint())
+live saved = storage.slot("canyon", Layout.braid.blueprint(), on.outside_change: catch_up())
 
 pub var world = opening_world()
 pub var camera = Camera()
@@ -65,6 +65,11 @@ pub fn build(blueprint: Blueprint) {
 }
 
 fn save() { @saved.set(Blueprint.of_network(@network)) }
+
+// Every tab shows the same canyon, or the next change in one would be saved over another's work.
+fn catch_up() {
+  if @saved.found is some(blueprint) { @world.build(blueprint) }
+}
 
 // A browser may take its GPU away, as after a long sleep. The world keeps nothing there, so it goes
 // on from where it was once there's a GPU again.

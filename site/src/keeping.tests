@@ -42,3 +42,13 @@ test "a tab takes up another's canyon at once, and keeps its own eggs" {
   expect hint(second).starts_with("Poppy has no route.")
   expect second.texts(css(".scoreboard dd")) == score and count(second, "In the air") > 250
 }
+
+test "an open tab keeps its canyon if the saved one is spoiled" {
+  tab = open_tab("/")
+  choose_layout(tab, "Empty canyon")
+  link_by_keys(tab, nest(:red), peg(0, 0))
+  tab.store(:local, "canyon", "scrambled")
+  link_by_keys(tab, peg(0, 0), peg(0, 1))
+  expect saved_canyon(tab).links
+    == [Link { from: nest(:red), to: peg(0, 0) }, Link { from: peg(0, 0), to: peg(0, 1) }]
+}
