@@ -100,7 +100,7 @@ pub fn steer(tab: BrowserTab, edit at: Vec2, goal: Vec2) {
 
 // Unlike a drag, this needs no GPU. Once the focus has been away, the hand starts at the top nest.
 pub fn link_by_keys(tab: BrowserTab, from: Stop, to: Stop) {
-  tab.click("Build")
+  tab.press_in("Build", "enter")
   tab.focus(css("canvas"))
   var at = place_of(nest(:red))
   for stop in [from, to] {
