@@ -52,3 +52,21 @@ test "an open tab keeps its canyon if the saved one is spoiled" {
   expect saved_canyon(tab).links
     == [Link { from: nest(:red), to: peg(0, 0) }, Link { from: peg(0, 0), to: peg(0, 1) }]
 }
+
+// ## Layouts
+
+test "one click on a layout doesn't replace a canyon that was built by hand" {
+  tab = open_tab("/")
+  link_by_keys(tab, nest(:red), peg(1, 0))
+  choose_layout(tab, "Loom")
+  tab.reload()
+  expect saved_canyon(tab).links.has(Link { from: nest(:red), to: peg(1, 0) })
+}
+
+test "one click on Undo doesn't take away what was built after the layout was chosen" {
+  tab = open_tab("/")
+  choose_layout(tab, "Empty canyon")
+  link_by_keys(tab, nest(:red), peg(0, 0))
+  tab.click("Undo")
+  expect saved_canyon(tab).links == [Link { from: nest(:red), to: peg(0, 0) }]
+}
