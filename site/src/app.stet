@@ -21,6 +21,9 @@ claim never uses World.new except [game.opening_world]
 claim never uses Relay.advance except [World.tick]
 claim never uses Relay.launch except [World.tick]
 
+// Only game.build replaces the whole canyon, unless another tab already has.
+claim never uses World.build except [World.new, game.build, game.catch_up]
+
 view Page() {
   var keys = shortcuts.Listener()
   live hint = hints.hint(pointer.hand, game.network)

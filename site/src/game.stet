@@ -5,11 +5,12 @@ import graphics
 import shading { Vec2, vec2 }
 import storage
 import extra/gestures
+import widgets/dialog
 import ./camera { Camera }
 import ./rules/blueprint { Blueprint }
 import ./rules/breed { Breed }
 import ./rules/changes { Change }
-import ./rules/layouts { Layout }
+import ./rules/layouts { Layout, is_ready_made }
 import ./scene/guides { Guides }
 import ./scene/scene
 import ./ui/pointer
@@ -60,6 +61,9 @@ pub fn apply(change: Change) {
 }
 
 pub fn build(blueprint: Blueprint) {
+  // The player's own work is never replaced unless they've agreed to it.
+  claim before World.build(_, _) { is_ready_made returned true or dialog.confirm returned true }
+
   @world.build(blueprint)
   save()
 }

@@ -26,6 +26,17 @@ pub fn Blueprint.of_network(network: Network) -> Blueprint {
   blueprint
 }
 
+// It lists just the network's trampolines and arcs, in any order.
+pub fn Blueprint.lists(self, network: Network) -> Bool {
+  claim if result { @describes(network) }
+
+  built = Blueprint.of_network(network)
+  built.trampolines.all(peg => @trampolines.has(peg))
+    and @trampolines.all(peg => built.trampolines.has(peg))
+    and built.links.all(link => @links.has(link))
+    and @links.all(link => built.links.has(link))
+}
+
 // Takes down whatever was there. The old trampolines stay for the eggs that are in the air.
 pub fn Blueprint.build(self, edit relay: Relay) {
   claim relay.has_same_eggs_as(old relay)

@@ -2,6 +2,7 @@
 import ./blueprint { Blueprint, Link }
 import ./breed { Breed }
 import ./canyon { Cable, Peg, Stop, basket, cable_of, nest, peg }
+import ./network { Network }
 
 pub table Layout | title: Str {
   braid          | "Braid"
@@ -29,6 +30,15 @@ pub fn Layout.blueprint(self) -> Blueprint {
   }
 
   blueprint
+}
+
+// Such a network has none of the player's work in it, since choosing a layout builds it again.
+pub fn is_ready_made(network: Network) -> Bool {
+  claim if result {
+    any layout in Layout.all { layout.blueprint().describes(network) }
+  }
+
+  Layout.all.any(layout => layout.blueprint().lists(network))
 }
 
 fn Layout.routes(self) -> List<Route> {

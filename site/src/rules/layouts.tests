@@ -53,3 +53,25 @@ test "hens who want the same landing take turns" {
     expect relay.timetable.flights.count(it => it.breed == breed) == 10
   }
 }
+
+test "each layout counts as ready-made, until a trampoline is added or an arc is cut" {
+  for layout in Layout.all {
+    var relay = Relay()
+    layout.blueprint().build(edit relay)
+    expect is_ready_made(relay.network)
+
+    bare = List
+        .filled_by(canyon.peg_count, it => it)
+        .first_where(it => not relay.has_trampoline(it))
+      else panic("no layout uses every peg")
+    relay.place(bare)
+    expect not is_ready_made(relay.network)
+    relay.remove(bare)
+
+    arc = relay.network.arcs.first() else continue
+    relay.cut(arc.from, arc.to)
+    expect not is_ready_made(relay.network)
+    relay.link(arc.from, arc.to)
+    expect is_ready_made(relay.network)
+  }
+}
