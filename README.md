@@ -12,7 +12,7 @@ Five hens on one rim of a canyon send their eggs to matching baskets on the othe
 - **Follow** an egg, and read its ticket.
 - **Feed** a hen by tapping her, and see whether your canyon keeps up. The pins on a trampoline's cog are its bookings. It glows when it's booked solid and lies on the route of a hen whose eggs are waiting.
 - **Use the keys** for any of that. Tab to the canyon, and the arrows take the hand from stop to stop, or with Shift a little way, to reach an arc or an egg. Enter or Space takes hold and lets go, so two presses place a trampoline or feed a hen. Escape cancels, and + and − zoom.
-- Start from one of six layouts, change the tempo, step a beat at a time, zoom in, or turn on the music box, which plays the landings. What you've built is kept for your next visit, and is the same in every tab, though each has its own eggs.
+- Start from one of six layouts, change the tempo, step a beat at a time, zoom in, or turn on the music box, which plays the landings. What you've built is kept for your next visit, and is the same in every tab, though each has its own eggs. The page asks before a layout or Undo replaces it.
 
 ## The rules
 These are proved, whatever is built or removed, and whenever. `World` is in site/src/world.stet, and the rest are in site/src/rules.
@@ -33,6 +33,7 @@ These are proved, whatever is built or removed, and whenever. `World` is in site
 | A move neither makes nor loses a trampoline or an arc. | `move_keeps_everything` in changes.stet |
 | A change is refused just when it would add an arc that can't be flown or is there already, or is a move that doesn't take a trampoline to a bare peg, and then nothing changes. The preview gets the same verdict. | `World.apply`, `Change.apply` and `Change.refusal` |
 | A layout or a saved canyon builds just its trampolines and those of its arcs that can be flown, and touches no egg. A network that's written down is built again as it was. | `World.build`, and blueprint.stet |
+| A layout or Undo replaces a canyon only if that's one of the layouts, unchanged, or the player has agreed. | `build` in game.stet, and `is_ready_made` in layouts.stet |
 | A trampoline is marked as overbooked just when it has an egg for this beat and each of the next seven, and lies on a route of a hen whose eggs are waiting. The marks are right after every beat and every change. | `overbooked` in congestion.stet, and `World` |
 
 **Where the proofs stop.**

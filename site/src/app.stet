@@ -1,9 +1,11 @@
 // The page: a canvas that fills the window, with the controls over it.
 import browser
+import widgets/dialog
 import widgets/shortcuts
 import widgets/toasts
 import widgets/tooltips
 import ./game
+import ./rules/layouts { is_ready_made }
 import ./rules/relay { Relay }
 import ./ui/commands
 import ./ui/help { Help }
@@ -21,8 +23,11 @@ claim never uses World.new except [game.opening_world]
 claim never uses Relay.advance except [World.tick]
 claim never uses Relay.launch except [World.tick]
 
-// Only game.build replaces the whole canyon, unless another tab already has.
-claim never uses World.build except [World.new, game.build, game.catch_up]
+// The player's own work is never replaced unless they've agreed to it.
+claim never uses World.build except [World.new, game.replace_canyon, game.catch_up]
+
+claim never uses game.replace_canyon except [game.build]
+claim before game.replace_canyon(_) { is_ready_made returned true or dialog.confirm returned true }
 
 view Page() {
   var keys = shortcuts.Listener()
@@ -63,6 +68,7 @@ view Page() {
       <p class="no-gpu" role="alert">"This page needs a browser with WebGPU."</p>
     }
     <Help/>
+    <dialog.ConfirmDialog/>
     <toasts.ToastList/>
     <tooltips.Tooltips/>
   </main>

@@ -273,6 +273,7 @@ test "no way of building changes the beat or the count of eggs" {
   expect hint(tab) == stranded_hint and tab.texts(css(".scoreboard dd")) == score
 
   choose_layout(tab, "Loom")
+  tab.click("Replace it")
   expect hint(tab) == first_hint and tab.texts(css(".scoreboard dd")) == score
   tab.click("Undo")
   expect hint(tab) == stranded_hint and tab.texts(css(".scoreboard dd")) == score

@@ -60,12 +60,27 @@ pub fn apply(change: Change) {
   save()
 }
 
-pub fn build(blueprint: Blueprint) {
-  // The player's own work is never replaced unless they've agreed to it.
-  claim before World.build(_, _) { is_ready_made returned true or dialog.confirm returned true }
+// Returns the canyon that it replaced, or none if the player would rather keep that.
+pub fn build(blueprint: Blueprint) -> Blueprint? {
+  if not is_ready_made(@network) {
+    agrees = await dialog.confirm(
+      "Replace the canyon that you built?",
+      detail: "Only one canyon is kept.",
+      accept: "Replace it",
+      decline: "Keep it",
+      is_destructive: true,
+    )
+    if not agrees { return none }
+  }
 
+  replace_canyon(blueprint)
+}
+
+fn replace_canyon(blueprint: Blueprint) -> Blueprint {
+  replaced = Blueprint.of_network(@network)
   @world.build(blueprint)
   save()
+  replaced
 }
 
 fn save() { @saved.set(Blueprint.of_network(@network)) }

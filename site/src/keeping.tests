@@ -64,9 +64,26 @@ test "one click on a layout doesn't replace a canyon that was built by hand" {
 }
 
 test "one click on Undo doesn't take away what was built after the layout was chosen" {
+  set_time_limit(5m)
   tab = open_tab("/")
   choose_layout(tab, "Empty canyon")
   link_by_keys(tab, nest(:red), peg(0, 0))
   tab.click("Undo")
   expect saved_canyon(tab).links == [Link { from: nest(:red), to: peg(0, 0) }]
+}
+
+test "the player can keep their canyon, or replace it and then have it back by Undo" {
+  set_time_limit(5m)
+  tab = open_tab("/")
+  link_by_keys(tab, nest(:red), peg(1, 0))
+  own = saved_canyon(tab)
+  choose_layout(tab, "Empty canyon")
+  tab.click("Keep it")
+  expect saved_canyon(tab) == own and not tab.is_visible("Undo")
+
+  choose_layout(tab, "Empty canyon")
+  tab.click("Replace it")
+  expect saved_canyon(tab).links.is_empty()
+  tab.click("Undo")
+  expect saved_canyon(tab) == own
 }

@@ -2,7 +2,6 @@ import icons { Icon }
 import widgets/menus
 import widgets/toasts
 import ../game
-import ../rules/blueprint { Blueprint }
 import ../rules/layouts { Layout }
 import ./commands { Command }
 import ./pointer
@@ -43,10 +42,9 @@ pub view Toolbar() {
 action switch_to(layout: Layout) {
   restart if running
 
-  before = Blueprint.of_network(game.network)
-  game.build(layout.blueprint())
+  before = await game.build(layout.blueprint()) else return
   if await toasts.show_with_button("The layout is now “{layout.title}”.", "Undo") {
-    game.build(before)
+    _ = await game.build(before)
   }
 }
 
