@@ -33,6 +33,12 @@ pub fn owner(stop: Stop) -> Breed? {
   if is_peg(stop) { none } else { Breed.all[(stop - peg_count) % breed_count] }
 }
 
+// The other claims speak of a breed's own nest and basket, so no two breeds may share one.
+pub proof fn has_its_own_ends(breed: Breed) {
+  claim is_nest(nest(breed)) and owner(nest(breed)) == breed
+  claim is_basket(basket(breed)) and owner(basket(breed)) == breed
+}
+
 // ## Where things are
 
 // x runs from the hens to the baskets, and y runs down.
