@@ -6,6 +6,12 @@ Five hens on one rim of a canyon send their eggs to matching baskets on the othe
     stet prove    # proves the rules
     stet test     # runs the tests, which need Chromium
 
+## Questions for the owner
+1. **Should the hens share a trampoline fairly?** An egg leaves as soon as it has a chain, so the hen who's farthest from a shared trampoline books it first, and can shut the others out for good. In Bottleneck, move Poppy's first trampoline to cable 2, peg 3, and Clover's to cable 5, peg 2. After their first few eggs, the other three hens deliver none in 5,000 beats. To be fair, the relay would have to hold back eggs that have a free chain.
+2. **Does "earliest arrival" count later departures?** Here it's among the chains that leave on the first beat that has any. On the Carousel, an egg can arrive 333 beats after one that left the same nest later. Eggs could book a later departure instead, but then they'd wait in the nest though they had a chain, and would seldom circle.
+3. **Does a very dense canyon have to run smoothly?** Nothing limits the arcs. With 385 of them and 1,100 eggs circling for one way out, a beat takes about 40 ms as JavaScript, and the 80 beats that run as the page opens take 3 s. With 4,200 arcs, those take 50 s on every visit. The Carousel takes a millisecond or two a beat. A limit on arcs would bound it.
+4. **Should more than one canyon be kept?** Only one is, so trying a layout means giving up your own, once its Undo has gone. A cut has no Undo.
+
 ## What you can do
 - **Build.** Tap a peg to place a trampoline, or drag between a nest, pegs and a basket to link them. An arc runs one way, and takes from 8 to 20 beats by its length. Loops are allowed, and eggs circle in them to pass the time.
 - **Move** a trampoline with its arcs, or **cut** a trampoline or an arc. Where arcs run both ways, a tap cuts the one that starts nearer to it.
@@ -15,12 +21,12 @@ Five hens on one rim of a canyon send their eggs to matching baskets on the othe
 - Start from one of six layouts, change the tempo, step a beat at a time, zoom in, or turn on the music box, which plays the landings. What you've built is kept for your next visit, and is the same in every tab, though each has its own eggs. The page asks before a layout or Undo replaces it.
 
 ## The rules
-These are proved, whatever is built or removed, and whenever. `World` is in site/src/world.stet, and the rest are in site/src/rules.
+These are proved, whatever is built or removed, and whenever. app.stet and `World`'s world.stet are in site/src, and the rest are in site/src/rules.
 
 | Rule | Where |
 |-|-|
 | No two eggs land on one trampoline on the same beat. | `no_two_eggs_meet` in timetable.stet |
-| No egg breaks. Each one in the air has a chain of hops from its nest to its own basket, and there's a trampoline under every bounce that it has still to make. | `Timetable`, and `no_egg_breaks` in relay.stet |
+| No egg breaks. Each one in the air has a chain of hops from its nest to its own basket, and there's a trampoline under every bounce that it has still to make. | `Timetable`, `no_egg_breaks` in relay.stet, and `has_its_own_ends` in canyon.stet |
 | An arc takes 5 beats, and one more for each 30 units of its length or part of that. None is longer than 450 units, and a longer one is never quicker. | `flight_time` and `longer_is_never_quicker` in canyon.stet, and `Network` |
 | Each hop takes exactly its flight time, so no egg waits in midair. | `Timetable` |
 | Each of a beat's launches books a chain of free landings along the arcs. Given the flights that were booked before it, no such chain that leaves on that beat arrives sooner, however long it is. | `World.tick`, `Relay.launch_all` and `Relay.launch` |
@@ -33,26 +39,26 @@ These are proved, whatever is built or removed, and whenever. `World` is in site
 | A move neither makes nor loses a trampoline or an arc. | `move_keeps_everything` in changes.stet |
 | A change is refused just when it would add an arc that can't be flown or is there already, or is a move that doesn't take a trampoline to a bare peg, and then nothing changes. The preview gets the same verdict. | `World.apply`, `Change.apply` and `Change.refusal` |
 | A layout or a saved canyon builds just its trampolines and those of its arcs that can be flown, and touches no egg. A network that's written down is built again as it was. | `World.build`, and blueprint.stet |
-| A layout or Undo replaces a canyon only if that's one of the layouts, unchanged, or the player has agreed. | `build` in game.stet, and `is_ready_made` in layouts.stet |
+| A layout or Undo replaces a canyon only after the page has found it to be an unchanged layout, or the player has said yes. | app.stet, and `is_ready_made` in layouts.stet |
 | A trampoline is marked as overbooked just when it has an egg for this beat and each of the next seven, and lies on a route of a hen whose eggs are waiting. The marks are right after every beat and every change. | `overbooked` in congestion.stet, and `World` |
 
 **Where the proofs stop.**
-- They're about one `World`, which only its own methods can change. By the claims in app.stet, the compiler checks that the page makes a world only in `game.opening_world`, and lands or launches eggs only in `World.tick`. Nothing but a test stops game.stet from calling `opening_world` again, or putting back a copy of an earlier world.
-- That a beat ends doesn't say how soon. With 385 arcs and 1,100 eggs circling for one way out, a beat took about 40 ms as JavaScript, and with 4,200 arcs it took 300 ms.
+- They're about one `World`, which only world.stet can change. By the claims in app.stet, the compiler checks that the page calls `World.new` only in `game.opening_world`, and lands or launches eggs only in `World.tick`. Nothing but tests stop game.stet from swapping its world for another: by calling `opening_world` again, by putting back an earlier copy, or by a second constructor that's added to world.stet.
+- That a beat ends doesn't say how soon. See the third question above.
 - Apart from the search and `flight_time`, no code is proved never to panic. Its indexes and sums are checked as it runs, and the rules are about the calls that return.
 
 **The rest is only tested.**
 - Where the stops are, and so that no hop takes under 8 beats. The tests try every pair.
 - That the page's frames and buttons move the beat on, how many eggs the hens lay, and that they take turns.
+- That the page checks the right canyon before it replaces one, and doesn't ask about an unchanged layout.
+- That tabs keep each other's work. If two save within a few milliseconds, one change can still be lost.
 - The reason that's given for a refusal, the layouts, the controls, the browser's storage, and the tune's notes. No test hears the sound.
 - That the picture matches the timetable, and that a trampoline glows when it's marked. The page's tests read pixels for each kind of thing that's drawn. They use Chromium's software GPU, and the page hasn't been tried on a real one.
 
 A claim can be wrong too, so playing.tests compares the world with a slow model of it, after every beat and change. It plays on random networks and the layouts, with all five hens and every kind of change.
 
 ## Where the brief was silent
-- An egg leaves on the first beat that it has any chain, and "earliest" is among the chains that leave then. It may take a long way round, though waiting a beat would have got it there sooner.
-- Nothing promises that the hens get equal shares. They take turns within a beat, but one who's farther from a shared trampoline books it sooner, and can shut the others out until she slows down.
-- Trampolines stand on the 78 pegs of six cables. A basket takes any number of eggs at once, eggs pass each other in the air, and a hen stops laying while 15 are waiting.
+Trampolines stand on the 78 pegs of six cables. A basket takes any number of eggs at once, eggs pass each other in the air, the hens take turns within a beat, and a hen stops laying while 15 are waiting.
 
 ## The code
 In site/src, start with world.stet, which keeps the beat. rules/ is all in whole numbers, and knows nothing of the page. Its longer lemmas are in rules/proofs. scene/ draws it, with no images, and ui/ has the controls. game.stet holds the state and runs the frames.
