@@ -23,10 +23,11 @@ claim never uses World.new except [game.opening_world]
 claim never uses Relay.advance except [World.tick]
 claim never uses Relay.launch except [World.tick]
 
-// The player's own work is never replaced unless they've agreed to it.
+// Only game.build replaces the whole canyon, unless another tab already has.
 claim never uses World.build except [World.new, game.replace_canyon, game.catch_up]
-
 claim never uses game.replace_canyon except [game.build]
+
+// The player's own work is never replaced unless they've agreed to it.
 claim before game.replace_canyon(_) { is_ready_made returned true or dialog.confirm returned true }
 
 view Page() {

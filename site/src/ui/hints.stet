@@ -6,7 +6,7 @@ import ../rules/changes { Change }
 import ../rules/network { Network, Refusal }
 
 pub const keys = "The arrows go from peg to peg, or with Shift a little way. Enter takes hold and "
-  + "lets go, Escape cancels, and + and − zoom."
+  + "lets go, so press it twice to place or feed. Escape cancels, and + and − zoom."
 
 pub fn hint(hand: Hand, network: Network) -> Text {
   match hand.intent(network) {
