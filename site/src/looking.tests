@@ -2,16 +2,17 @@
 import json
 import shading { Vec2, vec2 }
 import test_tabs { BrowserTab, TestColor, css, open_blank_tab, wait }
+import ./camera { Camera }
 import ./rules/blueprint { Blueprint }
 import ./rules/breed { Breed }
 import ./rules/canyon { Stop, nest }
 import ./scene/stage { place_of }
 
 // The GPU is slow, so the window is small and nothing is drawn until a test asks.
-pub fn open_canyon() -> BrowserTab {
+pub fn open_canyon(width: Int = 840, height: Int = 450) -> BrowserTab {
   tab = open_blank_tab()
   tab.add_gpu()
-  tab.resize(840, 450)
+  tab.resize(width, height)
   tab.set_frame_rate(6)
   tab.visit("/")
   tab.set_gpu_drawing(false)
@@ -25,10 +26,25 @@ pub fn draw(tab: BrowserTab) {
   tab.set_gpu_drawing(false)
 }
 
-fn in_window(at: Vec2) -> (F64, F64) { (F64(at.x + 40) / 2.0, F64(at.y) / 2.0) }
+// Where the canyon's top left corner is in the window, and how many pixels one of its units takes.
+pub data Framing { corner: Vec2, unit: F32 }
+
+pub fn Framing.pixel_of(self, at: Vec2) -> (F64, F64) {
+  pixel = @corner + at * @unit
+  (F64(pixel.x), F64(pixel.y))
+}
+
+// It's what the page should show when it isn't zoomed in. The tests that read pixels check that.
+pub fn framing(tab: BrowserTab) -> Framing {
+  window = tab.bounding_box(css("canvas"))
+  var camera = Camera()
+  camera.resize(vec2(F32(window.width), F32(window.height)))
+  unit = F32(window.width) / camera.shown().size.x
+  Framing { corner: camera.shown().top_left * -unit, unit }
+}
 
 pub fn color(tab: BrowserTab, at: Vec2) -> TestColor {
-  (x, y) = in_window(at)
+  (x, y) = framing(tab).pixel_of(at)
   tab.color_at(css("canvas"), x, y)
 }
 
@@ -73,7 +89,7 @@ pub fn choose_layout(tab: BrowserTab, title: Str) {
 }
 
 pub fn point_to(tab: BrowserTab, at: Vec2) {
-  (x, y) = in_window(at)
+  (x, y) = framing(tab).pixel_of(at)
   tab.point_at(css("canvas"), x, y)
 }
 
