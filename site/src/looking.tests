@@ -26,21 +26,24 @@ pub fn draw(tab: BrowserTab) {
   tab.set_gpu_drawing(false)
 }
 
-// Where the canyon's top left corner is in the window, and how many pixels one of its units takes.
-pub data Framing { corner: Vec2, unit: F32 }
+// The test's own copy of the page's camera. The tests that read pixels check that the two agree.
+pub data Framing { camera: Camera, window: Vec2 }
+
+// How many pixels one of the canyon's units takes.
+pub fn Framing.unit(self) -> F32 { @window.x / @camera.shown().size.x }
 
 pub fn Framing.pixel_of(self, at: Vec2) -> (F64, F64) {
-  pixel = @corner + at * @unit
+  pixel = (at - @camera.shown().top_left) * @unit()
   (F64(pixel.x), F64(pixel.y))
 }
 
-// It's what the page should show when it isn't zoomed in. The tests that read pixels check that.
+// It isn't zoomed in.
 pub fn framing(tab: BrowserTab) -> Framing {
-  window = tab.bounding_box(css("canvas"))
+  canvas = tab.bounding_box(css("canvas"))
+  window = vec2(F32(canvas.width), F32(canvas.height))
   var camera = Camera()
-  camera.resize(vec2(F32(window.width), F32(window.height)))
-  unit = F32(window.width) / camera.shown().size.x
-  Framing { corner: camera.shown().top_left * -unit, unit }
+  camera.resize(window)
+  Framing { camera, window }
 }
 
 pub fn color(tab: BrowserTab, at: Vec2) -> TestColor {

@@ -1,6 +1,8 @@
 // Nothing on the page should hide a hen, a nest, a basket or a peg.
+import json
+import random
 import shading { vec2 }
-import test_tabs { BoundingBox, BrowserTab, css }
+import test_tabs { BoundingBox, BrowserTab, css, open_blank_tab }
 import ./looking {
   Framing, choose_layout, color_by, draw, framing, hint, is_color_of, open_canyon, point_to,
   saved_canyon, shows_trampoline, tap,
@@ -87,4 +89,89 @@ test "an empty canyon is all in sight, and stays where it is as a drag changes t
 
   tab.pointer_up()
   expect tab.count(css(".toast")) == 2 and hidden_stops(tab) == []
+}
+
+// ## Any window
+
+// The smallest, some extremes, and more at random. Most are small, since those are the crowded
+// ones.
+fn windows() -> List<(Int, Int)> {
+  var sizes: List<(Int, Int)> = [
+    (640, 360), (360, 640), (639, 640), (3440, 360), (360, 1400), (2560, 1440),
+  ]
+  var dice = random.new(1)
+  for _ in 0..8 {
+    sizes.push((640 + dice.below(300), 360 + dice.below(40)))
+    sizes.push((640 + dice.below(1400), 360 + dice.below(500)))
+    sizes.push((360 + dice.below(300), 640 + dice.below(100)))
+  }
+
+  sizes
+}
+
+// A touch screen gets larger buttons.
+fn open_empty_canyon(has_touch: Bool) -> BrowserTab {
+  tab = open_blank_tab()
+  if has_touch { tab.add_touch_screen() }
+  tab.store(:local, "canyon", json.encode(Layout.empty.blueprint()))
+  tab.visit("/")
+  tab
+}
+
+test "in any window, every stop is in sight, and no hint or tool moves the canyon" {
+  set_time_limit(12m)
+  tab = open_empty_canyon(each(false, true))
+  var first_seen = Map<(Int, Int), Framing>(), hints = Set<Text>()
+
+  // Tab brings up the line about the keys. The first and last hints are among the longest.
+  for keys in ["b", "tab escape", "m", "b right enter enter c"] {
+    for key in keys.split(' ') { tab.press(key) }
+    hints.add(hint(tab))
+    for window in windows() {
+      tab.resize(window.0, window.1)
+      expect (window, hidden_stops(tab)) == (window, [])
+      framed = framing(tab)
+      expect first_seen.get_or_insert(window, framed) == framed
+    }
+  }
+
+  expect hints.size == 4 and tab.is_visible(css("#keys"))
+}
+
+test "in any window, the canyon fills the width, or else the height between the controls" {
+  set_time_limit(12m)
+  tab = open_empty_canyon(each(false, true))
+  for (width, height) in windows() {
+    tab.resize(width, height)
+    framed = framing(tab)
+    if framed.unit() * 1680 > F32(width) - 1 { continue }
+    (highest, lowest) = (box_around(nest(:red), framed), box_around(peg(5, 6), framed))
+    (above, below) = (tab.bounding_box(css(".scoreboard")), tab.bounding_box(css(".hint")))
+    expect 0.0 <= highest.y - (above.y + above.height) < 8.0
+    expect 0.0 <= below.y - (lowest.y + lowest.height) < 8.0
+  }
+}
+
+test "at any size and zoom, a tap cuts the trampoline that's drawn under it" {
+  set_time_limit(12m)
+  (width, height) = each((640, 360), (1000, 360), (560, 640))
+  tab = open_canyon(width: width, height: height)
+  tab.click("Cut")
+  canvas = css("canvas")
+  var framed = framing(tab), left = Set.of(Layout.braid.blueprint().trampolines)
+  for removed in [peg(5, 1), peg(5, 6), peg(4, 5), peg(3, 6)] {
+    rim = place_of(removed) + vec2(23, 0)
+    (x, y) = framed.pixel_of(rim)
+    draw(tab)
+    expect tab.color_at(canvas, x, y).r > 200
+    tab.point_at(canvas, x, y)
+    tab.pointer_down()
+    tab.pointer_up()
+    left.swap_remove(removed)
+    expect Set.of(saved_canyon(tab).trampolines) == left
+
+    tab.point_at(canvas, x, y)
+    tab.press("+")
+    framed.camera.look_at(rim, 1.5)
+  }
 }
