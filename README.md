@@ -20,6 +20,9 @@ Five hens on one rim of a canyon send their eggs to matching baskets on the othe
 - **Use the keys** for any of that. Tab to the canyon, and the arrows take the hand from stop to stop, or with Shift a little way, to reach an arc or an egg. Enter or Space takes hold and lets go, so two presses place a trampoline or feed a hen. Escape cancels, and + and − zoom.
 - Start from one of six layouts, change the tempo, step a beat at a time, zoom in, or turn on the music box, which plays the landings. What you've built is kept for your next visit, and is the same in every tab, though each has its own eggs. The page asks before a layout or Undo replaces it.
 
+## What's in sight
+In any window from 640 by 360 up, or from 360 by 640 up, nothing that stays on the page hides a hen, a nest, a basket, or a peg with its trampoline, unless you zoom in. The canyon fills the window's width, or else those things fill the height between the scoreboard and the hint. So in a low window, the highest arcs go off the top. No hint or tool moves the canyon.
+
 ## The rules
 These are proved, whatever is built or removed, and whenever. app.stet and `World`'s world.stet are in site/src, and the rest are in site/src/rules.
 
@@ -51,6 +54,7 @@ These are proved, whatever is built or removed, and whenever. app.stet and `Worl
 - Where the stops are, and so that no hop takes under 8 beats. The tests try every pair.
 - That the page's frames and buttons move the beat on, how many eggs the hens lay, and that they take turns.
 - That the page checks the right canyon before it replaces one, and doesn't ask about an unchanged layout.
+- What's in sight, in 30 windows, with a mouse and with a touch screen, at the browser's usual size of text. That a tap acts on what's drawn under it.
 - That tabs keep each other's work. If two save within a few milliseconds, one change can still be lost.
 - The reason that's given for a refusal, the layouts, the controls, the browser's storage, and the tune's notes. No test hears the sound.
 - That the picture matches the timetable, and that a trampoline glows when it's marked. The page's tests read pixels for each kind of thing that's drawn. They use Chromium's software GPU, and the page hasn't been tried on a real one.

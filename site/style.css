@@ -1,32 +1,52 @@
 @import "stet/look";
 @palette { color: #ffc457 }
 
+:root { --edge: 0.7rem; }
 html, body { margin: 0; height: 100%; overflow: hidden; background: #231a38; }
 canvas { position: fixed; inset: 0; width: 100%; height: 100%; touch-action: none; cursor: crosshair; }
 canvas:focus-visible { outline: 3px solid #ffc457; outline-offset: -3px; }
 .no-gpu { position: fixed; inset: 45% 1rem auto; text-align: center; }
 
-/* The header and the footer lie over the canyon, and let the pointer through to it. */
+/* The header and the footer lie over the canyon, and let the pointer through to it. The camera
+   fits the stops between the two, so their heights mustn't depend on the hint or the tool. */
 main > header, main > footer {
   position: fixed;
-  display: flex;
-  padding: 0.7rem 1.1rem;
   color: #fff3df;
   pointer-events: none;
   user-select: none;
 }
 main > header {
   inset: 0 0 auto;
-  flex-wrap: wrap;
+  display: flex;
   justify-content: space-between;
-  gap: 0.4rem 2rem;
+  gap: 0.4rem 1rem;
+  padding: var(--edge) 1.1rem 0.15rem;
   text-shadow: 0 1px 6px #1b1436cc;
 }
-main > footer { inset: auto 0 0; flex-direction: column; align-items: center; gap: 0.35rem; }
+main > footer {
+  inset: auto 0 0;
+  display: grid;
+  grid-template-rows: 1lh auto;
+  place-items: end center;
+  gap: 0.35rem;
+  padding: 0.15rem 0.5rem var(--edge);
+}
 
-h1 { margin: 0; font: italic 700 1.6rem/1.2 Georgia, "Times New Roman", serif; }
+h1 { margin: 0; font: italic 700 1.6rem/1.2 Georgia, "Times New Roman", serif; white-space: nowrap; }
 
-#keys { display: none; width: 100%; max-width: none; margin: 0; font-size: 0.85rem; }
+/* Notes hang below the header, in the sky between the rims, where there are no stops. */
+.notes {
+  position: absolute;
+  inset: 100% clamp(0.5rem, 50% - 13.5rem, 14%) auto;
+  display: flex;
+  flex-wrap: wrap;
+  justify-content: center;
+  align-items: start;
+  gap: 0.3rem;
+}
+.notes > * { flex: 0 1 27rem; min-width: 0; }
+
+#keys { display: none; margin: 0; font-size: 0.78rem; line-height: 1.25; text-align: center; }
 canvas:focus-visible ~ header #keys { display: block; }
 
 .scoreboard { display: flex; gap: 1.2rem; margin: 0; text-align: right; }
@@ -51,7 +71,9 @@ canvas:focus-visible ~ header #keys { display: block; }
 
 .hint { margin: 0; padding: 0 0.7rem; border-radius: 0.7rem; text-align: center; background: #1c142999; }
 dialog, .toast, .floating-panel:not([role="tooltip"]) { background: #231a38; }
-.toasts { --toasts-inset: 4.5rem 1rem auto auto; }
+/* A toast lies over the title. */
+.toasts { --toasts-inset: var(--edge) auto auto 0.5rem; padding: 0; }
+.toast { padding-block: 0.3rem; }
 
 .help .shortcuts { display: grid; grid-template-columns: 1fr 1fr; gap: 0 2rem; }
 
@@ -85,8 +107,26 @@ dialog, .toast, .floating-panel:not([role="tooltip"]) { background: #231a38; }
   .ticket { inset: 3.4rem auto auto 0.7rem; }
 }
 
-@media (max-width: 42rem) {
-  main > header { justify-content: center; }
+@media (width < 48rem) {
   .scoreboard { gap: 0.5rem; text-align: center; }
+}
+
+/* The header takes two rows, and the hint may take two lines. */
+@media (width < 40rem) {
+  main > header { flex-direction: column; align-items: center; }
+  main > footer { grid-template-rows: 2lh auto; }
   .ticket { top: 6.5rem; }
+}
+
+/* Toasts go side by side, since a second row would hide the top hen. */
+@media (height < 40rem) {
+  :root { --edge: 0.3rem; }
+  .toasts { width: auto; }
+  :has(> .toast) { display: flex; flex-direction: row; align-items: start; gap: 0.3rem; }
+  .toast { margin: 0; font-size: 0.85rem; line-height: 1.15; }
+}
+
+/* With its words, the toolbar would take a second row from the canyon. */
+@media (height < 40rem) and ((width < 47rem) or ((pointer: coarse) and (width < 54rem))) {
+  .toolbar .wide-only { display: none; }
 }

@@ -58,7 +58,9 @@ view Page() {
     <header>
       <h1>"Egg Relay Canyon"</h1>
       <Scoreboard/>
-      <p id="keys">{hints.keys}</p>
+      <div class="notes">
+        <p id="keys">{hints.keys}</p>
+      </div>
     </header>
     <Ticket/>
     <footer>

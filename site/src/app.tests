@@ -2,7 +2,7 @@ import shading { Vec2, vec2 }
 import test_tabs { css, open_tab, wait }
 import ./looking {
   brightness, choose_layout, count, drag, hint, point_to, tap, color, color_by, draw, is_color_of,
-  open_canyon, shows_thread, shows_trampoline,
+  framing, open_canyon, shows_thread, shows_trampoline,
 }
 import ./rules/breed { Breed }
 import ./rules/canyon { Stop, basket, nest, peg }
@@ -281,17 +281,18 @@ test "no way of building changes the beat or the count of eggs" {
 
 test "a finger links trampolines, and two fingers zoom without building anything" {
   set_time_limit(12m)
-  tab = open_canyon()
+  tab = open_canyon(height: 450)
   canvas = css("canvas")
-  tab.finger_down(canvas, 242.0, 372.0)
-  tab.finger_move(canvas, 304.0, 377.0)
+  (_, y) = framing(tab).pixel_of(vec2(800, 750))
+  tab.finger_down(canvas, 242.0, y - 3.0)
+  tab.finger_move(canvas, 304.0, y + 2.0)
   tab.finger_up()
 
   // These start on bare pegs, and zoom to twice the size about the canyon's (800, 750).
-  tab.finger_down(canvas, 374.0, 375.0, finger: 1)
-  tab.finger_down(canvas, 466.0, 375.0, finger: 2)
-  tab.finger_move(canvas, 328.0, 375.0, finger: 1)
-  tab.finger_move(canvas, 512.0, 375.0, finger: 2)
+  tab.finger_down(canvas, 374.0, y, finger: 1)
+  tab.finger_down(canvas, 466.0, y, finger: 2)
+  tab.finger_move(canvas, 328.0, y, finger: 1)
+  tab.finger_move(canvas, 512.0, y, finger: 2)
   for finger in 1..=2 { tab.finger_up(finger: finger) }
   draw(tab)
   for (column, is_there) in [(2, true), (4, false), (7, false)] {

@@ -2,11 +2,12 @@
 import browser
 import gpu
 import graphics
+import page
 import shading { Vec2, vec2 }
 import storage
 import extra/gestures
 import widgets/dialog
-import ./camera { Camera }
+import ./camera { Band, Camera }
 import ./rules/blueprint { Blueprint }
 import ./rules/breed { Breed }
 import ./rules/changes { Change }
@@ -122,8 +123,14 @@ task play {
 
 fn draw(canvas: HTMLCanvasElement) {
   graphics.resize_to_display(canvas)
-  @camera.resize(vec2(F32(canvas.client_width), F32(canvas.client_height)))
+  @camera.resize(vec2(F32(canvas.client_width), F32(canvas.client_height)), between_controls())
   var guides = Guides(@world, pointer.hand, ticket.followed)
   if sound.is_on { guides.show_tune(@world) }
   scene.draw(canvas, @world, guides, @camera.shown())
+}
+
+fn between_controls() -> Band {
+  header = page.rect("main > header") else panic("the page has a header")
+  footer = page.rect("main > footer") else panic("the page has a footer")
+  Band { top: F32(header.y + header.height), bottom: F32(footer.y) }
 }

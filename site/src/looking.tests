@@ -2,14 +2,15 @@
 import json
 import shading { Vec2, vec2 }
 import test_tabs { BrowserTab, TestColor, css, open_blank_tab, wait }
-import ./camera { Camera }
+import ./camera { Band, Camera }
 import ./rules/blueprint { Blueprint }
 import ./rules/breed { Breed }
 import ./rules/canyon { Stop, nest }
 import ./scene/stage { place_of }
 
-// The GPU is slow, so the window is small and nothing is drawn until a test asks.
-pub fn open_canyon(width: Int = 840, height: Int = 450) -> BrowserTab {
+// The GPU is slow, so the window is small, though it shows the whole sky, and nothing is drawn
+// until a test asks.
+pub fn open_canyon(width: Int = 840, height: Int = 500) -> BrowserTab {
   tab = open_blank_tab()
   tab.add_gpu()
   tab.resize(width, height)
@@ -41,8 +42,9 @@ pub fn Framing.pixel_of(self, at: Vec2) -> (F64, F64) {
 pub fn framing(tab: BrowserTab) -> Framing {
   canvas = tab.bounding_box(css("canvas"))
   window = vec2(F32(canvas.width), F32(canvas.height))
+  (header, footer) = (tab.bounding_box(css("header")), tab.bounding_box(css("footer")))
   var camera = Camera()
-  camera.resize(window)
+  camera.resize(window, Band { top: F32(header.y + header.height), bottom: F32(footer.y) })
   Framing { camera, window }
 }
 

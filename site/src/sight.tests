@@ -77,7 +77,7 @@ test "an empty canyon is all in sight, and stays where it is as a drag changes t
   // The drag draws nothing over these.
   landmarks: List<Stop> = [peg(0, 10), peg(0, 11), peg(5, 0)] + Breed.all.map(basket)
   draw(tab)
-  expect Breed.all.all(breed => is_color_of(breed, color_by(tab, nest(breed), -92, 0)))
+  expect Breed.all.all(breed => is_color_of(breed, color_by(tab, nest(breed), -88, -2)))
   before = landmarks.map(stop => color_by(tab, stop, 0, 21))
 
   point_to(tab, place_of(nest(:red)))
@@ -149,6 +149,7 @@ test "in any window, the canyon fills the width, or else the height between the 
     (above, below) = (tab.bounding_box(css(".scoreboard")), tab.bounding_box(css(".hint")))
     expect 0.0 <= highest.y - (above.y + above.height) < 8.0
     expect 0.0 <= below.y - (lowest.y + lowest.height) < 8.0
+    expect tab.bounding_box(css(".toolbar")).height < 60.0
   }
 }
 
