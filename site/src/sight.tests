@@ -4,18 +4,20 @@ import random
 import shading { vec2 }
 import test_tabs { BoundingBox, BrowserTab, css, open_blank_tab }
 import ./looking {
-  Framing, choose_layout, color_by, draw, framing, hint, is_color_of, open_canyon, point_to,
+  Framing, choose_layout, color_by, count, draw, framing, hint, is_color_of, open_canyon, point_to,
   saved_canyon, shows_trampoline, tap,
 }
 import ./rules/breed { Breed }
 import ./rules/canyon { Stop, basket, is_basket, is_nest, nest, peg, stop_count }
+import ./rules/flight { Flight, Landing }
 import ./rules/layouts { Layout }
 import ./scene/stage { place_of }
+import ./world { World }
 
 with test_tabs
 
 const stops: List<Stop> = List.filled_by(stop_count, stop => stop)
-const overlays = "h1, .scoreboard, #keys, .hint, .toolbar > *, .toast"
+const overlays = "h1, .scoreboard, #keys, .hint, .toolbar > *, .toast, .ticket"
 
 // The box around a hen with her nest, a basket with its eggs, or a trampoline with its cog.
 fn box_around(stop: Stop, framed: Framing) -> BoundingBox {
@@ -109,18 +111,18 @@ fn windows() -> List<(Int, Int)> {
   sizes
 }
 
-// A touch screen gets larger buttons.
-fn open_empty_canyon(has_touch: Bool) -> BrowserTab {
+// It has no GPU, so nothing is drawn and the beat stands still. A touch screen gets larger buttons.
+fn open_layout(layout: Layout, has_touch: Bool = false) -> BrowserTab {
   tab = open_blank_tab()
   if has_touch { tab.add_touch_screen() }
-  tab.store(:local, "canyon", json.encode(Layout.empty.blueprint()))
+  tab.store(:local, "canyon", json.encode(layout.blueprint()))
   tab.visit("/")
   tab
 }
 
 test "in any window, every stop is in sight, and no hint or tool moves the canyon" {
   set_time_limit(12m)
-  tab = open_empty_canyon(each(false, true))
+  tab = open_layout(:empty, has_touch: each(false, true))
   var first_seen = Map<(Int, Int), Framing>(), hints = Set<Text>()
 
   // Tab brings up the line about the keys. The first and last hints are among the longest.
@@ -140,7 +142,7 @@ test "in any window, every stop is in sight, and no hint or tool moves the canyo
 
 test "in any window, the canyon fills the width, or else the height between the controls" {
   set_time_limit(12m)
-  tab = open_empty_canyon(each(false, true))
+  tab = open_layout(:empty, has_touch: each(false, true))
   for (width, height) in windows() {
     tab.resize(width, height)
     framed = framing(tab)
@@ -174,5 +176,60 @@ test "at any size and zoom, a tap cuts the trampoline that's drawn under it" {
     tab.point_at(canvas, x, y)
     tab.press("+")
     framed.camera.look_at(rim, 1.5)
+  }
+}
+
+// ## The ticket
+
+// Follow starts with the egg that was launched last, which has a long time to circle.
+fn follow_circling_egg(tab: BrowserTab) -> Flight {
+  tab.press("f")
+  flight = World(Layout.carousel.blueprint()).relay.timetable.flights.last() else panic("no egg")
+  expect flight.chain.size >= 20
+  flight
+}
+
+fn row_for(landing: Landing) -> Text {
+  stop = landing.stop
+  place = if is_nest(stop) {
+    "Nest"
+  } else if is_basket(stop) {
+    "Basket"
+  } else {
+    "Cable {stop / 13 + 1}, peg {stop % 13 + 1}"
+  }
+
+  "{place} beat {landing.beat}"
+}
+
+// The lines of the ticket that should never need scrolling to, without any that's cut off.
+fn headlines(tab: BrowserTab) -> List<Text> {
+  (ticket, lines) = (tab.bounding_box(css(".ticket")), css(".ticket h2, .ticket dl > div"))
+  whole_in(ticket, tab, lines)
+}
+
+fn whole_in(frame: BoundingBox, tab: BrowserTab, target: Str) -> List<Text> {
+  boxes = tab.bounding_boxes(target)
+  var whole = List<Text>()
+  for i, text in tab.texts(target) {
+    if is_inside(boxes[i], frame) { whole.push(text) }
+  }
+
+  whole
+}
+
+test "a circling egg's ticket hides no hen, and always shows its next landing and its arrival" {
+  set_time_limit(12m)
+  (width, height) = each((1280, 720), (800, 360))
+  tab = open_layout(:carousel)
+  tab.resize(width, height)
+  flight = follow_circling_egg(tab)
+  expect hidden_stops(tab) == []
+  for beat in count(tab, "Beat")..=flight.arrival() {
+    landed = flight.chain.count(landing => landing.beat <= beat)
+    next = flight.chain[min(landed, flight.chain.size - 1)]
+    expect headlines(tab)
+      == ["{flight.breed.hen}'s egg", "Next: {row_for(next)}", "Arrives beat {flight.arrival()}"]
+    tab.press(".")
   }
 }
