@@ -2,7 +2,7 @@
 import json
 import random
 import shading { vec2 }
-import test_tabs { BoundingBox, BrowserTab, css, open_blank_tab }
+import test_tabs { BoundingBox, BrowserTab, css, open_blank_tab, wait }
 import ./looking {
   Framing, choose_layout, color_by, count, draw, framing, hint, is_color_of, open_canyon, point_to,
   saved_canyon, shows_trampoline, tap,
@@ -232,4 +232,55 @@ test "a circling egg's ticket hides no hen, and always shows its next landing an
       == ["{flight.breed.hen}'s egg", "Next: {row_for(next)}", "Arrives beat {flight.arrival()}"]
     tab.press(".")
   }
+}
+
+test "in any window, a long ticket hides nothing, moves nothing, and shows its headlines" {
+  set_time_limit(12m)
+  tab = open_layout(:carousel, has_touch: each(false, true))
+  tab.press("tab")
+  for window in windows() {
+    tab.resize(window.0, window.1)
+    tab.press("b")
+    framed = framing(tab)
+    tab.press("f")
+    expect (window, hidden_stops(tab)) == (window, [])
+    expect framing(tab) == framed and headlines(tab).size == 3
+    ticket = tab.bounding_box(css(".ticket"))
+    expect is_inside(ticket, tab.bounding_box(css("canvas")))
+    expect tab.bounding_boxes(css(overlays)).filter(box => box.overlaps(ticket)) == [ticket]
+    expect rows_in_sight(tab).size >= 3 and not tab.overflows_horizontally(css(".ticket *"))
+  }
+}
+
+fn rows_in_sight(tab: BrowserTab) -> List<Text> {
+  whole_in(tab.bounding_box(css(".ticket ol")), tab, css(".ticket li"))
+}
+
+test "every landing can be read by the keys alone, by the wheel, or by a finger" {
+  set_time_limit(12m)
+  (way, (width, height)) = (each("keys", "wheel", "finger"), each((1280, 720), (800, 360)))
+  (tab, list) = (open_layout(:carousel), css(".ticket ol"))
+  tab.resize(width, height)
+  flight = follow_circling_egg(tab)
+  if way == "keys" {
+    for _ in 0..2 { tab.press("tab") }
+  }
+
+  var seen = Set.of(rows_in_sight(tab))
+  for _ in flight.chain {
+    match way {
+      "keys" => tab.press("down")
+      "wheel" => tab.scroll_by(list, 0.0, 30.0)
+      else => {
+        tab.finger_down(list, 40.0, 42.0)
+        tab.finger_move(list, 40.0, 0.0)
+        tab.finger_up()
+      }
+    }
+
+    wait(500ms)
+    for row in rows_in_sight(tab) { seen.add(row) }
+  }
+
+  expect seen == Set.of(flight.chain.map(row_for)) and headlines(tab).size == 3
 }
