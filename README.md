@@ -15,13 +15,13 @@ Five hens on one rim of a canyon send their eggs to matching baskets on the othe
 ## What you can do
 - **Build.** Tap a peg to place a trampoline, or drag between a nest, pegs and a basket to link them. An arc runs one way, and takes from 8 to 20 beats by its length. Loops are allowed, and eggs circle in them to pass the time.
 - **Move** a trampoline with its arcs, or **cut** a trampoline or an arc. Where arcs run both ways, a tap cuts the one that starts nearer to it.
-- **Follow** an egg, and read its ticket.
+- **Follow** an egg, and read its ticket. That always shows whose egg it is, its next landing and its arrival. Its list of every landing scrolls, by the arrows too once you Tab to it.
 - **Feed** a hen by tapping her, and see whether your canyon keeps up. The pins on a trampoline's cog are its bookings. It glows when it's booked solid and lies on the route of a hen whose eggs are waiting.
 - **Use the keys** for any of that. Tab to the canyon, and the arrows take the hand from stop to stop, or with Shift a little way, to reach an arc or an egg. Enter or Space takes hold and lets go, so two presses place a trampoline or feed a hen. Escape cancels, and + and − zoom.
 - Start from one of six layouts, change the tempo, step a beat at a time, zoom in, or turn on the music box, which plays the landings. What you've built is kept for your next visit, and is the same in every tab, though each has its own eggs. The page asks before a layout or Undo replaces it.
 
 ## What's in sight
-In any window from 640 by 360 up, or from 360 by 640 up, nothing that stays on the page hides a hen, a nest, a basket, or a peg with its trampoline, unless you zoom in. The canyon fills the window's width, or else those things fill the height between the scoreboard and the hint. So in a low window, the highest arcs go off the top. No hint or tool moves the canyon.
+In any window from 640 by 360 up, or from 360 by 640 up, nothing that stays on the page hides a hen, a nest, a basket, or a peg with its trampoline, unless you zoom in. The canyon fills the window's width, or else those things fill the height between the scoreboard and the hint. So in a low window, the highest arcs go off the top. No hint or tool moves the canyon. A ticket hangs in the sky between the rims, and in a window under 640 high it takes the place of the line about the keys.
 
 ## The rules
 These are proved, whatever is built or removed, and whenever. app.stet and `World`'s world.stet are in site/src, and the rest are in site/src/rules.

@@ -77,35 +77,46 @@ dialog, .toast, .floating-panel:not([role="tooltip"]) { background: #231a38; }
 
 .help .shortcuts { display: grid; grid-template-columns: 1fr 1fr; gap: 0 2rem; }
 
+/* It's wide and low, to fit above the top cable. Only its list scrolls, by whole rows. */
 .ticket {
-  position: fixed;
-  inset: auto auto 0.7rem 0.7rem;
-  width: 12rem;
-  max-height: 45dvh;
-  padding: 0.5rem 0.7rem;
-  overflow: auto;
+  display: grid;
+  grid-template: minmax(0, 1fr) / 6fr 5fr;
+  gap: 0.2rem 0.6rem;
+  height: clamp(3.1rem, 13.5dvh, 6rem);
+  padding: 0.125rem 0.2rem 0.125rem 0.5rem;
   border-left: 0.5rem solid;
   border-radius: 0.3rem;
-  font-size: 0.78rem;
-  line-height: 1.35;
+  font-size: 0.75rem;
+  line-height: 1.25;
+  white-space: nowrap;
   color: #3a2618;
   background: #fff3df;
   box-shadow: 0 2px 10px #1b143688;
+  text-shadow: none;
+  pointer-events: auto;
+  user-select: text;
 }
-.ticket h2 { margin: 0 0 0.2rem; font: italic 700 1rem Georgia, serif; color: inherit; }
-.ticket ol { margin: 0; padding: 0; }
-.ticket li { display: flex; justify-content: space-between; margin: 0; }
+.ticket h2 { margin: 0; font: italic 700 0.95rem/1 Georgia, serif; color: inherit; }
+.ticket :is(dl, dt, dd) { display: block; margin: 0; font: inherit; color: inherit; }
+.ticket dd { font-weight: 700; }
+.ticket ol {
+  margin: 0;
+  padding: 0 0.3rem;
+  overflow-y: auto;
+  scrollbar-width: thin;
+  scrollbar-color: #3a261888 transparent;
+  scroll-snap-type: y mandatory;
+  background: #3a261812;
+}
+.ticket :is(li, dl > div) { display: flex; justify-content: space-between; gap: 0.4rem; margin: 0; }
+.ticket li { scroll-snap-align: start; }
+.ticket li:last-child { scroll-snap-align: end; }
 .ticket .punched { opacity: 0.5; text-decoration: line-through; }
 .ticket-red { border-color: #ff5a4f; }
 .ticket-yellow { border-color: #ffd23e; }
 .ticket-green { border-color: #5fe08a; }
 .ticket-blue { border-color: #4fc3ff; }
 .ticket-violet { border-color: #e2a0ff; }
-
-/* In a narrower window, the toolbar would be in the ticket's way. */
-@media (max-width: 76rem) {
-  .ticket { inset: 3.4rem auto auto 0.7rem; }
-}
 
 @media (width < 48rem) {
   .scoreboard { gap: 0.5rem; text-align: center; }
@@ -115,12 +126,17 @@ dialog, .toast, .floating-panel:not([role="tooltip"]) { background: #231a38; }
 @media (width < 40rem) {
   main > header { flex-direction: column; align-items: center; }
   main > footer { grid-template-rows: 2lh auto; }
-  .ticket { top: 6.5rem; }
 }
 
-/* Toasts go side by side, since a second row would hide the top hen. */
+@media (width < 28rem) {
+  .ticket { grid-template: auto minmax(0, 1fr) / 1fr; height: 6.4rem; padding-right: 0.5rem; }
+}
+
+/* Toasts go side by side, since a second row would hide the top hen, and there's room for only
+   one note. */
 @media (height < 40rem) {
   :root { --edge: 0.3rem; }
+  .notes .ticket + #keys { display: none; }
   .toasts { width: auto; }
   :has(> .toast) { display: flex; flex-direction: row; align-items: start; gap: 0.3rem; }
   .toast { margin: 0; font-size: 0.85rem; line-height: 1.15; }

@@ -59,10 +59,10 @@ view Page() {
       <h1>"Egg Relay Canyon"</h1>
       <Scoreboard/>
       <div class="notes">
+        <Ticket/>
         <p id="keys">{hints.keys}</p>
       </div>
     </header>
-    <Ticket/>
     <footer>
       <p class="hint">{@hint}</p>
       <Toolbar/>

@@ -24,10 +24,18 @@ task follow_the_next {
 
 pub view Ticket() {
   flight = @followed else return
+  last = flight.chain[flight.chain.size - 1]
+  next = flight.chain.first_where(landing => landing.beat > game.score.beat) else last
 
   <aside class="ticket ticket-{flight.breed.name}" aria-label="Ticket">
-    <h2>"{flight.breed.hen}'s egg"</h2>
-    <ol>
+    <div>
+      <h2>"{flight.breed.hen}'s egg"</h2>
+      <dl>
+        <div><dt>"Next: {name_of(next.stop)}"</dt><dd>"beat {next.beat.with_commas()}"</dd></div>
+        <div><dt>"Arrives"</dt><dd>"beat {last.beat.with_commas()}"</dd></div>
+      </dl>
+    </div>
+    <ol tabindex="0" aria-label="Every landing">
       for i, landing in flight.chain key i {
         <li class.punched={landing.beat <= game.score.beat}>
           <span>{name_of(landing.stop)}</span>
