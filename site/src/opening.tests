@@ -1,0 +1,74 @@
+// A saved canyon should open at once, and not hold up the page, however many arcs it has.
+import json
+import test_tabs { open_tab, wait }
+import ./looking { count, open_canyon, saved_canyon, tap }
+import ./rules/blueprint { Blueprint, Link }
+import ./rules/breed { Breed }
+import ./rules/canyon { basket, flight_time, is_basket, peg, peg_count, stop_count }
+import ./rules/layouts { Layout }
+import ./scene/stage { place_of }
+import ./world { World }
+
+with test_tabs
+
+// It has every arc that can be flown to a peg, and only one way out.
+fn densest() -> Blueprint {
+  var blueprint = Blueprint { links: Breed.all.map(it => Link { from: peg(0, 9), to: basket(it) }) }
+  for to in 0..peg_count {
+    blueprint.trampolines.push(to)
+    for from in 0..stop_count {
+      if from != to and not is_basket(from) and flight_time(from, to) is not none {
+        blueprint.links.push(Link { from, to })
+      }
+    }
+  }
+
+  blueprint
+}
+
+test "a canyon of 4,240 arcs opens whole with no head start, and runs one beat in a late frame" {
+  set_time_limit(12m)
+  (tab, blueprint) = (open_canyon(), densest())
+  expect blueprint.trampolines.size == 78 and blueprint.links.size == 4240
+  tab.store(:local, "canyon", json.encode(blueprint), is_heard: false)
+  tab.set_frame_rate(2)
+  tab.reload()
+  tab.set_gpu_drawing(false)
+  expect count(tab, "Beat") == 0
+
+  tab.type("Beats a second", "16")
+  wait(1s)
+  start = count(tab, "Beat")
+  for frames in 1..=4 {
+    wait(500ms)
+    expect count(tab, "Beat") == start + frames
+  }
+
+  tab.click("Pause")
+  wait(1s)
+  expect count(tab, "Beat") == start + 4
+
+  // A change saves what the page has built.
+  tab.click("Cut")
+  tap(tab, place_of(peg(0, 0)))
+  expect Set.of(saved_canyon(tab).trampolines) == Set.of(blueprint.trampolines[1..])
+  expect saved_canyon(tab).links == blueprint.links.filter(it => it.from != 0 and it.to != 0)
+}
+
+// The checksum covers the place and the beat of every landing.
+test "each layout opens at beat 80, with the eggs of its whole head start" {
+  (layout, flying, checksum) = each(
+    (Layout.braid, 424, 9350032),
+    (Layout.loom, 592, 15138460),
+    (Layout.juggler, 400, 20290280),
+    (Layout.bottleneck, 66, 1307106),
+    (Layout.carousel, 346, 42697100),
+    (Layout.empty, 0, 0),
+  )
+  tab = open_tab("/")
+  tab.store(:local, "canyon", json.encode(layout.blueprint()))
+  tab.reload()
+  expect count(tab, "Beat") == 80 and count(tab, "In the air") == flying
+  flights = World(layout.blueprint()).relay.timetable.flights
+  expect flights.sum(flight => flight.chain.sum(it => it.stop * it.beat)) == checksum
+}
