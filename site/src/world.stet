@@ -43,6 +43,13 @@ pub type World {
   claim every method except [land_eggs] {
     if old @is_glow_current() { @is_glow_current() }
   }
+  // Nothing keeps the page waiting for more than one of a dense canyon's beats.
+  claim every method {
+    if @is_dense() { @beat() <= old @beat() + 1 }
+  }
+
+// A beat's work grows with the arcs. The largest layout has 75.
+pub fn World.is_dense(self) -> Bool { @relay.network.arcs.size > 100 }
 
 // `overbooked` is saved so that a frame needn't work it out.
 pub spec fn World.is_glow_current(self) -> Bool {
@@ -54,6 +61,7 @@ pub spec fn World.is_glow_current(self) -> Bool {
 // The relay has been running a little while, so that the first picture has a sky full of eggs.
 pub fn World.new(blueprint: Blueprint = Layout.braid.blueprint()) -> World {
   claim blueprint.describes(result.relay.network) and result.is_glow_current()
+  claim result.beat() == (if result.relay.network.arcs.size <= 100 { 80 } else { 0 })
 
   var world = World {}
   world.build(blueprint)

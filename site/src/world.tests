@@ -64,6 +64,38 @@ test "a flight can be booked a thousand beats ahead, and ends well though the ca
   expect world.score().delivered == launched > 1000 and world.relay.leaving.is_empty()
 }
 
+// ## Keeping up
+
+test "a canyon gets a head start, and catches up after a late frame, only up to 100 arcs" {
+  (arcs, opens_at, catches_up) = each((100, 80, 4), (101, 0, 1))
+  var blueprint = whirlpool()
+  blueprint.links = blueprint.links.filter(it => flight_time(it.from, it.to) is not none)[..arcs]
+  var world = World(blueprint)
+  expect world.relay.network.arcs.size == arcs and world.beat() == opens_at
+  world.run(4.5)
+  expect world.beat() == opens_at + catches_up and world.phase == 0.5
+}
+
+// Each reading is a tenth of a second after the last, as if that's how long a beat took.
+type SlowMachine { micros: Int = 0 }
+
+SlowMachine is Clock {
+  fn now(self) -> Moment { Clock.now() }
+  fn monotonic(self) -> MonotonicTime { Clock.monotonic() }
+
+  fn monotonic_micros(edit self) -> Int {
+    @micros += 100_000
+    @micros
+  }
+}
+
+test "on a slow machine, no canyon catches up, then or later" (late: u8) {
+  var world = World {}
+  with Clock = SlowMachine {} { world.run(F32(late) + 1.5) }
+  world.run(0.25)
+  expect world.beat() == 1 and world.phase == 0.75
+}
+
 // ## Glowing
 
 const neck = peg(0, 6)
