@@ -9,8 +9,7 @@ Five hens on one rim of a canyon send their eggs to matching baskets on the othe
 ## Questions for the owner
 1. **Should the hens share a trampoline fairly?** An egg leaves as soon as it has a chain, so the hen who's farthest from a shared trampoline books it first, and can shut the others out for good. In Bottleneck, move Poppy's first trampoline to cable 2, peg 3, and Clover's to cable 5, peg 2. After their first few eggs, the other three hens deliver none in 5,000 beats. To be fair, the relay would have to hold back eggs that have a free chain.
 2. **Does "earliest arrival" count later departures?** Here it's among the chains that leave on the first beat that has any. On the Carousel, an egg can arrive 333 beats after one that left the same nest later. Eggs could book a later departure instead, but then they'd wait in the nest though they had a chain, and would seldom circle.
-3. **Does a very dense canyon have to run smoothly?** Nothing limits the arcs. With 385 of them and 1,100 eggs circling for one way out, a beat takes about 40 ms as JavaScript, and the 80 beats that run as the page opens take 3 s. With 4,200 arcs, those take 50 s on every visit. The Carousel takes a millisecond or two a beat. A limit on arcs would bound it.
-4. **Should more than one canyon be kept?** Only one is, so trying a layout means giving up your own, once its Undo has gone. A cut has no Undo.
+3. **Should more than one canyon be kept?** Only one is, so trying a layout means giving up your own, once its Undo has gone. A cut has no Undo.
 
 ## What you can do
 - **Build.** Tap a peg to place a trampoline, or drag between a nest, pegs and a basket to link them. An arc runs one way, and takes from 8 to 20 beats by its length. Loops are allowed, and eggs circle in them to pass the time.
@@ -22,6 +21,11 @@ Five hens on one rim of a canyon send their eggs to matching baskets on the othe
 
 ## What's in sight
 In any window from 640 by 360 up, or from 360 by 640 up, nothing that stays on the page hides a hen, a nest, a basket, or a peg with its trampoline, unless you zoom in. The canyon fills the window's width, or else those things fill the height between the scoreboard and the hint. So in a low window, the highest arcs go off the top. No hint or tool moves the canyon. A ticket hangs in the sky between the rims, and in a window under 640 high it takes the place of the line about the keys.
+
+## Dense canyons
+Nothing limits the arcs. A canyon of up to 100 arcs, which every layout is, opens with a head start of 80 beats. One with more is *dense*. It opens at beat 0, and runs at most one beat in a frame, so the page draws and takes input between beats. In any canyon, a frame starts no more beats once it has spent 50 ms on them. The relay then falls behind the tempo, and doesn't make that up.
+
+Timed by hand in Chromium, a canyon of 4,240 arcs with one way out opens in 0.1 s, and its beats slow to about 0.3 s each as it fills. The slowest of 14 looping canyons of 100 arcs opened in 0.2 s.
 
 ## The rules
 These are proved, whatever is built or removed, and whenever. app.stet and `World`'s world.stet are in site/src, and the rest are in site/src/rules.
@@ -42,17 +46,19 @@ These are proved, whatever is built or removed, and whenever. app.stet and `Worl
 | A move neither makes nor loses a trampoline or an arc. | `move_keeps_everything` in changes.stet |
 | A change is refused just when it would add an arc that can't be flown or is there already, or is a move that doesn't take a trampoline to a bare peg, and then nothing changes. The preview gets the same verdict. | `World.apply`, `Change.apply` and `Change.refusal` |
 | A layout or a saved canyon builds just its trampolines and those of its arcs that can be flown, and touches no egg. A network that's written down is built again as it was. | `World.build`, and blueprint.stet |
+| A new world is at beat 80 if it has up to 100 arcs, and otherwise at beat 0. No call moves a dense canyon on by more than one beat. | `World.new`, and every method of `World` |
 | A layout or Undo replaces a canyon only after the page has found it to be an unchanged layout, or the player has said yes. | app.stet, and `is_ready_made` in layouts.stet |
 | A trampoline is marked as overbooked just when it has an egg for this beat and each of the next seven, and lies on a route of a hen whose eggs are waiting. The marks are right after every beat and every change. | `overbooked` in congestion.stet, and `World` |
 
 **Where the proofs stop.**
 - They're about one `World`, which only world.stet can change. By the claims in app.stet, the compiler checks that the page calls `World.new` only in `game.opening_world`, and lands or launches eggs only in `World.tick`. Nothing but tests stop game.stet from swapping its world for another: by calling `opening_world` again, by putting back an earlier copy, or by a second constructor that's added to world.stet.
-- That a beat ends doesn't say how soon. See the third question above.
+- That a beat ends doesn't say how soon. The times above were only measured.
 - Apart from the search and `flight_time`, no code is proved never to panic. Its indexes and sums are checked as it runs, and the rules are about the calls that return.
 
 **The rest is only tested.**
 - Where the stops are, and so that no hop takes under 8 beats. The tests try every pair.
 - That the page's frames and buttons move the beat on, how many eggs the hens lay, and that they take turns.
+- That a frame runs the world just once, and stops catching up after 50 ms.
 - That the page checks the right canyon before it replaces one, and doesn't ask about an unchanged layout.
 - What's in sight, in 30 windows, with a mouse and with a touch screen, at the browser's usual size of text. That a tap acts on what's drawn under it.
 - That tabs keep each other's work. If two save within a few milliseconds, one change can still be lost.

@@ -11,6 +11,10 @@ import ./rules/relay { Relay }
 import ./rules/routing { is_available }
 
 const beats_per_day = 1440
+const head_start = 80
+
+// A frame starts no more beats once it has spent this long on them.
+const catch_up_micros = 50_000
 
 // The rate of deliveries is an average over this many beats.
 const rate_beats = 16
@@ -58,14 +62,16 @@ pub spec fn World.is_glow_current(self) -> Bool {
   }
 }
 
-// The relay has been running a little while, so that the first picture has a sky full of eggs.
+// The relay has been running a little while, so that the first picture has a sky full of eggs. That
+// would take too long in a dense canyon.
 pub fn World.new(blueprint: Blueprint = Layout.braid.blueprint()) -> World {
   claim blueprint.describes(result.relay.network) and result.is_glow_current()
   claim result.beat() == (if result.relay.network.arcs.size <= 100 { 80 } else { 0 })
 
   var world = World {}
   world.build(blueprint)
-  world.run(80)
+  if world.is_dense() { return world }
+  for _ in 0..head_start { world.tick() }
   world
 }
 
@@ -108,11 +114,17 @@ pub fn World.finish_beat(edit self) {
   @tick()
 }
 
+// Where beats are slow, it falls behind, and never makes that up.
 pub fn World.run(edit self, beats: F32) {
+  deadline = Clock.monotonic_micros() + catch_up_micros
   @phase += beats
   while @phase >= 1 {
     @phase -= 1
     @tick()
+    if @is_dense() or Clock.monotonic_micros() > deadline {
+      @phase -= @phase.floor()
+      return
+    }
   }
 }
 

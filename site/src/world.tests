@@ -54,8 +54,9 @@ fn whirlpool() -> Blueprint {
 test "a flight can be booked a thousand beats ahead, and ends well though the canyon is cleared" {
   set_time_limit(2m)
   var world = World(whirlpool())
+  for _ in 0..80 { world.finish_beat() }
   for breed in Breed.all { world.feed(breed) }
-  world.run(50)
+  for _ in 0..50 { world.finish_beat() }
   expect world.relay.timetable.flights.any(flight => flight.arrival() > world.beat() + 1000)
 
   launched = world.score().flying + world.score().delivered
