@@ -6,11 +6,6 @@ Five hens on one rim of a canyon send their eggs to matching baskets on the othe
     stet prove    # proves the rules
     stet test     # runs the tests, which need Chromium
 
-## Questions for the owner
-1. **Should the hens share a trampoline fairly?** An egg leaves as soon as it has a chain, so the hen who's farthest from a shared trampoline books it first, and can shut the others out for good. In Bottleneck, move Poppy's first trampoline to cable 2, peg 3, and Clover's to cable 5, peg 2. After their first few eggs, the other three hens deliver none in 5,000 beats. To be fair, the relay would have to hold back eggs that have a free chain.
-2. **Does "earliest arrival" count later departures?** Here it's among the chains that leave on the first beat that has any. On the Carousel, an egg can arrive 333 beats after one that left the same nest later. Eggs could book a later departure instead, but then they'd wait in the nest though they had a chain, and would seldom circle.
-3. **Should more than one canyon be kept?** Only one is, so trying a layout means giving up your own, once its Undo has gone. A cut has no Undo.
-
 ## What you can do
 - **Build.** Tap a peg to place a trampoline, or drag between a nest, pegs and a basket to link them. An arc runs one way, and takes from 8 to 20 beats by its length. Loops are allowed, and eggs circle in them to pass the time.
 - **Move** a trampoline with its arcs, or **cut** a trampoline or an arc. Where arcs run both ways, a tap cuts the one that starts nearer to it.
@@ -18,6 +13,11 @@ Five hens on one rim of a canyon send their eggs to matching baskets on the othe
 - **Feed** a hen by tapping her, and see whether your canyon keeps up. The pins on a trampoline's cog are its bookings. It glows when it's booked solid and lies on the route of a hen whose eggs are waiting.
 - **Use the keys** for any of that. Tab to the canyon, and the arrows take the hand from stop to stop, or with Shift a little way, to reach an arc or an egg. Enter or Space takes hold and lets go, so two presses place a trampoline or feed a hen. Escape cancels, and + and − zoom.
 - Start from one of six layouts, change the tempo, step a beat at a time, zoom in, or turn on the music box, which plays the landings. What you've built is kept for your next visit, and is the same in every tab, though each has its own eggs. The page asks before a layout or Undo replaces it.
+
+## Limits
+- The relay never holds back an egg that has a free chain. So a hen who's farther from a shared trampoline books it first, and can shut the others out for good.
+- "Earliest" is among the chains that leave on the beat of the launch. An egg that leaves later may arrive sooner.
+- One canyon is kept, so trying a layout means giving up your own, once its Undo has gone. A cut has no Undo.
 
 ## What's in sight
 In any window from 640 by 360 up, or from 360 by 640 up, nothing that stays on the page hides a hen, a nest, a basket, or a peg with its trampoline, unless you zoom in. The canyon fills the window's width, or else those things fill the height between the scoreboard and the hint. So in a low window, the highest arcs go off the top. No hint or tool moves the canyon. A ticket hangs in the sky between the rims, and in a window under 640 high it takes the place of the line about the keys.
@@ -67,7 +67,7 @@ These are proved, whatever is built or removed, and whenever. app.stet and `Worl
 
 A claim can be wrong too, so playing.tests compares the world with a slow model of it, after every beat and change. It plays on random networks and the layouts, with all five hens and every kind of change.
 
-## Where the brief was silent
+## Other rules
 Trampolines stand on the 78 pegs of six cables. A basket takes any number of eggs at once, eggs pass each other in the air, the hens take turns within a beat, and a hen stops laying while 15 are waiting.
 
 ## The code

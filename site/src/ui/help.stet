@@ -19,6 +19,10 @@ pub view Help() {
       <li>"A longer arc takes more beats. Arcs run the way you drag them, and may form loops."</li>
       <li>"The pins on a trampoline's cog are its bookings for eight beats."</li>
       <li>"One that glows is booked solid while eggs wait for it. Build a way around it."</li>
+      <li>
+        "An egg that has a free chain is never held back. So a hen who's farther from a shared "
+        "trampoline can shut the others out."
+      </li>
       <li>"Tap a hen to feed her. With all five fed, a good canyon carries 15 eggs a beat."</li>
       <li>"Scroll or pinch to look closer."</li>
       <li>"To play by the keys, Tab to the canyon. {hints.keys}"</li>
