@@ -10,20 +10,34 @@ Five hens on one rim of a canyon send their eggs to matching baskets on the othe
 - **Build.** Tap a peg to place a trampoline, or drag between a nest, pegs and a basket to link them. An arc runs one way, and takes from 8 to 20 beats by its length. Loops are allowed, and eggs circle in them to pass the time.
 - **Move** a trampoline with its arcs, or **cut** a trampoline or an arc. Where arcs run both ways, a tap cuts the one that starts nearer to it.
 - **Follow** an egg, and read its ticket. That always shows whose egg it is, its next landing and its arrival. Its list of every landing scrolls, by the arrows too once you Tab to it.
-- **Feed** a hen by tapping her, and see whether your canyon keeps up. The pins on a trampoline's cog are its bookings. It glows when it's booked solid and lies on the route of a hen whose eggs are waiting.
+- **Set a cog,** so that hens share its trampoline (see Cogs, below).
+- **Feed** a hen by tapping her, and see whether your canyon keeps up. The pins on a trampoline's cog are its bookings. It glows when it lies on the route of a hen whose eggs are waiting, and this beat and the next seven are each booked or kept for another hen.
+- Open **the hens' board,** which gives each hen's eggs waiting, and her deliveries in the last 64 beats. It says "No route" if no arcs lead to her basket. It says "Shut out" if some do, but the cogs would allow her no chain, leaving on any beat, even in an empty sky. Her eggs then stay in the nest.
 - **Use the keys** for any of that. Tab to the canyon, and the arrows take the hand from stop to stop, or with Shift a little way, to reach an arc or an egg. Enter or Space takes hold and lets go, so two presses place a trampoline or feed a hen. Escape cancels, and + and − zoom.
 - Start from one of six layouts, change the tempo, step a beat at a time, zoom in, or turn on the music box, which plays the landings. What you've built is kept for your next visit, and is the same in every tab, though each has its own eggs. The page asks before a layout or Undo replaces it.
 
+## Cogs
+Each cog has eight slots. Beats 0, 8, 16… fall on slot 1, beats 1, 9, 17… on slot 2, and so on. A slot is open, or kept for one hen. Only her eggs may book a kept slot, even if it then goes unused. Setting a slot changes no booked flight, and with every slot open, the cogs change nothing.
+
+With the Cog tool, tap a trampoline to see its slots. Keep any of them for a hen, or open it, or:
+- **Open all.**
+- **Turn** the cog, which moves each setting to the next slot, and slot 8's to slot 1.
+- **Share evenly** among the hens who have a route through it, whatever the cogs now allow them. From the top hen down, each gets one run of slots, starting at slot 1. Runs differ by one at most, longer ones first. With no such hen, it's refused.
+
+A move takes the settings along. A new trampoline is all open, even where one is still leaving, and one that's leaving can't be set. Settings are saved with the canyon, and a layout with a kept slot is your own work. The layouts, and canyons that were saved before there were settings, are all open.
+
+Under Build, when the hint has nothing else to say, it names the top hen with no route, or else the top hen who's shut out, or else the top hen whose nest is full.
+
 ## Limits
-- The relay never holds back an egg that has a free chain. So a hen who's farther from a shared trampoline books it first, and can shut the others out for good.
+- The relay never holds back an egg that has a free chain. So a hen who's farther from a shared trampoline books its open slots first, and can take them all for good.
 - "Earliest" is among the chains that leave on the beat of the launch. An egg that leaves later may arrive sooner.
 - One canyon is kept, so trying a layout means giving up your own, once its Undo has gone. A cut has no Undo.
 
 ## What's in sight
-In any window from 640 by 360 up, or from 360 by 640 up, nothing that stays on the page hides a hen, a nest, a basket, or a peg with its trampoline, unless you zoom in. The canyon fills the window's width, or else those things fill the height between the scoreboard and the hint. So in a low window, the highest arcs go off the top. No hint or tool moves the canyon. A ticket hangs in the sky between the rims, and in a window under 640 high it takes the place of the line about the keys.
+In any window from 640 by 360 up, or from 360 by 640 up, nothing that stays on the page hides a hen, a nest, a basket, or a peg with its trampoline, unless you zoom in. The canyon fills the window's width, or else those things fill the height between the scoreboard and the hint. So in a low window, the highest arcs go off the top. No hint or tool moves the canyon. A ticket, a cog's slots and the board hang in the sky between the rims, one at a time. In a window under 640 high, each takes the place of the line about the keys.
 
 ## Dense canyons
-Nothing limits the arcs. A canyon of up to 100 arcs, which every layout is, opens with a head start of 80 beats. One with more is *dense*. It opens at beat 0, and runs at most one beat in a frame, so the page draws and takes input between beats. In any canyon, a frame starts no more beats once it has spent 50 ms on them. The relay then falls behind the tempo, and doesn't make that up.
+Nothing limits the arcs, and these rules hold with any settings of the cogs. A canyon of up to 100 arcs, which every layout is, opens with a head start of 80 beats. One with more is *dense*. It opens at beat 0, and runs at most one beat in a frame, so the page draws and takes input between beats. In any canyon, a frame starts no more beats once it has spent 50 ms on them. The relay then falls behind the tempo, and doesn't make that up.
 
 Timed by hand in Chromium, a canyon of 4,240 arcs with one way out opens in 0.1 s, and its beats slow to about 0.3 s each as it fills. The slowest of 14 looping canyons of 100 arcs opened in 0.2 s.
 
