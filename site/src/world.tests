@@ -65,6 +65,37 @@ test "a flight can be booked a thousand beats ahead, and ends well though the ca
   expect world.score().delivered == launched > 1000 and world.relay.leaving.is_empty()
 }
 
+// The checksums were taken before cogs could be set. They cover every landing of every launch, and
+// so which chain is chosen where several arrive together.
+test "with every slot open, each egg flies as it always has" {
+  set_time_limit(2m)
+  (blueprint, expected) = each(
+    (Layout.braid.blueprint(), 117326),
+    (Layout.loom.blueprint(), 365260),
+    (Layout.juggler.blueprint(), 518623),
+    (Layout.bottleneck.blueprint(), 930923),
+    (Layout.carousel.blueprint(), 282087),
+    (whirlpool(), 296290),
+  )
+  expect checksum_of_launches(blueprint) == expected
+}
+
+fn checksum_of_launches(blueprint: Blueprint) -> Int {
+  var world = World(blueprint), checksum = 0
+  for beat in 0..120 {
+    if beat % 25 == 0 { world.feed(Breed.all[beat / 25]) }
+    world.finish_beat()
+    for flight in world.relay.timetable.flights {
+      if flight.departure() != world.beat() { continue }
+      for it in flight.chain {
+        checksum = (checksum * 31 + it.beat * 100 + it.stop) % 1_000_003
+      }
+    }
+  }
+
+  checksum
+}
+
 // ## Keeping up
 
 test "a canyon gets a head start, and catches up after a late frame, only up to 100 arcs" {
