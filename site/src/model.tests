@@ -4,16 +4,19 @@ import ./rules/blueprint { Blueprint, Link }
 import ./rules/breed { Breed, breed_count }
 import ./rules/canyon { Stop, basket, flight_time, is_basket, is_nest, is_peg, nest, peg_count }
 import ./rules/changes { Change }
+import ./rules/cog { Setting }
 import ./rules/flight { Flight, Landing }
 import ./rules/laying { Flock }
 import ./rules/relay { Tally }
 import ./world { World }
 
+// `kept` has the hen for each peg and slot that isn't open.
 pub data Model {
   beat: Int = 0,
   flock: Flock = Flock(),
   trampolines: Set<Stop> = Set(),
   links: Set<Link> = Set(),
+  kept: Map<(Stop, Int), Breed> = Map(),
   flights: List<Flight> = [],
   tallies: [Tally; breed_count] = [Tally {}; breed_count],
 }
@@ -29,6 +32,7 @@ pub fn Model.expect_to_match(self, world: World) {
   needed = Set.of(@bounces().map(landing => landing.stop))
   for peg in 0..peg_count {
     expect relay.has_trampoline(peg) == (@trampolines.has(peg) or needed.has(peg))
+    for slot, keeper in relay.network.cogs[peg].keepers { expect keeper == @kept.get((peg, slot)) }
   }
 
   expect world.overbooked == @overbooked()
@@ -57,16 +61,44 @@ pub fn Model.apply(edit self, change: Change) -> Bool {
       if not moved.all(link => @can_add(link)) { return false }
       @trampolines.add(to)
       @links.extend(moved)
+      for slot in 0..8 { @keep(to, slot, copy @kept.get((from, slot))) }
       @remove(from)
+    }
+    :set(peg, setting) => return @trampolines.has(peg) and @set(peg, setting)
+  }
+
+  true
+}
+
+fn Model.set(edit self, peg: Stop, setting: Setting) -> Bool {
+  match setting {
+    :keep(slot, keeper) => @keep(peg, slot, keeper)
+    :open_all => for slot in 0..8 { @keep(peg, slot, none) }
+    :turn => {
+      before = copy @kept
+      for slot in 0..8 { @keep(peg, (slot + 1) % 8, before.get((peg, slot))) }
+    }
+    :share => {
+      hens = Breed.all.filter(breed => @is_on_route(breed, peg))
+      if hens.is_empty() { return false }
+
+      // The slots are dealt out like cards, and then each hen's are put together.
+      for slot, i in List.filled_by(8, it => it % hens.size).sorted() { @keep(peg, slot, hens[i]) }
     }
   }
 
   true
 }
 
+fn Model.keep(edit self, peg: Stop, slot: Int, keeper: Breed?) {
+  @kept.swap_remove((peg, slot))
+  if keeper is some(breed) { @kept[(peg, slot)] = breed }
+}
+
 pub fn Model.build(edit self, blueprint: Blueprint) {
   @trampolines.clear()
   @links.clear()
+  @kept.clear()
   for peg in blueprint.trampolines { @trampolines.add(peg) }
   for link in blueprint.links {
     has_ends = [link.from, link.to].all(stop => not is_peg(stop) or @trampolines.has(stop))
@@ -77,6 +109,7 @@ pub fn Model.build(edit self, blueprint: Blueprint) {
 fn Model.remove(edit self, peg: Stop) {
   @trampolines.swap_remove(peg)
   @links.retain(link => link.from != peg and link.to != peg)
+  @kept.retain((place, _) => place.0 != peg)
 }
 
 fn Model.can_add(self, link: Link) -> Bool {
@@ -168,12 +201,12 @@ fn Model.overbooked(self) -> Set<Stop> {
   taken = @bounces()
   @trampolines.filter(stop => {
     List.filled_by(8, wait => Landing { stop, beat: @beat + wait }).all(it => taken.has(it))
-      and Breed.all.any(breed => {
-        @tallies[Int(breed)].waiting > 0
-          and @reached_from(nest(breed)).has(stop)
-          and @reached_from(stop).has(basket(breed))
-      })
+      and Breed.all.any(breed => @tallies[Int(breed)].waiting > 0 and @is_on_route(breed, stop))
   })
+}
+
+fn Model.is_on_route(self, breed: Breed, stop: Stop) -> Bool {
+  @reached_from(nest(breed)).has(stop) and @reached_from(stop).has(basket(breed))
 }
 
 fn Model.reached_from(self, start: Stop) -> Set<Stop> {

@@ -5,11 +5,19 @@ import ./rules/blueprint { Blueprint, Link }
 import ./rules/breed { Breed }
 import ./rules/canyon { Peg, Stop, basket, flight_time, nest, peg, peg_count, stop_count }
 import ./rules/changes { Change }
+import ./rules/cog { Setting }
 import ./rules/layouts { Layout }
 import ./world { World }
 
 // Random play is only worth much if it gets to these.
-type Sight = refused_link | refused_move | move_under_eggs | lap | glow | five_breeds_aloft
+type Sight =
+  | refused_link
+  | refused_move
+  | refused_setting
+  | move_under_eggs
+  | lap
+  | glow
+  | five_breeds_aloft
 
 type Game { world: World, model: Model, dice: random.Rng, seen: Set<Sight> = Set() }
 
@@ -31,10 +39,11 @@ fn play(seed: Int, turns: Int) -> Set<Sight> {
   game.build(game.tangle())
   for _ in 0..turns {
     for _ in 0..game.dice.below(10) { game.tick() }
-    match game.dice.below(30) {
+    match game.dice.below(44) {
       0 => game.build(game.pick(Layout.all).blueprint())
       1 => game.build(game.tangle())
       2..=5 => game.feed(game.pick(Breed.all))
+      6..=19 => game.apply(:set(game.some_peg(), game.some_setting()))
       else => game.apply(game.some_change())
     }
 
@@ -76,7 +85,11 @@ fn Game.apply(edit self, change: Change) {
     before = copy @world
     expect @world.apply(change) fails _
     expect @world == before
-    @seen.add(if change is :move(_, _) { :refused_move } else { :refused_link })
+    @seen.add(match change {
+      :move(_, _) => :refused_move
+      :set(_, _) => :refused_setting
+      else => :refused_link
+    })
   }
 }
 
@@ -116,6 +129,15 @@ fn Game.some_change(edit self) -> Change {
     }
     3..=5 => :move(@some_peg(), @dice.below(peg_count))
     else => :link(@some_stop(), @some_stop())
+  }
+}
+
+fn Game.some_setting(edit self) -> Setting {
+  match @dice.below(10) {
+    0 => :open_all
+    1..=2 => :turn
+    3..=5 => :share
+    else => :keep(@dice.below(8), Breed.all.get(@dice.below(6)))
   }
 }
 

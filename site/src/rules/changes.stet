@@ -1,16 +1,20 @@
 // The changes that a player can make to the network. Each is made whole or not at all.
 import ./blueprint { Link }
+import ./breed { Breed }
 import ./canyon { Peg, Stop, flight_time, is_basket, is_nest }
+import ./cog { Cog, Setting, all_open }
 import ./network { Network, Refusal }
 import ./relay { Relay }
 
-// A link puts a trampoline on either of its ends that's a bare peg. A move takes the arcs along.
+// A link puts a trampoline on either of its ends that's a bare peg. A move takes the arcs and
+// the settings along.
 pub type Change =
   | place(Peg)
   | remove(Peg)
   | link(from: Stop, to: Stop)
   | cut(from: Stop, to: Stop)
   | move(from: Peg, to: Peg)
+  | set(peg: Peg, setting: Setting)
 
 fn Change.new_trampolines(self) -> List<Peg> {
   claim every peg: Peg { result.has(peg) == @adds_trampoline(peg) }
@@ -18,7 +22,7 @@ fn Change.new_trampolines(self) -> List<Peg> {
   match self {
     :place(peg) | :move(_, peg) => [peg]
     :link(from, to) => [from, to].filter_map(stop => Peg.of(stop))
-    :remove(_) | :cut(_, _) => []
+    :remove(_) | :cut(_, _) | :set(_, _) => []
   }
 }
 
@@ -32,7 +36,7 @@ pub fn Change.new_links(self, network: Network) -> List<Link> {
       if arc.from == from { return Link { from: to, to: arc.to } }
       if arc.to == from { Link { from: arc.from, to } } else { none }
     })
-    :place(_) | :remove(_) | :cut(_, _) => []
+    :place(_) | :remove(_) | :cut(_, _) | :set(_, _) => []
   }
 }
 
@@ -43,6 +47,11 @@ pub fn Change.refusal(self, network: Network) -> Refusal? {
   if self is :move(from, to) {
     if not network.trampolines.has(from) { return :nothing_to_move }
     if network.trampolines.has(to) { return :peg_taken }
+  }
+
+  if self is :set(peg, setting) {
+    if not network.trampolines.has(peg) { return :nothing_to_set }
+    if setting == :share and network.hens_through(peg).is_empty() { return :nobody_to_share }
   }
 
   var trial = copy network
@@ -89,8 +98,14 @@ pub fn Change.apply(self, edit relay: Relay) {
   }
 
   match self {
-    :remove(peg) | :move(peg, _) => relay.remove(peg)
+    :remove(peg) => relay.remove(peg)
+    :move(from, to) => {
+      relay.set_cog(to, copy relay.network.cogs[from])
+      relay.remove(from)
+    }
     :cut(from, to) => relay.cut(from, to)
+    :set(peg, setting) =>
+      relay.set_cog(peg, setting.apply(relay.network.cogs[peg], relay.network.hens_through(peg)))
     :place(_) | :link(_, _) => {}
   }
 
@@ -111,11 +126,15 @@ spec fn is_extended(network: Network, before: Network, pegs: [Peg], links: [Link
 
 // ## What each change should do
 
-// A move takes a trampoline to a bare peg. Otherwise a change is refused only for the sake of an
-// arc that it would add.
+// A move takes a trampoline to a bare peg. A setting needs a trampoline that isn't leaving, and a
+// share needs a hen. Otherwise a change is refused only for the sake of an arc that it would add.
 pub spec fn Change.is_allowed(self, network: Network) -> Bool {
   if self is :move(start, end) {
     if not network.trampolines.has(start) or network.trampolines.has(end) { return false }
+  }
+
+  if self is :set(peg, setting) {
+    return network.trampolines.has(peg) and (setting != :share or sharers(peg, network).size > 0)
   }
 
   every from: Stop, to: Stop {
@@ -139,9 +158,11 @@ pub spec fn Change.turns(self, before: Network, after: Network) -> Bool {
       after.is_linked(a, b)
         == ((before.is_linked(a, b) or @adds_arc(a, b, before)) and not @takes_arc(a, b))
     }
+    and every stop: Stop { @leaves_cog(stop, before, after.cogs[stop]) }
 }
 
-// A move neither makes nor loses a trampoline or an arc. It's as if two pegs had changed places.
+// A move neither makes nor loses a trampoline, an arc or a setting. It's as if two pegs had changed
+// places.
 pub proof fn move_keeps_everything(from: Peg, to: Peg, before: Network, after: Network) {
   require Change.move(from, to).is_allowed(before) and Change.move(from, to).turns(before, after)
   claim every stop: Stop {
@@ -151,6 +172,8 @@ pub proof fn move_keeps_everything(from: Peg, to: Peg, before: Network, after: N
   claim every a: Stop, b: Stop {
     after.is_linked(swapped(a, from, to), swapped(b, from, to)) == before.is_linked(a, b)
   }
+
+  claim every stop: Stop { after.cogs[swapped(stop, from, to)] == before.cogs[stop] }
 }
 
 spec fn swapped(stop: Stop, one: Peg, other: Peg) -> Stop {
@@ -161,14 +184,14 @@ spec fn Change.adds_trampoline(self, stop: Stop) -> Bool {
   match self {
     :place(peg) | :move(_, peg) => stop == peg
     :link(from, to) => canyon.is_peg(stop) and (stop == from or stop == to)
-    :remove(_) | :cut(_, _) => false
+    :remove(_) | :cut(_, _) | :set(_, _) => false
   }
 }
 
 spec fn Change.takes_trampoline(self, stop: Stop) -> Bool {
   match self {
     :remove(peg) | :move(peg, _) => stop == peg
-    :place(_) | :link(_, _) | :cut(_, _) => false
+    :place(_) | :link(_, _) | :cut(_, _) | :set(_, _) => false
   }
 }
 
@@ -177,10 +200,23 @@ spec fn Change.adds_arc(self, a: Stop, b: Stop, network: Network) -> Bool {
     :link(from, to) => a == from and b == to
     :move(from, to) =>
       (a == to and network.is_linked(from, b)) or (b == to and network.is_linked(a, from))
-    :place(_) | :remove(_) | :cut(_, _) => false
+    :place(_) | :remove(_) | :cut(_, _) | :set(_, _) => false
   }
 }
 
 spec fn Change.takes_arc(self, a: Stop, b: Stop) -> Bool {
   self == Change.cut(a, b) or @takes_trampoline(a) or @takes_trampoline(b)
+}
+
+spec fn Change.leaves_cog(self, stop: Stop, network: Network, cog: Cog) -> Bool {
+  match self {
+    :set(peg, setting) if stop == peg =>
+      setting.turns(network.cogs[peg], cog, sharers(peg, network))
+    :move(from, to) if stop == to => cog == network.cogs[from]
+    else => cog == (if @takes_trampoline(stop) { all_open } else { network.cogs[stop] })
+  }
+}
+
+spec fn sharers(peg: Peg, network: Network) -> [Breed] {
+  Breed.all.filter(breed => network.is_on_route(breed, peg))
 }

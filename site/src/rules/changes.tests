@@ -1,4 +1,4 @@
-import ./canyon { nest, peg }
+import ./canyon { basket, nest, peg }
 import ./network { Arc }
 
 fn two_hops() -> Relay {
@@ -37,4 +37,45 @@ test "a move needs a trampoline to move, and a bare peg to put it on" {
   before = copy relay
   expect Change.move(from, to).apply(edit relay) fails _
   expect relay == before
+}
+
+// ## Cogs
+
+const damsons_last = Cog { keepers: [none, none, none, none, none, none, none, :violet] }
+
+fn one_route() -> Relay {
+  var relay = two_hops()
+  Change.link(peg(2, 6), peg(3, 10)).apply(edit relay)
+  Change.link(peg(3, 10), basket(:red)).apply(edit relay)
+  Change.set(peg(0, 2), :keep(7, :violet)).apply(edit relay)
+  relay
+}
+
+test "a move takes the settings along, and a new link leaves them as they are" {
+  var relay = one_route()
+  Change.move(peg(0, 2), peg(0, 3)).apply(edit relay)
+  Change.link(nest(:yellow), peg(0, 3)).apply(edit relay)
+  expect relay.network.cogs[peg(0, 3)] == damsons_last and relay.network.cogs[peg(0, 2)] == all_open
+}
+
+test "a trampoline that's leaving can't be set, and a new one in its place is all open" {
+  var relay = one_route()
+  relay.lay(:red)
+  expect relay.launch(:red)
+  Change.remove(peg(0, 2)).apply(edit relay)
+  expect relay.leaving.has(peg(0, 2))
+  expect Change.set(peg(0, 2), :keep(0, :red)).apply(edit relay) fails Refusal.nothing_to_set
+  Change.place(peg(0, 2)).apply(edit relay)
+  expect relay.network.cogs[peg(0, 2)] == all_open
+}
+
+test "a share is among the hens whose arcs lead both to the trampoline and on from it" {
+  var relay = one_route()
+  Change.link(nest(:yellow), peg(0, 2)).apply(edit relay)
+  Change.link(peg(3, 10), basket(:green)).apply(edit relay)
+  Change.set(peg(0, 2), :share).apply(edit relay)
+  expect relay.network.cogs[peg(0, 2)].keepers.all(it => it == :red)
+
+  Change.cut(peg(2, 6), peg(3, 10)).apply(edit relay)
+  expect Change.set(peg(0, 2), :share).apply(edit relay) fails Refusal.nobody_to_share
 }

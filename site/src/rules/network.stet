@@ -1,5 +1,8 @@
-// What the player has built: the trampolines that take bookings, and the arcs between them.
-import ./canyon { FlightTime, Peg, Stop, flight_time, is_basket, is_nest, stop_count }
+// What the player has built: the trampolines that take bookings, the settings of their cogs, and the
+// arcs between them.
+import ./breed { Breed }
+import ./canyon { FlightTime, Peg, Stop, basket, flight_time, is_basket, is_nest, nest, stop_count }
+import ./cog { Cog, all_open }
 
 part proofs/network
 
@@ -14,9 +17,18 @@ pub type Refusal =
   | already_linked
   | nothing_to_move
   | peg_taken
+  | nothing_to_set
+  | nobody_to_share
 
-pub type Network { pub readonly trampolines: Set<Stop> = Set(), pub readonly arcs: List<Arc> = [] }
+pub type Network {
+  pub readonly trampolines: Set<Stop> = Set(),
+  pub readonly arcs: List<Arc> = [],
+  pub readonly cogs: [Cog; stop_count] = [all_open; stop_count],
+}
   claim every stop in @trampolines { canyon.is_peg(stop) }
+  // Only a trampoline has settings, so a new one is all open.
+  claim every stop: Stop { @trampolines.has(stop) or @cogs[stop] == all_open }
+  claim every method except [remove, set_cog] { identical(@cogs, old @cogs) }
   // There's something to bounce from at the start of each arc, and to land on at its end.
   claim every arc in @arcs { is_nest(arc.from) or @trampolines.has(arc.from) }
   claim every arc in @arcs { is_basket(arc.to) or @trampolines.has(arc.to) }
@@ -38,7 +50,7 @@ pub fn Network.place(edit self, peg: Peg) {
   @trampolines.add(peg)
 }
 
-// Its arcs go with it.
+// Its arcs and its settings go with it.
 pub fn Network.remove(edit self, peg: Peg) {
   claim every stop: Stop {
     @trampolines.has(stop) == (stop != peg and old @trampolines.has(stop))
@@ -48,8 +60,19 @@ pub fn Network.remove(edit self, peg: Peg) {
     @is_linked(from, to) == (old @is_linked(from, to) and from != peg and to != peg)
   }
 
+  claim every stop: Stop { @cogs[stop] == (if stop == peg { all_open } else { old @cogs[stop] }) }
+
   @arcs.retain(arc => arc.from != peg and arc.to != peg)
   @trampolines.swap_remove(peg)
+  @cogs[peg] = all_open
+}
+
+pub fn Network.set_cog(edit self, peg: Peg, cog: Cog) {
+  proved require @trampolines.has(peg)
+  claim identical(@trampolines, old @trampolines) and identical(@arcs, old @arcs)
+  claim every stop: Stop { @cogs[stop] == (if stop == peg { cog } else { old @cogs[stop] }) }
+
+  @cogs[peg] = cog
 }
 
 pub fn Network.link(edit self, from: Stop, to: Stop) {
@@ -99,6 +122,18 @@ pub spec fn Network.leads_to(self, from: Stop, to: Stop) -> Bool {
 pub spec fn Network.is_within(self, hops: Size, from: Stop, to: Stop) -> Bool {
   from == to
     or (hops > 0 and any arc in @arcs { arc.from == from and @is_within(hops - 1, arc.to, to) })
+}
+
+// A route goes by the arcs alone, whatever the cogs would allow.
+pub spec fn Network.is_on_route(self, breed: Breed, stop: Stop) -> Bool {
+  @leads_to(nest(breed), stop) and @leads_to(stop, basket(breed))
+}
+
+pub fn Network.hens_through(self, stop: Stop) -> List<Breed> {
+  claim result == Breed.all.filter(breed => @is_on_route(breed, stop))
+
+  (before, after) = (@stops_leading_to(stop), @stops_reached_from(stop))
+  Breed.all.filter(breed => before.has(nest(breed)) and after.has(basket(breed)))
 }
 
 // The stops from which some run of arcs leads to the goal, and the goal itself.

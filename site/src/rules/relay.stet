@@ -2,6 +2,7 @@
 // change those, so its claims hold whatever the player and the hens do.
 import ./breed { Breed, breed_count }
 import ./canyon { Peg, Stop }
+import ./cog { Cog }
 import ./flight { Flight, Landing }
 import ./network { Network }
 import ./routing { earliest_flight, fits_around, fits_if_available, is_available, is_earliest }
@@ -46,7 +47,7 @@ pub type Relay {
     every breed: Breed { @tally(breed).delivered == old @tally(breed).delivered }
   }
   claim every method except [launch, launch_all, advance] { identical(@timetable, old @timetable) }
-  claim every method except [place, remove, link, cut] { identical(@network, old @network) }
+  claim every method except [place, remove, link, cut, set_cog] { identical(@network, old @network) }
 
 // Time hasn't gone back, each egg that was in the air is on the same flight unless that has ended,
 // and no egg that was laid or delivered has been forgotten.
@@ -116,6 +117,13 @@ pub fn Relay.cut(edit self, from: Stop, to: Stop) {
   claim identical(@timetable, old @timetable)
 
   @network.cut(from, to)
+}
+
+pub fn Relay.set_cog(edit self, peg: Peg, cog: Cog) {
+  proved require @network.trampolines.has(peg)
+  claim identical(@timetable, old @timetable)
+
+  @network.set_cog(peg, cog)
 }
 
 // ## Eggs

@@ -57,7 +57,7 @@ fn Guides.show(edit self, change: Change, network: Network) {
   color = if change.refusal(network) is none { welcome } else { warning }
   for link in change.new_links(network) { @arc(link.from, link.to, color) }
   match change {
-    :place(peg) | :move(_, peg) => @ring(peg, color)
+    :place(peg) | :move(_, peg) | :set(peg, _) => @ring(peg, color)
     :link(from, to) => for stop in [from, to] { @ring(stop, color) }
     :remove(peg) => @ring(peg, warning)
     :cut(from, to) => @arc(from, to, warning)

@@ -41,6 +41,8 @@ pub table reason(refusal: Refusal) -> Str {
   :already_linked  => "That arc is already there."
   :nothing_to_move => "That trampoline has gone."
   :peg_taken       => "That peg already has a trampoline."
+  :nothing_to_set => "That peg has no cog to set."
+  :nobody_to_share => "No hen has a route through this trampoline."
 }
 
 fn describe(change: Change) -> Text {
@@ -51,5 +53,6 @@ fn describe(change: Change) -> Text {
       "This arc takes {flight_time(from, to) else panic("it wasn't refused")} beats."
     :cut(_, _) => "Cut this arc. The eggs that have booked it will still fly it."
     :move(_, _) => "Move it here."
+    :set(_, _) => "Set this cog."
   }
 }
