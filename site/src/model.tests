@@ -8,6 +8,7 @@ import ./rules/cog { Setting }
 import ./rules/flight { Flight, Landing }
 import ./rules/laying { Flock }
 import ./rules/relay { Tally }
+import ./rules/ways { Warning, warning }
 import ./world { World }
 
 // `kept` has the hen for each peg and slot that isn't open.
@@ -36,6 +37,10 @@ pub fn Model.expect_to_match(self, world: World) {
   }
 
   expect world.overbooked == @overbooked()
+}
+
+pub fn Model.expect_same_warnings(self, world: World) {
+  for breed in Breed.all { expect warning(breed, world.relay.network) == @warning(breed) }
 }
 
 // ## Building
@@ -146,41 +151,57 @@ pub fn Model.tick(edit self, real_flights: [Flight]) {
 
 fn Model.launch(edit self, breed: Breed, real_flights: [Flight]) {
   if @tallies[Int(breed)].waiting == 0 { return }
+  if not @reached_from(nest(breed)).has(basket(breed)) { return }
   taken = @bounces()
-  arrival = @earliest_arrival(breed, taken) else return
+  arrival = @earliest_arrival(breed, @beat, taken) else return
   expect real_flights.size > @flights.size
   flight = real_flights[@flights.size]
   expect flight.breed == breed
   expect flight.chain.first() == Landing { stop: nest(breed), beat: @beat }
   expect flight.chain.last() == Landing { stop: basket(breed), beat: arrival }
   for i in 1..flight.chain.size {
-    expect @hops_from(flight.chain[i - 1], taken).has(flight.chain[i])
+    expect @hops_from(flight.chain[i - 1], breed, taken).has(flight.chain[i])
   }
 
   @flights.push(flight)
   @tallies[Int(breed)].waiting -= 1
 }
 
-// Tries every landing in order of time, until an egg could have toured every peg of an empty sky.
-fn Model.earliest_arrival(self, breed: Breed, taken: Set<Landing>) -> Int? {
-  if not @reached_from(nest(breed)).has(basket(breed)) { return none }
-  too_late = (@flights.map(flight => flight.arrival()).max() else @beat) + 20 * (peg_count + 2)
-  var open = Set<Landing>.of([Landing { stop: nest(breed), beat: @beat }])
-  while open.keys().min_by(landing => landing.beat) is some(next) and next.beat < too_late {
+// Tries every landing in order of time. Past the last flight the sky repeats itself every eight
+// beats, so there it's no use to come back to the same stop on the same slot.
+fn Model.earliest_arrival(self, breed: Breed, leaving_on: Int, taken: Set<Landing>) -> Int? {
+  last_booking = taken.keys().map(landing => landing.beat).max() else -1
+  var open = Set<Landing>.of([Landing { stop: nest(breed), beat: leaving_on }])
+  var tried = Set<(Stop, Int)>()
+  while open.keys().min_by(landing => landing.beat) is some(next) {
     if next.stop == basket(breed) { return next.beat }
     open.swap_remove(next)
-    open.extend(@hops_from(next, taken))
+    if next.beat > last_booking and not tried.add((next.stop, next.beat % 8)) { continue }
+    open.extend(@hops_from(next, breed, taken))
   }
 
   none
 }
 
-fn Model.hops_from(self, here: Landing, taken: Set<Landing>) -> List<Landing> {
+fn Model.hops_from(self, here: Landing, breed: Breed, taken: Set<Landing>) -> List<Landing> {
   @links.filter_map(link => {
     if link.from != here.stop { return none }
     there = Landing { stop: link.to, beat: here.beat + try flight_time(link.from, link.to) }
-    if taken.has(there) { none } else { there }
+    if taken.has(there) or @is_kept_from(breed, there) { none } else { there }
   })
+}
+
+fn Model.is_kept_from(self, breed: Breed, landing: Landing) -> Bool {
+  @kept.get((landing.stop, landing.beat % 8)) is some(keeper) and keeper != breed
+}
+
+pub fn Model.warning(self, breed: Breed) -> Warning? {
+  if not @reached_from(nest(breed)).has(basket(breed)) { return :no_route }
+  for beat in 0..8 {
+    if @earliest_arrival(breed, beat, Set()) is not none { return none }
+  }
+
+  :shut_out
 }
 
 // Those on this beat, and those that are still to come.

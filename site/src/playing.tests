@@ -16,6 +16,8 @@ type Sight =
   | refused_setting
   | move_under_eggs
   | lap
+  | kept_slot_booked
+  | shut_out
   | glow
   | five_breeds_aloft
 
@@ -43,11 +45,14 @@ fn play(seed: Int, turns: Int) -> Set<Sight> {
       0 => game.build(game.pick(Layout.all).blueprint())
       1 => game.build(game.tangle())
       2..=5 => game.feed(game.pick(Breed.all))
-      6..=19 => game.apply(:set(game.some_peg(), game.some_setting()))
+      6..=15 => game.apply(:set(game.some_peg(), game.some_setting()))
+      16..=19 => game.scramble_cogs()
       else => game.apply(game.some_change())
     }
 
     game.model.expect_to_match(game.world)
+    game.model.expect_same_warnings(game.world)
+    if Breed.all.any(breed => game.model.warning(breed) == :shut_out) { game.seen.add(:shut_out) }
   }
 
   game.seen
@@ -63,6 +68,10 @@ fn Game.tick(edit self) {
   if @model.flights.last() is some(flight) {
     if Set.of(flight.chain.map(landing => landing.stop)).size < flight.chain.size {
       @seen.add(:lap)
+    }
+
+    if flight.chain.any(it => @model.kept.get((it.stop, it.beat % 8)) == flight.breed) {
+      @seen.add(:kept_slot_booked)
     }
   }
 }
@@ -90,6 +99,13 @@ fn Game.apply(edit self, change: Change) {
       :set(_, _) => :refused_setting
       else => :refused_link
     })
+  }
+}
+
+// With most slots kept, a chain has to keep in step with several cogs, and often can't.
+fn Game.scramble_cogs(edit self) {
+  for stop in @model.trampolines.keys() {
+    for _ in 0..@dice.below(12) { @apply(:set(stop, :keep(@dice.below(8), @pick(Breed.all)))) }
   }
 }
 

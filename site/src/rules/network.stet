@@ -2,7 +2,8 @@
 // arcs between them.
 import ./breed { Breed }
 import ./canyon { FlightTime, Peg, Stop, basket, flight_time, is_basket, is_nest, nest, stop_count }
-import ./cog { Cog, all_open }
+import ./cog { Cog, all_open, slot_of }
+import ./flight { Flight, Landing }
 
 part proofs/network
 
@@ -110,6 +111,19 @@ pub fn Network.cut(edit self, from: Stop, to: Stop) {
 
 pub fn Network.is_linked(self, from: Stop, to: Stop) -> Bool {
   @arcs.any(arc => arc.from == from and arc.to == to)
+}
+
+// The landing isn't on a slot that's kept for another hen.
+pub spec fn Network.admits(self, breed: Breed, landing: Landing) -> Bool {
+  @cogs[landing.stop].admits(breed, slot_of(landing.beat))
+}
+
+// The flight follows the arcs, and the cogs admit each of its landings.
+pub spec fn Network.allows(self, flight: Flight) -> Bool {
+  chain = flight.chain
+  flight.is_complete()
+    and every i in 1..chain.size { @is_linked(chain[i - 1].stop, chain[i].stop) }
+    and every landing in chain { @admits(flight.breed, landing) }
 }
 
 // ## Routes

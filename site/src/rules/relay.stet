@@ -47,7 +47,9 @@ pub type Relay {
     every breed: Breed { @tally(breed).delivered == old @tally(breed).delivered }
   }
   claim every method except [launch, launch_all, advance] { identical(@timetable, old @timetable) }
-  claim every method except [place, remove, link, cut, set_cog] { identical(@network, old @network) }
+  claim every method except [place, remove, link, cut, set_cog] {
+    identical(@network, old @network)
+  }
 
 // Time hasn't gone back, each egg that was in the air is on the same flight unless that has ended,
 // and no egg that was laid or delivered has been forgotten.

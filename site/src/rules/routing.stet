@@ -2,31 +2,29 @@
 // every stop that the egg could be at, until one of them is the basket.
 import ./breed { Breed }
 import ./canyon { Stop, basket, flight_time, is_peg, longest_flight, nest, stop_count }
+import ./cog { slot_of }
 import ./flight { Flight, Landing, departs_first, is_on_time }
 import ./network { Arc, Network }
 import ./timetable { Timetable, eggs_at }
+import ./ways { Ways, gets_home, has_every_landing, most_hops }
 
 part proofs/ending
 part proofs/routing
 
-// An available flight leaves on this beat, follows the arcs, and has every landing free. It may be
-// of any length, and may go round a loop.
+// An available flight leaves on this beat, is allowed by the network, and has every landing free.
+// It may be of any length, and may go round a loop.
 pub spec fn is_available(flight: Flight, network: Network, timetable: Timetable) -> Bool {
-  chain = flight.chain
-  flight.is_complete()
+  network.allows(flight)
     and flight.departure() == timetable.beat
-    and every i in 1..chain.size { network.is_linked(chain[i - 1].stop, chain[i].stop) }
-    and every landing in chain { timetable.is_free(landing) }
+    and every landing in flight.chain { timetable.is_free(landing) }
 }
 
 // This says the same by the other eggs' flights, and not by their bookings. So it can still be
 // asked of a launch once later ones have been booked.
 pub spec fn fits_around(flight: Flight, others: [Flight], network: Network, beat: Int) -> Bool {
-  chain = flight.chain
-  flight.is_complete()
+  network.allows(flight)
     and flight.departure() == beat
-    and every i in 1..chain.size { network.is_linked(chain[i - 1].stop, chain[i].stop) }
-    and every landing in chain { eggs_at(others, landing) == 0 }
+    and every landing in flight.chain { eggs_at(others, landing) == 0 }
 }
 
 pub proof fn fits_if_available(flight: Flight, network: Network, timetable: Timetable) {
@@ -61,15 +59,15 @@ pub fn earliest_flight(breed: Breed, network: Network, timetable: Timetable) -> 
     }
   }
 
-  // Dead ends are left out, or the search could go round a loop in one for ever.
-  useful = network.stops_leading_to(basket(breed))
-  arcs = network.arcs.filter(arc => useful.has(arc.to))
+  // A landing that has no way home is left out, or the search could go round a loop for ever.
+  ways = Ways(breed, network)
+  arcs = network.arcs.filter(arc => ways.has_any(arc.to))
 
   // Once there are more blank rows than any hop could cross, the egg has nowhere left to go.
   var rows: List<Row> = [first_row(breed)], last_marked = 0
   while not rows[rows.size - 1][basket(breed)] and rows.size <= last_marked + longest_flight {
     // The rows mark just the stops that the egg could reach, and only the last may have the basket.
-    invariant is_search(rows, breed, arcs, timetable) and is_blank_after(rows, last_marked)
+    invariant is_search(rows, breed, arcs, ways, timetable) and is_blank_after(rows, last_marked)
     invariant every n in 0..rows.size - 1 { not rows[n][basket(breed)] }
     invariant 0 <= last_marked < rows.size and rows[last_marked].has(true)
     decreases most_rows(timetable) + 1 - rows.size
@@ -79,10 +77,10 @@ pub fn earliest_flight(breed: Breed, network: Network, timetable: Timetable) -> 
         rows.size <= most_rows(timetable)
       }
     } by {
-      ends_soon(rows, breed, arcs, network, timetable, last_marked, stop)
+      ends_soon(rows, breed, arcs, ways, network, timetable, last_marked, stop)
     }
 
-    row = next_row(rows, arcs, timetable)
+    row = next_row(rows, arcs, ways, timetable)
     if row.has(true) { last_marked = rows.size }
     rows.push(row)
   }
@@ -93,12 +91,12 @@ pub fn earliest_flight(breed: Breed, network: Network, timetable: Timetable) -> 
       rows[last][basket(breed)] and timetable.beat + last <= rival.arrival()
     }
   } by {
-    uses_no_dead_end(rival, network, useful, arcs, 0)
-    marks_every_landing(rival, rows, last_marked, arcs, timetable, rival.chain.size - 1)
+    uses_no_dead_end(rival, network, ways, arcs)
+    marks_every_landing(rival, rows, last_marked, arcs, ways, timetable, rival.chain.size - 1)
   }
 
   if not rows[last][basket(breed)] { return none }
-  Flight { breed, chain: chain_to(basket(breed), last, rows, breed, arcs, timetable) }
+  Flight { breed, chain: chain_to(basket(breed), last, rows, breed, arcs, ways, timetable) }
 }
 
 fn first_row(breed: Breed) -> Row {
@@ -107,15 +105,18 @@ fn first_row(breed: Breed) -> Row {
   row
 }
 
-fn next_row(rows: [Row], arcs: [Arc], timetable: Timetable) -> Row {
+fn next_row(rows: [Row], arcs: [Arc], ways: Ways, timetable: Timetable) -> Row {
   claim every stop: Stop {
-    result[stop] == can_land(stop, rows.size, rows, arcs, timetable)
+    result[stop] == can_land(stop, rows.size, rows, arcs, ways, timetable)
   }
 
   beat = timetable.beat + rows.size
   var row = [false; stop_count]
   for arc in arcs {
-    if can_fly(arc, rows.size, rows) and timetable.is_free(Landing { stop: arc.to, beat }) {
+    if not row[arc.to]
+        and can_fly(arc, rows.size, rows)
+        and ways.has(arc.to, slot_of(beat))
+        and timetable.is_free(Landing { stop: arc.to, beat }) {
       row[arc.to] = true
     }
   }
@@ -135,17 +136,19 @@ fn chain_to(
   rows: [Row],
   breed: Breed,
   arcs: [Arc],
+  ways: Ways,
   timetable: Timetable,
 ) -> List<Landing> {
-  proved require is_search(rows, breed, arcs, timetable) and n < rows.size and rows[n][stop]
+  proved require is_search(rows, breed, arcs, ways, timetable) and n < rows.size and rows[n][stop]
   claim result.size >= 1 and follows(result, arcs)
   claim result[0].stop == nest(breed) and result[0].beat == timetable.beat
   claim result[result.size - 1].stop == stop and result[result.size - 1].beat == timetable.beat + n
   claim every landing in result { timetable.is_free(landing) }
+  claim every i in 1..result.size { ways.has(result[i].stop, slot_of(result[i].beat)) }
 
   here = Landing { stop, beat: timetable.beat + n }
   if n == 0 { return [here] }
   last_hop = arcs.first_where(arc => arc.to == stop and can_fly(arc, n, rows))
     else panic("a marked stop has an arc to it")
-  chain_to(last_hop.from, n - last_hop.beats, rows, breed, arcs, timetable) + [here]
+  chain_to(last_hop.from, n - last_hop.beats, rows, breed, arcs, ways, timetable) + [here]
 }

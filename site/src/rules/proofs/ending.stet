@@ -1,10 +1,10 @@
 part of routing
 
 // A search ends, though its egg may circle. Past the last booking every landing is free, so an egg
-// that's still aloft by then gets to its basket in no more hops than there are stops.
+// that's still aloft by then gets to its basket in no more hops than the stops have slots.
 
 spec fn most_rows(timetable: Timetable) -> Int {
-  beats_booked(timetable) + (stop_count + 1) * longest_flight
+  beats_booked(timetable) + (most_hops + 1) * longest_flight
 }
 
 // How far ahead the last booking is.
@@ -17,10 +17,10 @@ spec fn beats_booked(timetable: Timetable) -> Int {
   (timetable.booked.keys().map(landing => landing.beat).max() else timetable.beat) - timetable.beat
 }
 
-// The arcs are all those that lead on to the basket, and no others.
-spec fn are_useful(arcs: [Arc], network: Network, breed: Breed) -> Bool {
-  every arc in arcs { network.is_within(stop_count, arc.to, basket(breed)) }
-    and every arc in network.arcs { arcs.has(arc) or not network.leads_to(arc.to, basket(breed)) }
+// The ways are this hen's, and the arcs include all those that end on one.
+spec fn are_useful(arcs: [Arc], ways: Ways, network: Network, breed: Breed) -> Bool {
+  ways.are_those_of(breed, network)
+    and every arc in network.arcs { arcs.has(arc) or not ways.has_any(arc.to) }
 }
 
 // A mark that's past the last booking comes from one that's only just past it.
@@ -28,21 +28,22 @@ proof fn ends_soon(
   rows: [Row],
   breed: Breed,
   arcs: [Arc],
+  ways: Ways,
   network: Network,
   timetable: Timetable,
   n: Size,
   stop: Stop,
 ) {
-  require is_search(rows, breed, arcs, timetable) and are_useful(arcs, network, breed)
+  require is_search(rows, breed, arcs, ways, timetable) and are_useful(arcs, ways, network, breed)
   require every row in rows { not row[basket(breed)] }
   require beats_booked(timetable) < n < rows.size and rows[n][stop]
   claim rows.size <= most_rows(timetable)
 
   if arcs.first_where(arc => arc.to == stop and can_fly(arc, n, rows)) is some(hop) {
     if n - hop.beats > beats_booked(timetable) {
-      ends_soon(rows, breed, arcs, network, timetable, n - hop.beats, hop.from)
+      ends_soon(rows, breed, arcs, ways, network, timetable, n - hop.beats, hop.from)
     } else {
-      flies_home(rows, breed, arcs, network, timetable, n, stop, stop_count)
+      flies_home(rows, breed, arcs, ways, network, timetable, n, stop, most_hops)
     }
   }
 }
@@ -52,29 +53,32 @@ proof fn flies_home(
   rows: [Row],
   breed: Breed,
   arcs: [Arc],
+  ways: Ways,
   network: Network,
   timetable: Timetable,
   n: Size,
   stop: Stop,
   hops: Size,
 ) {
-  require is_search(rows, breed, arcs, timetable) and are_useful(arcs, network, breed)
+  require is_search(rows, breed, arcs, ways, timetable) and are_useful(arcs, ways, network, breed)
   require every row in rows { not row[basket(breed)] }
   require beats_booked(timetable) < n < rows.size and rows[n][stop]
-  require network.is_within(hops, stop, basket(breed))
+  require gets_home(breed, network, hops, stop, slot_of(timetable.beat + n))
   claim rows.size <= n + hops * longest_flight
   decreases hops
 
   prove every arc in network.arcs {
-    if hops > 0 and arc.from == stop and network.is_within(hops - 1, arc.to, basket(breed)) {
+    if hops > 0
+        and arc.from == stop
+        and gets_home(breed, network, hops - 1, arc.to, slot_of(timetable.beat + n + arc.beats)) {
       rows.size <= n + hops * longest_flight
     }
   } by {
     if n + arc.beats < rows.size {
       // Nobody has booked that landing.
-      prove can_land(arc.to, n + arc.beats, rows, arcs, timetable)
+      prove can_land(arc.to, n + arc.beats, rows, arcs, ways, timetable)
 
-      flies_home(rows, breed, arcs, network, timetable, n + arc.beats, arc.to, hops - 1)
+      flies_home(rows, breed, arcs, ways, network, timetable, n + arc.beats, arc.to, hops - 1)
     }
   }
 }

@@ -3,18 +3,34 @@ part of routing
 // The proof shows that a search marks every landing of every available flight. So the first row to
 // mark the basket is the earliest arrival, and a search that runs dry has missed nothing.
 
-spec fn can_land(stop: Stop, n: Size, rows: [Row], arcs: [Arc], timetable: Timetable) -> Bool {
+spec fn can_land(
+  stop: Stop,
+  n: Size,
+  rows: [Row],
+  arcs: [Arc],
+  ways: Ways,
+  timetable: Timetable,
+) -> Bool {
   any arc in arcs { arc.to == stop and can_fly(arc, n, rows) }
+    and ways.has(stop, slot_of(timetable.beat + n))
     and not any taken in timetable.booked {
       taken.stop == stop and taken.beat == timetable.beat + n
     }
 }
 
-spec fn is_search(rows: [Row], breed: Breed, arcs: [Arc], timetable: Timetable) -> Bool {
+spec fn is_search(
+  rows: [Row],
+  breed: Breed,
+  arcs: [Arc],
+  ways: Ways,
+  timetable: Timetable,
+) -> Bool {
   rows.size >= 1
     and every stop: Stop { rows[0][stop] == (stop == nest(breed)) }
     and every n in 1..rows.size {
-      every stop: Stop { rows[n][stop] == can_land(stop, n, rows, arcs, timetable) }
+      every stop: Stop {
+        rows[n][stop] == can_land(stop, n, rows, arcs, ways, timetable)
+      }
     }
 }
 
@@ -36,34 +52,14 @@ spec fn follows(chain: [Landing], arcs: [Arc]) -> Bool {
   }
 }
 
-// Working back from the basket, each of a flight's stops leads there.
-proof fn uses_no_dead_end(
-  flight: Flight,
-  network: Network,
-  useful: Set<Stop>,
-  arcs: [Arc],
-  from: Size,
-) {
-  require flight.is_complete() and from < flight.chain.size
-  require every i in 1..flight.chain.size {
-    network.is_linked(flight.chain[i - 1].stop, flight.chain[i].stop)
-  }
+// Each of a flight's landings has a way home, so the search leaves out none of its arcs.
+proof fn uses_no_dead_end(flight: Flight, network: Network, ways: Ways, arcs: [Arc]) {
+  require network.allows(flight) and ways.are_those_of(flight.breed, network)
+  require every arc in network.arcs { arcs.has(arc) or not ways.has_any(arc.to) }
+  claim every landing in flight.chain { ways.has(landing.stop, slot_of(landing.beat)) }
+  claim follows(flight.chain, arcs)
 
-  require useful.has(basket(flight.breed))
-  require every arc in network.arcs {
-    if useful.has(arc.to) { useful.has(arc.from) and arcs.has(arc) }
-  }
-
-  claim useful.has(flight.chain[from].stop)
-  claim every i in from + 1..flight.chain.size {
-    any arc in arcs { joins(arc, flight.chain[i - 1], flight.chain[i]) }
-  }
-
-  if from + 1 < flight.chain.size {
-    uses_no_dead_end(flight, network, useful, arcs, from + 1)
-    (here, next) = (flight.chain[from], flight.chain[from + 1])
-    prove network.is_linked(here.stop, next.stop) and is_on_time(here, next)
-  }
+  has_every_landing(ways, flight, network, 0)
 }
 
 // Working on from the nest, each landing that the search has got as far as is marked. No hop is
@@ -73,13 +69,15 @@ proof fn marks_every_landing(
   rows: [Row],
   last_marked: Int,
   arcs: [Arc],
+  ways: Ways,
   timetable: Timetable,
   i: Size,
 ) {
-  require is_search(rows, flight.breed, arcs, timetable) and is_blank_after(rows, last_marked)
+  require is_search(rows, flight.breed, arcs, ways, timetable) and is_blank_after(rows, last_marked)
   require flight.chain[0].stop == nest(flight.breed) and flight.departure() == timetable.beat
   require follows(flight.chain, arcs)
     and every landing in flight.chain { timetable.is_free(landing) }
+  require every landing in flight.chain { ways.has(landing.stop, slot_of(landing.beat)) }
   require i < flight.chain.size
 
   spec n = flight.chain[i].beat - timetable.beat
@@ -91,6 +89,6 @@ proof fn marks_every_landing(
   }
 
   if i > 0 {
-    marks_every_landing(flight, rows, last_marked, arcs, timetable, i - 1)
+    marks_every_landing(flight, rows, last_marked, arcs, ways, timetable, i - 1)
   }
 }
