@@ -221,8 +221,12 @@ fn Model.bounces(self) -> Set<Landing> {
 fn Model.overbooked(self) -> Set<Stop> {
   taken = @bounces()
   @trampolines.filter(stop => {
-    List.filled_by(8, wait => Landing { stop, beat: @beat + wait }).all(it => taken.has(it))
-      and Breed.all.any(breed => @tallies[Int(breed)].waiting > 0 and @is_on_route(breed, stop))
+    coming = List.filled_by(8, wait => Landing { stop, beat: @beat + wait })
+    Breed.all.any(breed => {
+      @tallies[Int(breed)].waiting > 0
+        and coming.all(it => taken.has(it) or @is_kept_from(breed, it))
+        and @is_on_route(breed, stop)
+    })
   })
 }
 

@@ -65,6 +65,7 @@ test "an egg waits for its hen's slot, though the others go unused" {
   expect beats(launched[0]) == [85, 104, 123, 143]
   expect launched.map(flight => flight.departure()) == List.filled_by(27, i => 85 + 8 * i)
   expect warnings(world) == [none, :no_route, :no_route, :no_route, :no_route]
+  expect world.overbooked.keys() == [near]
 }
 
 test "two cogs that are out of step shut a hen out, though she has a loop, until one is turned" {

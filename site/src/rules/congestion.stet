@@ -2,30 +2,31 @@
 // than it can take.
 import ./breed { Breed }
 import ./canyon { Stop, basket, nest }
+import ./cog { slot_of }
 import ./flight { Landing }
 import ./relay { Relay }
-import ./timetable { Timetable, eggs_at }
+import ./timetable { eggs_at }
 
 // No hop is quicker than this, so the bookings for this many beats are final.
 pub const settled_beats = 8
 
-// An egg bounces on it on this beat and on each of the next seven, and it lies on a route of a hen
-// whose eggs are being kept waiting.
+// It lies on a route of a hen whose eggs are being kept waiting, and this beat and the next seven
+// are each booked, or kept for another hen.
 pub spec fn is_overbooked(stop: Stop, relay: Relay) -> Bool {
-  has_an_egg_each_beat(stop, relay.timetable)
-    and any breed in Breed.all { is_wanted_by(breed, stop, relay) }
-}
-
-spec fn has_an_egg_each_beat(stop: Stop, timetable: Timetable) -> Bool {
-  every beat: Int {
-    if 0 <= beat - timetable.beat < 8 { eggs_at(timetable.flights, Landing { stop, beat }) > 0 }
+  any breed in Breed.all {
+    relay.tally(breed).waiting > 0
+      and relay.network.is_on_route(breed, stop)
+      and has_no_beat_for(breed, stop, relay)
   }
 }
 
-spec fn is_wanted_by(breed: Breed, stop: Stop, relay: Relay) -> Bool {
-  relay.tally(breed).waiting > 0
-    and relay.network.leads_to(nest(breed), stop)
-    and relay.network.leads_to(stop, basket(breed))
+spec fn has_no_beat_for(breed: Breed, stop: Stop, relay: Relay) -> Bool {
+  every beat: Int {
+    if 0 <= beat - relay.timetable.beat < 8 {
+      eggs_at(relay.timetable.flights, Landing { stop, beat }) > 0
+        or not relay.network.admits(breed, Landing { stop, beat })
+    }
+  }
 }
 
 pub fn overbooked(relay: Relay) -> Set<Stop> {
@@ -39,19 +40,22 @@ pub fn overbooked(relay: Relay) -> Set<Stop> {
     if relay.tally(breed).waiting == 0 { continue }
     useful = relay.network.stops_leading_to(basket(breed))
     for stop in relay.network.stops_reached_from(nest(breed)) {
-      if useful.has(stop) and is_booked_solid(stop, relay.timetable) { found.add(stop) }
+      if useful.has(stop) and is_closed_to(breed, stop, relay) { found.add(stop) }
     }
   }
 
   found
 }
 
-fn is_booked_solid(stop: Stop, timetable: Timetable) -> Bool {
-  claim result == has_an_egg_each_beat(stop, timetable)
+fn is_closed_to(breed: Breed, stop: Stop, relay: Relay) -> Bool {
+  claim result == has_no_beat_for(breed, stop, relay)
   claim if result { canyon.is_peg(stop) }
 
-  for beat in timetable.beat..timetable.beat + settled_beats {
-    if timetable.is_free(Landing { stop, beat }) { return false }
+  for beat in relay.timetable.beat..relay.timetable.beat + settled_beats {
+    if relay.timetable.is_free(Landing { stop, beat })
+        and relay.network.cogs[stop].admits(breed, slot_of(beat)) {
+      return false
+    }
   }
 
   true

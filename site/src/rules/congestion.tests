@@ -1,4 +1,5 @@
 import ./canyon { peg }
+import ./cog { Cog }
 import ./layouts { Layout }
 
 fn after_laying(eggs_each_beat: [Breed]) -> Relay {
@@ -25,8 +26,18 @@ test "where two routes meet, only the trampoline that they share is overbooked" 
 test "a route that has been cut isn't overbooked on either side of the gap" {
   var relay = after_laying([:red, :red])
   relay.cut(peg(0, 3), peg(0, 6))
-  expect relay.tally(:red).waiting > 0 and is_booked_solid(peg(0, 6), relay.timetable)
+  expect relay.tally(:red).waiting > 0 and is_closed_to(:red, peg(0, 6), relay)
   expect overbooked(relay).is_empty()
+}
+
+test "a slot that's kept for another hen counts as booked, and an open one or her own doesn't" {
+  (last, glows) = each<(Breed?, Bool)>((:blue, true), (:red, false), (none, false))
+  var relay = after_laying([])
+  relay.set_cog(peg(0, 6), Cog { keepers: [:blue, :blue, :blue, :blue, :blue, :blue, :blue, last] })
+  relay.lay(:blue)
+  expect overbooked(relay).is_empty()
+  relay.lay(:red)
+  expect overbooked(relay).keys() == (if glows { [peg(0, 6)] } else { [] })
 }
 
 test "no hop is quicker than the beats that count as settled" {
