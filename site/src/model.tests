@@ -105,6 +105,11 @@ pub fn Model.build(edit self, blueprint: Blueprint) {
   @links.clear()
   @kept.clear()
   for peg in blueprint.trampolines { @trampolines.add(peg) }
+  for peg, cog in blueprint.cogs {
+    if not @trampolines.has(peg) { continue }
+    for slot, keeper in cog.keepers { @keep(peg, slot, keeper) }
+  }
+
   for link in blueprint.links {
     has_ends = [link.from, link.to].all(stop => not is_peg(stop) or @trampolines.has(stop))
     if has_ends and @can_add(link) { @links.add(link) }

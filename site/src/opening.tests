@@ -5,7 +5,9 @@ import ./looking { count, open_canyon, saved_canyon, tap }
 import ./rules/blueprint { Blueprint, Link }
 import ./rules/breed { Breed }
 import ./rules/canyon { basket, flight_time, is_basket, peg, peg_count, stop_count }
+import ./rules/cog { Cog }
 import ./rules/layouts { Layout }
+import ./rules/ways { warning }
 import ./scene/stage { place_of }
 import ./world { World }
 
@@ -53,6 +55,22 @@ test "a canyon of 4,240 arcs opens whole with no head start, and runs one beat i
   tap(tab, place_of(peg(0, 0)))
   expect Set.of(saved_canyon(tab).trampolines) == Set.of(blueprint.trampolines[1..])
   expect saved_canyon(tab).links == blueprint.links.filter(it => it.from != 0 and it.to != 0)
+}
+
+test "with its one way out kept for Poppy, that canyon carries her eggs and no others" {
+  set_time_limit(2m)
+  var blueprint = densest()
+  blueprint.cogs[peg(0, 9)] = Cog { keepers: [:red; 8] }
+  var world = World(blueprint)
+  expect world.beat() == 0
+  expect Breed.all.map(breed => warning(breed, world.relay.network))
+    == [none, :shut_out, :shut_out, :shut_out, :shut_out]
+  for beat in 1..=80 {
+    world.run(3)
+    expect world.beat() == beat and world.relay.timetable.flights.all(it => it.breed == :red)
+  }
+
+  expect world.score().delivered == world.relay.tally(:red).delivered > 15
 }
 
 // The checksum covers the place and the beat of every landing.

@@ -5,7 +5,7 @@ import ./rules/blueprint { Blueprint, Link }
 import ./rules/breed { Breed }
 import ./rules/canyon { Peg, Stop, basket, flight_time, nest, peg, peg_count, stop_count }
 import ./rules/changes { Change }
-import ./rules/cog { Setting }
+import ./rules/cog { Cog, Setting }
 import ./rules/layouts { Layout }
 import ./world { World }
 
@@ -122,6 +122,7 @@ fn Game.tangle(edit self) -> Blueprint {
       place = peg(@dice.below(6), column + @dice.below(2))
       blueprint.trampolines.push(place)
       stops.push(place)
+      if @dice.below(3) == 0 { blueprint.cogs[place] = @some_cog() }
     }
   }
 
@@ -146,6 +147,12 @@ fn Game.some_change(edit self) -> Change {
     3..=5 => :move(@some_peg(), @dice.below(peg_count))
     else => :link(@some_stop(), @some_stop())
   }
+}
+
+fn Game.some_cog(edit self) -> Cog {
+  var cog = Cog {}
+  for edit keeper in cog.keepers { keeper = Breed.all.get(@dice.below(8)) }
+  cog
 }
 
 fn Game.some_setting(edit self) -> Setting {

@@ -1,18 +1,29 @@
 // A network written down, so that it can be built again.
 import json { Json }
 import ./canyon { Peg, Stop, peg_count }
+import ./cog { Cog, all_open }
 import ./network { Network }
 import ./relay { Relay }
 
 pub data Link { from: Stop, to: Stop }
 pub Link is Json
 
-pub data Blueprint { trampolines: List<Peg> = [], links: List<Link> = [] }
+// A cog that isn't listed is all open.
+pub data Blueprint {
+  trampolines: List<Peg> = [],
+  links: List<Link> = [],
+  cogs: Map<Peg, Cog> = Map(),
+}
+
 pub Blueprint is Json
 
-// The network has just these trampolines, and just those of these arcs that can be flown.
+fn Blueprint.cog_on(self, peg: Peg) -> Cog { @cogs.get(peg) else all_open }
+
+// The network has just these trampolines, with these settings, and just those of these arcs that
+// can be flown.
 pub spec fn Blueprint.describes(self, network: Network) -> Bool {
   every peg: Peg { network.trampolines.has(peg) == @trampolines.has(peg) }
+    and every peg in @trampolines { network.cogs[peg] == @cog_on(peg) }
     and every from: Stop, to: Stop {
       network.is_linked(from, to) == (@links.has(Link { from, to }) and network.can_carry(from, to))
     }
@@ -22,17 +33,22 @@ pub fn Blueprint.of_network(network: Network) -> Blueprint {
   claim result.describes(network)
 
   var blueprint = Blueprint { links: network.arcs.map(arc => Link { from: arc.from, to: arc.to }) }
-  for stop in network.trampolines { blueprint.trampolines.push(stop) }
+  for stop in network.trampolines {
+    blueprint.trampolines.push(stop)
+    if network.cogs[stop] != all_open { blueprint.cogs[stop] = network.cogs[stop] }
+  }
+
   blueprint
 }
 
-// It lists just the network's trampolines and arcs, in any order.
+// It lists just the network's trampolines, settings and arcs, in any order.
 pub fn Blueprint.lists(self, network: Network) -> Bool {
   claim if result { @describes(network) }
 
   built = Blueprint.of_network(network)
   built.trampolines.all(peg => @trampolines.has(peg))
     and @trampolines.all(peg => built.trampolines.has(peg))
+    and @trampolines.all(peg => network.cogs[peg] == @cog_on(peg))
     and built.links.all(link => @links.has(link))
     and @links.all(link => built.links.has(link))
 }
@@ -53,7 +69,10 @@ pub fn Blueprint.build(self, edit relay: Relay) {
       relay.network.trampolines.has(other) == @trampolines[..at].has(other)
     }
 
+    invariant every done in @trampolines[..at] { relay.network.cogs[done] == @cog_on(done) }
+
     relay.place(peg)
+    relay.set_cog(peg, @cog_on(peg))
   }
 
   // A saved blueprint may have been edited by hand, so an arc that can't be flown is left out.
@@ -72,4 +91,5 @@ pub proof fn describes_one_network(blueprint: Blueprint, one: Network, other: Ne
   require blueprint.describes(one) and blueprint.describes(other)
   claim every stop: Stop { one.trampolines.has(stop) == other.trampolines.has(stop) }
   claim every from: Stop, to: Stop { one.is_linked(from, to) == other.is_linked(from, to) }
+  claim every stop: Stop { one.cogs[stop] == other.cogs[stop] }
 }

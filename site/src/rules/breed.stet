@@ -1,3 +1,5 @@
+import json { Json }
+
 // There's one hen of each breed, and one basket for her eggs.
 pub table Breed | hen: Str {
   red           | "Poppy"
@@ -6,5 +8,7 @@ pub table Breed | hen: Str {
   blue          | "Bluebell"
   violet        | "Damson"
 }
+
+pub Breed is Json
 
 pub const breed_count = 5

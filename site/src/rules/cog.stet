@@ -1,4 +1,5 @@
 // A trampoline's cog has a slot for each beat of its turn. A slot is open, or kept for one hen.
+import json { Json }
 import ./breed { Breed, breed_count }
 
 pub const slot_count = 8
@@ -14,6 +15,7 @@ pub fn slot_of(beat: Int) -> Slot {
 
 // An open slot has no keeper.
 pub data Cog { keepers: [Breed?; slot_count] = [none; slot_count] }
+pub Cog is Json
 
 pub const all_open = Cog {}
 
