@@ -62,6 +62,7 @@ pub fn earliest_flight(breed: Breed, network: Network, timetable: Timetable) -> 
   // A landing that has no way home is left out, or the search could go round a loop for ever.
   ways = Ways(breed, network)
   arcs = network.arcs.filter(arc => ways.has_any(arc.to))
+  arcs_to = List.filled_by(stop_count, stop => arcs.filter(arc => arc.to == stop))
 
   // Once there are more blank rows than any hop could cross, the egg has nowhere left to go.
   var rows: List<Row> = [first_row(breed)], last_marked = 0
@@ -80,7 +81,7 @@ pub fn earliest_flight(breed: Breed, network: Network, timetable: Timetable) -> 
       ends_soon(rows, breed, arcs, ways, network, timetable, last_marked, stop)
     }
 
-    row = next_row(rows, arcs, ways, timetable)
+    row = next_row(rows, arcs_to, ways, timetable)
     if row.has(true) { last_marked = rows.size }
     rows.push(row)
   }
@@ -105,20 +106,21 @@ fn first_row(breed: Breed) -> Row {
   row
 }
 
-fn next_row(rows: [Row], arcs: [Arc], ways: Ways, timetable: Timetable) -> Row {
+// A cog that lets one egg in eight through makes a search eight times as long. So this goes stop by
+// stop, and looks no further than the first arc that would do.
+fn next_row(rows: [Row], arcs_to: [List<Arc>], ways: Ways, timetable: Timetable) -> Row {
+  proved require arcs_to.size == stop_count
   claim every stop: Stop {
-    result[stop] == can_land(stop, rows.size, rows, arcs, ways, timetable)
+    result[stop] == can_land(stop, rows.size, rows, arcs_to[stop], ways, timetable)
   }
 
   beat = timetable.beat + rows.size
+  slot = slot_of(beat)
   var row = [false; stop_count]
-  for arc in arcs {
-    if not row[arc.to]
-        and can_fly(arc, rows.size, rows)
-        and ways.has(arc.to, slot_of(beat))
-        and timetable.is_free(Landing { stop: arc.to, beat }) {
-      row[arc.to] = true
-    }
+  for stop in 0..stop_count {
+    row[stop] = ways.has(stop, slot)
+      and arcs_to[stop].any(arc => can_fly(arc, rows.size, rows))
+      and timetable.is_free(Landing { stop, beat })
   }
 
   row
