@@ -48,6 +48,8 @@ h1 { margin: 0; font: italic 700 1.6rem/1.2 Georgia, "Times New Roman", serif; w
 
 #keys { display: none; margin: 0; font-size: 0.78rem; line-height: 1.25; text-align: center; }
 canvas:focus-visible ~ header #keys { display: block; }
+/* Beside the slots, it would shift them just as a press took the focus from the canyon. */
+.notes .slots + #keys { display: none; }
 
 .scoreboard { display: flex; gap: 1.2rem; margin: 0; text-align: right; }
 .scoreboard div { display: block; min-width: 3.6rem; }
@@ -77,14 +79,18 @@ dialog, .toast, .floating-panel:not([role="tooltip"]) { background: #231a38; }
 
 .help .shortcuts { display: grid; grid-template-columns: 1fr 1fr; gap: 0 2rem; }
 
-/* It's wide and low, to fit above the top cable. Only its list scrolls, by whole rows. */
-.ticket {
+.hen-red { --hen: #ff5a4f; }
+.hen-yellow { --hen: #ffd23e; }
+.hen-green { --hen: #5fe08a; }
+.hen-blue { --hen: #4fc3ff; }
+.hen-violet { --hen: #e2a0ff; }
+.hen-none { --hen: transparent; }
+.swatch { width: 0.8em; height: 0.8em; border: 1px solid; border-radius: 50%; background: var(--hen); }
+
+/* A note is wide and low, to fit above the top cable. */
+.note {
   display: grid;
-  grid-template: minmax(0, 1fr) / 6fr 5fr;
-  gap: 0.2rem 0.6rem;
   height: clamp(3.1rem, 13.5dvh, 6rem);
-  padding: 0.125rem 0.2rem 0.125rem 0.5rem;
-  border-left: 0.5rem solid;
   border-radius: 0.3rem;
   font-size: 0.75rem;
   line-height: 1.25;
@@ -94,9 +100,17 @@ dialog, .toast, .floating-panel:not([role="tooltip"]) { background: #231a38; }
   box-shadow: 0 2px 10px #1b143688;
   text-shadow: none;
   pointer-events: auto;
+}
+.note h2 { margin: 0; font: italic 700 0.95rem/1 Georgia, serif; color: inherit; }
+
+/* Only a ticket's list scrolls, by whole rows. */
+.ticket {
+  grid-template: minmax(0, 1fr) / 6fr 5fr;
+  gap: 0.2rem 0.6rem;
+  padding: 0.125rem 0.2rem 0.125rem 0.5rem;
+  border-left: 0.5rem solid var(--hen);
   user-select: text;
 }
-.ticket h2 { margin: 0; font: italic 700 0.95rem/1 Georgia, serif; color: inherit; }
 .ticket :is(dl, dt, dd) { display: block; margin: 0; font: inherit; color: inherit; }
 .ticket dd { font-weight: 700; }
 .ticket ol {
@@ -112,11 +126,29 @@ dialog, .toast, .floating-panel:not([role="tooltip"]) { background: #231a38; }
 .ticket li { scroll-snap-align: start; }
 .ticket li:last-child { scroll-snap-align: end; }
 .ticket .punched { opacity: 0.5; text-decoration: line-through; }
-.ticket-red { border-color: #ff5a4f; }
-.ticket-yellow { border-color: #ffd23e; }
-.ticket-green { border-color: #5fe08a; }
-.ticket-blue { border-color: #4fc3ff; }
-.ticket-violet { border-color: #e2a0ff; }
+
+.slots { grid-template: minmax(0, 1fr) minmax(0, 2fr) / 1fr; gap: 3px; padding: 4px; }
+.slots > div { display: flex; flex-wrap: wrap; gap: inherit; }
+.slots h2 { flex: 1 0 6.6rem; align-self: center; padding-left: 0.2rem; }
+.slots ol { display: grid; grid-template-columns: repeat(4, minmax(0, 1fr)); gap: inherit; margin: 0; padding: 0; }
+.slots li { display: grid; min-height: 0; margin: 0; }
+.slots [role="listbox"] { font-size: 0.875rem; background: none; }
+.slots > div > button, .slots li > button {
+  justify-content: start;
+  gap: 0.3em;
+  width: auto;
+  height: auto;
+  min-width: 0;
+  min-height: 0;
+  padding: 0 0.35rem;
+  border: 1px solid #3a261866;
+  border-radius: 0.25rem;
+  font: inherit;
+  color: inherit;
+  background: var(--hen, #3a261818);
+  box-shadow: none;
+}
+.slots > div > button:focus-visible, .slots li > button:focus-visible { outline: 2px solid #3a2618; outline-offset: -1px; }
 
 @media (width < 48rem) {
   .scoreboard { gap: 0.5rem; text-align: center; }
@@ -129,20 +161,29 @@ dialog, .toast, .floating-panel:not([role="tooltip"]) { background: #231a38; }
 }
 
 @media (width < 28rem) {
-  .ticket { grid-template: auto minmax(0, 1fr) / 1fr; height: 6.4rem; padding-right: 0.5rem; }
+  .note { height: 6.4rem; }
+  .ticket { grid-template: auto minmax(0, 1fr) / 1fr; padding-right: 0.5rem; }
 }
 
 /* Toasts go side by side, since a second row would hide the top hen, and there's room for only
    one note. */
 @media (height < 40rem) {
   :root { --edge: 0.3rem; }
-  .notes .ticket + #keys { display: none; }
+  .notes .note + #keys { display: none; }
+  .slots { grid-template: minmax(0, 1fr) / 9.6rem 1fr; gap: 1px; padding: 1px; }
+  .slots > div > button { flex: auto; justify-content: center; height: calc(50% - 0.5px); }
   .toasts { width: auto; }
   :has(> .toast) { display: flex; flex-direction: row; align-items: start; gap: 0.3rem; }
   .toast { margin: 0; font-size: 0.85rem; line-height: 1.15; }
 }
 
 /* With its words, the toolbar would take a second row from the canyon. */
-@media (height < 40rem) and ((width < 47rem) or ((pointer: coarse) and (width < 54rem))) {
+@media (height < 40rem) and ((width < 54rem) or ((pointer: coarse) and (width < 62rem))) {
   .toolbar .wide-only { display: none; }
+}
+
+/* So would buttons as wide as a touch screen's usually are. */
+@media (pointer: coarse) and (width < 45rem) and ((height < 40rem) or (width < 40rem)) {
+  .toolbar [role="group"] > button { width: 2.35rem; min-width: 0; padding-inline: 0; }
+  .toolbar input { width: 4.5rem; }
 }

@@ -12,6 +12,7 @@ import ./ui/help { Help }
 import ./ui/hints
 import ./ui/pointer
 import ./ui/scoreboard { Scoreboard }
+import ./ui/slots { Slots }
 import ./ui/ticket { Ticket }
 import ./ui/toolbar { Toolbar }
 import ./world { World }
@@ -50,6 +51,8 @@ view Page() {
       on.pointermove={pointer.move(event)}
       on.pointerup={pointer.lift(event)}
       on.pointercancel={pointer.cancel(event)}
+      // Or a tap would go on to click any slot that it had brought up under the finger.
+      on.touchend={event.prevent_default()}
       on.wheel={pointer.turn_wheel(event)}
       on.pointerleave={pointer.let_go()}
       on.keydown={pointer.press_key(event)}
@@ -60,6 +63,7 @@ view Page() {
       <Scoreboard/>
       <div class="notes">
         <Ticket/>
+        <Slots/>
         <p id="keys">{hints.keys}</p>
       </div>
     </header>

@@ -15,6 +15,7 @@ import ./rules/layouts { Layout, is_ready_made }
 import ./scene/guides { Guides }
 import ./scene/scene
 import ./ui/pointer
+import ./ui/slots
 import ./ui/sound
 import ./ui/ticket
 import ./world { World }
@@ -125,6 +126,7 @@ fn draw(canvas: HTMLCanvasElement) {
   graphics.resize_to_display(canvas)
   @camera.resize(vec2(F32(canvas.client_width), F32(canvas.client_height)), between_controls())
   var guides = Guides(@world, pointer.hand, ticket.followed)
+  if slots.shown is some(peg) { guides.show_cog(peg) }
   if sound.is_on { guides.show_tune(@world) }
   scene.draw(canvas, @world, guides, @camera.shown())
 }

@@ -6,9 +6,10 @@ import ./rules/canyon { Peg, Stop, is_basket, is_nest, owner }
 import ./rules/changes { Change }
 import ./rules/network { Network }
 
-pub type Tool = build | move | cut | follow
+pub type Tool = build | move | cut | cog | follow
 
-pub type Intent = change(Change) | feed(Breed) | follow(Vec2)
+// A tap that misses every trampoline chooses no cog.
+pub type Intent = change(Change) | feed(Breed) | choose_cog(Peg?) | follow(Vec2)
 
 // `held` is the stop that a drag began on.
 pub data Hand { tool: Tool = :build, at: Vec2? = none, held: Stop? = none }
@@ -19,7 +20,7 @@ pub fn Hand.grab(edit self, at: Vec2, network: Network) {
   @held = match @tool {
     :build => stop
     :move => if stop is some(peg) and network.trampolines.has(peg) { stop } else { none }
-    :cut | :follow => none
+    :cut | :cog | :follow => none
   }
 }
 
@@ -36,6 +37,7 @@ pub fn Hand.intent(self, network: Network) -> Intent? {
     }
     :move => :change(:move(try Peg.of(try @held), try bare_peg(try picking.stop_at(at), network)))
     :cut => :change(try cut_at(at, network))
+    :cog => :choose_cog(cog_at(at, network))
     :follow => :follow(at)
   }
 }
@@ -51,6 +53,11 @@ fn link_between(held: Stop, other: Stop) -> Change {
 
 fn bare_peg(stop: Stop, network: Network) -> Peg? {
   if network.trampolines.has(stop) { none } else { Peg.of(stop) }
+}
+
+fn cog_at(at: Vec2, network: Network) -> Peg? {
+  stop = try picking.stop_at(at)
+  if network.trampolines.has(stop) { Peg.of(stop) } else { none }
 }
 
 fn cut_at(at: Vec2, network: Network) -> Change? {

@@ -50,6 +50,13 @@ test "the scissors take a trampoline, or an arc that's tapped on its curve" {
   expect after_tap(:cut, vec2(782, 550)) is none
 }
 
+test "the cog tool chooses a trampoline, and a tap anywhere else chooses none" {
+  expect after_tap(:cog, place_of(left) + vec2(20, 25)) == Intent.choose_cog(left)
+  for at in [place_of(bare), place_of(nest(:red)), vec2(800, 100)] {
+    expect after_tap(:cog, at) == Intent.choose_cog(none)
+  }
+}
+
 fn there_and_back(one: Peg, other: Peg) -> Network {
   var network = Network()
   for end in [one, other] { network.place(end) }

@@ -10,6 +10,7 @@ import ./rules/canyon { nest, peg }
 import ./scene/stage { place_of }
 import ./ui/commands { Command }
 import ./ui/hints
+import ./ui/ticket { name_of }
 import ./world { World }
 
 with test_tabs
@@ -55,6 +56,10 @@ test "the keys do whatever a tap or a drag would, anywhere in the canyon" {
     match intent {
       :change(change) => world.apply(change) catch _ { continue }
       :feed(breed) => world.feed(breed)
+      :choose_cog(chosen) => {
+        expect tab.texts(css(".slots h2")) == [chosen].filter_map(it => it.map(name_of))
+        if chosen is none { continue }
+      }
       :follow(place) => {
         egg = picking.egg_nearest(place, world) else panic("the sky is never empty")
         expect tab.texts(css(".ticket b")) == egg.chain.map(landing => "beat {landing.beat}")

@@ -1,7 +1,7 @@
 // Helps the page's tests to look at the picture. Places are in the canyon's units.
 import json
 import shading { Vec2, vec2 }
-import test_tabs { BrowserTab, TestColor, css, open_blank_tab, wait }
+import test_tabs { BrowserTab, TestColor, css, open_blank_tab, role, wait }
 import ./camera { Band, Camera }
 import ./rules/blueprint { Blueprint }
 import ./rules/breed { Breed }
@@ -120,14 +120,32 @@ pub fn steer(tab: BrowserTab, edit at: Vec2, goal: Vec2) {
 }
 
 // Unlike a drag, this needs no GPU. Once the focus has been away, the hand starts at the top nest.
-pub fn link_by_keys(tab: BrowserTab, from: Stop, to: Stop) {
-  tab.press_in("Build", "enter")
+pub fn use_by_keys(tab: BrowserTab, tool: Str, stops: [Stop]) {
+  tab.press_in(tool, "enter")
   tab.focus(css("canvas"))
   var at = place_of(nest(:red))
-  for stop in [from, to] {
+  for stop in stops {
     steer(tab, edit at, place_of(stop))
     tab.press("enter")
   }
+}
+
+pub fn link_by_keys(tab: BrowserTab, from: Stop, to: Stop) { use_by_keys(tab, "Build", [from, to]) }
+
+// The slot is counted from 1, and `keeper` is a hen's name or "Open".
+pub fn keep(tab: BrowserTab, slot: Int, keeper: Str) {
+  tab.click("Slot {slot}")
+  tab.click(role(:option, keeper))
+}
+
+// The name on each of the slots that are shown, once it has checked their numbers.
+pub fn keepers(tab: BrowserTab) -> List<Text> {
+  var names = List<Text>()
+  for i, text in tab.texts(css(".slots li > button")) {
+    names.push(text.strip_prefix("{i + 1} ") else panic("the slots are numbered in order"))
+  }
+
+  names
 }
 
 pub fn hint(tab: BrowserTab) -> Text { tab.texts(css(".hint"))[0] }

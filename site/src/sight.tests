@@ -2,10 +2,10 @@
 import json
 import random
 import shading { vec2 }
-import test_tabs { BoundingBox, BrowserTab, css, open_blank_tab, wait }
+import test_tabs { BoundingBox, BrowserTab, css, open_blank_tab, role, wait }
 import ./looking {
   Framing, choose_layout, color_by, count, draw, framing, hint, is_color_of, open_canyon, point_to,
-  saved_canyon, shows_trampoline, tap,
+  keepers, saved_canyon, shows_trampoline, tap, use_by_keys,
 }
 import ./rules/breed { Breed }
 import ./rules/canyon { Stop, basket, is_basket, is_nest, nest, peg, stop_count }
@@ -17,7 +17,7 @@ import ./world { World }
 with test_tabs
 
 const stops: List<Stop> = List.filled_by(stop_count, stop => stop)
-const overlays = "h1, .scoreboard, #keys, .hint, .toolbar > *, .toast, .ticket"
+const overlays = "h1, .scoreboard, #keys, .hint, .toolbar > *, .toast, .note"
 
 // The box around a hen with her nest, a basket with its eggs, or a trampoline with its cog.
 fn box_around(stop: Stop, framed: Framing) -> BoundingBox {
@@ -126,7 +126,7 @@ test "in any window, every stop is in sight, and no hint or tool moves the canyo
   var first_seen = Map<(Int, Int), Framing>(), hints = Set<Text>()
 
   // Tab brings up the line about the keys. The first and last hints are among the longest.
-  for keys in ["b", "tab escape", "m", "b right enter enter c"] {
+  for keys in ["b", "tab escape", "m", "g", "b right enter enter c"] {
     for key in keys.split(' ') { tab.press(key) }
     hints.add(hint(tab))
     for window in windows() {
@@ -137,7 +137,7 @@ test "in any window, every stop is in sight, and no hint or tool moves the canyo
     }
   }
 
-  expect hints.size == 4 and tab.is_visible(css("#keys"))
+  expect hints.size == 5 and tab.is_visible(css("#keys"))
 }
 
 test "in any window, the canyon fills the width, or else the height between the controls" {
@@ -177,6 +177,14 @@ test "at any size and zoom, a tap cuts the trampoline that's drawn under it" {
     tab.press("+")
     framed.camera.look_at(rim, 1.5)
   }
+}
+
+// The one note that's shown is in the window, and is clear of the stops and of the controls.
+fn expect_note_to_be_clear(tab: BrowserTab, window: (Int, Int)) {
+  expect (window, hidden_stops(tab)) == (window, [])
+  note = tab.bounding_box(css(".note"))
+  expect is_inside(note, tab.bounding_box(css("canvas")))
+  expect tab.bounding_boxes(css(overlays)).filter(box => box.overlaps(note)) == [note]
 }
 
 // ## The ticket
@@ -243,11 +251,8 @@ test "in any window, a long ticket hides nothing, moves nothing, and shows its h
     tab.press("b")
     framed = framing(tab)
     tab.press("f")
-    expect (window, hidden_stops(tab)) == (window, [])
+    expect_note_to_be_clear(tab, window)
     expect framing(tab) == framed and headlines(tab).size == 3
-    ticket = tab.bounding_box(css(".ticket"))
-    expect is_inside(ticket, tab.bounding_box(css("canvas")))
-    expect tab.bounding_boxes(css(overlays)).filter(box => box.overlaps(ticket)) == [ticket]
     expect rows_in_sight(tab).size >= 3 and not tab.overflows_horizontally(css(".ticket *"))
   }
 }
@@ -283,4 +288,70 @@ test "every landing can be read by the keys alone, by the wheel, or by a finger"
   }
 
   expect seen == Set.of(flight.chain.map(row_for)) and headlines(tab).size == 3
+}
+
+// ## The slots
+
+test "in any window, a cog's slots hide nothing, move nothing, and show whole" {
+  set_time_limit(12m)
+  tab = open_layout(:bottleneck, has_touch: each(false, true))
+  use_by_keys(tab, "Cog", [peg(0, 10)])
+  tab.press_in("Share evenly", "enter")
+  expect keepers(tab) == List<Text>.filled(8, "Damson")
+  tab.focus(css("canvas"))
+  for window in windows() {
+    tab.resize(window.0, window.1)
+    tab.press("b")
+    framed = framing(tab)
+    tab.press("g")
+    expect_note_to_be_clear(tab, window)
+    parts = css(".slots h2, .slots button")
+    expect framing(tab) == framed and not tab.overflows_horizontally(parts)
+    expect whole_in(tab.bounding_box(css(".slots")), tab, parts).size == 12
+  }
+}
+
+test "a finger can set all eight slots, on a phone held either way or in a large window" {
+  set_time_limit(12m)
+  (width, height) = each((640, 360), (360, 640), (1280, 720))
+  tab = open_layout(:bottleneck, has_touch: true)
+  tab.resize(width, height)
+  use_by_keys(tab, "Cog", [peg(0, 6)])
+  hens = List<Text>.filled_by(8, slot => Breed.all[slot % 5].hen)
+  for slot, hen in hens {
+    tab.tap("Slot {slot + 1}")
+    tab.tap(role(:option, hen))
+  }
+
+  expect keepers(tab) == hens
+}
+
+test "a finger that chooses a cog doesn't also press the button that then appears under it" {
+  set_time_limit(12m)
+  (tab, canvas) = (open_canyon(), css("canvas"))
+  tab.press("g")
+  tap(tab, place_of(peg(3, 6)))
+  button = tab.bounding_box("Share evenly")
+  (x, y) = (button.x + button.width / 2, button.y + button.height / 2)
+  tap(tab, place_of(peg(3, 7)))
+
+  // Two fingers zoom in on the trampoline, and take it to where the button was.
+  (from_x, from_y) = framing(tab).pixel_of(place_of(peg(3, 6)))
+  for (finger, side) in [(1, -1.0), (2, 1.0)] {
+    tab.finger_down(canvas, from_x + side * 20, from_y, finger: finger)
+  }
+
+  for (finger, side) in [(1, -1.0), (2, 1.0)] {
+    tab.finger_move(canvas, from_x + side * 60, from_y, finger: finger)
+  }
+
+  for finger in 1..=2 { tab.finger_up(finger: finger) }
+  tab.finger_down(canvas, from_x, from_y)
+  tab.finger_move(canvas, x, y)
+  tab.finger_up()
+
+  tab.finger_down(canvas, x, y)
+  tab.finger_up()
+  expect tab.texts(css(".slots h2")) == ["Cable 4, peg 7"]
+  expect keepers(tab) == List<Text>.filled(8, "Open")
 }

@@ -42,6 +42,9 @@ pub fn Guides.new(world: World, hand: Hand, followed: Flight?) -> Guides {
   guides
 }
 
+// It's the one whose slots are shown.
+pub fn Guides.show_cog(edit self, peg: Stop) { @ring(peg, welcome) }
+
 // A ripple spreads from each trampoline that's sounding a note.
 pub fn Guides.show_tune(edit self, world: World) {
   for peg in tune.ringing(world.relay.timetable) {

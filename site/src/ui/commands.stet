@@ -10,6 +10,7 @@ pub table Command | label: Str       | keys: Str {
   build           | "Build"          | "b"
   move            | "Move"           | "m"
   cut             | "Cut"            | "c"
+  cog | "Cog" | "g"
   follow          | "Follow"         | "f"
   feed            | "Feed every hen" | "h"
   pause           | "Pause"          | "p"
@@ -26,6 +27,7 @@ pub fn run(command: Command) {
     :build => pointer.take_up(:build)
     :move => pointer.take_up(:move)
     :cut => pointer.take_up(:cut)
+    :cog => pointer.take_up(:cog)
     :follow => pointer.take_up(:follow)
     :feed => for breed in Breed.all { game.feed(breed) }
     :pause => game.toggle_pause()

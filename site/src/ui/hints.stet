@@ -12,7 +12,7 @@ pub fn hint(hand: Hand, network: Network) -> Text {
   match hand.intent(network) {
     none if hand.tool == :build and stranded(network) is some(breed) =>
       "{breed.hen} has no route. Drag from her nest, peg by peg, to the {breed.name} basket."
-    none | some(:follow(_)) => instructions(hand.tool)
+    none | some(:follow(_)) | some(:choose_cog(_)) => instructions(hand.tool)
     some(:feed(breed)) => "Feed {breed.hen}, and she'll lay faster."
     some(:change(change)) => if change.refusal(network) is some(refusal) {
       reason(refusal)
@@ -30,6 +30,7 @@ table instructions(tool: Tool) -> Str {
   :build  => "Drag from a hen to a peg, and on from peg to peg to her basket."
   :move   => "Drag a trampoline to a bare peg, and its arcs go with it."
   :cut    => "Tap a trampoline or an arc to take it away."
+  :cog => "Tap a trampoline, and keep its cog's slots for the hens you choose."
   :follow => "Tap an egg to see every bounce that it has booked."
 }
 

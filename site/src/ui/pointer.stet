@@ -7,8 +7,10 @@ import ../game
 import ../hand { Hand, Intent, Tool }
 import ../picking
 import ../rules/canyon { nest }
+import ../rules/changes { Change }
 import ../scene/stage { place_of }
 import ./hints
+import ./slots
 import ./ticket
 
 const main_button = 0
@@ -101,8 +103,14 @@ fn carry_out() {
   match intent {
     :follow(at) => ticket.follow_egg_at(at)
     :feed(breed) => game.feed(breed)
-    :change(change) => game.apply(change) catch refusal {
-      toasts.show(hints.reason(refusal), kind: :warning, duration: 3s)
-    }
+    :choose_cog(peg) => slots.choose(peg)
+    :change(change) => make(change)
+  }
+}
+
+// Makes the change, or says why it's refused.
+pub fn make(change: Change) {
+  game.apply(change) catch refusal {
+    toasts.show(hints.reason(refusal), kind: :warning, duration: 3s)
   }
 }

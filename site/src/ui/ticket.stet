@@ -27,7 +27,7 @@ pub view Ticket() {
   last = flight.chain[flight.chain.size - 1]
   next = flight.chain.first_where(landing => landing.beat > game.score.beat) else last
 
-  <aside class="ticket ticket-{flight.breed.name}" aria-label="Ticket">
+  <aside class="note ticket hen-{flight.breed.name}" aria-label="Ticket">
     <div>
       <h2>"{flight.breed.hen}'s egg"</h2>
       <dl>
@@ -46,7 +46,7 @@ pub view Ticket() {
   </aside>
 }
 
-fn name_of(stop: Stop) -> Text {
+pub fn name_of(stop: Stop) -> Text {
   if is_nest(stop) { return "Nest" }
   if is_basket(stop) { return "Basket" }
   "Cable {stop / pegs_per_cable + 1}, peg {stop % pegs_per_cable + 1}"

@@ -15,6 +15,7 @@ pub view Toolbar() {
       <ToolButton command={:build} icon={icons.spline} is_chosen={@tool == :build}/>
       <ToolButton command={:move} icon={icons.move} is_chosen={@tool == :move}/>
       <ToolButton command={:cut} icon={icons.scissors} is_chosen={@tool == :cut}/>
+      <ToolButton command={:cog} icon={icons.cog} is_chosen={@tool == :cog}/>
       <ToolButton command={:follow} icon={icons.ticket} is_chosen={@tool == :follow}/>
     </div>
     <div role="group" aria-label="Canyon">

@@ -1,0 +1,98 @@
+// Sets the cogs on the page. These tests draw nothing, so they need no GPU.
+import json
+import test_tabs { BrowserTab, css, open_tab }
+import ./looking { choose_layout, count, keep, keepers, link_by_keys, saved_canyon, use_by_keys }
+import ./rules/canyon { Stop, peg }
+import ./rules/layouts { Layout }
+
+with test_tabs
+
+const all_open = List<Text>.filled(8, "Open")
+
+fn only(slot: Int, hen: Str) -> List<Text> {
+  List.filled_by(8, i => if i + 1 == slot { hen } else { "Open" })
+}
+
+// It's saved as it was before cogs could be set.
+fn open_saved(layout: Layout) -> BrowserTab {
+  (tab, blueprint) = (open_tab("/"), layout.blueprint())
+  (trampolines, links) = (json.encode(blueprint.trampolines), json.encode(blueprint.links))
+  tab.store(:local, "canyon", "\{\"trampolines\":{trampolines},\"links\":{links}}")
+  tab.reload()
+  tab
+}
+
+fn show_cog(tab: BrowserTab, stop: Stop) -> List<Text> {
+  use_by_keys(tab, "Cog", [stop])
+  keepers(tab)
+}
+
+test "a cog is set by the keys, and its settings last through a move and a visit, but not a cut" {
+  (tab, first, second) = (open_saved(:empty), peg(1, 1), peg(1, 2))
+  use_by_keys(tab, "Build", [first, first])
+  expect show_cog(tab, first) == all_open and tab.texts(css(".slots h2")) == ["Cable 2, peg 2"]
+  for key in ["tab", "tab", "tab", "enter"] { tab.press(key) }
+  expect tab.has_text(css(".toast"), "No hen has a route through this trampoline.")
+  expect keepers(tab) == all_open
+
+  for _ in 0..8 { tab.press("tab") }
+  for key in ["enter", "end", "enter"] { tab.press(key) }
+  expect keepers(tab) == only(8, "Damson")
+  for _ in 0..10 { tab.press("shift+tab") }
+  tab.press("enter")
+  expect keepers(tab) == only(1, "Damson")
+
+  use_by_keys(tab, "Move", [first, second])
+  tab.reload()
+  expect show_cog(tab, second) == only(1, "Damson")
+  use_by_keys(tab, "Cut", [second])
+  use_by_keys(tab, "Build", [second, second])
+  expect show_cog(tab, second) == all_open
+}
+
+test "a hen is picked by her first letter, though that's a shortcut too" {
+  tab = open_saved(:braid)
+  _ = show_cog(tab, peg(0, 1))
+  for slot, letter in ["p", "s", "c", "b", "d"] {
+    tab.press_in("Slot {slot + 1}", "enter")
+    for key in [letter, "enter"] { tab.press(key) }
+  }
+
+  expect keepers(tab)[..6] == ["Poppy", "Saffron", "Clover", "Bluebell", "Damson", "Open"]
+  expect tab.texts(css(".toolbar [aria-pressed=true]")) == ["Cog"]
+}
+
+test "a cog is shared evenly, and opened one slot at a time or all at once" {
+  tab = open_saved(:bottleneck)
+  _ = show_cog(tab, peg(0, 6))
+  tab.click("Share evenly")
+  keep(tab, 4, "Open")
+  expect keepers(tab)
+    == ["Poppy", "Poppy", "Saffron", "Open", "Clover", "Clover", "Bluebell", "Damson"]
+  tab.click("Open all")
+  expect keepers(tab) == all_open and saved_canyon(tab).cogs.is_empty()
+}
+
+test "an old canyon is all open, and with one slot kept it's asked about, and comes back by Undo" {
+  tab = open_saved(:braid)
+  expect count(tab, "Beat") == 80 and count(tab, "In the air") == 424
+  expect show_cog(tab, peg(0, 1)) == all_open
+  keep(tab, 3, "Clover")
+  expect saved_canyon(tab).cogs.keys() == [peg(0, 1)]
+
+  choose_layout(tab, "Loom")
+  tab.click("Replace it")
+  expect keepers(tab) == all_open and saved_canyon(tab).cogs.is_empty()
+  tab.click("Undo")
+  expect keepers(tab) == only(3, "Clover")
+}
+
+test "two tabs set one cog in turn, and its slots go when the other tab removes it" {
+  (first, second) = (open_tab("/"), open_tab("/"))
+  for tab in [first, second] { _ = show_cog(tab, peg(0, 1)) }
+  keep(first, 1, "Poppy")
+  second.click("Turn")
+  expect keepers(first) == only(2, "Poppy") and keepers(second) == only(2, "Poppy")
+  use_by_keys(second, "Cut", [peg(0, 1)])
+  expect keepers(first) == []
+}
