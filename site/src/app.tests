@@ -1,8 +1,9 @@
-import shading { Vec2, vec2 }
-import test_tabs { css, open_tab, wait }
+import math { tau }
+import shading { Vec2, direction, vec2 }
+import test_tabs { BrowserTab, TestColor, css, open_tab, wait }
 import ./looking {
   brightness, choose_layout, count, drag, hint, point_to, tap, color, color_by, draw, is_color_of,
-  framing, open_canyon, shows_thread, shows_trampoline,
+  framing, keep, open_canyon, shows_thread, shows_trampoline,
 }
 import ./rules/breed { Breed }
 import ./rules/canyon { Stop, basket, nest, peg }
@@ -61,6 +62,33 @@ test "trampolines stand on their pegs, show their bookings, and glow when overbo
   expect is_color_of(:violet, color_by(tab, overbooked, 0, 29))
   expect brightness(color_by(tab, unused, 0, 29)) < 250
   expect color_by(tab, overbooked, 24, 16).r > 170 and color_by(tab, unused, 24, 16).r < 110
+}
+
+// No egg uses this trampoline, so its pins stay dark.
+test "a kept slot has its hen's color on the cog's rim, and turns a notch on each beat" {
+  set_time_limit(12m)
+  (tab, unused) = (open_canyon(width: 1260, height: 560), peg(5, 11))
+  tab.click("Step one beat")
+  tap(tab, place_of(unused))
+  tab.click("Cog")
+  tap(tab, place_of(unused))
+
+  // This beat's slot is at the top, and the next ones follow it clockwise.
+  beat = count(tab, "Beat")
+  keep(tab, (beat + 4) % 8 + 1, "Clover")
+  keep(tab, (beat + 3) % 8 + 1, "Bluebell")
+  for turns in 0..2 {
+    draw(tab)
+    rim = List.filled_by(8, wait => on_cog(tab, unused, wait, 12.8))
+    expect is_color_of(:green, rim[4 - turns]) and is_color_of(:blue, rim[3 - turns])
+    expect brightness(rim[5 - turns]) < 330
+    expect brightness(on_cog(tab, unused, 4 - turns, 7.8)) < 250
+    tab.click("Step one beat")
+  }
+}
+
+fn on_cog(tab: BrowserTab, stop: Stop, wait: Int, radius: F32) -> TestColor {
+  color(tab, place_of(stop) + vec2(0, 21) + direction((F32(wait) - 2) * tau / 8) * radius)
 }
 
 test "each hen has a basket and a balloon of her color, and her waiting eggs pile up" {

@@ -1,8 +1,10 @@
 // A trampoline stands on a cog that turns one notch a beat, like the drum of a music box. Each pin
-// on the cog is a booked egg, which lands as its pin comes to the top.
+// on the cog is a booked egg, which lands as its pin comes to the top. A slot that's kept has
+// its hen's color on the rim, outside its pin.
 import math { tau }
-import shading { Quad, Rgb, Rgba, Vec2, abs, cos, direction, exp, rgb, smoothstep, srgb, vec2 }
+import shading { Quad, Rgb, Rgba, Vec2, abs, cos, direction, exp, fract, rgb, smoothstep, srgb, vec2 }
 import ../rules/canyon { is_peg, peg_count }
+import ../rules/cog { Cog, all_open, slot_count, slot_of }
 import ../rules/congestion { settled_beats }
 import ../world { World }
 import ./cables { brass, peg_drop }
@@ -11,6 +13,7 @@ import ./shapes { circle, ellipse, stroke }
 import ./stage { Stage, color_of, place_of }
 
 const empty_pin = srgb(0x46384c)
+const open_rim = srgb(0x6b5a4a)
 const dark_face = srgb(0x241a30)
 const cool_rim = srgb(0xf4ecdc)
 const hot_rim = rgb(1.6, 0.5, 0.05)
@@ -22,6 +25,8 @@ pub data Trampoline {
   heat: F32,
   is_leaving: Bool,
   pins: [Rgb; settled_beats] = [empty_pin; settled_beats],
+  has_kept_slot: Bool,
+  rims: [Rgb; slot_count],
   is_struck: Bool = false,
 }
 
@@ -31,6 +36,8 @@ pub fn all(world: World) -> List<Trampoline> {
     size: world.looks[peg].size,
     heat: world.looks[peg].heat,
     is_leaving: not world.relay.network.trampolines.has(peg),
+    has_kept_slot: world.relay.network.cogs[peg] != all_open,
+    rims: rim_colors(world.relay.network.cogs[peg], world.beat()),
   })
 
   for flight in world.relay.timetable.flights {
@@ -43,6 +50,17 @@ pub fn all(world: World) -> List<Trampoline> {
   }
 
   on_pegs.filter(trampoline => trampoline.size > 0.05)
+}
+
+// They start from this beat's slot, as the pins do. An open one is dull, since brass would be taken
+// for Saffron's yellow.
+fn rim_colors(cog: Cog, beat: Int) -> [Rgb; slot_count] {
+  var colors = [open_rim; slot_count]
+  for wait in 0..slot_count {
+    if cog.keepers[slot_of(beat + wait)] is some(breed) { colors[wait] = color_of(breed) }
+  }
+
+  colors
 }
 
 pub Trampoline is Figure {
@@ -66,9 +84,17 @@ fn Trampoline.halo_radius(self) -> F32 { 40 + @heat * 45 }
 fn Trampoline.paint_cog(self, edit ink: Ink, at: Vec2, phase: F32) {
   notch: F32 = tau / F32(settled_beats)
   turned = at.rotate(direction(smoothstep(0.55, 1, phase) * notch + tau / 4))
-  teeth = smoothstep(-0.5, 0.5, cos(turned.y.atan2(turned.x + 0.001) * 16))
-  ink.outlined(turned.length() - 13 - teeth * 1.8, brass)
-  ink.fill(turned.length() - 11.6, dark_face)
+  angle = turned.y.atan2(turned.x + 0.001)
+  teeth = smoothstep(-0.5, 0.5, cos(angle * 16))
+  if @has_kept_slot {
+    wait = (fract(angle / tau + 0.5 / slot_count) * slot_count).to_int_clamped(0, slot_count - 1)
+    ink.outlined(turned.length() - 14.2 - teeth * 0.9, @rims[wait])
+    ink.fill(turned.length() - 10.8, dark_face)
+  } else {
+    ink.outlined(turned.length() - 13 - teeth * 1.8, brass)
+    ink.fill(turned.length() - 11.6, dark_face)
+  }
+
   ink.fill(turned.length() - 2.4, brass)
   for wait in 0..settled_beats {
     ink.fill(circle(turned, direction(F32(wait) * notch) * 7.8, 2.6), @pins[wait])
