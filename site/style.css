@@ -132,7 +132,7 @@ dialog, .toast, .floating-panel:not([role="tooltip"]) { background: #231a38; }
 .slots h2 { flex: 1 0 6.6rem; align-self: center; padding-left: 0.2rem; }
 .slots ol { display: grid; grid-template-columns: repeat(4, minmax(0, 1fr)); gap: inherit; margin: 0; padding: 0; }
 .slots li { display: grid; min-height: 0; margin: 0; }
-.slots [role="listbox"] { font-size: 0.875rem; background: none; }
+.slots [role="menu"] { font-size: 0.875rem; }
 .slots > div > button, .slots li > button {
   justify-content: start;
   gap: 0.3em;

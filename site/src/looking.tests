@@ -132,10 +132,13 @@ pub fn use_by_keys(tab: BrowserTab, tool: Str, stops: [Stop]) {
 
 pub fn link_by_keys(tab: BrowserTab, from: Stop, to: Stop) { use_by_keys(tab, "Build", [from, to]) }
 
-// The slot is counted from 1, and `keeper` is a hen's name or "Open".
+// The slot is counted from 1.
+pub fn slot_button(slot: Int) -> Text { css(".slots li:nth-child({slot}) > button") }
+
+// `keeper` is a hen's name, or "Open".
 pub fn keep(tab: BrowserTab, slot: Int, keeper: Str) {
-  tab.click("Slot {slot}")
-  tab.click(role(:option, keeper))
+  tab.click(slot_button(slot))
+  tab.click(role(:menuitemradio, keeper))
 }
 
 // The name on each of the slots that are shown, once it has checked their numbers.

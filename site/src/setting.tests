@@ -1,7 +1,7 @@
 // Sets the cogs on the page. These tests draw nothing, so they need no GPU.
 import json
 import test_tabs { BrowserTab, css, open_tab }
-import ./looking { choose_layout, count, keep, keepers, link_by_keys, saved_canyon, use_by_keys }
+import ./looking { choose_layout, count, keep, keepers, saved_canyon, slot_button, use_by_keys }
 import ./rules/canyon { Stop, peg }
 import ./rules/layouts { Layout }
 
@@ -50,16 +50,19 @@ test "a cog is set by the keys, and its settings last through a move and a visit
   expect show_cog(tab, second) == all_open
 }
 
-test "a hen is picked by her first letter, though that's a shortcut too" {
+test "a hen is picked by her first letter, and then the letters are shortcuts again" {
   tab = open_saved(:braid)
   _ = show_cog(tab, peg(0, 1))
   for slot, letter in ["p", "s", "c", "b", "d"] {
-    tab.press_in("Slot {slot + 1}", "enter")
+    tab.press_in(slot_button(slot + 1), "enter")
     for key in [letter, "enter"] { tab.press(key) }
   }
 
   expect keepers(tab)[..6] == ["Poppy", "Saffron", "Clover", "Bluebell", "Damson", "Open"]
   expect tab.texts(css(".toolbar [aria-pressed=true]")) == ["Cog"]
+  tab.press(".")
+  tab.press("b")
+  expect count(tab, "Beat") == 81 and keepers(tab) == []
 }
 
 test "a cog is shared evenly, and opened one slot at a time or all at once" {

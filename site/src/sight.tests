@@ -5,7 +5,7 @@ import shading { vec2 }
 import test_tabs { BoundingBox, BrowserTab, css, open_blank_tab, role, wait }
 import ./looking {
   Framing, choose_layout, color_by, count, draw, framing, hint, is_color_of, open_canyon, point_to,
-  keepers, saved_canyon, shows_trampoline, tap, use_by_keys,
+  keepers, saved_canyon, shows_trampoline, slot_button, tap, use_by_keys,
 }
 import ./rules/breed { Breed }
 import ./rules/canyon { Stop, basket, is_basket, is_nest, nest, peg, stop_count }
@@ -319,8 +319,8 @@ test "a finger can set all eight slots, on a phone held either way or in a large
   use_by_keys(tab, "Cog", [peg(0, 6)])
   hens = List<Text>.filled_by(8, slot => Breed.all[slot % 5].hen)
   for slot, hen in hens {
-    tab.tap("Slot {slot + 1}")
-    tab.tap(role(:option, hen))
+    tab.tap(slot_button(slot + 1))
+    tab.tap(role(:menuitemradio, hen))
   }
 
   expect keepers(tab) == hens

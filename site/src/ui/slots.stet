@@ -39,18 +39,21 @@ pub view Slots() {
   </aside>
 }
 
+// It's a menu, since a select that had the focus would take the shortcuts' keys for itself.
 view SlotChoice(peg: Peg, slot: Slot, keeper: Breed?) {
-  <menus.Select class="hen-{keeper?.name else "none"}" aria-label="Slot {slot + 1}">
+  name = keeper?.hen else "Open"
+
+  <menus.Menu class="hen-{keeper?.name else "none"}" aria-label="Slot {slot + 1}: {name}">
     view label() {
-      <b>"{slot + 1}"</b>" {keeper?.hen else "Open"}"
+      <b>"{slot + 1}"</b>" {name}"
     }
-    <menus.Option selected={keeper is none} on.click={set(peg, :keep(slot, none))}>
+    <menus.RadioItem checked={keeper is none} on.click={set(peg, :keep(slot, none))}>
       <span class="swatch hen-none"></span>"Open"
-    </menus.Option>
+    </menus.RadioItem>
     for breed in Breed.all {
-      <menus.Option selected={keeper == breed} on.click={set(peg, :keep(slot, breed))}>
+      <menus.RadioItem checked={keeper == breed} on.click={set(peg, :keep(slot, breed))}>
         <span class="swatch hen-{breed.name}"></span>{breed.hen}
-      </menus.Option>
+      </menus.RadioItem>
     }
-  </menus.Select>
+  </menus.Menu>
 }
