@@ -150,6 +150,22 @@ dialog, .toast, .floating-panel:not([role="tooltip"]) { background: #231a38; }
 }
 .slots > div > button:focus-visible, .slots li > button:focus-visible { outline: 2px solid #3a2618; outline-offset: -1px; }
 
+/* The table lies on its side, with a column for each hen, since six rows wouldn't fit. */
+.board { padding: 2px 0.3rem; white-space: normal; }
+.board .hens, .board :is(table, thead, tbody, tr, th, td, th *) { all: unset; outline: revert; }
+.board :is(thead, tbody, tr) { display: contents; }
+.board table {
+  display: grid;
+  grid-template: repeat(3, auto) / 4.2rem repeat(5, minmax(0, 1fr));
+  grid-auto-flow: column;
+  align-items: center;
+  gap: 0 2px;
+  height: 100%;
+}
+.board td { text-align: center; font-variant-numeric: tabular-nums; }
+.board b { display: block; border-radius: 0.2rem; background: var(--hen); }
+.board strong { display: block; font-size: 0.92em; font-weight: 700; color: #b3140a; }
+
 @media (width < 48rem) {
   .scoreboard { gap: 0.5rem; text-align: center; }
 }
@@ -172,6 +188,9 @@ dialog, .toast, .floating-panel:not([role="tooltip"]) { background: #231a38; }
   .notes .note + #keys { display: none; }
   .slots { grid-template: minmax(0, 1fr) / 9.6rem 1fr; gap: 1px; padding: 1px; }
   .slots > div > button { flex: auto; justify-content: center; height: calc(50% - 0.5px); }
+  .board { font-size: 0.7rem; white-space: nowrap; }
+  .board table { grid-template-columns: auto repeat(5, minmax(0, 1fr)); }
+  .board strong { display: inline; }
   .toasts { width: auto; }
   :has(> .toast) { display: flex; flex-direction: row; align-items: start; gap: 0.3rem; }
   .toast { margin: 0; font-size: 0.85rem; line-height: 1.15; }

@@ -7,6 +7,7 @@ import widgets/tooltips
 import ./game
 import ./rules/layouts { is_ready_made }
 import ./rules/relay { Relay }
+import ./ui/board { Board }
 import ./ui/commands
 import ./ui/help { Help }
 import ./ui/hints
@@ -62,8 +63,12 @@ view Page() {
       <h1>"Egg Relay Canyon"</h1>
       <Scoreboard/>
       <div class="notes">
-        <Ticket/>
-        <Slots/>
+        if board.is_open {
+          <Board/>
+        } else {
+          <Ticket/>
+          <Slots/>
+        }
         <p id="keys">{hints.keys}</p>
       </div>
     </header>

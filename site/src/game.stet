@@ -12,6 +12,7 @@ import ./rules/blueprint { Blueprint }
 import ./rules/breed { Breed }
 import ./rules/changes { Change }
 import ./rules/layouts { Layout, is_ready_made }
+import ./rules/ways
 import ./scene/guides { Guides }
 import ./scene/scene
 import ./ui/pointer
@@ -34,6 +35,7 @@ pub var is_paused = false
 pub var tempo = 6
 
 pub live network = @world.relay.network
+pub live warnings = Breed.all.map(breed => ways.warning(breed, @network))
 pub live score = @world.score()
 
 fn opening_world() -> World { World(@saved.value) }

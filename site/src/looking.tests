@@ -151,6 +151,9 @@ pub fn keepers(tab: BrowserTab) -> List<Text> {
   names
 }
 
+// Each hen's name, her eggs waiting with any warning, and her deliveries.
+pub fn board(tab: BrowserTab) -> List<Text> { tab.texts(css(".board tbody tr")) }
+
 pub fn hint(tab: BrowserTab) -> Text { tab.texts(css(".hint"))[0] }
 
 pub fn saved_canyon(tab: BrowserTab) -> Blueprint {

@@ -19,6 +19,7 @@ pub data Model {
   links: Set<Link> = Set(),
   kept: Map<(Stop, Int), Breed> = Map(),
   flights: List<Flight> = [],
+  arrived: List<Flight> = [],
   tallies: [Tally; breed_count] = [Tally {}; breed_count],
 }
 
@@ -28,7 +29,11 @@ pub fn Model.expect_to_match(self, world: World) {
   expect relay.network.trampolines == @trampolines
   expect relay.network.arcs.size == @links.size
   for arc in relay.network.arcs { expect @links.has(Link { from: arc.from, to: arc.to }) }
-  for breed in Breed.all { expect relay.tally(breed) == @tallies[Int(breed)] }
+  for breed in Breed.all {
+    expect relay.tally(breed) == @tallies[Int(breed)]
+    expect world.deliveries_in(64, breed)
+      == @arrived.count(flight => flight.breed == breed and flight.arrival() > @beat - 64)
+  }
 
   needed = Set.of(@bounces().map(landing => landing.stop))
   for peg in 0..peg_count {
@@ -40,7 +45,9 @@ pub fn Model.expect_to_match(self, world: World) {
 }
 
 pub fn Model.expect_same_warnings(self, world: World) {
-  for breed in Breed.all { expect warning(breed, world.relay.network) == @warning(breed) }
+  for breed in Breed.all {
+    expect warning(breed, world.relay.network) == @warning(breed)
+  }
 }
 
 // ## Building
@@ -134,7 +141,9 @@ fn Model.can_add(self, link: Link) -> Bool {
 pub fn Model.tick(edit self, real_flights: [Flight]) {
   @beat += 1
   for flight in @flights {
-    if flight.arrival() == @beat { @tallies[Int(flight.breed)].delivered += 1 }
+    if flight.arrival() != @beat { continue }
+    @tallies[Int(flight.breed)].delivered += 1
+    @arrived.push(flight)
   }
 
   @flights.retain(flight => flight.arrival() > @beat)

@@ -1,8 +1,10 @@
 // Sets the cogs on the page. These tests draw nothing, so they need no GPU.
 import json
 import test_tabs { BrowserTab, css, open_tab }
-import ./looking { choose_layout, count, keep, keepers, saved_canyon, slot_button, use_by_keys }
-import ./rules/canyon { Stop, peg }
+import ./looking {
+  board, link_by_keys, choose_layout, count, keep, keepers, saved_canyon, slot_button, use_by_keys,
+}
+import ./rules/canyon { Stop, basket, nest, peg }
 import ./rules/layouts { Layout }
 
 with test_tabs
@@ -98,4 +100,71 @@ test "two tabs set one cog in turn, and its slots go when the other tab removes 
   expect keepers(first) == only(2, "Poppy") and keepers(second) == only(2, "Poppy")
   use_by_keys(second, "Cut", [peg(0, 1)])
   expect keepers(first) == []
+}
+
+// ## The hens' board
+
+fn step_to(tab: BrowserTab, beat: Int) {
+  for _ in count(tab, "Beat")..beat { tab.press(".") }
+}
+
+fn deliveries(tab: BrowserTab) -> List<Text> { tab.texts(css(".board td:last-child")) }
+
+test "the board shows one hen taking every beat of the bottleneck, until its cog is shared" {
+  set_time_limit(5m)
+  tab = open_saved(:bottleneck)
+  use_by_keys(tab, "Move", [peg(2, 2), peg(3, 1)])
+  tab.click("Hens' board")
+  step_to(tab, 320)
+  expect deliveries(tab) == ["0", "64", "0", "0", "0"] and tab.count(css(".board strong")) == 0
+
+  _ = show_cog(tab, peg(0, 6))
+  tab.click("Share evenly")
+  tab.click("Hens' board")
+  step_to(tab, 560)
+  expect deliveries(tab) == ["16", "16", "16", "8", "8"]
+}
+
+test "the board warns of no route and of a shut-out, as soon as a change is made" {
+  set_time_limit(5m)
+  (tab, near, far) = (open_saved(:empty), peg(0, 3), peg(0, 8))
+  for (from, to) in [(nest(:red), near), (near, far), (far, basket(:red))] {
+    link_by_keys(tab, from, to)
+  }
+
+  _ = show_cog(tab, near)
+  for slot in 1..=8 {
+    keep(tab, slot, if slot == 1 { "Poppy" } else { "Saffron" })
+  }
+
+  step_to(tab, 293)
+  tab.press("o")
+  expect board(tab) == [
+    "Poppy 14 8",
+    "Saffron 15 No route 0",
+    "Clover 15 No route 0",
+    "Bluebell 15 No route 0",
+    "Damson 15 No route 0",
+  ]
+
+  // The board stays open while the other tab sets the cog.
+  other = open_tab("/")
+  _ = show_cog(other, far)
+  keep(other, 4, "Saffron")
+  expect board(tab)[0] == "Poppy 14 Shut out 8"
+  other.click("Turn")
+  expect board(tab)[0] == "Poppy 14 8"
+}
+
+test "the board, a cog's slots and a ticket take each other's place" {
+  tab = open_tab("/")
+  _ = show_cog(tab, peg(0, 1))
+  for (key, shown) in [
+    ("o", "Hens' board"), ("o", "Slots"), ("o", "Hens' board"), ("enter", "Slots"),
+    ("o", "Hens' board"), ("m", "Hens' board"), ("f", "Ticket"), ("o", "Hens' board"),
+    ("enter", "Ticket"),
+  ] {
+    tab.press(key)
+    expect tab.name_of(css(".note")) == shown
+  }
 }

@@ -290,7 +290,24 @@ test "every landing can be read by the keys alone, by the wheel, or by a finger"
   expect seen == Set.of(flight.chain.map(row_for)) and headlines(tab).size == 3
 }
 
-// ## The slots
+// ## The board and the slots
+
+test "in any window, the board hides nothing, moves nothing, and shows all five hens whole" {
+  set_time_limit(12m)
+  tab = open_layout(:empty, has_touch: each(false, true))
+  tab.press("tab")
+  for window in windows() {
+    tab.resize(window.0, window.1)
+    framed = framing(tab)
+    tab.press("o")
+    expect_note_to_be_clear(tab, window)
+    cells = css(".board th, .board td")
+    expect framing(tab) == framed and not tab.overflows_horizontally(cells)
+    expect whole_in(tab.bounding_box(css(".board")), tab, cells)[3..]
+      == Breed.all.flat_map(breed => [Text(breed.hen), "15 No route", "0"])
+    tab.press("o")
+  }
+}
 
 test "in any window, a cog's slots hide nothing, move nothing, and show whole" {
   set_time_limit(12m)

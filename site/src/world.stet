@@ -1,6 +1,6 @@
 // Keeps the beat. On each one the eggs land, the hens lay, and every egg that can go is launched.
 import ./rules/blueprint { Blueprint }
-import ./rules/breed { Breed }
+import ./rules/breed { Breed, breed_count }
 import ./rules/canyon { Stop, peg_count }
 import ./rules/changes { Change }
 import ./rules/congestion
@@ -19,6 +19,9 @@ const catch_up_micros = 50_000
 // The rate of deliveries is an average over this many beats.
 const rate_beats = 16
 
+// Each hen's deliveries are remembered for this many.
+pub const recent_beats = 64
+
 pub const eggs_per_balloon = 144
 pub const voyage_beats = 300
 
@@ -35,7 +38,7 @@ pub type World {
   pub readonly phase: F32 = 0,
   pub readonly overbooked: Set<Stop> = Set(),
   pub readonly shipments: List<Shipment> = [],
-  recent_arrivals: [Int; rate_beats] = [0; rate_beats],
+  recent_arrivals: [[Int; breed_count]; recent_beats] = [[0; breed_count]; recent_beats],
   pub readonly looks: [Look; peg_count] = [Look {}; peg_count],
 }
   // Only these methods can change the relay, and none may swap it for one that has lost an egg.
@@ -87,8 +90,20 @@ pub fn World.score(self) -> Score {
     waiting: Breed.all.sum(breed => @relay.tally(breed).waiting),
     flying: @relay.timetable.flights.size,
     delivered: Breed.all.sum(breed => @relay.tally(breed).delivered),
-    rate: F64(@recent_arrivals.sum()) / F64(rate_beats),
+    rate: F64(Breed.all.sum(breed => @deliveries_in(rate_beats, breed))) / F64(rate_beats),
   }
+}
+
+// In this many beats, of which this one is the last.
+pub fn World.deliveries_in(self, beats: Int, breed: Breed) -> Int {
+  require beats <= recent_beats
+
+  var total = 0
+  for ago in 0..beats {
+    total += @recent_arrivals[(@beat() - ago).floor_mod(recent_beats)][Int(breed)]
+  }
+
+  total
 }
 
 pub fn World.feed(edit self, breed: Breed) { @flock.feed(breed, @beat()) }
@@ -150,20 +165,18 @@ fn World.tick(edit self) {
 }
 
 fn World.land_eggs(edit self) {
-  shipped = Breed.all.map(breed => @balloons_filled(breed))
-  flying = @relay.timetable.flights.size
+  delivered = Breed.all.map(breed => @relay.tally(breed).delivered)
   @relay.advance()
   beat = @beat()
-  @recent_arrivals[beat % rate_beats] = flying - @relay.timetable.flights.size
   for breed in Breed.all {
-    if @balloons_filled(breed) > shipped[Int(breed)] { @shipments.push(Shipment { breed, beat }) }
+    (before, now) = (delivered[Int(breed)], @relay.tally(breed).delivered)
+    @recent_arrivals[beat % recent_beats][Int(breed)] = now - before
+    if now / eggs_per_balloon > before / eggs_per_balloon {
+      @shipments.push(Shipment { breed, beat })
+    }
   }
 
   @shipments.retain(shipment => beat - shipment.beat < voyage_beats)
-}
-
-fn World.balloons_filled(self, breed: Breed) -> Int {
-  @relay.tally(breed).delivered / eggs_per_balloon
 }
 
 // This goes by the clock and not by the beat, so that building still shows while the relay is

@@ -1,5 +1,5 @@
-// What the player has built: the trampolines that take bookings, the settings of their cogs, and the
-// arcs between them.
+// What the player has built: the trampolines that take bookings, the settings of their cogs, and
+// the arcs between them.
 import ./breed { Breed }
 import ./canyon { FlightTime, Peg, Stop, basket, flight_time, is_basket, is_nest, nest, stop_count }
 import ./cog { Cog, all_open, slot_of }
@@ -61,7 +61,9 @@ pub fn Network.remove(edit self, peg: Peg) {
     @is_linked(from, to) == (old @is_linked(from, to) and from != peg and to != peg)
   }
 
-  claim every stop: Stop { @cogs[stop] == (if stop == peg { all_open } else { old @cogs[stop] }) }
+  claim every stop: Stop {
+    @cogs[stop] == (if stop == peg { all_open } else { old @cogs[stop] })
+  }
 
   @arcs.retain(arc => arc.from != peg and arc.to != peg)
   @trampolines.swap_remove(peg)
@@ -71,7 +73,9 @@ pub fn Network.remove(edit self, peg: Peg) {
 pub fn Network.set_cog(edit self, peg: Peg, cog: Cog) {
   proved require @trampolines.has(peg)
   claim identical(@trampolines, old @trampolines) and identical(@arcs, old @arcs)
-  claim every stop: Stop { @cogs[stop] == (if stop == peg { cog } else { old @cogs[stop] }) }
+  claim every stop: Stop {
+    @cogs[stop] == (if stop == peg { cog } else { old @cogs[stop] })
+  }
 
   @cogs[peg] = cog
 }

@@ -9,9 +9,10 @@ import ./network { Arc, Network }
 // The egg may land here, and then can get to its basket in this many hops or fewer.
 pub spec fn gets_home(breed: Breed, network: Network, hops: Size, stop: Stop, slot: Slot) -> Bool {
   network.cogs[stop].admits(breed, slot)
-    and (stop == basket(breed) or (hops > 0 and any arc in network.arcs {
-      arc.from == stop and gets_home(breed, network, hops - 1, arc.to, slot_of(slot + arc.beats))
-    }))
+    and (stop == basket(breed)
+      or (hops > 0 and any arc in network.arcs {
+        arc.from == stop and gets_home(breed, network, hops - 1, arc.to, slot_of(slot + arc.beats))
+      }))
 }
 
 pub const most_hops = stop_count * slot_count

@@ -2,7 +2,9 @@
 // on the cog is a booked egg, which lands as its pin comes to the top. A slot that's kept has
 // its hen's color on the rim, outside its pin.
 import math { tau }
-import shading { Quad, Rgb, Rgba, Vec2, abs, cos, direction, exp, fract, rgb, smoothstep, srgb, vec2 }
+import shading {
+  Quad, Rgb, Rgba, Vec2, abs, cos, direction, exp, fract, rgb, smoothstep, srgb, vec2,
+}
 import ../rules/canyon { is_peg, peg_count }
 import ../rules/cog { Cog, all_open, slot_count, slot_of }
 import ../rules/congestion { settled_beats }

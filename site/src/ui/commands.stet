@@ -2,6 +2,7 @@
 import widgets/shortcuts
 import ../game
 import ../rules/breed { Breed }
+import ./board
 import ./help
 import ./pointer
 import ./sound
@@ -10,9 +11,10 @@ pub table Command | label: Str       | keys: Str {
   build           | "Build"          | "b"
   move            | "Move"           | "m"
   cut             | "Cut"            | "c"
-  cog | "Cog" | "g"
+  cog             | "Cog"            | "g"
   follow          | "Follow"         | "f"
   feed            | "Feed every hen" | "h"
+  board           | "Hens' board"    | "o"
   pause           | "Pause"          | "p"
   step            | "Step one beat"  | "."
   music           | "Music box"      | "s"
@@ -30,6 +32,7 @@ pub fn run(command: Command) {
     :cog => pointer.take_up(:cog)
     :follow => pointer.take_up(:follow)
     :feed => for breed in Breed.all { game.feed(breed) }
+    :board => board.toggle()
     :pause => game.toggle_pause()
     :step => game.step()
     :music => sound.toggle()

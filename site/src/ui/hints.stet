@@ -30,7 +30,7 @@ table instructions(tool: Tool) -> Str {
   :build  => "Drag from a hen to a peg, and on from peg to peg to her basket."
   :move   => "Drag a trampoline to a bare peg, and its arcs go with it."
   :cut    => "Tap a trampoline or an arc to take it away."
-  :cog => "Tap a trampoline, and keep its cog's slots for the hens you choose."
+  :cog    => "Tap a trampoline, and keep its cog's slots for the hens you choose."
   :follow => "Tap an egg to see every bounce that it has booked."
 }
 
@@ -42,7 +42,7 @@ pub table reason(refusal: Refusal) -> Str {
   :already_linked  => "That arc is already there."
   :nothing_to_move => "That trampoline has gone."
   :peg_taken       => "That peg already has a trampoline."
-  :nothing_to_set => "That peg has no cog to set."
+  :nothing_to_set  => "That peg has no cog to set."
   :nobody_to_share => "No hen has a route through this trampoline."
 }
 

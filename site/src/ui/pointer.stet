@@ -9,6 +9,7 @@ import ../picking
 import ../rules/canyon { nest }
 import ../rules/changes { Change }
 import ../scene/stage { place_of }
+import ./board
 import ./hints
 import ./slots
 import ./ticket
@@ -23,7 +24,11 @@ const far_corner = vec2(F32(canyon.width), F32(canyon.height))
 pub var hand = Hand {}
 var pointers = gestures.Pointers()
 
-pub fn take_up(tool: Tool) { @hand = Hand { tool, at: @hand.at } }
+// The board makes way for a ticket or a cog's slots.
+pub fn take_up(tool: Tool) {
+  @hand = Hand { tool, at: @hand.at }
+  if tool is :follow | :cog { board.close() }
+}
 
 pub fn let_go() { @hand = Hand { tool: @hand.tool } }
 
@@ -100,6 +105,7 @@ fn grab_or_drop(at: Vec2) {
 
 fn carry_out() {
   intent = @hand.intent(game.network) else return
+  if intent is :follow(_) | :choose_cog(some(_)) { board.close() }
   match intent {
     :follow(at) => ticket.follow_egg_at(at)
     :feed(breed) => game.feed(breed)

@@ -10,7 +10,8 @@ import ./ticket { name_of }
 var chosen: Peg? = none
 
 // Its trampoline may have gone since, by a layout or in another tab.
-pub live shown = if pointer.hand.tool == :cog and @chosen is some(peg)
+pub live shown = if pointer.hand.tool == :cog
+    and @chosen is some(peg)
     and game.network.trampolines.has(peg) {
   @chosen
 } else {

@@ -3,6 +3,7 @@ import widgets/menus
 import widgets/toasts
 import ../game
 import ../rules/layouts { Layout }
+import ./board
 import ./commands { Command }
 import ./pointer
 import ./sound
@@ -21,6 +22,7 @@ pub view Toolbar() {
     <div role="group" aria-label="Canyon">
       <LayoutMenu/>
       <IconButton command={:feed} icon={icons.wheat}/>
+      <IconButton command={:board} icon={icons.clipboard_list} aria-pressed={board.is_open}/>
     </div>
     <div role="group" aria-label="Time">
       <IconButton command={:pause} icon={icons.pause} aria-pressed={game.is_paused}/>
