@@ -34,7 +34,8 @@ claim before game.replace_canyon(_) { is_ready_made returned true or dialog.conf
 
 view Page() {
   var keys = shortcuts.Listener()
-  live hint = hints.hint(pointer.hand, game.network)
+  live advice = hints.advice(game.warnings, game.full_nests)
+  live hint = hints.hint(pointer.hand, game.network, @advice)
 
   <main
     class="dark"

@@ -218,6 +218,7 @@ test "the help gives the rules and the keys" {
   expect tab.is_visible("Nothing can wait in midair")
     and tab.has_text(css("dialog"), "Step one beat")
   expect tab.has_text(css("dialog"), "farther from a shared trampoline can shut the others out.")
+  expect tab.has_text(css("dialog"), "Its cog has eight slots")
   tab.click("Back to the canyon")
   expect not tab.is_visible("Nothing can wait in midair")
 }

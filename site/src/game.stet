@@ -12,6 +12,7 @@ import ./rules/blueprint { Blueprint }
 import ./rules/breed { Breed }
 import ./rules/changes { Change }
 import ./rules/layouts { Layout, is_ready_made }
+import ./rules/relay { nest_capacity }
 import ./rules/ways
 import ./scene/guides { Guides }
 import ./scene/scene
@@ -36,6 +37,7 @@ pub var tempo = 6
 
 pub live network = @world.relay.network
 pub live warnings = Breed.all.map(breed => ways.warning(breed, @network))
+pub live full_nests = Breed.all.filter(breed => @world.relay.tally(breed).waiting == nest_capacity)
 pub live score = @world.score()
 
 fn opening_world() -> World { World(@saved.value) }

@@ -6,7 +6,9 @@ import ./hand { Hand, Tool }
 import ./looking { choose_layout, count, hint, saved_canyon, steer }
 import ./picking
 import ./rules/blueprint { Blueprint, Link }
+import ./rules/breed { Breed }
 import ./rules/canyon { nest, peg }
+import ./rules/ways { warning }
 import ./scene/stage { place_of }
 import ./ui/commands { Command }
 import ./ui/hints
@@ -50,7 +52,7 @@ test "the keys do whatever a tap or a drag would, anywhere in the canyon" {
       mouse.at = at
     }
 
-    expect hint(tab) == hints.hint(mouse, world.relay.network)
+    expect hint(tab) == hints.hint(mouse, world.relay.network, advice(world))
     tab.press("enter")
     intent = mouse.intent(world.relay.network) else continue
     match intent {
@@ -76,6 +78,13 @@ test "the keys do whatever a tap or a drag would, anywhere in the canyon" {
   }
 
   expect useful == Set.of(Tool.all)
+}
+
+fn advice(world: World) -> Text? {
+  hints.advice(
+    Breed.all.map(breed => warning(breed, world.relay.network)),
+    Breed.all.filter(breed => world.relay.tally(breed).waiting == 15),
+  )
 }
 
 // It goes a short way, and stays among the stops.

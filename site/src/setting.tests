@@ -2,7 +2,8 @@
 import json
 import test_tabs { BrowserTab, css, open_tab }
 import ./looking {
-  board, link_by_keys, choose_layout, count, keep, keepers, saved_canyon, slot_button, use_by_keys,
+  board, link_by_keys, choose_layout, count, hint, keep, keepers, saved_canyon, slot_button,
+  use_by_keys,
 }
 import ./rules/canyon { Stop, basket, nest, peg }
 import ./rules/layouts { Layout }
@@ -167,4 +168,29 @@ test "the board, a cog's slots and a ticket take each other's place" {
     tab.press(key)
     expect tab.name_of(css(".note")) == shown
   }
+}
+
+// ## The hint
+
+fn hint_under_build(tab: BrowserTab) -> Text {
+  tab.press_in("Build", "enter")
+  hint(tab)
+}
+
+test "the hint names the top hen with no route, or else who's shut out, or else with a full nest" {
+  tab = open_saved(:bottleneck)
+  tab.press("o")
+  expect tab.texts(css(".board td:nth-child(2)")) == ["14", "15", "15", "15", "15"]
+  expect hint_under_build(tab)
+    == "Saffron's nest is full. Build her another route, or give her slots on a cog."
+
+  _ = show_cog(tab, peg(0, 6))
+  tab.click("Share evenly")
+  for slot in 5..=7 { keep(tab, slot, "Poppy") }
+  expect hint(tab) == "Tap a trampoline, and keep its cog's slots for the hens you choose."
+  expect hint_under_build(tab)
+    == "Clover is shut out. Open a slot on her route, or turn one of its cogs."
+
+  use_by_keys(tab, "Cut", [peg(5, 1)])
+  expect hint_under_build(tab).starts_with("Damson has no route.")
 }

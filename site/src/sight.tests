@@ -9,6 +9,7 @@ import ./looking {
 }
 import ./rules/breed { Breed }
 import ./rules/canyon { Stop, basket, is_basket, is_nest, nest, peg, stop_count }
+import ./rules/cog { Cog }
 import ./rules/flight { Flight, Landing }
 import ./rules/layouts { Layout }
 import ./scene/stage { place_of }
@@ -138,6 +139,22 @@ test "in any window, every stop is in sight, and no hint or tool moves the canyo
   }
 
   expect hints.size == 5 and tab.is_visible(css("#keys"))
+}
+
+test "in any window, the hints about a full nest and a shut-out hide nothing" {
+  set_time_limit(12m)
+  tab = open_layout(:bottleneck, has_touch: true)
+  for trouble in ["nest is full", "is shut out"] {
+    expect hint(tab).contains(trouble)
+    for window in windows() {
+      tab.resize(window.0, window.1)
+      expect (window, hidden_stops(tab)) == (window, [])
+    }
+
+    var blueprint = Layout.bottleneck.blueprint()
+    blueprint.cogs[peg(0, 6)] = Cog { keepers: [:red; 8] }
+    tab.store(:local, "canyon", json.encode(blueprint))
+  }
 }
 
 test "in any window, the canyon fills the width, or else the height between the controls" {

@@ -1,17 +1,18 @@
 // The line above the toolbar, which says what the hand can do, or is about to.
 import ../hand { Hand, Tool }
 import ../rules/breed { Breed }
-import ../rules/canyon { basket, flight_time, nest }
+import ../rules/canyon { flight_time }
 import ../rules/changes { Change }
 import ../rules/network { Network, Refusal }
+import ../rules/ways { Warning }
 
 pub const keys = "The arrows go from peg to peg, or with Shift a little way. Enter takes hold and "
   + "lets go, so press it twice to place or feed. Escape cancels, and + and − zoom."
 
-pub fn hint(hand: Hand, network: Network) -> Text {
+// `advice` is what to say under Build, when there's nothing else to.
+pub fn hint(hand: Hand, network: Network, advice: Text?) -> Text {
   match hand.intent(network) {
-    none if hand.tool == :build and stranded(network) is some(breed) =>
-      "{breed.hen} has no route. Drag from her nest, peg by peg, to the {breed.name} basket."
+    none if hand.tool == :build and advice is some(text) => text
     none | some(:follow(_)) | some(:choose_cog(_)) => instructions(hand.tool)
     some(:feed(breed)) => "Feed {breed.hen}, and she'll lay faster."
     some(:change(change)) => if change.refusal(network) is some(refusal) {
@@ -22,8 +23,17 @@ pub fn hint(hand: Hand, network: Network) -> Text {
   }
 }
 
-fn stranded(network: Network) -> Breed? {
-  Breed.all.first_where(breed => not network.stops_reached_from(nest(breed)).has(basket(breed)))
+// It's about the top hen who has the worst trouble. There's a warning or none for each hen.
+pub fn advice(warnings: [Warning?], full_nests: [Breed]) -> Text? {
+  if Breed.all.first_where(it => warnings[Int(it)] == :no_route) is some(breed) {
+    return "{breed.hen} has no route. Drag from her nest, peg by peg, to the {breed.name} basket."
+  }
+
+  if Breed.all.first_where(it => warnings[Int(it)] == :shut_out) is some(breed) {
+    return "{breed.hen} is shut out. Open a slot on her route, or turn one of its cogs."
+  }
+
+  "{(try full_nests.first()).hen}'s nest is full. Build her another route, or give her slots on a cog."
 }
 
 table instructions(tool: Tool) -> Str {
