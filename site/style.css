@@ -77,6 +77,7 @@ dialog, .toast, .floating-panel:not([role="tooltip"]) { background: #231a38; }
 .toasts { --toasts-inset: var(--edge) auto auto 0.5rem; padding: 0; }
 .toast { padding-block: 0.3rem; }
 
+.help h2 { outline: none; }
 .help .shortcuts { display: grid; grid-template-columns: 1fr 1fr; gap: 0 2rem; }
 
 .hen-red { --hen: #ff5a4f; }

@@ -196,6 +196,18 @@ test "at any size and zoom, a tap cuts the trampoline that's drawn under it" {
   }
 }
 
+test "in a low window, the help opens at its top, and the keys scroll it" {
+  set_time_limit(12m)
+  tab = open_layout(:empty)
+  tab.resize(640, 360)
+  tab.click("How it works")
+  help = tab.bounding_box(css(".help"))
+  expect is_inside(tab.bounding_box(css(".help h2")), help)
+  tab.press("end")
+  wait(500ms)
+  expect is_inside(tab.bounding_box("Back to the canyon"), help)
+}
+
 // The one note that's shown is in the window, and is clear of the stops and of the controls.
 fn expect_note_to_be_clear(tab: BrowserTab, window: (Int, Int)) {
   expect (window, hidden_stops(tab)) == (window, [])

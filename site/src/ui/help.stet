@@ -10,7 +10,8 @@ pub fn open() { @is_open = true }
 pub view Help() {
   if not @is_open { return }
   <dialog.Dialog class="help" aria-label="How it works" on.close={@is_open = false}>
-    <h2>"Nothing can wait in midair"</h2>
+    // Otherwise the focus would go to the button at the end, and scroll there.
+    <h2 tabindex="-1" autofocus>"Nothing can wait in midair"</h2>
     <p>
       "A trampoline takes one egg a beat. So an egg stays in its nest until it can book every "
       "bounce to its basket, and then it takes the earliest arrival that's left."
