@@ -51,7 +51,7 @@ canvas:focus-visible ~ header #keys { display: block; }
 /* Beside the slots, it would shift them just as a press took the focus from the canyon. */
 .notes .slots + #keys { display: none; }
 
-.scoreboard { display: flex; gap: 1.2rem; margin: 0; text-align: right; }
+.scoreboard { display: flex; gap: 1.2rem; margin: 0; text-align: right; white-space: nowrap; }
 .scoreboard div { display: block; min-width: 3.6rem; }
 .scoreboard dt { font-size: 0.68rem; letter-spacing: 0.08em; text-transform: uppercase; color: inherit; }
 .scoreboard dd { margin: 0; font-size: 1.3rem; font-weight: 600; line-height: 1.1; font-variant-numeric: tabular-nums; }
@@ -178,6 +178,8 @@ dialog, .toast, .floating-panel:not([role="tooltip"]) { background: #231a38; }
 }
 
 @media (width < 28rem) {
+  .scoreboard div { min-width: 3.2rem; }
+  .scoreboard dt { letter-spacing: 0.02em; }
   .note { height: 6.4rem; }
   .ticket { grid-template: auto minmax(0, 1fr) / 1fr; padding-right: 0.5rem; }
 }

@@ -208,6 +208,18 @@ test "in a low window, the help opens at its top, and the keys scroll it" {
   expect is_inside(tab.bounding_box("Back to the canyon"), help)
 }
 
+test "in any window, the scoreboard's numbers are in line" {
+  set_time_limit(12m)
+  tab = open_layout(:braid)
+  for (width, height) in windows() {
+    tab.resize(width, height)
+    (header, numbers) = (tab.bounding_box(css("header")), tab.bounding_boxes(css(".scoreboard dd")))
+    expect (width, numbers.map(box => box.y)) == (width, List.filled(5, numbers[0].y))
+    expect numbers.all(box => is_inside(box, header))
+    expect not tab.overflows_horizontally(css(".scoreboard, .scoreboard *"))
+  }
+}
+
 // The one note that's shown is in the window, and is clear of the stops and of the controls.
 fn expect_note_to_be_clear(tab: BrowserTab, window: (Int, Int)) {
   expect (window, hidden_stops(tab)) == (window, [])
