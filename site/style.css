@@ -73,9 +73,10 @@ canvas:focus-visible ~ header #keys { display: block; }
 
 .hint { margin: 0; padding: 0 0.7rem; border-radius: 0.7rem; text-align: center; background: #1c142999; }
 dialog, .toast, .floating-panel:not([role="tooltip"]) { background: #231a38; }
-/* A toast lies over the title. */
+/* A toast takes the title's place. */
+main:has(.toast) h1 { visibility: hidden; }
 .toasts { --toasts-inset: var(--edge) auto auto 0.5rem; padding: 0; }
-.toast { padding-block: 0.3rem; }
+.toast { margin-block: 0 0.5rem; padding-block: 0.3rem; }
 
 .help h2 { outline: none; }
 .help .shortcuts { display: grid; grid-template-columns: 1fr 1fr; gap: 0 2rem; }

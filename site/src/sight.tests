@@ -220,6 +220,19 @@ test "in any window, the scoreboard's numbers are in line" {
   }
 }
 
+test "a toast takes the title's place, until it goes" {
+  set_time_limit(12m)
+  (width, height) = each((1280, 720), (600, 700), (360, 640))
+  tab = open_layout(:braid)
+  tab.resize(width, height)
+  (title, framed) = (tab.bounding_box(css("h1")), framing(tab))
+  choose_layout(tab, "Loom")
+  expect not tab.is_visible("Egg Relay Canyon") and framing(tab) == framed
+  expect tab.bounding_box(css(".toast")).y <= title.y
+  tab.click("Dismiss")
+  expect tab.is_visible("Egg Relay Canyon")
+}
+
 // The one note that's shown is in the window, and is clear of the stops and of the controls.
 fn expect_note_to_be_clear(tab: BrowserTab, window: (Int, Int)) {
   expect (window, hidden_stops(tab)) == (window, [])
