@@ -46,7 +46,7 @@ h1 { margin: 0; font: italic 700 1.6rem/1.2 Georgia, "Times New Roman", serif; w
 }
 .notes > * { flex: 0 1 27rem; min-width: 0; }
 
-#keys { display: none; margin: 0; font-size: 0.78rem; line-height: 1.25; text-align: center; }
+#keys, .pinch { display: none; margin: 0; font-size: 0.78rem; line-height: 1.25; text-align: center; }
 canvas:focus-visible ~ header #keys { display: block; }
 /* Beside the slots, it would shift them just as a press took the focus from the canyon. */
 .notes .slots + #keys { display: none; }
@@ -176,6 +176,11 @@ main:has(.toast) h1 { visibility: hidden; }
 @media (width < 40rem) {
   main > header { flex-direction: column; align-items: center; }
   main > footer { grid-template-rows: 2lh auto; }
+}
+
+/* On an upright phone, it's in the sky whenever nothing else is. */
+@media (width < 40rem) and (orientation: portrait) {
+  canvas:not(:focus-visible) ~ header .notes:not(:has(.note)) .pinch { display: block; font-size: 0.9rem; }
 }
 
 @media (width < 28rem) {

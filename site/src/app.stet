@@ -71,6 +71,7 @@ view Page() {
           <Slots/>
         }
         <p id="keys">{hints.keys}</p>
+        <p class="pinch">"Pinch to zoom in on the pegs."</p>
       </div>
     </header>
     <footer>

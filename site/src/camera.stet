@@ -55,7 +55,7 @@ pub fn Camera.look_at(edit self, place: Vec2, factor: F32) {
 }
 
 // How many of the canyon's units one of the window's pixels covers.
-fn Camera.scale(self) -> F32 {
+pub fn Camera.scale(self) -> F32 {
   max(whole_size.x / @window.x, stops.height() / @clear.height()) / @zoom
 }
 

@@ -129,10 +129,10 @@ task play {
 fn draw(canvas: HTMLCanvasElement) {
   graphics.resize_to_display(canvas)
   @camera.resize(vec2(F32(canvas.client_width), F32(canvas.client_height)), between_controls())
-  var guides = Guides(@world, pointer.hand, ticket.followed)
+  var guides = Guides(@world, pointer.hand, ticket.followed, @camera.scale())
   if slots.shown is some(peg) { guides.show_cog(peg) }
   if sound.is_on { guides.show_tune(@world) }
-  scene.draw(canvas, @world, guides, @camera.shown())
+  scene.draw(canvas, @world, guides, @camera)
 }
 
 fn between_controls() -> Band {

@@ -4,11 +4,11 @@ import random
 import shading { vec2 }
 import test_tabs { BoundingBox, BrowserTab, css, open_blank_tab, role, wait }
 import ./looking {
-  Framing, choose_layout, color_by, count, draw, framing, hint, is_color_of, open_canyon, point_to,
-  keepers, saved_canyon, shows_trampoline, slot_button, tap, use_by_keys,
+  Framing, brightness, choose_layout, color_by, count, draw, framing, hint, is_color_of,
+  open_canyon, point_to, keepers, saved_canyon, shows_trampoline, slot_button, tap, use_by_keys,
 }
 import ./rules/breed { Breed }
-import ./rules/canyon { Stop, basket, is_basket, is_nest, nest, peg, stop_count }
+import ./rules/canyon { Stop, basket, is_basket, is_nest, nest, peg, peg_count, stop_count }
 import ./rules/cog { Cog }
 import ./rules/flight { Flight, Landing }
 import ./rules/layouts { Layout }
@@ -18,7 +18,7 @@ import ./world { World }
 with test_tabs
 
 const stops: List<Stop> = List.filled_by(stop_count, stop => stop)
-const overlays = "h1, .scoreboard, #keys, .hint, .toolbar > *, .toast, .note"
+const overlays = "h1, .scoreboard, #keys, .pinch, .hint, .toolbar > *, .toast, .note"
 
 // The box around a hen with her nest, a basket with its eggs, or a trampoline with its cog.
 fn box_around(stop: Stop, framed: Framing) -> BoundingBox {
@@ -92,6 +92,26 @@ test "an empty canyon is all in sight, and stays where it is as a drag changes t
 
   tab.pointer_up()
   expect tab.count(css(".toast")) == 2 and hidden_stops(tab) == []
+}
+
+test "on an upright phone, each bare peg stands out, and the page mentions pinching" {
+  set_time_limit(12m)
+  tab = open_canyon(width: 360, height: 640)
+  tab.store(:local, "canyon", json.encode(Layout.empty.blueprint()))
+  tab.reload()
+  draw(tab)
+  (framed, canvas) = (framing(tab), css("canvas"))
+  for bare in 0..peg_count {
+    // It's at least two bright pixels wide.
+    (x, y) = framed.pixel_of(place_of(bare) + vec2(0, 21))
+    knob = [-0.5, 0.5].map(right => brightness(tab.color_at(canvas, x + right, y)))
+    expect (bare, knob.all(it => it > 560)) == (bare, true)
+  }
+
+  expect brightness(color_by(tab, peg(5, 1), 30, 21)) < 300
+  expect tab.is_visible("Pinch to zoom in on the pegs.") and hidden_stops(tab) == []
+  tab.resize(1280, 720)
+  expect not tab.is_visible("Pinch to zoom in on the pegs.")
 }
 
 // ## Any window

@@ -10,7 +10,7 @@ import ../rules/network { Network }
 import ../tune
 import ../world { World }
 import ./arcs { Piece, thread }
-import ./cables { peg_drop }
+import ./cables { knob_radius, peg_drop }
 import ./curve { Curve }
 import ./eggs { Egg }
 import ./ink { Figure }
@@ -24,7 +24,7 @@ const faint = rgba(1, 0.9, 0.6, 0.5)
 pub data Ring { at: Vec2, radius: F32, color: Rgba }
 pub data Guides { rings: List<Ring> = [], threads: List<Piece> = [] }
 
-pub fn Guides.new(world: World, hand: Hand, followed: Flight?) -> Guides {
+pub fn Guides.new(world: World, hand: Hand, followed: Flight?, scale: F32) -> Guides {
   network = world.relay.network
   var guides = Guides {}
   if followed is some(flight) { guides.trace_flight(flight, world) }
@@ -35,7 +35,7 @@ pub fn Guides.new(world: World, hand: Hand, followed: Flight?) -> Guides {
 
   if hand.held is some(held) {
     guides.ring(held, welcome)
-    if hand.tool == :build { guides.mark_pegs_in_reach(held, network) }
+    if hand.tool == :build { guides.mark_pegs_in_reach(held, network, knob_radius(scale) + 4.8) }
   }
 
   if hand.intent(network) is some(:change(change)) { guides.show(change, network) }
@@ -85,10 +85,10 @@ fn Guides.light_arcs_of(edit self, stop: Stop, network: Network) {
   }
 }
 
-fn Guides.mark_pegs_in_reach(edit self, from: Stop, network: Network) {
+fn Guides.mark_pegs_in_reach(edit self, from: Stop, network: Network, radius: F32) {
   for peg in 0..peg_count {
     if flight_time(from, peg) is none or network.trampolines.has(peg) { continue }
-    @rings.push(Ring { at: place_of(peg) + vec2(0, peg_drop), radius: 7, color: faint })
+    @rings.push(Ring { at: place_of(peg) + vec2(0, peg_drop), radius, color: faint })
   }
 }
 

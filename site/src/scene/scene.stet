@@ -2,7 +2,8 @@
 import browser
 import gpu
 import graphics { Frame, RenderPass }
-import shading { Camera2d, black }
+import shading { black }
+import ../camera { Camera }
 import ../world { World }
 import ./arcs
 import ./baskets
@@ -16,21 +17,21 @@ import ./light { Light }
 import ./stage { Stage }
 import ./trampolines
 
-pub fn draw(canvas: HTMLCanvasElement, world: World, guides: Guides, camera: Camera2d) {
+pub fn draw(canvas: HTMLCanvasElement, world: World, guides: Guides, camera: Camera) {
   frame = Frame(canvas)
   stage = Stage {
-    pixel: camera.size.y / F32(frame.height),
+    pixel: camera.shown().size.y / F32(frame.height),
     phase: world.phase,
     days: world.days(),
     light: Light.at(world.days()),
   }
 
   frame.render_to_screen(black, (edit pass) => {
-    pass.camera = camera
+    pass.camera = camera.shown()
     pass.fill(pixel => landscape.color_at(pixel.position_2d(), stage))
     draw_all(edit pass, hens.all(world), stage)
     draw_threads(edit pass, arcs.all(world.relay.network) + guides.threads, stage)
-    draw_all(edit pass, cables.knobs(), stage)
+    draw_all(edit pass, cables.knobs(camera.scale()), stage)
     draw_all(edit pass, trampolines.all(world), stage)
     draw_all(edit pass, eggs.all(world.relay.timetable, world.phase), stage)
     draw_all(edit pass, baskets.all(world), stage)
