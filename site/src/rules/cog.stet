@@ -20,6 +20,8 @@ pub Cog is Json
 pub const all_open = Cog {}
 
 pub fn Cog.admits(self, breed: Breed, slot: Slot) -> Bool {
+  claim result == not any other: Breed { other != breed and @keepers[slot] == other }
+
   @keepers[slot] is none or @keepers[slot] == breed
 }
 

@@ -195,6 +195,15 @@ pub spec fn Relay.has_launched_earliest(self, kept: Size) -> Bool {
   }
 }
 
+// None of those flights lands on a slot that's kept for another hen.
+pub proof fn takes_no_kept_slot(relay: Relay, kept: Size, egg: Size, landing: Landing) {
+  require relay.has_launched_earliest(kept) and kept <= egg < relay.timetable.flights.size
+  require relay.timetable.flights[egg].chain.has(landing)
+  claim if relay.network.cogs[landing.stop].keepers[landing.beat.floor_mod(8)] is some(keeper) {
+    keeper == relay.timetable.flights[egg].breed
+  }
+}
+
 // Launches every egg that can go on this beat. The hens take turns, and a different one is first on
 // each beat.
 pub fn Relay.launch_all(edit self) {

@@ -6,7 +6,7 @@ import ./cog { slot_of }
 import ./flight { Flight, Landing, departs_first, is_on_time }
 import ./network { Arc, Network }
 import ./timetable { Timetable, eggs_at }
-import ./ways { Ways, gets_home, has_every_landing, most_hops }
+import ./ways { Ways, gets_home, has_every_landing, has_every_way, most_hops }
 
 part proofs/ending
 part proofs/routing
@@ -97,7 +97,9 @@ pub fn earliest_flight(breed: Breed, network: Network, timetable: Timetable) -> 
   }
 
   if not rows[last][basket(breed)] { return none }
-  Flight { breed, chain: chain_to(basket(breed), last, rows, breed, arcs, ways, timetable) }
+  chain = chain_to(basket(breed), last, rows, breed, arcs, ways, timetable)
+  prove every i in 0..chain.size { network.admits(breed, chain[i]) }
+  Flight { breed, chain }
 }
 
 fn first_row(breed: Breed) -> Row {
@@ -110,6 +112,10 @@ fn first_row(breed: Breed) -> Row {
 // stop, and looks no further than the first arc that would do.
 fn next_row(rows: [Row], arcs_to: [List<Arc>], ways: Ways, timetable: Timetable) -> Row {
   proved require arcs_to.size == stop_count
+  proved require every stop: Stop {
+    every arc in arcs_to[stop] { arc.to == stop }
+  }
+
   claim every stop: Stop {
     result[stop] == can_land(stop, rows.size, rows, arcs_to[stop], ways, timetable)
   }

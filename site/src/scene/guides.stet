@@ -35,7 +35,9 @@ pub fn Guides.new(world: World, hand: Hand, followed: Flight?, scale: F32) -> Gu
 
   if hand.held is some(held) {
     guides.ring(held, welcome)
-    if hand.tool == :build { guides.mark_pegs_in_reach(held, network, knob_radius(scale) + 4.8) }
+    if hand.tool == :build {
+      guides.mark_pegs_in_reach(held, network, knob_radius(scale) + 4.8)
+    }
   }
 
   if hand.intent(network) is some(:change(change)) { guides.show(change, network) }

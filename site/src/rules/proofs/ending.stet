@@ -75,7 +75,8 @@ proof fn flies_home(
     }
   } by {
     if n + arc.beats < rows.size {
-      // Nobody has booked that landing.
+      // That landing has a way home, and nobody has booked it.
+      has_every_way(ways, breed, network, hops - 1, arc.to, slot_of(timetable.beat + n + arc.beats))
       prove can_land(arc.to, n + arc.beats, rows, arcs, ways, timetable)
 
       flies_home(rows, breed, arcs, ways, network, timetable, n + arc.beats, arc.to, hops - 1)
