@@ -89,6 +89,9 @@ pub fn Change.apply(self, edit relay: Relay) {
   for at, link in links {
     invariant is_extended(relay.network, before, pegs, links[..at])
 
+    // The trial has shown that this can't fail.
+    prove @adds_arc(link.from, link.to, before) and not links[..at].has(link)
+    prove relay.network.can_carry(link.from, link.to)
     relay.link(link.from, link.to)
   }
 

@@ -13,11 +13,13 @@ pub const settled_beats = 8
 // It lies on a route of a hen whose eggs are being kept waiting, and this beat and the next seven
 // are each booked, or kept for another hen.
 pub spec fn is_overbooked(stop: Stop, relay: Relay) -> Bool {
-  any breed in Breed.all {
-    relay.tally(breed).waiting > 0
-      and relay.network.is_on_route(breed, stop)
-      and has_no_beat_for(breed, stop, relay)
-  }
+  any breed in Breed.all { holds_up(breed, stop, relay) }
+}
+
+spec fn holds_up(breed: Breed, stop: Stop, relay: Relay) -> Bool {
+  relay.tally(breed).waiting > 0
+    and relay.network.is_on_route(breed, stop)
+    and has_no_beat_for(breed, stop, relay)
 }
 
 spec fn has_no_beat_for(breed: Breed, stop: Stop, relay: Relay) -> Bool {
@@ -36,7 +38,11 @@ pub fn overbooked(relay: Relay) -> Set<Stop> {
   claim every stop in result { relay.network.trampolines.has(stop) }
 
   var found = Set<Stop>()
-  for breed in Breed.all {
+  for at, breed in Breed.all {
+    invariant every stop: Stop {
+      found.has(stop) == any done in Breed.all[..at] { holds_up(done, stop, relay) }
+    }
+
     if relay.tally(breed).waiting == 0 { continue }
     useful = relay.network.stops_leading_to(basket(breed))
     for stop in relay.network.stops_reached_from(nest(breed)) {

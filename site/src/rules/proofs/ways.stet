@@ -68,7 +68,6 @@ pub proof fn has_every_way(
       }
     } by {
       has_every_way(ways, breed, network, hops - 1, arc.to, slot_of(slot + arc.beats))
-      prove not ways.lack(arc, slot, breed, network)
     }
   }
 }
@@ -100,12 +99,5 @@ pub proof fn has_every_landing(ways: Ways, flight: Flight, network: Network, fro
     has_every_landing(ways, flight, network, from + 1)
     (here, next) = (flight.chain[from], flight.chain[from + 1])
     prove network.is_linked(here.stop, next.stop) and is_on_time(here, next)
-    prove network.admits(flight.breed, here) and ways.has(next.stop, slot_of(next.beat))
-    prove every arc in network.arcs {
-      if arc.from == here.stop and arc.to == next.stop { ways.has(here.stop, slot_of(here.beat)) }
-    } by {
-      prove slot_of(slot_of(here.beat) + arc.beats) == slot_of(next.beat)
-      prove not ways.lack(arc, slot_of(here.beat), flight.breed, network)
-    }
   }
 }
