@@ -13,20 +13,20 @@ Five hens on one rim of a canyon send their eggs to matching baskets on the othe
 - **Set a cog,** so that hens share its trampoline (see Cogs, below).
 - **Feed** a hen by tapping her, and see whether your canyon keeps up. The pins on a trampoline's cog are its bookings. It glows when it lies on the route of a hen whose eggs are waiting, and this beat and the next seven are each booked or kept for another hen.
 - Open **the hens' board,** which gives each hen's eggs waiting, and her deliveries in the last 64 beats. It says "No route" if no arcs lead to her basket. It says "Shut out" if some do, but the cogs would allow her no chain, leaving on any beat, even in an empty sky. Her eggs then stay in the nest.
-- **Use the keys** for any of that. Tab to the canyon, and the arrows take the hand from stop to stop, or with Shift a little way, to reach an arc or an egg. Enter or Space takes hold and lets go, so two presses place a trampoline or feed a hen. Escape cancels, and + and − zoom.
+- **Use the keys** for any of that. Tab to the canyon, and the arrows take the hand from stop to stop, or with Shift a little way, to reach an arc or an egg. Enter or Space takes hold and lets go, so two presses place a trampoline or feed a hen. Escape cancels, and + and − zoom. Tab goes on from the canyon to a cog's slots.
 - Start from one of six layouts, change the tempo, step a beat at a time, zoom in, or turn on the music box, which plays the landings. What you've built is kept for your next visit, and is the same in every tab, though each has its own eggs. The page asks before a layout or Undo replaces it.
 
 ## Cogs
 Each cog has eight slots. Beats 0, 8, 16… fall on slot 1, beats 1, 9, 17… on slot 2, and so on. A slot is open, or kept for one hen. Only her eggs may book a kept slot, even if it then goes unused. Setting a slot changes no booked flight, and with every slot open, the cogs change nothing.
 
-With the Cog tool, tap a trampoline to see its slots. Keep any of them for a hen, or open it, or:
+With the Cog tool, tap a trampoline to see its slots. A tap anywhere else in the canyon puts them away. Keep any of them for a hen, or open it, or:
 - **Open all.**
 - **Turn** the cog, which moves each setting to the next slot, and slot 8's to slot 1.
 - **Share evenly** among the hens who have a route through it, whatever the cogs now allow them. From the top hen down, each gets one run of slots, starting at slot 1. Runs differ by one at most, longer ones first. With no such hen, it's refused.
 
-A move takes the settings along. A new trampoline is all open, even where one is still leaving, and one that's leaving can't be set. Settings are saved with the canyon, and a layout with a kept slot is your own work. The layouts, and canyons that were saved before there were settings, are all open.
+Kept slots show on the cog's rim in their hens' colors, outside the pins. A move takes the settings along. A new trampoline is all open, even where one is still leaving, and one that's leaving can't be set. Settings are saved with the canyon, and a layout with a kept slot is your own work. The layouts, and canyons that were saved before there were settings, are all open.
 
-Under Build, when the hint has nothing else to say, it names the top hen with no route, or else the top hen who's shut out, or else the top hen whose nest is full.
+Under Build, when the hint has nothing else to say, it names the top hen with no route, or else the top hen who's shut out, or else the top hen whose nest is full, with 15 eggs still waiting after the beat's launches.
 
 ## Limits
 - The relay never holds back an egg that has a free chain. So a hen who's farther from a shared trampoline books its open slots first, and can take them all for good.
@@ -34,15 +34,15 @@ Under Build, when the hint has nothing else to say, it names the top hen with no
 - One canyon is kept, so trying a layout means giving up your own, once its Undo has gone. A cut has no Undo.
 
 ## What's in sight
-In any window from 640 by 360 up, or from 360 by 640 up, nothing that stays on the page hides a hen, a nest, a basket, or a peg with its trampoline, unless you zoom in. The canyon fills the window's width, or else those things fill the height between the scoreboard and the hint. So in a low window, the highest arcs go off the top. No hint or tool moves the canyon. A ticket, a cog's slots and the board hang in the sky between the rims, one at a time. In a window under 640 high, each takes the place of the line about the keys.
+In any window from 640 by 360 up, or from 360 by 640 up, nothing that stays on the page hides a hen, a nest, a basket, or a peg with its trampoline, unless you zoom in. The canyon fills the window's width, or else those things fill the height between the scoreboard and the hint. So in a low window, the highest arcs go off the top. No hint or tool moves the canyon. A ticket, a cog's slots and the board hang in the sky between the rims, one at a time. The board makes way when you take up Follow or Cog, or choose an egg or a cog. The slots take the place of the line about the keys, and so do the other two in a window under 640 high. A toast takes the title's place. Where the canyon is drawn small, its bare pegs are larger and brighter, and on an upright phone a line in the sky mentions pinching.
 
 ## Dense canyons
 Nothing limits the arcs, and these rules hold with any settings of the cogs. A canyon of up to 100 arcs, which every layout is, opens with a head start of 80 beats. One with more is *dense*. It opens at beat 0, and runs at most one beat in a frame, so the page draws and takes input between beats. In any canyon, a frame starts no more beats once it has spent 50 ms on them. The relay then falls behind the tempo, and doesn't make that up.
 
-Timed by hand in Chromium, a canyon of 4,240 arcs with one way out opens in 0.1 s, and its beats slow to about 0.3 s each as it fills. The slowest of 14 looping canyons of 100 arcs opened in 0.2 s.
+Timed by hand in Chromium, a canyon of 4,240 arcs with one way out opens in 0.1 s, and its slowest beats take 0.15 s as it fills. With that way out kept for Poppy they take 0.05 s. The worst setting that was tried leaves one of its slots open and wastes the other seven, and then a beat can take 0.7 s. Looping canyons of 100 arcs opened in about 0.25 s, or 0.35 s with that setting.
 
 ## The rules
-These are proved, whatever is built or removed, and whenever. app.stet and `World`'s world.stet are in site/src, and the rest are in site/src/rules.
+These are proved, whatever is built, set or removed, and whenever. app.stet and `World`'s world.stet are in site/src, and the rest are in site/src/rules.
 
 | Rule | Where |
 |-|-|
@@ -50,19 +50,21 @@ These are proved, whatever is built or removed, and whenever. app.stet and `Worl
 | No egg breaks. Each one in the air has a chain of hops from its nest to its own basket, and there's a trampoline under every bounce that it has still to make. | `Timetable`, `no_egg_breaks` in relay.stet, and `has_its_own_ends` in canyon.stet |
 | An arc takes 5 beats, and one more for each 30 units of its length or part of that. None is longer than 450 units, and a longer one is never quicker. | `flight_time` and `longer_is_never_quicker` in canyon.stet, and `Network` |
 | Each hop takes exactly its flight time, so no egg waits in midair. | `Timetable` |
-| Each of a beat's launches books a chain of free landings along the arcs. Given the flights that were booked before it, no such chain that leaves on that beat arrives sooner, however long it is. | `World.tick`, `Relay.launch_all` and `Relay.launch` |
+| Each of a beat's launches books a chain of free landings along the arcs, which the cogs allow its hen. Given the flights that were booked before it, no such chain that leaves on that beat arrives sooner, however long it is. | `World.tick`, `Relay.launch_all` and `Relay.launch` |
+| No launch books a slot that's kept for another hen at the time. | `World.tick`, and `takes_no_kept_slot` in relay.stet |
 | Once a beat's launches are over, no waiting egg has such a chain. | `World.tick` and `Relay.launch_all` |
-| A beat's work always ends, and so does each search for a chain. A search can't panic, short of running out of stack or memory. | `World.tick`, and `earliest_flight` in routing.stet |
+| A beat's work always ends, and so does each search for a chain, however the cogs are set. A search can't panic, short of running out of stack or memory. | `World.tick`, and `earliest_flight` in routing.stet |
 | A booked flight stays as it is until it arrives, and the counts of eggs laid and delivered never fall. | every method of `World` and of `Relay` |
 | Every egg that was laid is in its nest, in the air or delivered. It leaves its nest only by being launched, and is delivered just when its flight ends. | `Relay`, with its `lay`, `launch_all` and `advance` |
 | A removed trampoline takes no new bookings, and stays just as long as it has one. | `Relay` and `Relay.remove` |
-| Placing, removing, linking, cutting or moving makes that change and no other, and touches no egg. | `World.apply`, `Change.apply`, and the methods of `Network` |
-| A move neither makes nor loses a trampoline or an arc. | `move_keeps_everything` in changes.stet |
-| A change is refused just when it would add an arc that can't be flown or is there already, or is a move that doesn't take a trampoline to a bare peg, and then nothing changes. The preview gets the same verdict. | `World.apply`, `Change.apply` and `Change.refusal` |
-| A layout or a saved canyon builds just its trampolines and those of its arcs that can be flown, and touches no egg. A network that's written down is built again as it was. | `World.build`, and blueprint.stet |
+| Placing, removing, linking, cutting, moving or setting a cog makes that change and no other, and touches no egg. A new trampoline is all open. | `World.apply`, `Change.apply`, `Setting.apply`, and `Network` with its methods |
+| A move neither makes nor loses a trampoline, an arc or a setting. | `move_keeps_everything` in changes.stet |
+| A change is refused just when it would add an arc that can't be flown or is there already, is a move that doesn't take a trampoline to a bare peg, sets a peg whose trampoline is missing or leaving, or shares a cog that's on no hen's route. Then nothing changes. The preview gets the same verdict. | `World.apply`, `Change.apply` and `Change.refusal` |
+| A layout or a saved canyon builds just its trampolines, with their settings, and those of its arcs that can be flown, and touches no egg. A network that's written down is built again as it was. | `World.build`, and blueprint.stet |
 | A new world is at beat 80 if it has up to 100 arcs, and otherwise at beat 0. No call moves a dense canyon on by more than one beat. | `World.new`, and every method of `World` |
-| A layout or Undo replaces a canyon only after the page has found it to be an unchanged layout, or the player has said yes. | app.stet, and `is_ready_made` in layouts.stet |
-| A trampoline is marked as overbooked just when it has an egg for this beat and each of the next seven, and lies on a route of a hen whose eggs are waiting. The marks are right after every beat and every change. | `overbooked` in congestion.stet, and `World` |
+| A layout or Undo replaces a canyon only after the page has found it to be an unchanged layout with that layout's settings, or the player has said yes. | app.stet, and `is_ready_made` in layouts.stet |
+| A trampoline is marked as overbooked just when it lies on a route of a hen whose eggs are waiting, and this beat and the next seven are each booked or kept for another hen. The marks are right after every beat and every change. | `overbooked` in congestion.stet, and `World` |
+| A hen's warning is "No route" just when no arcs lead to her basket. It's "Shut out" just when some do, but the cogs allow her no chain from any slot. | `warning` in ways.stet |
 
 **Where the proofs stop.**
 - They're about one `World`, which only world.stet can change. By the claims in app.stet, the compiler checks that the page calls `World.new` only in `game.opening_world`, and lands or launches eggs only in `World.tick`. Nothing but tests stop game.stet from swapping its world for another: by calling `opening_world` again, by putting back an earlier copy, or by a second constructor that's added to world.stet.
@@ -72,14 +74,16 @@ These are proved, whatever is built or removed, and whenever. app.stet and `Worl
 **The rest is only tested.**
 - Where the stops are, and so that no hop takes under 8 beats. The tests try every pair.
 - That the page's frames and buttons move the beat on, how many eggs the hens lay, and that they take turns.
+- That with every slot open, each egg takes the very chain that it took before there were settings. The tests compare five layouts and a dense canyon with checksums from then.
+- That the board and the hint show the warnings for the canyon as it is now, and the board's counts.
 - That a frame runs the world just once, and stops catching up after 50 ms.
 - That the page checks the right canyon before it replaces one, and doesn't ask about an unchanged layout.
 - What's in sight, in 30 windows, with a mouse and with a touch screen, at the browser's usual size of text. That a tap acts on what's drawn under it.
 - That tabs keep each other's work. If two save within a few milliseconds, one change can still be lost.
-- The reason that's given for a refusal, the layouts, the controls, the browser's storage, and the tune's notes. No test hears the sound.
-- That the picture matches the timetable, and that a trampoline glows when it's marked. The page's tests read pixels for each kind of thing that's drawn. They use Chromium's software GPU, and the page hasn't been tried on a real one.
+- The reason that's given for a refusal, the layouts and that they're all open, the controls, the browser's storage, and the tune's notes. No test hears the sound.
+- That the picture matches the timetable and the settings, and that a trampoline glows when it's marked. The page's tests read pixels for each kind of thing that's drawn. They use Chromium's software GPU, and the page hasn't been tried on a real one.
 
-A claim can be wrong too, so playing.tests compares the world with a slow model of it, after every beat and change. It plays on random networks and the layouts, with all five hens and every kind of change.
+A claim can be wrong too, so playing.tests compares the world with a slow model of it, after every beat and change. It plays on random networks and the layouts, with all five hens, every kind of change, and cogs that are set at random.
 
 ## Other rules
 Trampolines stand on the 78 pegs of six cables. A basket takes any number of eggs at once, eggs pass each other in the air, the hens take turns within a beat, and a hen stops laying while 15 are waiting.
@@ -87,4 +91,4 @@ Trampolines stand on the 78 pegs of six cables. A basket takes any number of egg
 ## The code
 In site/src, start with world.stet, which keeps the beat. rules/ is all in whole numbers, and knows nothing of the page. Its longer lemmas are in rules/proofs. scene/ draws it, with no images, and ui/ has the controls. game.stet holds the state and runs the frames.
 
-The page uses Stet's look, icons, dialog, menus, toasts, tooltips, shortcuts and gestures. It leaves extra/zoomable, which enlarges markup and takes drags for panning. Here a drag usually draws an arc, and the canvas has to be drawn again at each zoom.
+The page uses Stet's look, icons, dialog, menus, toasts, tooltips, shortcuts, gestures and data_table, which style.css lays on its side for the board. It leaves extra/zoomable, which enlarges markup and takes drags for panning. Here a drag usually draws an arc, and the canvas has to be drawn again at each zoom.
