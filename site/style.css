@@ -130,8 +130,8 @@ main:has(.toast) h1 { visibility: hidden; }
 .ticket .punched { opacity: 0.5; text-decoration: line-through; }
 
 .slots { grid-template: minmax(0, 1fr) minmax(0, 2fr) / 1fr; gap: 3px; padding: 4px; }
-.slots > div { display: flex; flex-wrap: wrap; gap: inherit; }
-.slots h2 { flex: 1 0 6.6rem; align-self: center; padding-left: 0.2rem; }
+.slots > div { display: flex; gap: inherit; }
+.slots h2 { flex: 1; align-self: center; padding-left: 0.2rem; }
 .slots ol { display: grid; grid-template-columns: repeat(4, minmax(0, 1fr)); gap: inherit; margin: 0; padding: 0; }
 .slots li { display: grid; min-height: 0; margin: 0; }
 .slots [role="menu"] { font-size: 0.875rem; }
@@ -195,14 +195,21 @@ main:has(.toast) h1 { visibility: hidden; }
 @media (height < 40rem) {
   :root { --edge: 0.3rem; }
   .notes .note + #keys { display: none; }
-  .slots { grid-template: minmax(0, 1fr) / 9.6rem 1fr; gap: 1px; padding: 1px; }
-  .slots > div > button { flex: auto; justify-content: center; height: calc(50% - 0.5px); }
-  .board { font-size: 0.7rem; white-space: nowrap; }
-  .board table { grid-template-columns: auto repeat(5, minmax(0, 1fr)); }
-  .board strong { display: inline; }
   .toasts { width: auto; }
   :has(> .toast) { display: flex; flex-direction: row; align-items: start; gap: 0.3rem; }
   .toast { margin: 0; font-size: 0.85rem; line-height: 1.15; }
+}
+
+/* A note is too low there for the slots' three rows, or for the board's warnings to have their own. */
+@media (height < 40rem) and (width >= 28rem) {
+  .slots { grid-template: minmax(0, 1fr) / 9.6rem 1fr; gap: 1px; padding: 1px; }
+  .slots > div { display: grid; grid-template: 1fr 1fr / 3.8rem 1fr 2.5rem; }
+  .slots h2, .slots > div > button:last-child { grid-column: span 2; }
+  .slots h2 { font-size: 0.85rem; }
+  .slots > div > button { justify-content: center; padding: 0; }
+  .board { font-size: 0.7rem; white-space: nowrap; }
+  .board table { grid-template-columns: auto repeat(5, minmax(0, 1fr)); }
+  .board strong { display: inline; }
 }
 
 /* With its words, the toolbar would take a second row from the canyon. */
