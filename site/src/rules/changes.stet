@@ -100,6 +100,8 @@ pub fn Change.apply(self, edit relay: Relay) {
     extended.is_linked(a, b) == (before.is_linked(a, b) or @adds_arc(a, b, before))
   }
 
+  prove identical(extended.cogs, before.cogs)
+  prove if self is :set(_, _) { identical(extended, before) }
   match self {
     :remove(peg) => relay.remove(peg)
     :move(from, to) => {
@@ -115,6 +117,8 @@ pub fn Change.apply(self, edit relay: Relay) {
   prove every a: Stop, b: Stop {
     relay.network.is_linked(a, b) == (extended.is_linked(a, b) and not @takes_arc(a, b))
   }
+
+  prove every stop: Stop { @leaves_cog(stop, before, relay.network.cogs[stop]) }
 }
 
 // The network is the one before, with these trampolines and arcs added.
