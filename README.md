@@ -19,7 +19,7 @@ Five hens on one rim of a canyon send their eggs to matching baskets on the othe
 ## Cogs
 Each cog has eight slots. Beats 0, 8, 16… fall on slot 1, beats 1, 9, 17… on slot 2, and so on. A slot is open, or kept for one hen. Only her eggs may book a kept slot, even if it then goes unused. Setting a slot changes no booked flight, and with every slot open, the cogs change nothing.
 
-With the Cog tool, tap a trampoline to see its slots. A tap anywhere else in the canyon puts them away. Keep any of them for a hen, or open it, or:
+With the Cog tool, tap a trampoline to see its slots, or anywhere else to put them away. You can keep a slot for any hen, or open it, or:
 - **Open all.**
 - **Turn** the cog, which moves each setting to the next slot, and slot 8's to slot 1.
 - **Share evenly** among the hens who have a route through it, whatever the cogs now allow them. From the top hen down, each gets one run of slots, starting at slot 1. Runs differ by one at most, longer ones first. With no such hen, it's refused.
