@@ -9,12 +9,13 @@ Five hens on one rim of a canyon send their eggs to matching baskets on the othe
 ## What you can do
 - **Build.** Tap a peg to place a trampoline, or drag between a nest, pegs and a basket to link them. An arc runs one way, and takes from 8 to 20 beats by its length. Loops are allowed, and eggs circle in them to pass the time.
 - **Move** a trampoline with its arcs, or **cut** a trampoline or an arc. Where arcs run both ways, a tap cuts the one that starts nearer to it.
+- **Undo** your last change, by the toolbar or Ctrl+Z, which is ⌘Z on a Mac (see Undo, below).
 - **Follow** an egg, and read its ticket. That always shows whose egg it is, its next landing and its arrival. Its list of every landing scrolls, by the arrows too once you Tab to it.
 - **Set a cog,** so that hens share its trampoline (see Cogs, below).
 - **Feed** a hen by tapping her, and see whether your canyon keeps up. The pins on a trampoline's cog are its bookings. It glows when it lies on the route of a hen whose eggs are waiting, and this beat and the next seven are each booked or kept for another hen.
 - Open **the hens' board,** which gives each hen's eggs waiting, and her deliveries in the last 64 beats. It says "No route" if no arcs lead to her basket. It says "Shut out" if some do, but the cogs would allow her no chain, leaving on any beat, even in an empty sky. Her eggs then stay in the nest.
 - **Use the keys** for any of that. Tab to the canyon, and the arrows take the hand from stop to stop, or with Shift a little way, to reach an arc or an egg. Enter or Space takes hold and lets go, so two presses place a trampoline or feed a hen. Escape cancels, and + and − zoom. Tab goes on from the canyon to a cog's slots.
-- Start from one of six layouts, change the tempo, step a beat at a time, zoom in, or turn on the music box, which plays the landings. What you've built is kept for your next visit, and is the same in every tab, though each has its own eggs. The page asks before a layout or Undo replaces it.
+- Start from one of six layouts, change the tempo, step a beat at a time, zoom in, or turn on the music box, which plays the landings. What you've built is kept for your next visit, and is the same in every tab, though each has its own eggs. The page asks before a layout, or the Undo on its toast, replaces it.
 
 ## Cogs
 Each cog has eight slots. Beats 0, 8, 16… fall on slot 1, beats 1, 9, 17… on slot 2, and so on. A slot is open, or kept for one hen. Only her eggs may book a kept slot, even if it then goes unused. Setting a slot changes no booked flight, and with every slot open, the cogs change nothing.
@@ -28,10 +29,17 @@ Kept slots show on the cog's rim in their hens' colors, outside the pins. A move
 
 Under Build, when the hint has nothing else to say, it names the top hen with no route, or else the top hen who's shut out, or else the top hen whose nest is full, with 15 eggs still waiting after the beat's launches.
 
+## Undo
+Each press takes back one change, as far as the last 50: placing, linking, moving, cutting, setting a cog, or choosing a layout. It leaves just the trampolines, arcs and slots that were there before, and saves them. Eggs in the air fly on as they were booked. A change that was refused, or that left everything as it was, doesn't count. Neither does feeding, following, zooming or the tempo. There's no Redo.
+
+Undo works under every tool, paused or running, and leaves the tool in your hand. It does nothing while the help or a question is open. With nothing to take back, the button is disabled. That's how the page opens, and how it's left when another tab changes the canyon, since Undo would erase that tab's work.
+
+The Undo on a layout's toast takes back that layout and every change since, even if there have been more than 50. It asks first if you've built on the layout, in any tab. The toolbar's Undo then goes on from the change before the layout, if that was still among the last 50. The toast goes once its layout has been taken back by either. Choosing the layout that's already there isn't a change, so its toast takes back only what came after.
+
 ## Limits
 - The relay never holds back an egg that has a free chain. So a hen who's farther from a shared trampoline books its open slots first, and can take them all for good.
 - "Earliest" is among the chains that leave on the beat of the launch. An egg that leaves later may arrive sooner.
-- One canyon is kept, so trying a layout means giving up your own, once its Undo has gone. A cut has no Undo.
+- One canyon is kept, so trying a layout means giving up your own, once Undo can't reach it: after 50 more changes, a change in another tab, or leaving the page.
 
 ## What's in sight
 In any window from 640 by 360 up, or from 360 by 640 up, nothing that stays on the page hides a hen, a nest, a basket, or a peg with its trampoline, unless you zoom in. The canyon fills the window's width, or else those things fill the height between the scoreboard and the hint. So in a low window, the highest arcs go off the top. No hint or tool moves the canyon. A ticket, a cog's slots and the board hang in the sky between the rims, one at a time. The board makes way when you take up Follow or Cog, or choose an egg or a cog. The slots take the place of the line about the keys, and so do the other two in a window under 640 high. A toast takes the title's place. Where the canyon is drawn small, its bare pegs are larger and brighter, and on an upright phone a line in the sky mentions pinching.
