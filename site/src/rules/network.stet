@@ -117,6 +117,11 @@ pub fn Network.is_linked(self, from: Stop, to: Stop) -> Bool {
   @arcs.any(arc => arc.from == from and arc.to == to)
 }
 
+// The two have the same trampolines, arcs and settings, in whatever order they were built.
+pub fn Network.is_same_as(self, other: Network) -> Bool {
+  @trampolines == other.trampolines and @cogs == other.cogs and Set.of(@arcs) == Set.of(other.arcs)
+}
+
 // The landing isn't on a slot that's kept for another hen.
 pub spec fn Network.admits(self, breed: Breed, landing: Landing) -> Bool {
   @cogs[landing.stop].admits(breed, slot_of(landing.beat))
