@@ -168,6 +168,10 @@ main:has(.toast) h1 { visibility: hidden; }
 .board b { display: block; border-radius: 0.2rem; background: var(--hen); }
 .board strong { display: block; font-size: 0.92em; font-weight: 700; color: #b3140a; }
 
+@media (width < 66rem) {
+  .toolbar input { width: 4.5rem; }
+}
+
 @media (width < 48rem) {
   .scoreboard { gap: 0.5rem; text-align: center; }
 }
@@ -213,12 +217,12 @@ main:has(.toast) h1 { visibility: hidden; }
 }
 
 /* With its words, the toolbar would take a second row from the canyon. */
-@media (height < 40rem) and ((width < 54rem) or ((pointer: coarse) and (width < 62rem))) {
+@media (height < 40rem) and ((width < 56rem) or ((pointer: coarse) and (width < 66rem))) {
   .toolbar .wide-only { display: none; }
 }
 
 /* So would buttons as wide as a touch screen's usually are. */
-@media (pointer: coarse) and (width < 45rem) and ((height < 40rem) or (width < 40rem)) {
-  .toolbar [role="group"] > button { width: 2.35rem; min-width: 0; padding-inline: 0; }
-  .toolbar input { width: 4.5rem; }
+@media (pointer: coarse) and (width < 48rem) and ((height < 40rem) or (width < 40rem)) {
+  .toolbar [role="group"] > button { width: 2.25rem; min-width: 0; padding-inline: 0; }
+  .toolbar input { width: 3.5rem; }
 }

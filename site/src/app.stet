@@ -5,6 +5,7 @@ import widgets/shortcuts
 import widgets/toasts
 import widgets/tooltips
 import ./game
+import ./history { History }
 import ./rules/layouts { is_ready_made }
 import ./rules/relay { Relay }
 import ./ui/board { Board }
@@ -25,8 +26,13 @@ claim never uses World.new except [game.opening_world]
 claim never uses Relay.advance except [World.tick]
 claim never uses Relay.launch except [World.tick]
 
-// Only game.build replaces the whole canyon, unless another tab already has.
-claim never uses World.build except [World.new, game.replace_canyon, game.catch_up]
+// No change goes around the history.
+claim never uses World.apply except [History.apply]
+claim never uses World.build except [World.new, History.build, History.undo, History.catch_up]
+
+// Undo aside, only game.build replaces the whole canyon, unless another tab already has.
+claim never uses History.build except [game.replace_canyon]
+claim never uses History.catch_up except [game.catch_up]
 claim never uses game.replace_canyon except [game.build]
 
 // The player's own work is never replaced unless they've agreed to it.

@@ -3,7 +3,7 @@ import shading { Vec2, direction, vec2 }
 import test_tabs { BrowserTab, TestColor, css, open_tab, wait }
 import ./looking {
   brightness, choose_layout, count, drag, hint, point_to, tap, color, color_by, draw, is_color_of,
-  framing, keep, open_canyon, shows_thread, shows_trampoline,
+  framing, keep, open_canyon, shows_thread, shows_trampoline, toasts_undo,
 }
 import ./rules/breed { Breed }
 import ./rules/canyon { Stop, basket, nest, peg }
@@ -305,7 +305,7 @@ test "no way of building changes the beat or the count of eggs" {
   choose_layout(tab, "Loom")
   tab.click("Replace it")
   expect hint(tab) == first_hint and tab.texts(css(".scoreboard dd")) == score
-  tab.click("Undo")
+  tab.click(toasts_undo)
   expect hint(tab) == stranded_hint and tab.texts(css(".scoreboard dd")) == score
 }
 
@@ -381,7 +381,7 @@ test "a layout can be undone, and is kept for the next visit" {
   tab = open_tab("/")
   choose_layout(tab, "Empty canyon")
   expect hint(tab) == stranded_hint
-  tab.click("Undo")
+  tab.click(toasts_undo)
   tab.reload()
   expect hint(tab) == first_hint
 

@@ -8,6 +8,7 @@ import storage
 import extra/gestures
 import widgets/dialog
 import ./camera { Band, Camera }
+import ./history { History }
 import ./rules/blueprint { Blueprint }
 import ./rules/breed { Breed }
 import ./rules/changes { Change }
@@ -28,6 +29,7 @@ var screen: HTMLCanvasElement? = none
 live saved = storage.slot("canyon", Layout.braid.blueprint(), on.outside_change: catch_up())
 
 pub var world = opening_world()
+var history = History()
 pub var camera = Camera()
 
 pub var is_paused = false
@@ -39,6 +41,7 @@ pub live network = @world.relay.network
 pub live warnings = Breed.all.map(breed => ways.warning(breed, @network))
 pub live full_nests = Breed.all.filter(breed => @world.relay.tally(breed).waiting == nest_capacity)
 pub live score = @world.score()
+pub live can_undo = @history.can_undo()
 
 fn opening_world() -> World { World(@saved.value) }
 
@@ -62,7 +65,13 @@ pub fn step() {
 pub fn feed(breed: Breed) { @world.feed(breed) }
 
 pub fn apply(change: Change) {
-  @world.apply(change)
+  @history.apply(edit @world, change)
+  save()
+}
+
+pub fn undo() {
+  if not @can_undo { return }
+  @history.undo(edit @world)
   save()
 }
 
@@ -84,7 +93,7 @@ pub fn build(blueprint: Blueprint) -> Blueprint? {
 
 fn replace_canyon(blueprint: Blueprint) -> Blueprint {
   replaced = Blueprint.of_network(@network)
-  @world.build(blueprint)
+  @history.build(edit @world, blueprint)
   save()
   replaced
 }
@@ -93,7 +102,7 @@ fn save() { @saved.set(Blueprint.of_network(@network)) }
 
 // Every tab shows the same canyon, or the next change in one would be saved over another's work.
 fn catch_up() {
-  if @saved.found is some(blueprint) { @world.build(blueprint) }
+  if @saved.found is some(blueprint) { @history.catch_up(edit @world, blueprint) }
 }
 
 // A browser may take its GPU away, as after a long sleep. The world keeps nothing there, so it goes

@@ -1,7 +1,7 @@
 // Nothing that the player has built should be lost.
 import random
 import test_tabs { css, open_tab }
-import ./looking { choose_layout, count, hint, link_by_keys, saved_canyon }
+import ./looking { choose_layout, count, hint, link_by_keys, saved_canyon, toasts_undo }
 import ./rules/blueprint { Link }
 import ./rules/canyon { nest, peg }
 
@@ -68,7 +68,7 @@ test "one click on Undo doesn't take away what was built after the layout was ch
   tab = open_tab("/")
   choose_layout(tab, "Empty canyon")
   link_by_keys(tab, nest(:red), peg(0, 0))
-  tab.click("Undo")
+  tab.click(toasts_undo)
   expect saved_canyon(tab).links == [Link { from: nest(:red), to: peg(0, 0) }]
 }
 
@@ -79,11 +79,11 @@ test "the player can keep their canyon, or replace it and then have it back by U
   own = saved_canyon(tab)
   choose_layout(tab, "Empty canyon")
   tab.click("Keep it")
-  expect saved_canyon(tab) == own and not tab.is_visible("Undo")
+  expect saved_canyon(tab) == own and not tab.is_visible(toasts_undo)
 
   choose_layout(tab, "Empty canyon")
   tab.click("Replace it")
   expect saved_canyon(tab).links.is_empty()
-  tab.click("Undo")
+  tab.click(toasts_undo)
   expect saved_canyon(tab) == own
 }

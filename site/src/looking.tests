@@ -1,11 +1,12 @@
 // Helps the page's tests to look at the picture. Places are in the canyon's units.
 import json
 import shading { Vec2, vec2 }
-import test_tabs { BrowserTab, TestColor, css, open_blank_tab, role, wait }
+import test_tabs { BrowserTab, TestColor, css, open_blank_tab, open_tab, role, wait }
 import ./camera { Band, Camera }
 import ./rules/blueprint { Blueprint }
 import ./rules/breed { Breed }
 import ./rules/canyon { Stop, nest }
+import ./rules/layouts { Layout }
 import ./scene/stage { place_of }
 
 // The GPU is slow, so the window is small, though it shows the whole sky, and nothing is drawn
@@ -93,6 +94,9 @@ pub fn choose_layout(tab: BrowserTab, title: Str) {
   tab.click(title)
 }
 
+pub const toolbars_undo = css(".toolbar [aria-label=Undo]")
+pub const toasts_undo = css(".toast button", text: "Undo")
+
 pub fn point_to(tab: BrowserTab, at: Vec2) {
   (x, y) = framing(tab).pixel_of(at)
   tab.point_at(css("canvas"), x, y)
@@ -149,6 +153,26 @@ pub fn keepers(tab: BrowserTab) -> List<Text> {
   }
 
   names
+}
+
+pub const all_open = List<Text>.filled(8, "Open")
+
+pub fn only(slot: Int, hen: Str) -> List<Text> {
+  List.filled_by(8, i => if i + 1 == slot { hen } else { "Open" })
+}
+
+// It's saved as it was before cogs could be set.
+pub fn open_saved(layout: Layout) -> BrowserTab {
+  (tab, blueprint) = (open_tab("/"), layout.blueprint())
+  (trampolines, links) = (json.encode(blueprint.trampolines), json.encode(blueprint.links))
+  tab.store(:local, "canyon", "\{\"trampolines\":{trampolines},\"links\":{links}}")
+  tab.reload()
+  tab
+}
+
+pub fn show_cog(tab: BrowserTab, stop: Stop) -> List<Text> {
+  use_by_keys(tab, "Cog", [stop])
+  keepers(tab)
 }
 
 // Each hen's name, her eggs waiting with any warning, and her deliveries.

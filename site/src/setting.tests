@@ -1,34 +1,12 @@
 // Sets the cogs on the page. These tests draw nothing, so they need no GPU.
-import json
 import test_tabs { BrowserTab, css, open_tab }
 import ./looking {
-  board, link_by_keys, choose_layout, count, hint, keep, keepers, saved_canyon, slot_button,
-  use_by_keys,
+  all_open, only, open_saved, show_cog, board, link_by_keys, choose_layout, count, hint, keep,
+  keepers, saved_canyon, slot_button, use_by_keys, toasts_undo,
 }
-import ./rules/canyon { Stop, basket, nest, peg }
-import ./rules/layouts { Layout }
+import ./rules/canyon { basket, nest, peg }
 
 with test_tabs
-
-const all_open = List<Text>.filled(8, "Open")
-
-fn only(slot: Int, hen: Str) -> List<Text> {
-  List.filled_by(8, i => if i + 1 == slot { hen } else { "Open" })
-}
-
-// It's saved as it was before cogs could be set.
-fn open_saved(layout: Layout) -> BrowserTab {
-  (tab, blueprint) = (open_tab("/"), layout.blueprint())
-  (trampolines, links) = (json.encode(blueprint.trampolines), json.encode(blueprint.links))
-  tab.store(:local, "canyon", "\{\"trampolines\":{trampolines},\"links\":{links}}")
-  tab.reload()
-  tab
-}
-
-fn show_cog(tab: BrowserTab, stop: Stop) -> List<Text> {
-  use_by_keys(tab, "Cog", [stop])
-  keepers(tab)
-}
 
 test "a cog is set by the keys, and its settings last through a move and a visit, but not a cut" {
   (tab, first, second) = (open_saved(:empty), peg(1, 1), peg(1, 2))
@@ -89,7 +67,7 @@ test "an old canyon is all open, and with one slot kept it's asked about, and co
   choose_layout(tab, "Loom")
   tab.click("Replace it")
   expect keepers(tab) == all_open and saved_canyon(tab).cogs.is_empty()
-  tab.click("Undo")
+  tab.click(toasts_undo)
   expect keepers(tab) == only(3, "Clover")
 }
 

@@ -192,6 +192,16 @@ test "in any window, the canyon fills the width, or else the height between the 
   }
 }
 
+// These are the narrowest windows for each size of its buttons.
+test "in a low window, the toolbar keeps to one row" {
+  set_time_limit(12m)
+  tab = open_layout(:empty, has_touch: each(false, true))
+  for width in [640, 768, 896, 1056] {
+    tab.resize(width, 360)
+    expect (width, tab.bounding_box(css(".toolbar")).height < 60.0) == (width, true)
+  }
+}
+
 test "at any size and zoom, a tap cuts the trampoline that's drawn under it" {
   set_time_limit(12m)
   (width, height) = each((640, 360), (1000, 360), (560, 640))

@@ -13,6 +13,7 @@ pub table Command | label: Str       | keys: Str {
   cut             | "Cut"            | "c"
   cog             | "Cog"            | "g"
   follow          | "Follow"         | "f"
+  undo            | "Undo"           | "mod+z"
   feed            | "Feed every hen" | "h"
   board           | "Hens' board"    | "o"
   pause           | "Pause"          | "p"
@@ -31,6 +32,7 @@ pub fn run(command: Command) {
     :cut => pointer.take_up(:cut)
     :cog => pointer.take_up(:cog)
     :follow => pointer.take_up(:follow)
+    :undo => game.undo()
     :feed => for breed in Breed.all { game.feed(breed) }
     :board => board.toggle()
     :pause => game.toggle_pause()

@@ -38,6 +38,7 @@ pub view Help() {
         "cogs allow her no way along it."
       </li>
       <li>"Tap a hen to feed her. With all five fed, a good canyon carries 15 eggs a beat."</li>
+      <li>"Undo takes back your last change, and then the one before, as far as 50."</li>
       <li>"Scroll or pinch to look closer."</li>
       <li>"To play by the keys, Tab to the canyon. {hints.keys} Tab again for a cog's slots."</li>
     </ul>

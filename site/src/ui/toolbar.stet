@@ -24,6 +24,9 @@ pub view Toolbar() {
       <IconButton command={:feed} icon={icons.wheat}/>
       <IconButton command={:board} icon={icons.clipboard_list} aria-pressed={board.is_open}/>
     </div>
+    <div role="group" aria-label="Changes">
+      <IconButton command={:undo} icon={icons.undo_2} disabled={not game.can_undo}/>
+    </div>
     <div role="group" aria-label="Time">
       <IconButton command={:pause} icon={icons.pause} aria-pressed={game.is_paused}/>
       <IconButton command={:step} icon={icons.step_forward}/>
@@ -78,7 +81,7 @@ view IconButton(command: Command, icon: icons.Drawing, ...button) {
     class="ghost icon"
     aria-label={command.label}
     data-tip={command.label}
-    data-tip-keys={command.keys.upper_ascii()}
+    data-tip-keys={command.keys.upper_ascii().replace("MOD+", "Ctrl/⌘ ")}
     on.click={commands.run(command)}
     ...
   >
