@@ -28,15 +28,23 @@ claim never uses Relay.launch except [World.tick]
 
 // No change goes around the history.
 claim never uses World.apply except [History.apply]
-claim never uses World.build except [World.new, History.build, History.undo, History.catch_up]
 
-// Undo aside, only game.build replaces the whole canyon, unless another tab already has.
-claim never uses History.build except [game.replace_canyon]
+claim never uses World.build except [
+  World.new,
+  History.build,
+  History.undo,
+  History.go_back_to,
+  History.catch_up,
+]
+
 claim never uses History.catch_up except [game.catch_up]
-claim never uses game.replace_canyon except [game.build]
 
-// The player's own work is never replaced unless they've agreed to it.
-claim before game.replace_canyon(_) { is_ready_made returned true or dialog.confirm returned true }
+// Neither a layout nor its toast replaces the player's own work unless they've agreed to it.
+claim before History.build(_, _, _) { is_ready_made returned true or dialog.confirm returned true }
+
+claim before History.go_back_to(_, _, _) {
+  is_ready_made returned true or dialog.confirm returned true
+}
 
 view Page() {
   var keys = shortcuts.Listener()

@@ -8,7 +8,7 @@ import storage
 import extra/gestures
 import widgets/dialog
 import ./camera { Band, Camera }
-import ./history { History }
+import ./history { History, Mark }
 import ./rules/blueprint { Blueprint }
 import ./rules/breed { Breed }
 import ./rules/changes { Change }
@@ -41,6 +41,7 @@ pub live network = @world.relay.network
 pub live warnings = Breed.all.map(breed => ways.warning(breed, @network))
 pub live full_nests = Breed.all.filter(breed => @world.relay.tally(breed).waiting == nest_capacity)
 pub live score = @world.score()
+pub live changes = @history.changes
 pub live can_undo = @history.can_undo()
 
 fn opening_world() -> World { World(@saved.value) }
@@ -75,27 +76,30 @@ pub fn undo() {
   save()
 }
 
-// Returns the canyon that it replaced, or none if the player would rather keep that.
-pub fn build(blueprint: Blueprint) -> Blueprint? {
-  if not is_ready_made(@network) {
-    agrees = await dialog.confirm(
-      "Replace the canyon that you built?",
-      detail: "Only one canyon is kept.",
-      accept: "Replace it",
-      decline: "Keep it",
-      is_destructive: true,
-    )
-    if not agrees { return none }
-  }
-
-  replace_canyon(blueprint)
-}
-
-fn replace_canyon(blueprint: Blueprint) -> Blueprint {
-  replaced = Blueprint.of_network(@network)
+// Returns a mark of the canyon that it replaced, or none if the player would rather keep that.
+pub fn build(blueprint: Blueprint) -> Mark? {
+  if not await may_replace_canyon() { return none }
+  before = @history.mark(@world)
   @history.build(edit @world, blueprint)
   save()
-  replaced
+  before
+}
+
+pub fn go_back_to(mark: Mark) {
+  if not await may_replace_canyon() { return }
+  @history.go_back_to(edit @world, mark)
+  save()
+}
+
+fn may_replace_canyon() -> Bool {
+  if is_ready_made(@network) { return true }
+  await dialog.confirm(
+    "Replace the canyon that you built?",
+    detail: "Only one canyon is kept.",
+    accept: "Replace it",
+    decline: "Keep it",
+    is_destructive: true,
+  )
 }
 
 fn save() { @saved.set(Blueprint.of_network(@network)) }

@@ -8,7 +8,14 @@ import ./world { World }
 const max_steps = 50
 
 // A step is the network as it was before a change. The eggs aren't in it, since they fly on.
-pub type History { steps: undo.History<Network> = undo.History<Network>.new(max_steps) }
+// `changes` counts those that haven't been taken back, even if their steps have been forgotten.
+pub type History {
+  steps: undo.History<Network> = undo.History<Network>.new(max_steps),
+  pub readonly changes: Int = 0,
+}
+
+// A point to go back to. It has its own copy of the network, so it outlasts its step.
+pub data Mark { network: Network, changes: Int }
 
 pub fn History.new() -> History { History {} }
 
@@ -27,12 +34,28 @@ pub fn History.build(edit self, edit world: World, blueprint: Blueprint) {
 }
 
 fn History.record(edit self, take before: Network, after: Network) {
-  if not before.is_same_as(after) { @steps.record(before) }
+  if before.is_same_as(after) { return }
+  @steps.record(before)
+  @changes += 1
 }
 
 pub fn History.undo(edit self, edit world: World) {
   var network = Network()
-  if @steps.undo(edit network) { world.build(Blueprint.of_network(network)) }
+  if not @steps.undo(edit network) { return }
+  @changes -= 1
+  world.build(Blueprint.of_network(network))
+}
+
+pub fn History.mark(self, world: World) -> Mark {
+  Mark { network: world.relay.network, changes: @changes }
+}
+
+// Takes back every change since the mark.
+pub fn History.go_back_to(edit self, edit world: World, mark: Mark) {
+  var skipped = Network()
+  for _ in mark.changes..@changes { @steps.undo(edit skipped) }
+  @changes = mark.changes
+  world.build(Blueprint.of_network(mark.network))
 }
 
 // Takes up another tab's canyon. Any step from before that would erase the other tab's work.

@@ -98,3 +98,19 @@ test "a cut that's taken back at once changes no later flight" {
 
   expect world.relay == untouched.relay
 }
+
+test "a mark outlasts its step, and leaves those of the last 50 changes that came before it" {
+  (since, steps_left) = each((0, 3), (46, 3), (47, 2), (49, 0), (50, 0), (120, 0))
+  var world = World(Blueprint {}), history = History()
+  for bare in 0..3 { history.apply(edit world, :place(bare)) }
+  (mark, marked) = (history.mark(world), facts(world))
+  history.build(edit world, Layout.bottleneck.blueprint())
+  for turn in 0..since {
+    history.apply(edit world, :set(peg(0, 6), if turn == 0 { :share } else { :turn }))
+  }
+
+  history.go_back_to(edit world, mark)
+  expect facts(world) == marked and history.changes == 3
+  for _ in 0..steps_left { history.undo(edit world) }
+  expect world.relay.network.trampolines.size == 3 - steps_left and not history.can_undo()
+}

@@ -2,7 +2,7 @@
 import test_tabs { BrowserTab, css, open_tab, wait }
 import ./looking {
   all_open, choose_layout, count, draw, keep, keepers, link_by_keys, only, open_canyon, open_saved,
-  saved_canyon, show_cog, shows_trampoline, tap, toolbars_undo, use_by_keys,
+  saved_canyon, show_cog, shows_trampoline, tap, toasts_undo, toolbars_undo, use_by_keys,
 }
 import ./rules/blueprint { Blueprint, Link }
 import ./rules/canyon { Peg, nest, peg }
@@ -207,4 +207,80 @@ test "while the relay runs, a trampoline that was cut is drawn again, and the be
   // The button had the focus as it was disabled.
   tab.press("b")
   expect tab.is_disabled(toolbars_undo) and tool(tab) == "Build"
+}
+
+// ## The layout's toast
+
+const own = Blueprint { trampolines: [peg(1, 1)] }
+
+fn replace_own_by_loom() -> BrowserTab {
+  tab = open_paused(:empty)
+  place(tab, peg(1, 1))
+  choose_layout(tab, "Loom")
+  tab.click("Replace it")
+  tab
+}
+
+test "the toolbar's Undo goes on from before a layout that its toast has taken back" {
+  set_time_limit(5m)
+  tab = replace_own_by_loom()
+  tab.click(toasts_undo)
+  expect saved_canyon(tab) == own and tab.count(css(".toast")) == 0
+  tab.click(toolbars_undo)
+  expect saved_canyon(tab) == Blueprint {} and tab.is_disabled(toolbars_undo)
+}
+
+test "the toast takes back every change since its layout, if the player agrees" {
+  set_time_limit(5m)
+  (tab, agrees) = (replace_own_by_loom(), each(true, false))
+  use_by_keys(tab, "Cut", [peg(0, 0), peg(0, 1)])
+  built = saved_canyon(tab)
+  tab.press_in(toasts_undo, "enter")
+  if agrees {
+    tab.click("Replace it")
+  } else {
+    tab.click("Keep it")
+    expect saved_canyon(tab) == built
+    for _ in 0..3 { tab.press("ctrl+z") }
+  }
+
+  expect saved_canyon(tab) == own
+  tab.press("ctrl+z")
+  expect saved_canyon(tab) == Blueprint {} and tab.is_disabled(toolbars_undo)
+}
+
+test "the toast stays until the toolbar's Undo reaches its layout, and doesn't come back" {
+  set_time_limit(5m)
+  tab = replace_own_by_loom()
+  for _ in 0..2 {
+    use_by_keys(tab, "Cut", [peg(0, 0)])
+    tab.press("ctrl+z")
+    expect saved_canyon(tab).links == Layout.loom.blueprint().links and tab.is_visible(toasts_undo)
+    tab.press("ctrl+z")
+    expect saved_canyon(tab) == own and not tab.is_visible(toasts_undo)
+    place(tab, peg(0, 0))
+    tab.press("ctrl+z")
+    expect not tab.is_visible(toasts_undo)
+    choose_layout(tab, "Loom")
+    tab.click("Replace it")
+  }
+}
+
+test "choosing the layout that's there doesn't count, and its toast takes back nothing earlier" {
+  set_time_limit(5m)
+  tab = replace_own_by_loom()
+  choose_layout(tab, "Loom")
+  if each(true, false) { tab.click(toasts_undo) }
+  expect saved_canyon(tab).links == Layout.loom.blueprint().links
+  tab.press("ctrl+z")
+  expect saved_canyon(tab) == own and not tab.is_visible(toasts_undo)
+}
+
+test "after another tab's change, the toast asks, and still brings back the player's canyon" {
+  set_time_limit(5m)
+  tab = replace_own_by_loom()
+  use_by_keys(open_tab("/"), "Cut", [peg(0, 0)])
+  tab.click(toasts_undo)
+  tab.click("Replace it")
+  expect saved_canyon(tab) == own and tab.is_disabled(toolbars_undo)
 }

@@ -45,13 +45,24 @@ pub view Toolbar() {
   </div>
 }
 
+// How many changes had been made once the last layout was built.
+var changes_with_layout = 0
+
 action switch_to(layout: Layout) {
   restart if running
 
   before = await game.build(layout.blueprint()) else return
+  @changes_with_layout = game.changes
   if await toasts.show_with_button("The layout is now “{layout.title}”.", "Undo") {
-    _ = await game.build(before)
+    await game.go_back_to(before)
   }
+}
+
+// The toast goes once the toolbar's Undo has taken back its layout.
+task withdraw_toast {
+  run while game.changes < @changes_with_layout
+
+  switch_to.stop()
 }
 
 view LayoutMenu() {
