@@ -28,15 +28,8 @@ claim never uses Relay.launch except [World.tick]
 
 // No change goes around the history.
 claim never uses World.apply except [History.apply]
-
-claim never uses World.build except [
-  World.new,
-  History.build,
-  History.undo,
-  History.go_back_to,
-  History.catch_up,
-]
-
+claim never uses World.build except [World.new, History.build, History.catch_up, history.restore]
+claim never uses history.restore except [History.undo, History.go_back_to]
 claim never uses History.catch_up except [game.catch_up]
 
 // Neither a layout nor its toast replaces the player's own work unless they've agreed to it.
@@ -45,6 +38,10 @@ claim before History.build(_, _, _) { is_ready_made returned true or dialog.conf
 claim before History.go_back_to(_, _, _) {
   is_ready_made returned true or dialog.confirm returned true
 }
+
+// These two claim to save the canyon that they leave.
+claim never uses History.undo except [game.undo]
+claim never uses History.go_back_to except [game.return_to]
 
 view Page() {
   var keys = shortcuts.Listener()

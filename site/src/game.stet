@@ -71,6 +71,8 @@ pub fn apply(change: Change) {
 }
 
 pub fn undo() {
+  claim after History.undo(_, _) returned _ { save called }
+
   if not @can_undo { return }
   @history.undo(edit @world)
   save()
@@ -86,7 +88,12 @@ pub fn build(blueprint: Blueprint) -> Mark? {
 }
 
 pub fn go_back_to(mark: Mark) {
-  if not await may_replace_canyon() { return }
+  if await may_replace_canyon() { return_to(mark) }
+}
+
+fn return_to(mark: Mark) {
+  claim after History.go_back_to(_, _, _) returned _ { save called }
+
   @history.go_back_to(edit @world, mark)
   save()
 }

@@ -119,6 +119,11 @@ pub fn Network.is_linked(self, from: Stop, to: Stop) -> Bool {
 
 // The two have the same trampolines, arcs and settings, in whatever order they were built.
 pub fn Network.is_same_as(self, other: Network) -> Bool {
+  claim result
+    == (every stop: Stop { @trampolines.has(stop) == other.trampolines.has(stop) }
+      and every from: Stop, to: Stop { @is_linked(from, to) == other.is_linked(from, to) }
+      and every stop: Stop { @cogs[stop] == other.cogs[stop] })
+
   @trampolines == other.trampolines and @cogs == other.cogs and Set.of(@arcs) == Set.of(other.arcs)
 }
 
