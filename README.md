@@ -47,10 +47,10 @@ In any window from 640 by 360 up, or from 360 by 640 up, nothing that stays on t
 ## Dense canyons
 Nothing limits the arcs, and these rules hold with any settings of the cogs. A canyon of up to 100 arcs, which every layout is, opens with a head start of 80 beats. One with more is *dense*. It opens at beat 0, and runs at most one beat in a frame, so the page draws and takes input between beats. In any canyon, a frame starts no more beats once it has spent 50 ms on them. The relay then falls behind the tempo, and doesn't make that up.
 
-Timed by hand in Chromium, a canyon of 4,240 arcs with one way out opens in 0.1 s, and its slowest beats take 0.15 s as it fills. With that way out kept for Poppy they take 0.05 s. The worst setting that was tried leaves one of its slots open and wastes the other seven, and then a beat can take 0.7 s. Looping canyons of 100 arcs opened in about 0.25 s, or 0.35 s with that setting.
+Timed by hand in Chromium, a canyon of 4,240 arcs with one way out opens in 0.1 s, and its slowest beats take 0.15 s as it fills. With that way out kept for Poppy they take 0.05 s. The worst setting that was tried leaves one of its slots open and wastes the other seven, and then a beat can take 0.7 s. Looping canyons of 100 arcs opened in about 0.25 s, or 0.35 s with that setting. An Undo in the canyon of 4,240 arcs takes about 0.03 s.
 
 ## The rules
-These are proved, whatever is built, set or removed, and whenever. app.stet and `World`'s world.stet are in site/src, and the rest are in site/src/rules.
+These are proved, whatever is built, set or removed, and whenever. app.stet, game.stet, history.stet and `World`'s world.stet are in site/src, and the rest are in site/src/rules.
 
 | Rule | Where |
 |-|-|
@@ -70,7 +70,10 @@ These are proved, whatever is built, set or removed, and whenever. app.stet and 
 | A change is refused just when it would add an arc that can't be flown or is there already, is a move that doesn't take a trampoline to a bare peg, sets a peg whose trampoline is missing or leaving, or shares a cog that's on no hen's route. Then nothing changes. The preview gets the same verdict. | `World.apply`, `Change.apply` and `Change.refusal` |
 | A layout or a saved canyon builds just its trampolines, with their settings, and those of its arcs that can be flown, and touches no egg. A network that's written down is built again as it was. | `World.build`, and blueprint.stet |
 | A new world is at beat 80 if it has up to 100 arcs, and otherwise at beat 0. No call moves a dense canyon on by more than one beat. | `World.new`, and every method of `World` |
-| A layout or Undo replaces a canyon only after the page has found it to be an unchanged layout with that layout's settings, or the player has said yes. | app.stet, and `is_ready_made` in layouts.stet |
+| A change or a layout that's followed at once by Undo leaves just the trampolines, arcs and slots that were there before it. One that's refused, or leaves everything as it was, doesn't count. | `undo_takes_back_a_change`, `undo_takes_back_a_layout`, `History.apply` and `History.build` in history.stet, and `Network.is_same_as` |
+| Neither Undo touches an egg, and each goes on to call `save`. | `History.undo` and `History.go_back_to`, game.stet and app.stet |
+| Once a tab has taken up a different canyon from another, its toolbar's Undo has nothing to take back. | `History.catch_up` and `History.can_undo` |
+| A layout, or the Undo on its toast, replaces a canyon only after the page has found it to be an unchanged layout with that layout's settings, or the player has said yes. | app.stet, and `is_ready_made` in layouts.stet |
 | A trampoline is marked as overbooked just when it lies on a route of a hen whose eggs are waiting, and this beat and the next seven are each booked or kept for another hen. The marks are right after every beat and every change. | `overbooked` in congestion.stet, and `World` |
 | A hen's warning is "No route" just when no arcs lead to her basket. It's "Shut out" just when some do, but the cogs allow her no chain from any slot. | `warning` in ways.stet |
 
@@ -84,6 +87,9 @@ These are proved, whatever is built, set or removed, and whenever. app.stet and 
 - That the page's frames and buttons move the beat on, how many eggs the hens lay, and that they take turns.
 - That with every slot open, each egg takes the very chain that it took before there were settings. The tests compare five layouts and a dense canyon with checksums from then.
 - That the board and the hint show the warnings for the canyon as it is now, and the board's counts.
+- That further presses of Undo go back in order, as far as 50 changes. history.tests compares that with a plain list, in random play.
+- That a toast's Undo goes back to just before its layout, where the toolbar's goes on from, and when the toast goes.
+- That what Undo saves is what the next visit opens, and that its button and keys work just when they should.
 - That a frame runs the world just once, and stops catching up after 50 ms.
 - That the page checks the right canyon before it replaces one, and doesn't ask about an unchanged layout.
 - What's in sight, in 30 windows, with a mouse and with a touch screen, at the browser's usual size of text. That a tap acts on what's drawn under it.
@@ -97,6 +103,6 @@ A claim can be wrong too, so playing.tests compares the world with a slow model 
 Trampolines stand on the 78 pegs of six cables. A basket takes any number of eggs at once, eggs pass each other in the air, the hens take turns within a beat, and a hen stops laying while 15 are waiting.
 
 ## The code
-In site/src, start with world.stet, which keeps the beat. rules/ is all in whole numbers, and knows nothing of the page. Its longer lemmas are in rules/proofs. scene/ draws it, with no images, and ui/ has the controls. game.stet holds the state and runs the frames.
+In site/src, start with world.stet, which keeps the beat. rules/ is all in whole numbers, and knows nothing of the page. Its longer lemmas are in rules/proofs. scene/ draws it, with no images, and ui/ has the controls. history.stet makes each change, and keeps it for Undo. game.stet holds the state and runs the frames.
 
-The page uses Stet's look, icons, dialog, menus, toasts, tooltips, shortcuts, gestures and data_table, which style.css lays on its side for the board. It leaves extra/zoomable, which enlarges markup and takes drags for panning. Here a drag usually draws an arc, and the canvas has to be drawn again at each zoom.
+The page uses Stet's look, icons, dialog, menus, toasts, tooltips, shortcuts, gestures, undo and data_table, which style.css lays on its side for the board. It leaves extra/zoomable, which enlarges markup and takes drags for panning. Here a drag usually draws an arc, and the canvas has to be drawn again at each zoom.

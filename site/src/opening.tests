@@ -55,6 +55,9 @@ test "a canyon of 4,240 arcs opens whole with no head start, and runs one beat i
   tap(tab, place_of(peg(0, 0)))
   expect Set.of(saved_canyon(tab).trampolines) == Set.of(blueprint.trampolines[1..])
   expect saved_canyon(tab).links == blueprint.links.filter(it => it.from != 0 and it.to != 0)
+  tab.press("ctrl+z")
+  expect Set.of(saved_canyon(tab).trampolines) == Set.of(blueprint.trampolines)
+  expect saved_canyon(tab).links == blueprint.links
 }
 
 test "with its one way out kept for Poppy, that canyon carries her eggs and no others" {
