@@ -58,9 +58,9 @@ These are proved, whatever is built, set or removed, and whenever. app.stet, gam
 | No egg breaks. Each one in the air has a chain of hops from its nest to its own basket, and there's a trampoline under every bounce that it has still to make. | `Timetable`, `no_egg_breaks` in relay.stet, and `has_its_own_ends` in canyon.stet |
 | An arc takes 5 beats, and one more for each 30 units of its length or part of that. None is longer than 450 units, and a longer one is never quicker. | `flight_time` and `longer_is_never_quicker` in canyon.stet, and `Network` |
 | Each hop takes exactly its flight time, so no egg waits in midair. | `Timetable` |
-| Each of a beat's launches books a chain of free landings along the arcs, which the cogs allow its hen. Given the flights that were booked before it, no such chain that leaves on that beat arrives sooner, however long it is. | `World.tick`, `Relay.launch_all` and `Relay.launch` |
+| Each launch books a chain of free landings that follows the arcs, and that the cogs allow its hen. No other such chain that leaves on that beat would arrive sooner, given the flights that were already booked. | `World.tick`, `Relay.launch_all` and `Relay.launch` |
 | No launch books a slot that's kept for another hen at the time. | `World.tick`, and `takes_no_kept_slot` in relay.stet |
-| Once a beat's launches are over, no waiting egg has such a chain. | `World.tick` and `Relay.launch_all` |
+| Once a beat's launches are over, no waiting egg has a free chain that the cogs allow it. | `World.tick` and `Relay.launch_all` |
 | A beat's work always ends, and so does each search for a chain, however the cogs are set. A search can't panic, short of running out of stack or memory. | `World.tick`, and `earliest_flight` in routing.stet |
 | A booked flight stays as it is until it arrives, and the counts of eggs laid and delivered never fall. | every method of `World` and of `Relay` |
 | Every egg that was laid is in its nest, in the air or delivered. It leaves its nest only by being launched, and is delivered just when its flight ends. | `Relay`, with its `lay`, `launch_all` and `advance` |
@@ -68,17 +68,17 @@ These are proved, whatever is built, set or removed, and whenever. app.stet, gam
 | Placing, removing, linking, cutting, moving or setting a cog makes that change and no other, and touches no egg. A new trampoline is all open. | `World.apply`, `Change.apply`, `Setting.apply`, and `Network` with its methods |
 | A move neither makes nor loses a trampoline, an arc or a setting. | `move_keeps_everything` in changes.stet |
 | A change is refused just when it would add an arc that can't be flown or is there already, is a move that doesn't take a trampoline to a bare peg, sets a peg whose trampoline is missing or leaving, or shares a cog that's on no hen's route. Then nothing changes. The preview gets the same verdict. | `World.apply`, `Change.apply` and `Change.refusal` |
-| A layout or a saved canyon builds just its trampolines, with their settings, and those of its arcs that can be flown, and touches no egg. A network that's written down is built again as it was. | `World.build`, and blueprint.stet |
-| A new world is at beat 80 if it has up to 100 arcs, and otherwise at beat 0. No call moves a dense canyon on by more than one beat. | `World.new`, and every method of `World` |
+| A layout or a saved canyon builds just its trampolines, with their settings, and those of its arcs that can be flown, and touches no egg. The list that's made for saving builds the same canyon again. Keeping that list in the browser is only tested. | `World.build`, and blueprint.stet |
+| A canyon opens at beat 80 if it has up to 100 arcs, and otherwise at beat 0. Each time that a dense canyon is run, it moves on one beat at most. That a frame runs it just once is only tested. | `World.new`, and every method of `World` |
 | A change or a layout that's followed at once by Undo leaves just the trampolines, arcs and slots that were there before it. One that's refused, or leaves everything as it was, doesn't count. | `undo_takes_back_a_change`, `undo_takes_back_a_layout`, `History.apply` and `History.build` in history.stet, and `Network.is_same_as` |
-| Neither Undo touches an egg, and each goes on to call `save`. | `History.undo` and `History.go_back_to`, game.stet and app.stet |
-| Once a tab has taken up a different canyon from another, its toolbar's Undo has nothing to take back. | `History.catch_up` and `History.can_undo` |
-| A layout, or the Undo on its toast, replaces a canyon only after the page has found it to be an unchanged layout with that layout's settings, or the player has said yes. | app.stet, and `is_ready_made` in layouts.stet |
-| A trampoline is marked as overbooked just when it lies on a route of a hen whose eggs are waiting, and this beat and the next seven are each booked or kept for another hen. The marks are right after every beat and every change. | `overbooked` in congestion.stet, and `World` |
-| A hen's warning is "No route" just when no arcs lead to her basket. It's "Shut out" just when some do, but the cogs allow her no chain from any slot. | `warning` in ways.stet |
+| Neither the toolbar's Undo nor a toast's touches an egg, and each starts a save. What it saves, and that your next visit opens that, is only tested. | `History.undo` and `History.go_back_to`, game.stet and app.stet |
+| Once a tab has shown another tab's change, its toolbar's Undo has nothing to take back. How soon it shows that change isn't proved, and a busy tab can be too late (see below). | `History.catch_up` and `History.can_undo` |
+| A layout, or the Undo on its toast, replaces your canyon only if it's an unchanged layout or you've agreed. It's proved that the page checks or asks first. That it checks the right canyon is only tested. | app.stet, and `is_ready_made` in layouts.stet |
+| A trampoline is marked as overbooked just when it lies on a route of a hen whose eggs are waiting, and this beat and the next seven are each booked or kept for another hen. That holds after every beat and every change. | `overbooked` in congestion.stet, and `World` |
+| A hen's warning is "No route" just when no arcs lead to her basket. It's "Shut out" just when some do, but the cogs would allow her no chain on any beat, even in an empty sky. | `warning` in ways.stet |
 
 **Where the proofs stop.**
-- They're about one `World`, which only world.stet can change. By the claims in app.stet, the compiler checks that the page calls `World.new` only in `game.opening_world`, and lands or launches eggs only in `World.tick`. Nothing but tests stop game.stet from swapping its world for another: by calling `opening_world` again, by putting back an earlier copy, or by a second constructor that's added to world.stet.
+- They're about one `World`, which holds the canyon and its eggs, and one `History` of its changes. By the claims in app.stet, the page calls `World.new` only in `game.opening_world`, and lands or launches eggs only in `World.tick`. That game.stet never swaps the world or the history for a new one, or for an earlier copy, is only tested.
 - That a beat ends doesn't say how soon. The times above were only measured.
 - Apart from the search and `flight_time`, no code is proved never to panic. Its indexes and sums are checked as it runs, and the rules are about the calls that return.
 
@@ -89,11 +89,11 @@ These are proved, whatever is built, set or removed, and whenever. app.stet, gam
 - That the board and the hint show the warnings for the canyon as it is now, and the board's counts.
 - That further presses of Undo go back in order, as far as 50 changes. history.tests compares that with a plain list, in random play.
 - That a toast's Undo goes back to just before its layout, where the toolbar's goes on from, and when the toast goes.
-- That what Undo saves is what the next visit opens, and that its button and keys work just when they should.
-- That a frame runs the world just once, and stops catching up after 50 ms.
-- That the page checks the right canyon before it replaces one, and doesn't ask about an unchanged layout.
+- That each change is saved, and that Undo's button and keys work just when they should.
+- That a frame stops catching up after 50 ms.
+- That the page doesn't ask before it replaces an unchanged layout.
 - What's in sight, in 30 windows, with a mouse and with a touch screen, at the browser's usual size of text. That a tap acts on what's drawn under it.
-- That tabs keep each other's work. If two save within a few milliseconds, one change can still be lost.
+- That tabs keep each other's work. If two save within a few milliseconds, one change can still be lost. A window that's busy with a dense canyon can also save over a change that's seconds old, which is an open bug in REVIEWS.md.
 - The reason that's given for a refusal, the layouts and that they're all open, the controls, the browser's storage, and the tune's notes. No test hears the sound.
 - That the picture matches the timetable and the settings, and that a trampoline glows when it's marked. The page's tests read pixels for each kind of thing that's drawn. They use Chromium's software GPU, and the page hasn't been tried on a real one.
 
