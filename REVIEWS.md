@@ -32,3 +32,34 @@ README.md names each of these gaps but the last. Each was seen.
 - **Size:** four dense canyons for 1,500 beats each, with flights booked nearly 10,000 beats ahead, and then a cut, a layout and Undo.
 
 Not tried: a real GPU, a Mac, any other browser, and the sound.
+
+## 2027-01-08, of 0d77d03
+This looked where the review above didn't, and found one small bug. The code is unchanged since then, so that review's bug is still open, and is the worse of the two. Everything was tried on the built page in Chromium, with a software GPU.
+
+### Bug: under Cut, Enter or Space cuts an arc of Poppy's that nobody pointed at
+**Input.** Open a saved Bottleneck, and do either of these.
+- **By the keys.** Press C, Tab to the canyon, and press → seven times. The hand is on cable 1, peg 7, and the hint says "Remove this trampoline." Press ? for the help, Escape to close it, and then Enter.
+- **By the mouse.** Choose Cut, and click the trampoline on cable 1, peg 7. Without moving the mouse, press Space, as someone might to pause.
+
+**Right answer.** The key acts where the hand was left, or else cuts nothing. README.md says that the arrows move the hand, which is what takes hold. The player never took it to Poppy's nest, and the page doesn't show it there.
+
+**What it did.** It cut the arc from Poppy's nest to cable 1, peg 4, and saved that. By the keys, the trampoline stayed, and Poppy had no route on the next visit. Before the press no hand was drawn and no arc was marked, and afterward the hint didn't mention her. Undo brings the arc back, if the player notices before leaving the page.
+
+The same happened after going to a cog's slots, the toolbar or another browser tab and back, and with the mouse resting on Pause after a click on the canyon. A click and then Space cut one of Poppy's arcs in each of the five layouts that have any.
+
+### For the owner to decide
+Each was seen. README.md names none of them, though it says of the second that a tap acts on what's drawn under it.
+1. **A browser that's killed loses recent work, without a word.** Ten trampolines were placed 2 s apart, and Chromium was then killed. All ten were gone on the next visit in 3 of 3 tries when the kill came 10 s after the last one, in 2 of 4 at 30 s, and in neither of 2 at 70 s. Closing it normally lost nothing. README.md says only that what you've built is kept.
+2. **A second tap with Cut can take an unrelated arc.** A trampoline that's been cut is still drawn while it's booked, which invites another tap. In Braid, a double click also cut another arc at 11 of the 27 trampolines. On cable 1, peg 2, it took the one from Bluebell's nest to cable 5, peg 4. Even a single tap on the very bottom of a cog or the tip of a bed can cut a nearby arc in place of the trampoline.
+3. **On an upright phone, a shaky tap builds an arc.** At 360 by 640, a finger that landed on cable 5, peg 5 and slid 6 px down placed two trampolines and linked them. From near the edge of a peg's reach, 3 px did it. Cut takes a slide of 10 px as a tap.
+4. **Without WebGPU, the unseen canyon can still be changed.** Under "This page needs a browser with WebGPU", clicking on the blank page placed a trampoline and saved it.
+
+### Tried, with nothing wrong
+- **What's shown, against a model that was written for this review:** 6,860 beats on 98 random canyons with random cogs, each swapped in from another tab while eggs flew. That compared the glow, the rims, the faint trampolines, each landing egg with its pin, "No route" and "Shut out", the hint, the scoreboard, the board's waiting eggs and its total of deliveries. It also covered 196 presses of Share evenly, about half with a Turn, and whose ticket opened for 362 tapped eggs.
+- **Sound, as measured and not heard:** the number of notes on each of those beats. On a fed Loom at the top tempo it never clipped, and it was silent when paused or off.
+- **A long run:** 105,000 beats of a fed Loom, with 1.58 million eggs delivered. Memory stayed level, and the scoreboard's numbers never overlapped in six windows, though by the end they ran 2 px off each side at 360 wide.
+- **Input:** Escape, Tab, the help, another tool, the wheel and the right button in mid-drag. A drag that ends outside the window, a pinch whose fingers meet, and Ctrl+Shift+Z and Ctrl+Y, which undo nothing. A layout's toast outlasts five refusals.
+- **The browser:** a crash of the GPU process, from which the page recovered. After a second, Chromium gave it no GPU, and it said so. Blocked storage, which it reports. Windows from 1 by 1 to 9,000 by 900.
+- **Size:** with 4,299 arcs and the relay paused, the page's own work took under 30 ms a frame with each tool.
+
+Not tried: a real GPU, a real phone, a Mac, any other browser, and a screen reader.
