@@ -1,13 +1,17 @@
-// Plays with no pointer. These tests draw nothing, so they need no GPU.
+// Plays by the keys. Most of these tests draw nothing, so they need no GPU.
 import random
 import shading { Vec2, vec2 }
-import test_tabs { BrowserTab, css, open_tab }
+import test_tabs { BrowserTab, css, open_tab, wait }
 import ./hand { Hand, Tool }
-import ./looking { choose_layout, count, hint, saved_canyon, steer }
+import ./looking {
+  brightness, choose_layout, color_by, count, draw, hint, open_canyon, saved_canyon, steer, tap,
+  toolbars_undo, use_by_keys,
+}
 import ./picking
 import ./rules/blueprint { Blueprint, Link }
 import ./rules/breed { Breed }
 import ./rules/canyon { nest, peg }
+import ./rules/layouts { Layout }
 import ./rules/ways { warning }
 import ./scene/stage { place_of }
 import ./ui/commands { Command }
@@ -91,4 +95,29 @@ fn advice(world: World) -> Text? {
 fn wander(tab: BrowserTab, edit at: Vec2, edit dice: random.Rng) {
   step = vec2(F32(dice.below(41) - 20), F32(dice.below(21) - 10)) * 10
   steer(tab, edit at, (at + step).max(vec2(100, 280)).min(vec2(1500, 780)))
+}
+
+// ## A hand that isn't drawn
+
+test "after a click or the help, Space and Enter bring back the hand, and cut nothing of Poppy's" {
+  set_time_limit(12m)
+  (tab, middle) = (open_canyon(saved: Layout.bottleneck.blueprint()), peg(0, 6))
+  poppys = Link { from: nest(:red), to: peg(0, 3) }
+  tab.click("Pause")
+  tab.click("Cut")
+  tap(tab, place_of(middle))
+  wait(1s)
+  tab.press("space")
+  expect saved_canyon(tab).links.size == 10 and saved_canyon(tab).links.has(poppys)
+  draw(tab)
+  expect [-9, 9].all(right => brightness(color_by(tab, middle, F32(right), 0)) > 600)
+
+  tab.click(toolbars_undo)
+  use_by_keys(tab, "Cut", [])
+  var at = place_of(nest(:red))
+  steer(tab, edit at, place_of(middle))
+  for key in ["?", "escape", "enter"] { tab.press(key) }
+  expect saved_canyon(tab).links.size == 20 and hint(tab).starts_with("Remove this trampoline.")
+  tab.press("enter")
+  expect saved_canyon(tab).links.has(poppys) and not saved_canyon(tab).trampolines.has(middle)
 }

@@ -11,8 +11,9 @@ import ./scene/stage { place_of }
 
 // The GPU is slow, so the window is small, though it shows the whole sky, and nothing is drawn
 // until a test asks.
-pub fn open_canyon(width: Int = 840, height: Int = 500) -> BrowserTab {
+pub fn open_canyon(width: Int = 840, height: Int = 500, saved: Blueprint? = none) -> BrowserTab {
   tab = open_blank_tab()
+  if saved is some(blueprint) { tab.store(:local, "canyon", json.encode(blueprint)) }
   tab.add_gpu()
   tab.resize(width, height)
   tab.set_frame_rate(6)
