@@ -4,8 +4,8 @@ import shading { Vec2, vec2 }
 import test_tabs { BrowserTab, css, open_tab, wait }
 import ./hand { Hand, Tool }
 import ./looking {
-  brightness, choose_layout, color_by, count, draw, hint, open_canyon, saved_canyon, steer, tap,
-  toolbars_undo, use_by_keys,
+  brightness, choose_layout, color_by, count, draw, framing, hint, open_canyon, saved_canyon, steer,
+  tap, toolbars_undo, use_by_keys,
 }
 import ./picking
 import ./rules/blueprint { Blueprint, Link }
@@ -13,6 +13,7 @@ import ./rules/breed { Breed }
 import ./rules/canyon { nest, peg }
 import ./rules/layouts { Layout }
 import ./rules/ways { warning }
+import ./scene/curve { Curve }
 import ./scene/stage { place_of }
 import ./ui/commands { Command }
 import ./ui/hints
@@ -120,4 +121,63 @@ test "after a click or the help, Space and Enter bring back the hand, and cut no
   expect saved_canyon(tab).links.size == 20 and hint(tab).starts_with("Remove this trampoline.")
   tab.press("enter")
   expect saved_canyon(tab).links.has(poppys) and not saved_canyon(tab).trampolines.has(middle)
+}
+
+fn state(tab: BrowserTab) -> (Text, Blueprint) { (tab.screen(), saved_canyon(tab)) }
+
+// Two players do the same, but one's hand goes out of sight on the way. The other's never does.
+test "under any tool, a hand that's out of sight costs one press, and goes on from where it was" {
+  set_time_limit(12m)
+  (tool, way) = (each("b", "m", "c", "g", "f"), each("unused", "help", "toolbar", "mouse", "click"))
+  (steady, other) = (open_tab("/", browser: "steady"), open_tab("/", browser: "other"))
+  canvas = css("canvas")
+  for tab in [steady, other] {
+    choose_layout(tab, "Loom")
+    tab.click("Dismiss")
+    tab.press_in(canvas, tool)
+    if way is "help" | "toolbar" {
+      for key in ["down", "right", "right"] { tab.press(key) }
+    }
+
+    // With no GPU there's no camera, so a pixel is one of the canyon's units.
+    if way is "mouse" | "click" { tab.point_at(canvas, 820.0, 420.0) }
+    if way == "click" {
+      tab.pointer_down()
+      tab.pointer_up()
+      wait(1s)
+    }
+  }
+
+  match way {
+    "unused" => steady.press("escape")
+    "help" => for key in ["?", "escape"] { other.press(key) }
+    "toolbar" => for key in ["tab", "shift+tab"] { other.press(key) }
+    "mouse" => other.hover(css(".toolbar input"))
+    else => for x in [821.0, 820.0] { steady.point_at(canvas, x, 420.0) }
+  }
+
+  other.press(if tool is "b" | "c" { "space" } else { "enter" })
+  expect state(other) == state(steady)
+  for key in ["enter", "down", "enter", "."] {
+    for tab in [steady, other] { tab.press(key) }
+    expect state(other) == state(steady)
+  }
+}
+
+test "the keys can't take the hand off the top of a low window, to cut an arc that's unseen" {
+  set_time_limit(12m)
+  (from, to) = (peg(0, 4), peg(0, 9))
+  tab = open_canyon(width: 1000, height: 360, saved: Blueprint {
+    trampolines: [from, to],
+    links: [Link { from, to }],
+  })
+
+  top = Curve(from, to, 19).at(9.5)
+  expect framing(tab).pixel_of(top).1 < -10.0
+  use_by_keys(tab, "Cut", [])
+  var at = place_of(nest(:red))
+  steer(tab, edit at, vec2(top.x, at.y))
+  steer(tab, edit at, top)
+  for _ in 0..2 { tab.press("enter") }
+  expect saved_canyon(tab).links.size == 1
 }
