@@ -14,7 +14,7 @@ Five hens on one rim of a canyon send their eggs to matching baskets on the othe
 - **Set a cog,** so that hens share its trampoline (see Cogs, below).
 - **Feed** a hen by tapping her, and see whether your canyon keeps up. The pins on a trampoline's cog are its bookings. It glows when it lies on the route of a hen whose eggs are waiting, and this beat and the next seven are each booked or kept for another hen.
 - Open **the hens' board,** which gives each hen's eggs waiting, and her deliveries in the last 64 beats. It says "No route" if no arcs lead to her basket. It says "Shut out" if some do, but the cogs would allow her no chain, leaving on any beat, even in an empty sky. Her eggs then stay in the nest.
-- **Use the keys** for any of that. Tab to the canyon, and the arrows take the hand from stop to stop, or with Shift a little way, to reach an arc or an egg. Enter or Space takes hold and lets go, so two presses place a trampoline or feed a hen. Escape cancels, and + and − zoom. Tab goes on from the canyon to a cog's slots.
+- **Use the keys** for any of that. Tab to the canyon, and the arrows take the hand from stop to stop, or with Shift a little way, to reach an arc or an egg. Enter or Space takes hold and lets go, so two presses place a trampoline or feed a hen. They act only where the hand is drawn. If it isn't, as after a click or the help, a press only brings it into sight where you left it, or at Poppy's nest if you haven't used it yet. The arrows go on from there too, and keep it in the window. Escape cancels, and + and − zoom. Tab goes on from the canyon to a cog's slots.
 - Start from one of six layouts, change the tempo, step a beat at a time, zoom in, or turn on the music box, which plays the landings. What you've built is kept for your next visit, and is the same in every tab, though each has its own eggs. The page asks before a layout, or the Undo on its toast, replaces it.
 
 ## Cogs

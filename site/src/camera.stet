@@ -41,6 +41,11 @@ pub fn Camera.shown(self) -> Camera2d {
 
 pub fn Camera.place_under(self, pixel: Vec2) -> Vec2 { @shown().top_left + pixel * @scale() }
 
+// It's the place itself, if that's in the window.
+pub fn Camera.nearest_shown(self, place: Vec2) -> Vec2 {
+  place.max(@place_under(Vec2.zero())).min(@place_under(@window))
+}
+
 // Zooms by this factor, and pans so that what was under one pixel is under the other.
 pub fn Camera.drag(edit self, from: Vec2, to: Vec2, factor: F32) {
   held = @place_under(from)

@@ -2,17 +2,28 @@
 import shading { Vec2 }
 import ./picking
 import ./rules/breed { Breed }
-import ./rules/canyon { Peg, Stop, is_basket, is_nest, owner }
+import ./rules/canyon { Peg, Stop, is_basket, is_nest, nest, owner }
 import ./rules/changes { Change }
 import ./rules/network { Network }
+import ./scene/stage { place_of }
 
 pub type Tool = build | move | cut | cog | follow
 
 // A tap that misses every trampoline chooses no cog.
 pub type Intent = change(Change) | feed(Breed) | choose_cog(Peg?) | follow(Vec2)
 
-// `held` is the stop that a drag began on.
-pub data Hand { tool: Tool = :build, at: Vec2? = none, held: Stop? = none }
+// It's drawn at `at`. While that's none, it waits at `left_at`. `held` is the stop that a drag began
+// on.
+pub data Hand {
+  tool: Tool = :build,
+  at: Vec2? = none,
+  left_at: Vec2 = place_of(nest(:red)),
+  held: Stop? = none,
+}
+
+pub fn Hand.place(self) -> Vec2 { @at else @left_at }
+
+pub fn Hand.let_go(edit self) { self = Hand { tool: @tool, left_at: @place() } }
 
 pub fn Hand.grab(edit self, at: Vec2, network: Network) {
   @at = at

@@ -124,10 +124,14 @@ pub fn steer(tab: BrowserTab, edit at: Vec2, goal: Vec2) {
   }
 }
 
-// Unlike a drag, this needs no GPU. Once the focus has been away, the hand starts at the top nest.
+// Unlike a drag, this needs no GPU. It first takes the hand to the top nest, wherever it was left.
 pub fn use_by_keys(tab: BrowserTab, tool: Str, stops: [Stop]) {
   tab.press_in(tool, "enter")
   tab.focus(css("canvas"))
+  for _ in 0..14 {
+    for key in ["left", "up"] { tab.press(key) }
+  }
+
   var at = place_of(nest(:red))
   for stop in stops {
     steer(tab, edit at, place_of(stop))

@@ -6,7 +6,7 @@ import widgets/toasts
 import ../game
 import ../hand { Hand, Intent, Tool }
 import ../picking
-import ../rules/canyon { nest }
+import ../rules/canyon
 import ../rules/changes { Change }
 import ../scene/stage { place_of }
 import ./board
@@ -26,11 +26,11 @@ var pointers = gestures.Pointers()
 
 // The board makes way for a ticket or a cog's slots.
 pub fn take_up(tool: Tool) {
-  @hand = Hand { tool, at: @hand.at }
+  @hand = Hand { ..@hand, tool, held: none }
   if tool is :follow | :cog { board.close() }
 }
 
-pub fn let_go() { @hand = Hand { tool: @hand.tool } }
+pub fn let_go() { @hand.let_go() }
 
 pub fn press(event: PointerEvent) {
   if event.button != main_button { return }
@@ -67,15 +67,17 @@ fn place_under(event: PointerEvent) -> Vec2 {
   game.camera.place_under(vec2(F32(event.x), F32(event.y)))
 }
 
+// Each of these keys leaves the hand in sight. Enter and Space do no more, unless it was already.
 pub fn press_key(event: KeyEvent) {
   if event.ctrl or event.alt or event.meta { return }
-  var at = @hand.at else place_of(nest(:red)), zoom: F32 = 1
+  var at = @hand.place(), zoom: F32 = 1
+  is_in_sight = @hand.at == game.camera.nearest_shown(at)
   match event.key {
     "ArrowLeft" => at = steered(at, vec2(-1, 0), event.shift)
     "ArrowRight" => at = steered(at, vec2(1, 0), event.shift)
     "ArrowUp" => at = steered(at, vec2(0, -1), event.shift)
     "ArrowDown" => at = steered(at, vec2(0, 1), event.shift)
-    "Enter" | " " => if not event.repeat { grab_or_drop(at) }
+    "Enter" | " " => if is_in_sight and not event.repeat { grab_or_drop(at) }
     "Escape" => let_go()
     "+" | "=" => zoom = zoom_step
     "-" => zoom = 1 / zoom_step
@@ -83,8 +85,8 @@ pub fn press_key(event: KeyEvent) {
   }
 
   event.prevent_default()
-  @hand.at = at
   game.look_at(at, zoom)
+  @hand.at = game.camera.nearest_shown(at)
 }
 
 fn steered(at: Vec2, way: Vec2, is_nudge: Bool) -> Vec2 {
