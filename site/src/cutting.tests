@@ -1,0 +1,97 @@
+// Cut should take away only what the player pointed at.
+import shading { Vec2, vec2 }
+import test_tabs { BrowserTab, css, wait }
+import ./looking {
+  color, draw, framing, hint, open_canyon, point_to, saved_canyon, tap, toolbars_undo,
+}
+import ./rules/blueprint { Blueprint, Link }
+import ./rules/canyon { Peg, flight_time, nest, peg }
+import ./rules/layouts { Layout }
+import ./scene/curve { Curve }
+import ./scene/stage { place_of }
+
+with test_tabs
+
+const braid = Layout.braid.blueprint()
+
+// Bluebell's arc passes over this peg.
+const crossed = peg(0, 1)
+const bluebells = Link { from: nest(:blue), to: peg(4, 3) }
+
+const leaving_hint = "That trampoline is leaving, once its last egg has bounced."
+
+fn open_with_cut(blueprint: Blueprint) -> BrowserTab {
+  tab = open_canyon(saved: blueprint)
+  for button in ["Pause", "Cut"] { tab.click(button) }
+  tab
+}
+
+fn double_click(tab: BrowserTab, at: Vec2) {
+  tap(tab, at)
+  wait(200ms)
+  tap(tab, at)
+}
+
+fn is_braid_without(saved: Blueprint, removed: [Peg]) -> Bool {
+  Set.of(saved.trampolines) == Set.of(braid.trampolines.filter(it => not removed.has(it)))
+    and saved.links == braid.links.filter(it => not removed.any(at => at == it.from or at == it.to))
+}
+
+test "a double click cuts just the trampoline, and while that's leaving, a tap cuts nothing" {
+  set_time_limit(12m)
+  tab = open_with_cut(braid)
+  double_click(tab, place_of(crossed))
+  expect braid.links.size == 41 and saved_canyon(tab).links.size == 39
+  expect saved_canyon(tab).links.has(bluebells)
+
+  wait(2s)
+  beats = flight_time(bluebells.from, bluebells.to) else panic("it's in Braid")
+  on_arc = [2, 3, 4].map(beat => Curve(bluebells.from, bluebells.to, beats).at(F32(beat) + 0.9))
+  draw(tab)
+  unmarked = on_arc.map(at => color(tab, at))
+  point_to(tab, place_of(crossed))
+  draw(tab)
+  expect hint(tab) == leaving_hint and on_arc.map(at => color(tab, at)) == unmarked
+  tap(tab, place_of(crossed))
+  expect is_braid_without(saved_canyon(tab), [crossed])
+
+  tab.click(toolbars_undo)
+  expect is_braid_without(saved_canyon(tab), []) and tab.is_disabled(toolbars_undo)
+}
+
+test "a finger that taps a leaving trampoline is told so, after it has lifted" {
+  set_time_limit(12m)
+  tab = open_with_cut(braid)
+  for removed in [crossed, peg(3, 6), crossed] {
+    (x, y) = framing(tab).pixel_of(place_of(removed))
+    tab.finger_down(css("canvas"), x, y)
+    tab.finger_up()
+    wait(1s)
+  }
+
+  expect hint(tab) == leaving_hint and is_braid_without(saved_canyon(tab), [crossed, peg(3, 6)])
+}
+
+test "a tap on either tip of a bed, or the bottom of a cog, cuts that trampoline of Braid's" {
+  set_time_limit(12m)
+  (tab, pegs) = (open_with_cut(braid), Set.of(braid.trampolines))
+  expect pegs.size == 27
+  for removed in pegs {
+    for edge in [vec2(-25.5, 0), vec2(25.5, 0), vec2(0, 35)] {
+      tap(tab, place_of(removed) + edge)
+      expect (removed, is_braid_without(saved_canyon(tab), [removed])) == (removed, true)
+      tab.press("ctrl+z")
+      wait(600ms)
+    }
+  }
+}
+
+test "a double click spares the arc behind an unbooked trampoline, and a later tap cuts it" {
+  set_time_limit(12m)
+  tab = open_with_cut(Blueprint { trampolines: [crossed, peg(4, 3)], links: [bluebells] })
+  double_click(tab, place_of(crossed))
+  expect saved_canyon(tab) == Blueprint { trampolines: [peg(4, 3)], links: [bluebells] }
+  wait(1s)
+  tap(tab, place_of(crossed))
+  expect saved_canyon(tab) == Blueprint { trampolines: [peg(4, 3)] }
+}
