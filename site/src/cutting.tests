@@ -1,6 +1,8 @@
 // Cut should take away only what the player pointed at.
+import random
 import shading { Vec2, vec2 }
 import test_tabs { BrowserTab, css, wait }
+import ./hand { Hand }
 import ./looking {
   color, draw, framing, hint, open_canyon, point_to, saved_canyon, tap, toolbars_undo,
 }
@@ -9,6 +11,7 @@ import ./rules/canyon { Peg, flight_time, nest, peg }
 import ./rules/layouts { Layout }
 import ./scene/curve { Curve }
 import ./scene/stage { place_of }
+import ./world { World }
 
 with test_tabs
 
@@ -94,4 +97,49 @@ test "a double click spares the arc behind an unbooked trampoline, and a later t
   wait(1s)
   tap(tab, place_of(crossed))
   expect saved_canyon(tab) == Blueprint { trampolines: [peg(4, 3)] }
+}
+
+data Cut { x: Int, y: Int, time: Duration }
+
+// The taps crowd about a spot where many arcs cross, so there's always more to cut. The model
+// counts in the window's pixels, as the rule does.
+test "a tap or a press cuts what's under it, unless a cut was that near in the last half second" {
+  set_time_limit(12m)
+  (width, height) = each((360, 640), (1280, 720))
+  var fan = Blueprint { trampolines: List.filled_by(26, it => it) }
+  for from in 0..26 {
+    for to in 0..26 { fan.links.push(Link { from, to }) }
+  }
+
+  tab = open_canyon(width: width, height: height, saved: fan)
+  for button in ["Pause", "Cut"] { tab.click(button) }
+  framed = framing(tab)
+  (middle_x, middle_y) = framed.pixel_of(vec2(800, 300))
+  var world = World(fan), dice = random.new(1), cuts = List<Cut>(), time = 0ms, spared = 0
+  for _ in 0..40 {
+    x = middle_x.to_int_clamped(0, width) + [0, 0, 9, 12, 30][dice.below(5)]
+    y = middle_y.to_int_clamped(0, height) - [0, 0, 6][dice.below(3)]
+    tab.point_at(css("canvas"), F64(x), F64(y))
+    if dice.below(3) == 0 {
+      tab.press_in(css("canvas"), "enter")
+    } else {
+      tab.pointer_down()
+      tab.pointer_up()
+    }
+
+    hand = Hand { tool: :cut, at: framed.camera.place_under(vec2(F32(x), F32(y))) }
+    if cuts.any(it => time - it.time < 500ms and (it.x - x).pow(2) + (it.y - y).pow(2) <= 100) {
+      spared += 1
+    } else if hand.intent(world.relay.network) is some(:change(change)) {
+      world.apply(change)
+      cuts.push(Cut { x, y, time })
+    }
+
+    expect saved_canyon(tab).links.size == world.relay.network.arcs.size
+    pause = [70ms, 70ms, 190ms, 480ms, 520ms][dice.below(5)]
+    wait(pause)
+    time += pause
+  }
+
+  expect cuts.size > 10 and spared > 5
 }

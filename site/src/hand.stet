@@ -12,8 +12,8 @@ pub type Tool = build | move | cut | cog | follow
 // A tap that misses every trampoline chooses no cog.
 pub type Intent = change(Change) | feed(Breed) | choose_cog(Peg?) | follow(Vec2)
 
-// It's drawn at `at`. While that's none, it waits at `left_at`. `held` is the stop that a drag began
-// on.
+// It's drawn at `at`. While that's none, it waits at `left_at`. `held` is the stop that a drag
+// began on.
 pub data Hand {
   tool: Tool = :build,
   at: Vec2? = none,

@@ -1,10 +1,15 @@
 import shading { vec2 }
+import ./rules/blueprint { Blueprint }
 import ./rules/canyon { basket, flight_time, nest, peg, peg_count }
+import ./rules/cog { Cog }
 import ./rules/layouts { Layout }
 import ./rules/network { Arc }
 import ./rules/relay { Relay }
 import ./scene/curve { Curve }
-import ./scene/stage { place_of }
+import ./scene/light { Light }
+import ./scene/stage { Stage, place_of }
+import ./scene/trampolines
+import ./world { World }
 
 const left = peg(2, 4)
 const right = peg(2, 8)
@@ -96,5 +101,37 @@ test "every arc can be cut, in each layout and in a loop between any two pegs" {
 
   for network in networks {
     expect network.arcs.filter(arc => not can_be_cut(arc, network)) == []
+  }
+}
+
+// This asks the shader itself what's drawn, with a trampoline on every peg. Those that the eggs
+// have just struck are bent, and a cog with a kept slot is larger.
+test "wherever a trampoline is drawn, the scissors take it, or nothing if it's leaving" {
+  set_time_limit(5m)
+  (phase, is_removed) = (each(0.0, 0.35), each(false, true))
+  var blueprint = Layout.loom.blueprint()
+  blueprint.trampolines = List.filled_by(peg_count, it => it)
+  for kept in 0..peg_count by 2 { blueprint.cogs[kept] = Cog { keepers: [:red; 8] } }
+  var world = World(blueprint)
+  if is_removed {
+    for removed in 0..peg_count by 3 { world.apply(:remove(removed)) }
+  }
+
+  world.ease_looks(10)
+  stage = Stage { pixel: 0.1, phase: F32(phase), days: 0, light: Light.at(0) }
+  drawn = trampolines.all(world)
+  expect drawn.any(it => it.is_struck) and drawn.any(it => it.is_leaving) == is_removed
+  for trampoline in drawn {
+    own = picking.stop_at(trampoline.at) else panic("it's on a peg")
+    for k in 0..80 * 80 {
+      at = trampoline.at + vec2(F32(k % 80 - 40), F32(k / 80 - 40))
+      if trampoline.color_at(at, stage).a == 0 { continue }
+      intent = Hand { tool: :cut, at }.intent(world.relay.network)
+      if trampoline.is_leaving {
+        expect (at, intent is some(:change(_))) == (at, false)
+      } else {
+        expect (at, intent) == (at, some(Intent.change(:remove(own))))
+      }
+    }
   }
 }
