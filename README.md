@@ -8,7 +8,7 @@ Five hens on one rim of a canyon send their eggs to matching baskets on the othe
 
 ## What you can do
 - **Build.** Tap a peg to place a trampoline, or drag between a nest, pegs and a basket to link them. An arc runs one way, and takes from 8 to 20 beats by its length. Loops are allowed, and eggs circle in them to pass the time.
-- **Move** a trampoline with its arcs, or **cut** a trampoline or an arc. Where arcs run both ways, a tap cuts the one that starts nearer to it.
+- **Move** a trampoline with its arcs, or **cut** a trampoline or an arc. Where arcs run both ways, a tap cuts the one that starts nearer to it. A tap on any part of a trampoline's bed or cog means that trampoline, and never an arc. If it's leaving, nothing is cut, and the hint says so. For half a second after any cut, another tap or press within 10 pixels of it cuts nothing.
 - **Undo** your last change, by the toolbar or Ctrl+Z, which is ⌘Z on a Mac (see Undo, below).
 - **Follow** an egg, and read its ticket. That always shows whose egg it is, its next landing and its arrival. Its list of every landing scrolls, by the arrows too once you Tab to it.
 - **Set a cog,** so that hens share its trampoline (see Cogs, below).

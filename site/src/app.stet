@@ -46,7 +46,7 @@ claim never uses History.go_back_to except [game.return_to]
 view Page() {
   var keys = shortcuts.Listener()
   live advice = hints.advice(game.warnings, game.full_nests)
-  live hint = hints.hint(pointer.hand, game.network, @advice)
+  live hint = hints.hint(pointer.hand, game.network, game.leaving, @advice)
 
   <main
     class="dark"

@@ -130,7 +130,7 @@ test "a tap or a press cuts what's under it, unless a cut was that near in the l
     hand = Hand { tool: :cut, at: framed.camera.place_under(vec2(F32(x), F32(y))) }
     if cuts.any(it => time - it.time < 500ms and (it.x - x).pow(2) + (it.y - y).pow(2) <= 100) {
       spared += 1
-    } else if hand.intent(world.relay.network) is some(:change(change)) {
+    } else if hand.intent(world.relay.network, world.relay.leaving) is some(:change(change)) {
       world.apply(change)
       cuts.push(Cut { x, y, time })
     }

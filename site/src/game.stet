@@ -38,6 +38,7 @@ pub var is_paused = false
 pub var tempo = 6
 
 pub live network = @world.relay.network
+pub live leaving = @world.relay.leaving
 pub live warnings = Breed.all.map(breed => ways.warning(breed, @network))
 pub live full_nests = Breed.all.filter(breed => @world.relay.tally(breed).waiting == nest_capacity)
 pub live score = @world.score()

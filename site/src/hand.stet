@@ -35,7 +35,9 @@ pub fn Hand.grab(edit self, at: Vec2, network: Network) {
   }
 }
 
-pub fn Hand.intent(self, network: Network) -> Intent? {
+// `leaving` has the trampolines that were removed, and are still drawn for their last eggs.
+pub fn Hand.intent(self, network: Network, leaving: Set<Stop>) -> Intent? {
+  if @is_cutting_at(leaving) { return none }
   at = try @at
   match @tool {
     :build => {
@@ -51,6 +53,11 @@ pub fn Hand.intent(self, network: Network) -> Intent? {
     :cog => :choose_cog(cog_at(at, network))
     :follow => :follow(at)
   }
+}
+
+// It's true of a hand that's out of sight too, so that the hint outlasts a finger's tap.
+pub fn Hand.is_cutting_at(self, trampolines: Set<Stop>) -> Bool {
+  @tool == :cut and picking.trampoline_at(@place(), trampolines) is not none
 }
 
 fn tap(stop: Stop, network: Network) -> Intent? {
@@ -72,7 +79,7 @@ fn cog_at(at: Vec2, network: Network) -> Peg? {
 }
 
 fn cut_at(at: Vec2, network: Network) -> Change? {
-  if picking.trampoline_at(at, network) is some(peg) { return :remove(peg) }
+  if picking.trampoline_at(at, network.trampolines) is some(peg) { return :remove(peg) }
   arc = try picking.arc_at(at, network)
   :cut(arc.from, arc.to)
 }

@@ -1,5 +1,4 @@
 import shading { vec2 }
-import ./rules/blueprint { Blueprint }
 import ./rules/canyon { basket, flight_time, nest, peg, peg_count }
 import ./rules/cog { Cog }
 import ./rules/layouts { Layout }
@@ -23,7 +22,7 @@ fn after_drag(tool: Tool, from: Vec2, to: Vec2) -> Intent? {
   var hand = Hand { tool }
   hand.grab(from, network)
   hand.at = to
-  hand.intent(network)
+  hand.intent(network, Set())
 }
 
 fn after_tap(tool: Tool, at: Vec2) -> Intent? { after_drag(tool, at, at) }
@@ -126,7 +125,7 @@ test "wherever a trampoline is drawn, the scissors take it, or nothing if it's l
     for k in 0..80 * 80 {
       at = trampoline.at + vec2(F32(k % 80 - 40), F32(k / 80 - 40))
       if trampoline.color_at(at, stage).a == 0 { continue }
-      intent = Hand { tool: :cut, at }.intent(world.relay.network)
+      intent = Hand { tool: :cut, at }.intent(world.relay.network, world.relay.leaving)
       if trampoline.is_leaving {
         expect (at, intent is some(:change(_))) == (at, false)
       } else {

@@ -57,9 +57,10 @@ test "the keys do whatever a tap or a drag would, anywhere in the canyon" {
       mouse.at = at
     }
 
-    expect hint(tab) == hints.hint(mouse, world.relay.network, advice(world))
+    wait(500ms)
+    expect hint(tab) == hints.hint(mouse, world.relay.network, world.relay.leaving, advice(world))
     tab.press("enter")
-    intent = mouse.intent(world.relay.network) else continue
+    intent = mouse.intent(world.relay.network, world.relay.leaving) else continue
     match intent {
       :change(change) => world.apply(change) catch _ { continue }
       :feed(breed) => world.feed(breed)

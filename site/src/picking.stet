@@ -7,6 +7,7 @@ import ./scene/curve { Curve }
 import ./scene/eggs { Egg }
 import ./scene/shapes { stroke }
 import ./scene/stage { place_of }
+import ./scene/trampolines
 import ./world { World }
 
 // It's generous, so that a finger can't land between two pegs.
@@ -32,13 +33,11 @@ pub fn stop_toward(at: Vec2, way: Vec2) -> Stop? {
     .min_by(stop => (place_of(stop) - at).length())
 }
 
-pub fn trampoline_at(at: Vec2, network: Network) -> Peg? {
+// The one of these trampolines that the place is on, or is close to the middle of.
+pub fn trampoline_at(at: Vec2, among: Set<Stop>) -> Peg? {
   stop = try stop_at(at)
-  if not network.trampolines.has(stop) or distance_to_stop(at, stop) > trampoline_reach {
-    return none
-  }
-
-  Peg.of(stop)
+  is_on = trampolines.covers(stop, at) or distance_to_stop(at, stop) <= trampoline_reach
+  if is_on and among.has(stop) { Peg.of(stop) } else { none }
 }
 
 // A nest or a basket takes in its whole ledge.

@@ -253,6 +253,7 @@ test "the toast stays until the toolbar's Undo reaches its layout, and doesn't c
   set_time_limit(5m)
   tab = replace_own_by_loom()
   for _ in 0..2 {
+    wait(500ms)
     use_by_keys(tab, "Cut", [peg(0, 0)])
     tab.press("ctrl+z")
     expect saved_canyon(tab).links == Layout.loom.blueprint().links and tab.is_visible(toasts_undo)

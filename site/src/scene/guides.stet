@@ -40,7 +40,10 @@ pub fn Guides.new(world: World, hand: Hand, followed: Flight?, scale: F32) -> Gu
     }
   }
 
-  if hand.intent(network) is some(:change(change)) { guides.show(change, network) }
+  if hand.intent(network, world.relay.leaving) is some(:change(change)) {
+    guides.show(change, network)
+  }
+
   guides
 }
 

@@ -5,7 +5,7 @@ import math { tau }
 import shading {
   Quad, Rgb, Rgba, Vec2, abs, cos, direction, exp, fract, rgb, smoothstep, srgb, vec2,
 }
-import ../rules/canyon { is_peg, peg_count }
+import ../rules/canyon { Stop, is_peg, peg_count }
 import ../rules/cog { Cog, all_open, slot_count, slot_of }
 import ../rules/congestion { settled_beats }
 import ../world { World }
@@ -20,6 +20,9 @@ const dark_face = srgb(0x241a30)
 const cool_rim = srgb(0xf4ecdc)
 const hot_rim = rgb(1.6, 0.5, 0.05)
 const embers = rgb(1, 0.2, 0.02)
+
+const bed_radii = vec2(26, 6.5)
+const kept_rim_radius: F32 = 14.2
 
 pub data Trampoline {
   at: Vec2,
@@ -65,6 +68,12 @@ fn rim_colors(cog: Cog, beat: Int) -> [Rgb; slot_count] {
   colors
 }
 
+// Whether the place is on the bed or the cog of a trampoline there, with its teeth and outline.
+pub fn covers(stop: Stop, at: Vec2) -> Bool {
+  bed = place_of(stop)
+  min(ellipse(at, bed, bed_radii), circle(at, bed + vec2(0, peg_drop), kept_rim_radius)) < 2.5
+}
+
 pub Trampoline is Figure {
   fn quad(self) -> Quad { Quad.square(@at, @halo_radius()) }
 
@@ -90,7 +99,7 @@ fn Trampoline.paint_cog(self, edit ink: Ink, at: Vec2, phase: F32) {
   teeth = smoothstep(-0.5, 0.5, cos(angle * 16))
   if @has_kept_slot {
     wait = (fract(angle / tau + 0.5 / slot_count) * slot_count).to_int_clamped(0, slot_count - 1)
-    ink.outlined(turned.length() - 14.2 - teeth * 0.9, @rims[wait])
+    ink.outlined(turned.length() - kept_rim_radius - teeth * 0.9, @rims[wait])
     ink.fill(turned.length() - 10.8, dark_face)
   } else {
     ink.outlined(turned.length() - 13 - teeth * 1.8, brass)
@@ -106,7 +115,7 @@ fn Trampoline.paint_cog(self, edit ink: Ink, at: Vec2, phase: F32) {
 fn Trampoline.paint_bed(self, edit ink: Ink, at: Vec2, phase: F32) {
   recoil = if @is_struck { exp(-phase * 3) * cos(phase * 8) } else { 0 }
   bent = at - vec2(0, recoil * 5 * smoothstep(27, 0, abs(at.x)))
-  ink.outlined(ellipse(bent, Vec2.zero(), vec2(26, 6.5)), cool_rim.mix(hot_rim, @heat))
+  ink.outlined(ellipse(bent, Vec2.zero(), bed_radii), cool_rim.mix(hot_rim, @heat))
   mat = dark_face.mix(embers, @heat * 0.5).mix(@pins[0], max(recoil, 0) * 0.25)
   ink.fill(ellipse(bent, vec2(0, -0.6), vec2(20.5, 3.4)), mat)
 }

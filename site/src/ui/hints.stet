@@ -1,7 +1,7 @@
 // The line above the toolbar, which says what the hand can do, or is about to.
 import ../hand { Hand, Tool }
 import ../rules/breed { Breed }
-import ../rules/canyon { flight_time }
+import ../rules/canyon { Stop, flight_time }
 import ../rules/changes { Change }
 import ../rules/network { Network, Refusal }
 import ../rules/ways { Warning }
@@ -10,8 +10,10 @@ pub const keys = "The arrows go from peg to peg, or with Shift a little way. Ent
   + "lets go, so press it twice to place or feed. Escape cancels, and + and − zoom."
 
 // `advice` is what to say under Build, when there's nothing else to.
-pub fn hint(hand: Hand, network: Network, advice: Text?) -> Text {
-  match hand.intent(network) {
+pub fn hint(hand: Hand, network: Network, leaving: Set<Stop>, advice: Text?) -> Text {
+  match hand.intent(network, leaving) {
+    none if hand.is_cutting_at(leaving) =>
+      "That trampoline is leaving, once its last egg has bounced."
     none if hand.tool == :build and advice is some(text) => text
     none | some(:follow(_)) | some(:choose_cog(_)) => instructions(hand.tool)
     some(:feed(breed)) => "Feed {breed.hen}, and she'll lay faster."

@@ -1,5 +1,6 @@
 // Passes the mouse, a finger or the keys to the hand, and does what the hand intends. A pinch, the
 // wheel, or a drag that holds nothing moves the camera.
+import browser
 import shading { Vec2, vec2 }
 import extra/gestures
 import widgets/toasts
@@ -21,8 +22,17 @@ const nudge: F32 = 10
 const zoom_step: F32 = 1.5
 const far_corner = vec2(F32(canyon.width), F32(canyon.height))
 
+// So soon after a cut, and so near it, a tap is the rest of a double click.
+const repeat_ms = 500.0
+const repeat_pixels: F32 = 10
+
+// Times are in milliseconds, on the clock that stamps events.
+data Cut { at: Vec2, time: F64 }
+
 pub var hand = Hand {}
 var pointers = gestures.Pointers()
+var press_time = 0.0
+var recent_cuts: List<Cut> = []
 
 // The board makes way for a ticket or a cog's slots.
 pub fn take_up(tool: Tool) {
@@ -35,6 +45,7 @@ pub fn let_go() { @hand.let_go() }
 pub fn press(event: PointerEvent) {
   if event.button != main_button { return }
   @pointers.press(event)
+  @press_time = event.time_stamp
   if @pointers.count() == 1 { @hand.grab(place_under(event), game.network) } else { let_go() }
 }
 
@@ -49,7 +60,7 @@ pub fn move(event: PointerEvent) {
 
 pub fn lift(event: PointerEvent) {
   is_tap = @pointers.lift(event)
-  if is_tap or @hand.held is not none { carry_out() }
+  if is_tap or @hand.held is not none { carry_out(@press_time) }
   let_go()
 }
 
@@ -77,7 +88,7 @@ pub fn press_key(event: KeyEvent) {
     "ArrowRight" => at = steered(at, vec2(1, 0), event.shift)
     "ArrowUp" => at = steered(at, vec2(0, -1), event.shift)
     "ArrowDown" => at = steered(at, vec2(0, 1), event.shift)
-    "Enter" | " " => if is_in_sight and not event.repeat { grab_or_drop(at) }
+    "Enter" | " " => if is_in_sight and not event.repeat { grab_or_drop(at, event.time_stamp) }
     "Escape" => let_go()
     "+" | "=" => zoom = zoom_step
     "-" => zoom = 1 / zoom_step
@@ -95,25 +106,34 @@ fn steered(at: Vec2, way: Vec2, is_nudge: Bool) -> Vec2 {
 }
 
 // With nothing there to hold, one press is a whole tap.
-fn grab_or_drop(at: Vec2) {
+fn grab_or_drop(at: Vec2, time: F64) {
   if @hand.held is none {
     @hand.grab(at, game.network)
     if @hand.held is not none { return }
   }
 
-  carry_out()
+  carry_out(time)
   let_go()
 }
 
-fn carry_out() {
-  intent = @hand.intent(game.network) else return
+// `time` is when the player pressed, which a busy page may hear of much later.
+fn carry_out(time: F64) {
+  intent = @hand.intent(game.network, game.leaving) else return
   if intent is :follow(_) | :choose_cog(some(_)) { board.close() }
   match intent {
     :follow(at) => ticket.follow_egg_at(at)
     :feed(breed) => game.feed(breed)
     :choose_cog(peg) => slots.choose(peg)
-    :change(change) => make(change)
+    :change(change) => if @hand.tool == :cut { cut(change, time) } else { make(change) }
   }
+}
+
+fn cut(change: Change, time: F64) {
+  (at, scale) = (@hand.place(), game.camera.scale())
+  @recent_cuts.retain(it => time - it.time < repeat_ms)
+  if @recent_cuts.any(it => ((it.at - at).length() / scale).round() <= repeat_pixels) { return }
+  make(change)
+  @recent_cuts.push(Cut { at, time: window.performance.now() })
 }
 
 // Makes the change, or says why it's refused.
