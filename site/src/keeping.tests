@@ -1,9 +1,16 @@
 // Nothing that the player has built should be lost.
+import json
 import random
-import test_tabs { css, open_tab }
-import ./looking { choose_layout, count, hint, link_by_keys, saved_canyon, toasts_undo }
-import ./rules/blueprint { Link }
+import test_tabs { BrowserTab, css, open_tab }
+import ./looking {
+  choose_layout, count, hint, keep, link_by_keys, open_saved, saved_canyon, show_cog, toasts_undo,
+  use_by_keys,
+}
+import ./rules/blueprint { Blueprint, Link }
 import ./rules/canyon { nest, peg }
+import ./rules/changes { Change }
+import ./rules/layouts { Layout }
+import ./world { World }
 
 with test_tabs
 
@@ -51,6 +58,88 @@ test "an open tab keeps its canyon if the saved one is spoiled" {
   link_by_keys(tab, peg(0, 0), peg(0, 1))
   expect saved_canyon(tab).links
     == [Link { from: nest(:red), to: peg(0, 0) }, Link { from: peg(0, 0), to: peg(0, 1) }]
+}
+
+// ## A tab that hasn't heard of another's save
+
+fn save_unheard(tab: BrowserTab, world: World) {
+  tab.store(
+    :local,
+    "canyon",
+    json.encode(Blueprint.of_network(world.relay.network)),
+    is_heard: false,
+  )
+}
+
+fn make_by_keys(tab: BrowserTab, change: Change) {
+  match change {
+    :place(bare) => use_by_keys(tab, "Build", [bare, bare])
+    :link(from, to) => link_by_keys(tab, from, to)
+    :move(from, to) => use_by_keys(tab, "Move", [from, to])
+    :remove(removed) => use_by_keys(tab, "Cut", [removed])
+    :set(set, _) => {
+      _ = show_cog(tab, set)
+      tab.press_in("Turn", "enter")
+    }
+    :cut(_, _) => panic("it's only made by the other tab")
+  }
+}
+
+// The changes are all about one trampoline of Poppy's and its neighbors, so many of them clash.
+test "a change is made to the canyon that another tab has saved, as if it had been heard of" {
+  set_time_limit(12m)
+  (near, middle) = (peg(0, 3), peg(0, 6))
+  theirs: Change = each(
+    Change.remove(near),
+    Change.move(middle, peg(0, 5)),
+    Change.cut(nest(:red), near),
+    Change.link(nest(:yellow), near),
+    Change.set(near, :keep(0, :red)),
+  )
+  ours: Change = each(
+    Change.place(peg(0, 5)),
+    Change.link(near, peg(0, 1)),
+    Change.move(near, peg(0, 2)),
+    Change.remove(peg(2, 2)),
+    Change.set(near, :turn),
+  )
+  tab = open_saved(:bottleneck)
+  var world = World(Layout.bottleneck.blueprint())
+  _ = show_cog(tab, near)
+  keep(tab, 4, "Poppy")
+  world.apply(:set(near, :keep(3, :red)))
+  world.apply(theirs)
+  save_unheard(tab, world)
+  make_by_keys(tab, ours)
+  _ = world.apply(ours) catch _ {}
+  expect saved_canyon(tab).lists(world.relay.network)
+}
+
+test "Undo, a layout and its toast take nothing of another tab's that they haven't heard of" {
+  set_time_limit(5m)
+  (tab, way) = (open_saved(:empty), each("undo", "layout", "toast"))
+  choose_layout(tab, "Bottleneck")
+  var world = World(Layout.bottleneck.blueprint())
+  world.apply(:place(peg(5, 5)))
+  save_unheard(tab, world)
+  match way {
+    "undo" => tab.press("ctrl+z")
+    "layout" => choose_layout(tab, "Loom")
+    else => tab.click(toasts_undo)
+  }
+
+  expect saved_canyon(tab).lists(world.relay.network)
+  expect tab.is_visible("Replace it") == (way != "undo")
+}
+
+test "a layout that the player agrees to replaces what was saved while they were asked" {
+  set_time_limit(5m)
+  tab = open_saved(:empty)
+  link_by_keys(tab, nest(:red), peg(0, 0))
+  choose_layout(tab, "Loom")
+  save_unheard(tab, World(Layout.bottleneck.blueprint()))
+  tab.click("Replace it")
+  expect saved_canyon(tab).links == Layout.loom.blueprint().links
 }
 
 // ## Layouts
