@@ -4,7 +4,7 @@ Five hens on one rim of a canyon send their eggs to matching baskets on the othe
 
     stet run      # serves it at http://127.0.0.1:8080
     stet prove    # proves the rules
-    stet test     # runs the tests, which need Chromium
+    stet test     # runs the tests, which need Chromium, and Python 3 too with --scripts
 
 ## What you can do
 - **Build.** Tap a peg to place a trampoline, or drag between a nest, pegs and a basket to link them. An arc runs one way, and takes from 8 to 20 beats by its length. Loops are allowed, and eggs circle in them to pass the time.
@@ -35,6 +35,9 @@ Each press takes back one change, as far as the last 50: placing, linking, movin
 Undo works under every tool, paused or running, and leaves the tool in your hand. It does nothing while the help or a question is open. With nothing to take back, the button is disabled. That's how the page opens, and how it's left when another tab changes the canyon, since Undo would erase that tab's work.
 
 The Undo on a layout's toast takes back that layout and every change since, even if there have been more than 50. It asks first if you've built on the layout, in any tab. The toolbar's Undo then goes on from the change before the layout, if that was still among the last 50. The toast goes once its layout has been taken back by either. Choosing the layout that's already there isn't a change, so its toast takes back only what came after.
+
+## Saving
+A change is made to the newest canyon, whichever tab saved that and however busy this one is. So changes in two windows both stand, and both windows show them. The exceptions are two changes that can't both stand, as when one window cuts a trampoline and the other moves it, and two that are saved within a few milliseconds of each other. Then either may win. An Undo does nothing if another tab has changed the canyon, even if a busy window hadn't yet shown that.
 
 ## Limits
 - The relay never holds back an egg that has a free chain. So a hen who's farther from a shared trampoline books its open slots first, and can take them all for good.
@@ -72,7 +75,7 @@ These are proved, whatever is built, set or removed, and whenever. app.stet, gam
 | A canyon opens at beat 80 if it has up to 100 arcs, and otherwise at beat 0. Each time that a dense canyon is run, it moves on one beat at most. That a frame runs it just once is only tested. | `World.new`, and every method of `World` |
 | A change or a layout that's followed at once by Undo leaves just the trampolines, arcs and slots that were there before it. One that's refused, or leaves everything as it was, doesn't count. | `undo_takes_back_a_change`, `undo_takes_back_a_layout`, `History.apply` and `History.build` in history.stet, and `Network.is_same_as` |
 | Neither the toolbar's Undo nor a toast's touches an egg, and each starts a save. What it saves, and that your next visit opens that, is only tested. | `History.undo` and `History.go_back_to`, game.stet and app.stet |
-| Once a tab has shown another tab's change, its toolbar's Undo has nothing to take back. How soon it shows that change isn't proved, and a busy tab can be too late (see below). | `History.catch_up` and `History.can_undo` |
+| When a tab takes up another tab's change, its toolbar's Undo forgets all that came before. That it does so before it saves, and then makes its own unsaved changes again, is only tested. | `History.catch_up` and `History.can_undo` |
 | A layout, or the Undo on its toast, replaces your canyon only if it's an unchanged layout or you've agreed. It's proved that the page checks or asks first. That it checks the right canyon is only tested. | app.stet, and `is_ready_made` in layouts.stet |
 | A trampoline is marked as overbooked just when it lies on a route of a hen whose eggs are waiting, and this beat and the next seven are each booked or kept for another hen. That holds after every beat and every change. | `overbooked` in congestion.stet, and `World` |
 | A hen's warning is "No route" just when no arcs lead to her basket. It's "Shut out" just when some do, but the cogs would allow her no chain on any beat, even in an empty sky. | `warning` in ways.stet |
@@ -93,7 +96,7 @@ These are proved, whatever is built, set or removed, and whenever. app.stet, gam
 - That a frame stops catching up after 50 ms.
 - That the page doesn't ask before it replaces an unchanged layout.
 - What's in sight, in 30 windows, with a mouse and with a touch screen, at the browser's usual size of text. That a tap acts on what's drawn under it.
-- That tabs keep each other's work. If two save within a few milliseconds, one change can still be lost. A window that's busy with a dense canyon can also save over a change that's seconds old, which is an open bug in REVIEWS.md.
+- That tabs keep each other's work. A save first gives the browser time to pass on any other tab's, which is only known to be enough in Chromium. The scripts in test/ try that with real windows that are busy, stalled or closing.
 - The reason that's given for a refusal, the layouts and that they're all open, the controls, the browser's storage, and the tune's notes. No test hears the sound.
 - That the picture matches the timetable and the settings, and that a trampoline glows when it's marked. The page's tests read pixels for each kind of thing that's drawn. They use Chromium's software GPU, and the page hasn't been tried on a real one.
 

@@ -60,13 +60,19 @@ class Canyon(Window):
             self.run(f"localStorage.canyon = {json.dumps(json.dumps(saved))}")
 
         self.call("Page.navigate", url=site())
-        wait_until(lambda: self.run("!!document.querySelector('.toolbar')"))
+
+        # Chromium drops any input that comes before a page's first paint.
+        wait_until(lambda: self.run("""!!document.querySelector('.toolbar')
+            && performance.getEntriesByName('first-contentful-paint').length > 0"""))
 
     def text(self, selector):
         return self.run(f"document.querySelector({selector!r})?.textContent")
 
     def beat(self):
         return int(self.text(".scoreboard dd").replace(",", ""))
+
+    def saved(self):
+        return json.loads(self.run("localStorage.canyon"))
 
     def framing(self):
         """Gives a function from the canyon's places to the window's pixels."""

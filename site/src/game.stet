@@ -23,6 +23,9 @@ import ./ui/sound
 import ./ui/ticket
 import ./world { World }
 
+// A browser tells a page of another's saves a piece at a time, with a few turns for each.
+const quiet_turns = 20
+
 pub var has_gpu: Bool? = none
 var screen: HTMLCanvasElement? = none
 
@@ -30,6 +33,11 @@ live saved = storage.slot("canyon", Layout.braid.blueprint(), on.outside_change:
 
 pub var world = opening_world()
 var history = History()
+
+// These changes are in the world, and are waiting to be saved.
+var unsaved: List<Change> = []
+var outside_changes = 0
+
 pub var camera = Camera()
 
 pub var is_paused = false
@@ -67,8 +75,14 @@ pub fn step() {
 pub fn feed(breed: Breed) { @world.feed(breed) }
 
 pub fn apply(change: Change) {
-  @history.apply(edit @world, change)
+  make(change)
   save()
+}
+
+fn make(change: Change) {
+  before = @changes
+  @history.apply(edit @world, change)
+  if @changes > before { @unsaved.push(change) }
 }
 
 pub fn undo() {
@@ -76,6 +90,7 @@ pub fn undo() {
 
   if not @can_undo { return }
   @history.undo(edit @world)
+  _ = @unsaved.pop()
   save()
 }
 
@@ -99,22 +114,64 @@ fn return_to(mark: Mark) {
   save()
 }
 
+// Both the check and the answer are about the newest canyon, whichever tab made it.
 fn may_replace_canyon() -> Bool {
+  await settle()
   if is_ready_made(@network) { return true }
-  await dialog.confirm(
+  is_agreed = await dialog.confirm(
     "Replace the canyon that you built?",
     detail: "Only one canyon is kept.",
     accept: "Replace it",
     decline: "Keep it",
     is_destructive: true,
   )
+  if is_agreed { await settle() }
+  is_agreed
 }
 
-fn save() { @saved.set(Blueprint.of_network(@network)) }
+// A busy page gets its input before it hears of another tab's saves, and until then even its copy
+// of the storage is out of date. So this lets the browser have its turns, until it has no more
+// news.
+action save() {
+  restart if running
 
-// Every tab shows the same canyon, or the next change in one would be saved over another's work.
+  loop {
+    heard = @outside_changes
+    for _ in 0..quiet_turns { await sleep(0ms) }
+    @saved.read_again()
+    if @outside_changes == heard { break }
+  }
+
+  write()
+}
+
+fn settle() {
+  save()
+  await until not save.running
+}
+
+fn write() {
+  @saved.set(Blueprint.of_network(@network))
+  @unsaved = []
+}
+
+// A page that's closing gets no more turns.
+task write_on_leaving {
+  loop {
+    await Window.wait_for(["pagehide"])
+    if save.running { write() }
+  }
+}
+
+// Every tab shows the same canyon. This tab's unsaved changes are made again on it, if they still
+// can be.
 fn catch_up() {
-  if @saved.found is some(blueprint) { @history.catch_up(edit @world, blueprint) }
+  blueprint = @saved.found else return
+  @history.catch_up(edit @world, blueprint)
+  @outside_changes += 1
+  for change in replace(edit @unsaved, []) {
+    _ = make(change) catch _ {}
+  }
 }
 
 // A browser may take its GPU away, as after a long sleep. The world keeps nothing there, so it goes
@@ -137,6 +194,9 @@ task play {
   var last_frame = await Window.next_frame()
   loop {
     now = await Window.next_frame()
+
+    // Another tab could save during a slow frame, and that would be news again.
+    if save.running { continue }
 
     // A hidden tab gets no frames, so the gap is limited.
     seconds = F32(min(now - last_frame, 250.0) / 1000.0)
