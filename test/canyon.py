@@ -3,7 +3,7 @@ framed as in camera.stet."""
 import json
 import math
 
-from chromium import Window, site, wait_until
+from chromium import SOFTWARE_GPU, Browser, Window, site, wait_until
 
 PEGS, NESTS, BASKETS = range(78), range(78, 83), range(83, 88)
 
@@ -101,3 +101,10 @@ class Canyon(Window):
                 found.add(stop)
 
         return found
+
+
+def next_visit(profile):
+    with Browser(profile, SOFTWARE_GPU) as browser:
+        window = Canyon(browser)
+        window.press("p")
+        return window.trampolines()

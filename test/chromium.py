@@ -11,6 +11,7 @@ import threading
 import time
 
 PROGRAM = os.environ.get("CHROME_PATH") or os.environ.get("CHROME") or "chromium"
+CTRL = 2
 SOFTWARE_GPU = [
     "--enable-unsafe-webgpu", "--enable-features=Vulkan", "--use-webgpu-adapter=swiftshader",
     "--use-vulkan=swiftshader", "--use-angle=swiftshader",
@@ -125,7 +126,7 @@ class Window:
 
     def press(self, key, ctrl=False):
         for kind in ["keyDown", "keyUp"]:
-            self.send("Input.dispatchKeyEvent", type=kind, key=key, modifiers=2 if ctrl else 0)
+            self.send("Input.dispatchKeyEvent", type=kind, key=key, modifiers=CTRL if ctrl else 0)
 
     def close(self):
         self.browser.call("Target.closeTarget", targetId=self.id)

@@ -2,15 +2,8 @@
 """A change that's five seconds old should outlast a browser that's killed."""
 import time
 
-from canyon import Canyon, blueprint
+from canyon import Canyon, blueprint, next_visit
 from chromium import SOFTWARE_GPU, Browser, expect_equal, new_profile
-
-
-def next_visit(profile):
-    with Browser(profile, SOFTWARE_GPU) as browser:
-        window = Canyon(browser)
-        window.press("p")
-        return window.trampolines()
 
 
 def nine_trampolines_and_an_undo_are_kept(profile):

@@ -1,7 +1,7 @@
 // Nothing that the player has built should be lost.
 import json
 import random
-import test_tabs { BrowserTab, css, open_tab }
+import test_tabs { BrowserTab, css, open_blank_tab, open_tab }
 import ./looking {
   choose_layout, count, hint, keep, link_by_keys, open_saved, saved_canyon, show_cog, toasts_undo,
   use_by_keys,
@@ -58,6 +58,34 @@ test "an open tab keeps its canyon if the saved one is spoiled" {
   link_by_keys(tab, peg(0, 0), peg(0, 1))
   expect saved_canyon(tab).links
     == [Link { from: nest(:red), to: peg(0, 0) }, Link { from: peg(0, 0), to: peg(0, 1) }]
+}
+
+// The page wrote this text when it kept its canyon in :local.
+const shared_bottleneck =
+  `{"trampolines":[3,6,62,28,49,41,36,54,23,66,10],"links":[{"from":78,"to":3},{"from":3,`
+    + `"to":6},{"from":6,"to":62},{"from":62,"to":83},{"from":79,"to":28},{"from":28,"to":6},`
+    + `{"from":6,"to":49},{"from":49,"to":84},{"from":80,"to":41},{"from":41,"to":6},{"from":6,`
+    + `"to":36},{"from":36,"to":85},{"from":81,"to":54},{"from":54,"to":6},{"from":6,"to":23},`
+    + `{"from":23,"to":86},{"from":82,"to":66},{"from":66,"to":6},{"from":6,"to":10},{"from":10,`
+    + `"to":87}],"cogs":[[6,{"keepers":["red","red","yellow","yellow","green","green","blue",`
+    + `"violet"]}]]}`
+
+test "a canyon that was saved in :local opens with its slots, and a change to it is kept" {
+  set_time_limit(5m)
+  tab = open_blank_tab()
+  tab.store(:local, "canyon", shared_bottleneck)
+  tab.visit("/")
+  shared: List<Text> = [
+    "Poppy", "Poppy", "Saffron", "Saffron", "Clover", "Clover", "Bluebell", "Damson",
+  ]
+  expect show_cog(tab, peg(0, 6)) == shared
+  use_by_keys(tab, "Cut", [nest(:red)])
+  links = Layout.bottleneck.blueprint().links
+  expect links.size == 20 and links[0] == Link { from: nest(:red), to: peg(0, 3) }
+
+  tab.reload()
+  expect saved_canyon(tab).links == links[1..] and hint(tab).starts_with("Poppy has no route.")
+  expect show_cog(tab, peg(0, 6)) == shared
 }
 
 // ## A tab that hasn't heard of another's save
