@@ -39,6 +39,8 @@ The Undo on a layout's toast takes back that layout and every change since, even
 ## Saving
 A change is made to the newest canyon, whichever tab saved that and however busy this one is. So changes in two windows both stand, and both windows show them. The exceptions are two changes that can't both stand, as when one window cuts a trampoline and the other moves it, and two that are saved within a few milliseconds of each other. Then either may win. An Undo does nothing if another tab has changed the canyon, even if a busy window hadn't yet shown that.
 
+A change or an Undo that's five seconds old outlasts a browser that's killed. Where a beat takes over a quarter of a second, the relay waits a second after each save, so that it can reach the disk. The visit after a kill may open with the eggs of an earlier canyon, and takes up the newest a moment later. A canyon that an earlier version of the page saved opens until this one has saved its own, which that version doesn't see.
+
 ## Limits
 - The relay never holds back an egg that has a free chain. So a hen who's farther from a shared trampoline books its open slots first, and can take them all for good.
 - "Earliest" is among the chains that leave on the beat of the launch. An egg that leaves later may arrive sooner.
@@ -97,6 +99,7 @@ These are proved, whatever is built, set or removed, and whenever. app.stet, gam
 - That the page doesn't ask before it replaces an unchanged layout.
 - What's in sight, in 30 windows, with a mouse and with a touch screen, at the browser's usual size of text. That a tap acts on what's drawn under it.
 - That tabs keep each other's work. A save first gives the browser time to pass on any other tab's, which is only known to be enough in Chromium. The scripts in test/ try that with real windows that are busy, stalled or closing.
+- That a save outlasts a killed browser, paused or busy. A beat that's already running holds up a change, so a machine whose beats take over four seconds could be too late.
 - The reason that's given for a refusal, the layouts and that they're all open, the controls, the browser's storage, and the tune's notes. No test hears the sound.
 - That the picture matches the timetable and the settings, and that a trampoline glows when it's marked. The page's tests read pixels for each kind of thing that's drawn. They use Chromium's software GPU, and the page hasn't been tried on a real one.
 

@@ -72,7 +72,8 @@ class Canyon(Window):
         return int(self.text(".scoreboard dd").replace(",", ""))
 
     def saved(self):
-        return json.loads(self.run("localStorage.canyon"))
+        text = self.run("localStorage['stet-account/:unsent/canyon'] ?? localStorage.canyon")
+        return json.loads(text)
 
     def framing(self):
         """Gives a function from the canyon's places to the window's pixels."""

@@ -1,6 +1,6 @@
 import math { tau }
 import shading { Vec2, direction, vec2 }
-import test_tabs { BrowserTab, TestColor, css, open_tab, wait }
+import test_tabs { BrowserTab, TabStorageArea, TestColor, css, open_tab, wait }
 import ./looking {
   brightness, choose_layout, count, drag, hint, point_to, tap, color, color_by, draw, is_color_of,
   framing, keep, open_canyon, shows_thread, shows_trampoline, toasts_undo,
@@ -402,7 +402,11 @@ test "a change by hand is kept for the next visit" {
 
 test "a saved canyon that can't be read gives way to the first layout" {
   tab = open_tab("/")
-  tab.store(:local, "canyon", `{"trampolines": [999], "links": []}`)
+  tab.store(
+    each(TabStorageArea.unsent, TabStorageArea.local),
+    "canyon",
+    `{"trampolines": [999], "links": []}`,
+  )
   tab.reload()
   expect hint(tab) == first_hint
 }

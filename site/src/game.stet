@@ -26,10 +26,18 @@ import ./world { World }
 // A browser tells a page of another's saves a piece at a time, with a few turns for each.
 const quiet_turns = 20
 
+// Where beats are this slow, the next one waits this long after a save.
+const slow_beat = 250ms
+const disk_time = 1s
+
 pub var has_gpu: Bool? = none
 var screen: HTMLCanvasElement? = none
 
-live saved = storage.slot("canyon", Layout.braid.blueprint(), on.outside_change: catch_up())
+// Only :unsent outlasts a killed browser. Earlier versions of the page kept the canyon in :local.
+live saved_earlier = storage.slot("canyon", Layout.braid.blueprint())
+
+live saved =
+  storage.slot("canyon", @saved_earlier.value, area: :unsent, on.outside_change: catch_up())
 
 pub var world = opening_world()
 var history = History()
@@ -37,6 +45,8 @@ var history = History()
 // These changes are in the world, and are waiting to be saved.
 var unsaved: List<Change> = []
 var outside_changes = 0
+var last_write = Clock.monotonic()
+var beat_time = 0ms
 
 pub var camera = Camera()
 
@@ -153,6 +163,7 @@ fn settle() {
 fn write() {
   @saved.set(Blueprint.of_network(@network))
   @unsaved = []
+  @last_write = Clock.monotonic()
 }
 
 // A page that's closing gets no more turns.
@@ -201,10 +212,18 @@ task play {
     // A hidden tab gets no frames, so the gap is limited.
     seconds = F32(min(now - last_frame, 250.0) / 1000.0)
     last_frame = now
-    if not @is_paused { @world.run(seconds * F32(@tempo)) }
+    if not @is_paused { run_relay(seconds) }
     @world.ease_looks(seconds)
     draw(canvas)
   }
+}
+
+// The browser copies a save to disk in several steps, and each would have to wait for a slow beat.
+fn run_relay(seconds: F32) {
+  (beat, start) = (@world.beat(), Clock.monotonic())
+  if @beat_time > slow_beat and start - @last_write < disk_time { return }
+  @world.run(seconds * F32(@tempo))
+  if @world.beat() > beat { @beat_time = Clock.monotonic() - start }
 }
 
 fn draw(canvas: HTMLCanvasElement) {

@@ -54,7 +54,7 @@ test "an open tab keeps its canyon if the saved one is spoiled" {
   tab = open_tab("/")
   choose_layout(tab, "Empty canyon")
   link_by_keys(tab, nest(:red), peg(0, 0))
-  tab.store(:local, "canyon", "scrambled")
+  tab.store(:unsent, "canyon", "scrambled")
   link_by_keys(tab, peg(0, 0), peg(0, 1))
   expect saved_canyon(tab).links
     == [Link { from: nest(:red), to: peg(0, 0) }, Link { from: peg(0, 0), to: peg(0, 1) }]
@@ -92,7 +92,7 @@ test "a canyon that was saved in :local opens with its slots, and a change to it
 
 fn save_unheard(tab: BrowserTab, world: World) {
   tab.store(
-    :local,
+    :unsent,
     "canyon",
     json.encode(Blueprint.of_network(world.relay.network)),
     is_heard: false,

@@ -185,6 +185,8 @@ pub fn board(tab: BrowserTab) -> List<Text> { tab.texts(css(".board tbody tr")) 
 
 pub fn hint(tab: BrowserTab) -> Text { tab.texts(css(".hint"))[0] }
 
+// Until the page saves one, it's the one that the test began with.
 pub fn saved_canyon(tab: BrowserTab) -> Blueprint {
-  json.decode<Blueprint>(tab.stored(:local, "canyon") else panic("nothing is saved"))
+  text = tab.stored(:unsent, "canyon") else tab.stored(:local, "canyon")
+  json.decode<Blueprint>(text else panic("nothing is saved"))
 }

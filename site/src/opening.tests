@@ -32,7 +32,7 @@ test "a canyon of 4,240 arcs opens whole with no head start, and runs one beat i
   set_time_limit(12m)
   (tab, blueprint) = (open_canyon(), densest())
   expect blueprint.trampolines.size == 78 and blueprint.links.size == 4240
-  tab.store(:local, "canyon", json.encode(blueprint), is_heard: false)
+  tab.store(:unsent, "canyon", json.encode(blueprint), is_heard: false)
   tab.set_frame_rate(2)
   tab.reload()
   tab.set_gpu_drawing(false)
@@ -87,7 +87,7 @@ test "each layout opens at beat 80, with the eggs of its whole head start" {
     (Layout.empty, 0, 0),
   )
   tab = open_tab("/")
-  tab.store(:local, "canyon", json.encode(layout.blueprint()))
+  tab.store(:unsent, "canyon", json.encode(layout.blueprint()))
   tab.reload()
   expect count(tab, "Beat") == 80 and count(tab, "In the air") == flying
   flights = World(layout.blueprint()).relay.timetable.flights

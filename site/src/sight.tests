@@ -97,7 +97,7 @@ test "an empty canyon is all in sight, and stays where it is as a drag changes t
 test "on an upright phone, each bare peg stands out, and the page mentions pinching" {
   set_time_limit(12m)
   tab = open_canyon(width: 360, height: 640)
-  tab.store(:local, "canyon", json.encode(Layout.empty.blueprint()))
+  tab.store(:unsent, "canyon", json.encode(Layout.empty.blueprint()))
   tab.reload()
   draw(tab)
   (framed, canvas) = (framing(tab), css("canvas"))
@@ -173,7 +173,7 @@ test "in any window, the hints about a full nest and a shut-out hide nothing" {
 
     var blueprint = Layout.bottleneck.blueprint()
     blueprint.cogs[peg(0, 6)] = Cog { keepers: [:red; 8] }
-    tab.store(:local, "canyon", json.encode(blueprint))
+    tab.store(:unsent, "canyon", json.encode(blueprint))
   }
 }
 
