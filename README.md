@@ -49,6 +49,8 @@ A change or an Undo that's five seconds old outlasts a browser that's killed. Wh
 ## What's in sight
 In any window from 640 by 360 up, or from 360 by 640 up, nothing that stays on the page hides a hen, a nest, a basket, or a peg with its trampoline, unless you zoom in. The canyon fills the window's width, or else those things fill the height between the scoreboard and the hint. So in a low window, the highest arcs go off the top. No hint or tool moves the canyon. A ticket, a cog's slots and the board hang in the sky between the rims, one at a time. The board makes way when you take up Follow or Cog, or choose an egg or a cog. The slots take the place of the line about the keys, and so do the other two in a window under 640 high. A toast takes the title's place. Where the canyon is drawn small, its bare pegs are larger and brighter, and on an upright phone a line in the sky mentions pinching.
 
+All of that holds with the browser's text at 16 to 24 pixels, with every control inside the window and no words overlapping, though a toast may lie over the header at any size. Text and controls grow together as far as the window has room, which in the smallest is not at all, and are never smaller than with text of 16. The 640 below which a ticket or the board takes the place of the line about the keys grows with the text, to 960.
+
 ## Dense canyons
 Nothing limits the arcs, and these rules hold with any settings of the cogs. A canyon of up to 100 arcs, which every layout is, opens with a head start of 80 beats. One with more is *dense*. It opens at beat 0, and runs at most one beat in a frame, so the page draws and takes input between beats. In any canyon, a frame starts no more beats once it has spent 50 ms on them. The relay then falls behind the tempo, and doesn't make that up.
 
@@ -97,7 +99,8 @@ These are proved, whatever is built, set or removed, and whenever. app.stet, gam
 - That each change is saved, and that Undo's button and keys work just when they should.
 - That a frame stops catching up after 50 ms.
 - That the page doesn't ask before it replaces an unchanged layout.
-- What's in sight, in 30 windows, with a mouse and with a touch screen, at the browser's usual size of text. That a tap acts on what's drawn under it.
+- What's in sight, in 30 windows, with a mouse and with a touch screen, at the browser's usual size of text, and in 32 with text of 17, 20 and 24 pixels.
+- That a tap acts on what's drawn under it, that Cut spares what a second tap would take, and that Enter and Space act only where the hand is drawn.
 - That tabs keep each other's work. A save first gives the browser time to pass on any other tab's, which is only known to be enough in Chromium. The scripts in test/ try that with real windows that are busy, stalled or closing.
 - That a save outlasts a killed browser, paused or busy. A beat that's already running holds up a change, so a machine whose beats take over four seconds could be too late.
 - The reason that's given for a refusal, the layouts and that they're all open, the controls, the browser's storage, and the tune's notes. No test hears the sound.

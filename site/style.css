@@ -1,7 +1,14 @@
 @import "stet/look";
 @palette { color: #ffc457 }
 
-:root { --edge: 0.7rem; }
+/* The window's size in pixels chooses how things are arranged, so larger text makes nothing smaller.
+   Each arrangement needs so many rem across and down, and the rem stops growing when they fill it. */
+:root {
+  --across: 40;
+  --down: 37;
+  --edge: 0.7rem;
+  font-size: min(1rem, max(16px, min(100vw / var(--across), 100dvh / var(--down))));
+}
 html, body { margin: 0; height: 100%; overflow: hidden; background: #231a38; }
 canvas { position: fixed; inset: 0; width: 100%; height: 100%; touch-action: none; cursor: crosshair; }
 canvas:focus-visible { outline: 3px solid #ffc457; outline-offset: -3px; }
@@ -37,7 +44,7 @@ h1 { margin: 0; font: italic 700 1.6rem/1.2 Georgia, "Times New Roman", serif; w
 /* Notes hang below the header, in the sky between the rims, where there are no stops. */
 .notes {
   position: absolute;
-  inset: 100% clamp(0.5rem, 50% - 13.5rem, 14%) auto;
+  inset: 100% clamp(8px, 50% - 13.5rem, 14%) auto;
   display: flex;
   flex-wrap: wrap;
   justify-content: center;
@@ -168,26 +175,33 @@ main:has(.toast) h1 { visibility: hidden; }
 .board b { display: block; border-radius: 0.2rem; background: var(--hen); }
 .board strong { display: block; font-size: 0.92em; font-weight: 700; color: #b3140a; }
 
-@media (width < 66rem) {
+@media (width < 1056px) {
   .toolbar input { width: 4.5rem; }
 }
 
+@media (width <= 768px) {
+  .toolbar .word { display: none; }
+}
+
+/* This only closes gaps, so it can go by the size of the text. */
 @media (width < 48rem) {
   .scoreboard { gap: 0.5rem; text-align: center; }
 }
 
 /* The header takes two rows, and the hint may take two lines. */
-@media (width < 40rem) {
+@media (width < 640px) {
+  :root { --across: 28; --down: 40; }
   main > header { flex-direction: column; align-items: center; }
   main > footer { grid-template-rows: 2lh auto; }
 }
 
 /* On an upright phone, it's in the sky whenever nothing else is. */
-@media (width < 40rem) and (orientation: portrait) {
+@media (width < 640px) and (orientation: portrait) {
   canvas:not(:focus-visible) ~ header .notes:not(:has(.note)) .pinch { display: block; font-size: 0.9rem; }
 }
 
-@media (width < 28rem) {
+@media (width < 448px) {
+  :root { --across: 22.5; }
   .scoreboard div { min-width: 3.2rem; }
   .scoreboard dt { letter-spacing: 0.02em; }
   .note { height: 6.4rem; }
@@ -195,17 +209,27 @@ main:has(.toast) h1 { visibility: hidden; }
 }
 
 /* Toasts go side by side, since a second row would hide the top hen, and there's room for only
-   one note. */
+   one note. That goes by the size of the text too. */
 @media (height < 40rem) {
   :root { --edge: 0.3rem; }
   .notes .note + #keys { display: none; }
   .toasts { width: auto; }
   :has(> .toast) { display: flex; flex-direction: row; align-items: start; gap: 0.3rem; }
-  .toast { margin: 0; font-size: 0.85rem; line-height: 1.15; }
+  .toast { margin: 0; }
+}
+
+@media (height < 640px) {
+  .toast { font-size: 0.85rem; line-height: 1.15; }
+
+  /* The toolbar has to keep to one row, and it's wider where it has words or larger buttons. */
+  @media (width >= 640px) { :root { --down: 22.5; } }
+  @media (width >= 896px) { :root { --across: 57; } }
+  @media (pointer: coarse) and (width >= 768px) { :root { --across: 48; } }
+  @media (pointer: coarse) and (width >= 1056px) { :root { --across: 66; } }
 }
 
 /* A note is too low there for the slots' three rows, or for the board's warnings to have their own. */
-@media (height < 40rem) and (width >= 28rem) {
+@media (height < 640px) and (width >= 448px) {
   .slots { grid-template: minmax(0, 1fr) / 9.6rem 1fr; gap: 1px; padding: 1px; }
   .slots > div { display: grid; grid-template: 1fr 1fr / 3.8rem 1fr 2.5rem; }
   .slots h2, .slots > div > button:last-child { grid-column: span 2; }
@@ -217,12 +241,12 @@ main:has(.toast) h1 { visibility: hidden; }
 }
 
 /* With its words, the toolbar would take a second row from the canyon. */
-@media (height < 40rem) and ((width < 56rem) or ((pointer: coarse) and (width < 66rem))) {
-  .toolbar .wide-only { display: none; }
+@media (height < 640px) and ((width < 896px) or ((pointer: coarse) and (width < 1056px))) {
+  .toolbar .word { display: none; }
 }
 
 /* So would buttons as wide as a touch screen's usually are. */
-@media (pointer: coarse) and (width < 48rem) and ((height < 40rem) or (width < 40rem)) {
+@media (pointer: coarse) and (width < 768px) and ((height < 640px) or (width < 640px)) {
   .toolbar [role="group"] > button { width: 2.25rem; min-width: 0; padding-inline: 0; }
   .toolbar input { width: 3.5rem; }
 }

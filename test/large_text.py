@@ -40,6 +40,13 @@ MEASURE = """(() => {
     }
 })()"""
 
+# Only a ticket's list may scroll.
+SPILLS = """[...document.querySelectorAll('.note :is(h2, dl, th, td, button)')].some(it => {
+    const [inner, outer] = [it, it.closest('.note')].map(box => box.getBoundingClientRect())
+    return inner.top < outer.top - 0.5 || inner.bottom > outer.bottom + 0.5
+        || it.scrollWidth > it.clientWidth || it.scrollHeight > it.clientHeight + 2
+})"""
+
 
 def measure(page, width, height, text_size):
     page.resize(width, height)
@@ -68,6 +75,9 @@ def faults(page, seen, width, height):
     for box in itertools.chain(stops, *seen.values()):
         if min(box.left, box.top, width - box.right, height - box.bottom) < -0.5:
             yield f"{box.name} is outside the window"
+
+    if page.run(SPILLS):
+        yield "a note's words spill out of it"
 
     # A toast lies over the header for a while, at any size of text.
     pairs = [

@@ -68,7 +68,7 @@ task withdraw_toast {
 view LayoutMenu() {
   <menus.Menu class="ghost" aria-label="Layouts">
     view label() {
-      <Icon name={icons.waypoints}/><span class="wide-only">"Layouts"</span>
+      <Icon name={icons.waypoints}/><span class="word">"Layouts"</span>
     }
     for layout in Layout.all {
       <menus.MenuItem on.click={switch_to(layout)}>{layout.title}</menus.MenuItem>
@@ -83,7 +83,7 @@ view ToolButton(command: Command, icon: icons.Drawing, is_chosen: Bool) {
     aria-pressed={is_chosen}
     on.click={commands.run(command)}
   >
-    <Icon name={icon}/><span class="wide-only">{command.label}</span>
+    <Icon name={icon}/><span class="word">{command.label}</span>
   </button>
 }
 
