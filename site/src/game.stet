@@ -42,9 +42,13 @@ live saved =
 pub var world = opening_world()
 var history = History()
 
-// These changes are in the world, and are waiting to be saved.
+// A change is in the world at once, and is saved a moment later.
+var is_saving = false
 var unsaved: List<Change> = []
-var outside_changes = 0
+
+// It goes up whenever this tab or another has something new to save.
+var revision = 0
+
 var last_write = Clock.monotonic()
 var beat_time = 0ms
 
@@ -139,29 +143,31 @@ fn may_replace_canyon() -> Bool {
   is_agreed
 }
 
-// A busy page gets its input before it hears of another tab's saves, and until then even its copy
-// of the storage is out of date. So this lets the browser have its turns, until it has no more
-// news.
-action save() {
-  restart if running
-
-  loop {
-    heard = @outside_changes
-    for _ in 0..quiet_turns { await sleep(0ms) }
-    @saved.read_again()
-    if @outside_changes == heard { break }
-  }
-
-  write()
+fn save() {
+  @is_saving = true
+  @revision += 1
 }
 
 fn settle() {
   save()
-  await until not save.running
+  await until not @is_saving
+}
+
+// A busy page gets its input before it hears of another tab's saves, and until then even its copy
+// of the storage is out of date. So the browser gets its turns first, until nothing is new.
+task write_when_quiet {
+  loop {
+    await until @is_saving
+    seen = @revision
+    for _ in 0..quiet_turns { await sleep(0ms) }
+    @saved.read_again()
+    if @revision == seen { write() }
+  }
 }
 
 fn write() {
   @saved.set(Blueprint.of_network(@network))
+  @is_saving = false
   @unsaved = []
   @last_write = Clock.monotonic()
 }
@@ -170,7 +176,7 @@ fn write() {
 task write_on_leaving {
   loop {
     await Window.wait_for(["pagehide"])
-    if save.running { write() }
+    if @is_saving { write() }
   }
 }
 
@@ -179,7 +185,7 @@ task write_on_leaving {
 fn catch_up() {
   blueprint = @saved.found else return
   @history.catch_up(edit @world, blueprint)
-  @outside_changes += 1
+  @revision += 1
   for change in replace(edit @unsaved, []) {
     _ = make(change) catch _ {}
   }
@@ -206,8 +212,8 @@ task play {
   loop {
     now = await Window.next_frame()
 
-    // Another tab could save during a slow frame, and that would be news again.
-    if save.running { continue }
+    // During a slow frame, a save's copy of the storage could go out of date again.
+    if @is_saving { continue }
 
     // A hidden tab gets no frames, so the gap is limited.
     seconds = F32(min(now - last_frame, 250.0) / 1000.0)
