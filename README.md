@@ -112,6 +112,6 @@ A claim can be wrong too, so playing.tests compares the world with a slow model 
 Trampolines stand on the 78 pegs of six cables. A basket takes any number of eggs at once, eggs pass each other in the air, the hens take turns within a beat, and a hen stops laying while 15 are waiting.
 
 ## The code
-In site/src, start with world.stet, which keeps the beat. rules/ is all in whole numbers, and knows nothing of the page. Its longer lemmas are in rules/proofs. scene/ draws it, with no images, and ui/ has the controls. history.stet makes each change, and keeps it for Undo. game.stet holds the state and runs the frames.
+In site/src, start with world.stet, which keeps the beat. rules/ is all in whole numbers, and knows nothing of the page. Its longer lemmas are in rules/proofs. scene/ draws it, with no images, and ui/ has the controls. history.stet makes each change, and keeps it for Undo. game.stet holds the state, saves it, and runs the frames. The scripts in test/ drive the built page in a real Chromium.
 
 The page uses Stet's look, icons, dialog, menus, toasts, tooltips, shortcuts, gestures, undo and data_table, which style.css lays on its side for the board. It leaves extra/zoomable, which enlarges markup and takes drags for panning. Here a drag usually draws an arc, and the canvas has to be drawn again at each zoom.

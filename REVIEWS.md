@@ -1,4 +1,5 @@
 # Reviews
+Both bugs below have since been fixed. So have the larger text, the killed browser and the second tap with Cut, which were for the owner to decide.
 
 ## 2027-01-08, of 5a18874
 One bug was found. The times are from the built page in Chromium, with a software GPU.

@@ -1,5 +1,5 @@
-"""Drives the built site in a real Chromium, for what a page test can't do, such as keeping a window
-busy."""
+"""Drives the built site in a real Chromium, for what a page test can't do: keep a window busy, kill
+the browser, or change its size of text."""
 import functools
 import http.server
 import json

@@ -5,8 +5,7 @@ import time
 from canyon import Canyon, blueprint, next_visit
 from chromium import SOFTWARE_GPU, Browser, expect_equal, new_profile
 
-
-def nine_trampolines_and_an_undo_are_kept(profile):
+with new_profile() as profile:
     with Browser(profile, SOFTWARE_GPU) as browser:
         window = Canyon(browser, blueprint())
         window.press("p")
@@ -18,7 +17,3 @@ def nine_trampolines_and_an_undo_are_kept(profile):
         time.sleep(5)
 
     expect_equal(next_visit(profile), set(range(9)))
-
-
-with new_profile() as profile:
-    nine_trampolines_and_an_undo_are_kept(profile)

@@ -5,8 +5,7 @@ import time
 from canyon import PEGS, Canyon, busy_canyon, peg
 from chromium import SOFTWARE_GPU, Browser, expect_equal, new_profile, wait_until
 
-
-def both_cuts_stand_in_a_busy_canyon(browser):
+with new_profile() as profile, Browser(profile, SOFTWARE_GPU) as browser:
     paused = Canyon(browser, busy_canyon())
     running = Canyon(browser)
     paused.press("p")
@@ -30,7 +29,3 @@ def both_cuts_stand_in_a_busy_canyon(browser):
     visit = Canyon(browser)
     visit.press("p")
     expect_equal(set(PEGS) - visit.trampolines(), cut)
-
-
-with new_profile() as profile, Browser(profile, SOFTWARE_GPU) as browser:
-    both_cuts_stand_in_a_busy_canyon(browser)
