@@ -45,6 +45,10 @@ A change or an Undo that's five seconds old outlasts a browser that's killed. Wh
 - The relay never holds back an egg that has a free chain. So a hen who's farther from a shared trampoline books its open slots first, and can take them all for good.
 - "Earliest" is among the chains that leave on the beat of the launch. An egg that leaves later may arrive sooner.
 - One canyon is kept, so trying a layout means giving up your own, once Undo can't reach it: after 50 more changes, a change in another tab, or leaving the page.
+- A layout's toast goes if you pick another layout and answer "Keep it".
+- On an upright phone, a tap that slides 6 to 10 pixels can build an arc.
+- Without WebGPU, clicks and keys still change and save the unseen canyon.
+- A beat can take longer than the 0.7 s that's given below. With 929 arcs, a review measured 1.8 s.
 
 ## What's in sight
 In any window from 640 by 360 up, or from 360 by 640 up, nothing that stays on the page hides a hen, a nest, a basket, or a peg with its trampoline, unless you zoom in. The canyon fills the window's width, or else those things fill the height between the scoreboard and the hint. So in a low window, the highest arcs go off the top. No hint or tool moves the canyon. A ticket, a cog's slots and the board hang in the sky between the rims, one at a time. The board makes way when you take up Follow or Cog, or choose an egg or a cog. The slots take the place of the line about the keys, and so do the other two in a window under 640 high. A toast takes the title's place. Where the canyon is drawn small, its bare pegs are larger and brighter, and on an upright phone a line in the sky mentions pinching.
