@@ -1,10 +1,12 @@
 import math { tau }
-import shading { Vec2, direction, vec2 }
+import shading { direction, vec2 }
 import test_tabs { BrowserTab, TabStorageArea, TestColor, css, open_tab, wait }
-import ./looking {
-  brightness, choose_layout, count, drag, hint, point_to, tap, color, color_by, draw, is_color_of,
-  framing, keep, open_canyon, shows_thread, shows_trampoline, toasts_undo,
+import ./helpers/acting { choose_layout, drag, keep, point_to, tap, toasts_undo }
+import ./helpers/looking {
+  brightness, color, color_by, draw, framing, is_color_of, shows_thread, shows_trampoline,
 }
+import ./helpers/reading { count, hint }
+import ./helpers/visiting { open_canyon }
 import ./rules/breed { Breed }
 import ./rules/canyon { Stop, basket, nest, peg }
 import ./scene/baskets { balloons }

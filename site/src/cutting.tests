@@ -3,9 +3,10 @@ import random
 import shading { Vec2, vec2 }
 import test_tabs { BrowserTab, css, wait }
 import ./hand { Hand }
-import ./looking {
-  color, draw, framing, hint, open_canyon, point_to, saved_canyon, tap, toolbars_undo,
-}
+import ./helpers/acting { point_to, tap, toolbars_undo }
+import ./helpers/looking { color, draw, framing }
+import ./helpers/reading { hint }
+import ./helpers/visiting { open_canyon, saved_canyon }
 import ./rules/blueprint { Blueprint, Link }
 import ./rules/canyon { Peg, flight_time, nest, peg }
 import ./rules/layouts { Layout }

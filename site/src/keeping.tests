@@ -2,10 +2,9 @@
 import json
 import random
 import test_tabs { BrowserTab, css, open_blank_tab, open_tab }
-import ./looking {
-  choose_layout, count, hint, keep, link_by_keys, open_saved, saved_canyon, show_cog, toasts_undo,
-  use_by_keys,
-}
+import ./helpers/acting { choose_layout, keep, link_by_keys, show_cog, toasts_undo, use_by_keys }
+import ./helpers/reading { count, hint }
+import ./helpers/visiting { open_saved, saved_canyon }
 import ./rules/blueprint { Blueprint, Link }
 import ./rules/canyon { nest, peg }
 import ./rules/changes { Change }

@@ -3,10 +3,10 @@ import random
 import shading { Vec2, vec2 }
 import test_tabs { BrowserTab, css, open_tab, wait }
 import ./hand { Hand, Tool }
-import ./looking {
-  brightness, choose_layout, color_by, count, draw, framing, hint, open_canyon, saved_canyon, steer,
-  tap, toolbars_undo, use_by_keys,
-}
+import ./helpers/acting { choose_layout, steer, tap, toolbars_undo, use_by_keys }
+import ./helpers/looking { brightness, color_by, draw, framing }
+import ./helpers/reading { count, hint }
+import ./helpers/visiting { open_canyon, saved_canyon }
 import ./picking
 import ./rules/blueprint { Blueprint, Link }
 import ./rules/breed { Breed }

@@ -1,7 +1,9 @@
 // A saved canyon should open at once, and not hold up the page, however many arcs it has.
 import json
 import test_tabs { open_tab, wait }
-import ./looking { count, open_canyon, saved_canyon, tap }
+import ./helpers/acting { tap }
+import ./helpers/reading { count }
+import ./helpers/visiting { open_canyon, saved_canyon }
 import ./rules/blueprint { Blueprint, Link }
 import ./rules/breed { Breed }
 import ./rules/canyon { basket, flight_time, is_basket, peg, peg_count, stop_count }

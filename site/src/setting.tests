@@ -1,9 +1,10 @@
 // Sets the cogs on the page. These tests draw nothing, so they need no GPU.
 import test_tabs { BrowserTab, css, open_tab }
-import ./looking {
-  all_open, only, open_saved, show_cog, board, link_by_keys, choose_layout, count, hint, keep,
-  keepers, saved_canyon, slot_button, use_by_keys, toasts_undo,
+import ./helpers/acting {
+  choose_layout, keep, link_by_keys, show_cog, slot_button, toasts_undo, use_by_keys,
 }
+import ./helpers/reading { all_open, board, count, hint, keepers, only }
+import ./helpers/visiting { open_saved, saved_canyon }
 import ./rules/canyon { basket, nest, peg }
 
 with test_tabs

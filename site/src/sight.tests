@@ -3,10 +3,12 @@ import json
 import random
 import shading { vec2 }
 import test_tabs { BoundingBox, BrowserTab, css, open_blank_tab, role, wait }
-import ./looking {
-  Framing, brightness, choose_layout, color_by, count, draw, framing, hint, is_color_of,
-  open_canyon, point_to, keepers, saved_canyon, shows_trampoline, slot_button, tap, use_by_keys,
+import ./helpers/acting { choose_layout, point_to, slot_button, tap, use_by_keys }
+import ./helpers/looking {
+  Framing, brightness, color_by, draw, framing, is_color_of, shows_trampoline,
 }
+import ./helpers/reading { count, hint, keepers }
+import ./helpers/visiting { open_canyon, saved_canyon }
 import ./rules/breed { Breed }
 import ./rules/canyon { Stop, basket, is_basket, is_nest, nest, peg, peg_count, stop_count }
 import ./rules/cog { Cog }

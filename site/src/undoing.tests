@@ -1,9 +1,11 @@
 // Takes changes back on the page. Most of these tests draw nothing, so they need no GPU.
 import test_tabs { BrowserTab, css, open_tab, wait }
-import ./looking {
-  all_open, choose_layout, count, draw, keep, keepers, link_by_keys, only, open_canyon, open_saved,
-  saved_canyon, show_cog, shows_trampoline, tap, toasts_undo, toolbars_undo, use_by_keys,
+import ./helpers/acting {
+  choose_layout, keep, link_by_keys, show_cog, tap, toasts_undo, toolbars_undo, use_by_keys,
 }
+import ./helpers/looking { draw, shows_trampoline }
+import ./helpers/reading { all_open, count, keepers, only }
+import ./helpers/visiting { open_canyon, open_saved, saved_canyon }
 import ./rules/blueprint { Blueprint, Link }
 import ./rules/canyon { Peg, nest, peg }
 import ./rules/layouts { Layout }
