@@ -1,6 +1,6 @@
 import math { tau }
 import shading { direction, vec2 }
-import test_tabs { BrowserTab, TabStorageArea, TestColor, css, open_tab, wait }
+import test_tabs { BrowserTab, TabStorageArea, TestColor, css, wait }
 import ./helpers/acting { choose_layout, drag, keep, point_to, tap, toasts_undo }
 import ./helpers/looking {
   brightness, color, color_by, draw, framing, is_color_of, shows_thread, shows_trampoline,
@@ -24,7 +24,7 @@ const stranded_hint = "Poppy has no route. Drag from her nest, peg by peg, to th
 
 test "there's a blue sky with a sun, a red cliff on each side, and a river between them" {
   set_time_limit(12m)
-  tab = open_canyon()
+  tab = open_canyon(has_gpu: true)
   draw(tab)
   sky = color(tab, vec2(900, 90))
   expect sky.b > sky.r + 40
@@ -41,7 +41,7 @@ test "there's a blue sky with a sun, a red cliff on each side, and a river betwe
 
 test "eggs fly along the arcs, and an arc without any is a thread" {
   set_time_limit(12m)
-  tab = open_canyon()
+  tab = open_canyon(has_gpu: true)
   draw(tab)
   busy = Curve(nest(:red), peg(0, 1), 14)
   expect List
@@ -53,7 +53,7 @@ test "eggs fly along the arcs, and an arc without any is a thread" {
 
 test "trampolines stand on their pegs, show their bookings, and glow when overbooked" {
   set_time_limit(12m)
-  tab = open_canyon()
+  tab = open_canyon(has_gpu: true)
   wait(2s)
   draw(tab)
   (unused, bare, overbooked) = (peg(5, 1), peg(5, 11), peg(5, 3))
@@ -69,7 +69,7 @@ test "trampolines stand on their pegs, show their bookings, and glow when overbo
 // No egg uses this trampoline, so its pins stay dark.
 test "a kept slot has its hen's color on the cog's rim, and turns a notch on each beat" {
   set_time_limit(12m)
-  (tab, unused) = (open_canyon(width: 1260, height: 560), peg(5, 11))
+  (tab, unused) = (open_canyon(window: (1260, 560), has_gpu: true), peg(5, 11))
   tab.click("Step one beat")
   tap(tab, place_of(unused))
   tab.click("Cog")
@@ -95,7 +95,7 @@ fn on_cog(tab: BrowserTab, stop: Stop, wait: Int, radius: F32) -> TestColor {
 
 test "each hen has a basket and a balloon of her color, and her waiting eggs pile up" {
   set_time_limit(12m)
-  tab = open_canyon()
+  tab = open_canyon(has_gpu: true)
   draw(tab)
   for breed in Breed.all {
     expect is_color_of(breed, color_by(tab, nest(breed), -88, -2))
@@ -109,7 +109,7 @@ test "each hen has a basket and a balloon of her color, and her waiting eggs pil
 
 test "a tapped hen is fed, and lays faster" {
   set_time_limit(12m)
-  tab = open_canyon()
+  tab = open_canyon(has_gpu: true)
   hen = place_of(nest(:red)) - vec2(100, 0)
   point_to(tab, hen)
   expect hint(tab) == "Feed Poppy, and she'll lay faster."
@@ -127,7 +127,7 @@ fn world_on_beat(beat: Int) -> World {
 
 test "the scoreboard counts the eggs, and each egg is drawn where its booking puts it" {
   set_time_limit(12m)
-  tab = open_canyon()
+  tab = open_canyon(has_gpu: true)
   wait(3s)
   tab.click("Step one beat")
   draw(tab)
@@ -154,7 +154,7 @@ test "the scoreboard counts the eggs, and each egg is drawn where its booking pu
 
 test "a minute on, it's night, and full balloons are drifting away" {
   set_time_limit(12m)
-  tab = open_canyon()
+  tab = open_canyon(has_gpu: true)
   tab.type("Beats a second", "16")
   wait(24s)
   tab.click("Step one beat")
@@ -170,7 +170,7 @@ test "a minute on, it's night, and full balloons are drifting away" {
 
 test "the beat follows the tempo, and can be paused and stepped" {
   set_time_limit(12m)
-  tab = open_canyon()
+  tab = open_canyon(has_gpu: true)
   tab.click("Step one beat")
   start = count(tab, "Beat")
   wait(1s)
@@ -185,7 +185,7 @@ test "the beat follows the tempo, and can be paused and stepped" {
 
 test "the loom holds a thousand eggs once the hens are fed, and an empty canyon lets them land" {
   set_time_limit(12m)
-  tab = open_canyon()
+  tab = open_canyon(has_gpu: true)
   tab.type("Beats a second", "16")
   choose_layout(tab, "Loom")
   tab.click("Feed every hen")
@@ -202,7 +202,7 @@ test "the loom holds a thousand eggs once the hens are fed, and an empty canyon 
 
 test "the relay goes on from where it was when the GPU comes back" {
   set_time_limit(12m)
-  tab = open_canyon()
+  tab = open_canyon(has_gpu: true)
   wait(5s)
   before = count(tab, "Beat")
   tab.lose_gpu(missing_for: 1s)
@@ -211,11 +211,11 @@ test "the relay goes on from where it was when the GPU comes back" {
 }
 
 test "a browser that has no GPU is told so" {
-  expect open_tab("/").is_visible("This page needs a browser with WebGPU.")
+  expect open_canyon().is_visible("This page needs a browser with WebGPU.")
 }
 
 test "the help gives the rules and the keys" {
-  tab = open_tab("/")
+  tab = open_canyon()
   tab.press("?")
   expect tab.is_visible("Nothing can wait in midair")
     and tab.has_text(css("dialog"), "Step one beat")
@@ -229,7 +229,7 @@ test "the help gives the rules and the keys" {
 
 test "a route that's dragged across an empty canyon carries its hen's eggs" {
   set_time_limit(12m)
-  tab = open_canyon()
+  tab = open_canyon(has_gpu: true)
   tab.type("Beats a second", "16")
   choose_layout(tab, "Empty canyon")
   wait(6s)
@@ -248,7 +248,7 @@ test "a route that's dragged across an empty canyon carries its hen's eggs" {
 
 test "a drag shows its arc and its flight time, and says when it's too long" {
   set_time_limit(12m)
-  tab = open_canyon()
+  tab = open_canyon(has_gpu: true)
   expect hint(tab) == first_hint
   point_to(tab, place_of(peg(0, 4)))
   tab.pointer_down()
@@ -265,7 +265,7 @@ test "a drag shows its arc and its flight time, and says when it's too long" {
 
 test "a removed trampoline turns faint, and goes only once its eggs have bounced" {
   set_time_limit(12m)
-  tab = open_canyon()
+  tab = open_canyon(has_gpu: true)
   removed = peg(3, 12)
   tab.click("Cut")
   tap(tab, place_of(removed))
@@ -280,7 +280,7 @@ test "a removed trampoline turns faint, and goes only once its eggs have bounced
 
 test "a trampoline is placed by a tap, and moved by a drag" {
   set_time_limit(12m)
-  tab = open_canyon()
+  tab = open_canyon(has_gpu: true)
   tap(tab, place_of(peg(2, 0)))
   tab.press("m")
   drag(tab, place_of(peg(2, 0)), place_of(peg(2, 12)))
@@ -290,7 +290,7 @@ test "a trampoline is placed by a tap, and moved by a drag" {
 
 test "no way of building changes the beat or the count of eggs" {
   set_time_limit(12m)
-  tab = open_canyon()
+  tab = open_canyon(has_gpu: true)
   tab.click("Step one beat")
   score = tab.texts(css(".scoreboard dd"))
   expect count(tab, "In the air") > 250
@@ -313,7 +313,7 @@ test "no way of building changes the beat or the count of eggs" {
 
 test "a finger links trampolines, and two fingers zoom without building anything" {
   set_time_limit(12m)
-  tab = open_canyon(height: 450)
+  tab = open_canyon(window: (840, 450), has_gpu: true)
   canvas = css("canvas")
   (_, y) = framing(tab).pixel_of(vec2(800, 750))
   tab.finger_down(canvas, 242.0, y - 3.0)
@@ -335,7 +335,7 @@ test "a finger links trampolines, and two fingers zoom without building anything
 
 test "the keys zoom in on the hand, which is drawn as a ring" {
   set_time_limit(12m)
-  tab = open_canyon()
+  tab = open_canyon(has_gpu: true)
   tab.press("tab")
   expect tab.is_focused(css("canvas"))
   for key in ["down", "right", "right", "+", "+", "+", "-", "right"] { tab.press(key) }
@@ -351,7 +351,7 @@ test "the keys zoom in on the hand, which is drawn as a ring" {
 
 test "a tapped egg shows its ticket and the rest of its route" {
   set_time_limit(12m)
-  tab = open_canyon()
+  tab = open_canyon(has_gpu: true)
   tab.click("Step one beat")
   beat = count(tab, "Beat")
   tab.click("Follow")
@@ -370,7 +370,7 @@ test "a tapped egg shows its ticket and the rest of its route" {
 
 test "with the music box on, a ripple spreads from a trampoline that rings" {
   set_time_limit(12m)
-  tab = open_canyon()
+  tab = open_canyon(has_gpu: true)
   tab.click("Music box")
   while count(tab, "Beat") < 88 { tab.click("Step one beat") }
   draw(tab)
@@ -380,7 +380,7 @@ test "with the music box on, a ripple spreads from a trampoline that rings" {
 // ## Saving
 
 test "a layout can be undone, and is kept for the next visit" {
-  tab = open_tab("/")
+  tab = open_canyon()
   choose_layout(tab, "Empty canyon")
   expect hint(tab) == stranded_hint
   tab.click(toasts_undo)
@@ -394,7 +394,7 @@ test "a layout can be undone, and is kept for the next visit" {
 
 test "a change by hand is kept for the next visit" {
   set_time_limit(12m)
-  tab = open_canyon()
+  tab = open_canyon(has_gpu: true)
   tab.click("Cut")
   tap(tab, place_of(peg(3, 9)))
   tap(tab, place_of(peg(1, 10)))
@@ -403,7 +403,7 @@ test "a change by hand is kept for the next visit" {
 }
 
 test "a saved canyon that can't be read gives way to the first layout" {
-  tab = open_tab("/")
+  tab = open_canyon()
   tab.store(
     each(TabStorageArea.unsent, TabStorageArea.local),
     "canyon",

@@ -6,29 +6,20 @@ import ./hand { Hand }
 import ./helpers/acting { point_to, tap, toolbars_undo }
 import ./helpers/looking { color, draw, framing }
 import ./helpers/reading { hint }
-import ./helpers/visiting { open_canyon, saved_canyon }
+import ./helpers/visiting { braid, open_canyon, saved_canyon }
 import ./rules/blueprint { Blueprint, Link }
 import ./rules/canyon { Peg, flight_time, nest, peg }
-import ./rules/layouts { Layout }
 import ./scene/curve { Curve }
 import ./scene/stage { place_of }
 import ./world { World }
 
 with test_tabs
 
-const braid = Layout.braid.blueprint()
-
 // Bluebell's arc passes over this peg.
 const crossed = peg(0, 1)
 const bluebells = Link { from: nest(:blue), to: peg(4, 3) }
 
 const leaving_hint = "That trampoline is leaving, once its last egg has bounced."
-
-fn open_with_cut(blueprint: Blueprint) -> BrowserTab {
-  tab = open_canyon(saved: blueprint)
-  for button in ["Pause", "Cut"] { tab.click(button) }
-  tab
-}
 
 fn double_click(tab: BrowserTab, at: Vec2) {
   tap(tab, at)
@@ -43,7 +34,8 @@ fn is_braid_without(saved: Blueprint, removed: [Peg]) -> Bool {
 
 test "a double click cuts just the trampoline, and while that's leaving, a tap cuts nothing" {
   set_time_limit(12m)
-  tab = open_with_cut(braid)
+  tab = open_canyon(saved: braid, has_gpu: true, is_paused: true)
+  tab.click("Cut")
   double_click(tab, place_of(crossed))
   expect braid.links.size == 41 and saved_canyon(tab).links.size == 39
   expect saved_canyon(tab).links.has(bluebells)
@@ -65,7 +57,8 @@ test "a double click cuts just the trampoline, and while that's leaving, a tap c
 
 test "a finger that taps a leaving trampoline is told so, after it has lifted" {
   set_time_limit(12m)
-  tab = open_with_cut(braid)
+  tab = open_canyon(saved: braid, has_gpu: true, is_paused: true)
+  tab.click("Cut")
   for removed in [crossed, peg(3, 6), crossed] {
     (x, y) = framing(tab).pixel_of(place_of(removed))
     tab.finger_down(css("canvas"), x, y)
@@ -78,7 +71,9 @@ test "a finger that taps a leaving trampoline is told so, after it has lifted" {
 
 test "a tap on either tip of a bed, or the bottom of a cog, cuts that trampoline of Braid's" {
   set_time_limit(12m)
-  (tab, pegs) = (open_with_cut(braid), Set.of(braid.trampolines))
+  tab = open_canyon(saved: braid, has_gpu: true, is_paused: true)
+  tab.click("Cut")
+  pegs = Set.of(braid.trampolines)
   expect pegs.size == 27
   for removed in pegs {
     for edge in [vec2(-25.5, 0), vec2(25.5, 0), vec2(0, 35)] {
@@ -92,7 +87,9 @@ test "a tap on either tip of a bed, or the bottom of a cog, cuts that trampoline
 
 test "a double click spares the arc behind an unbooked trampoline, and a later tap cuts it" {
   set_time_limit(12m)
-  tab = open_with_cut(Blueprint { trampolines: [crossed, peg(4, 3)], links: [bluebells] })
+  one_arc = Blueprint { trampolines: [crossed, peg(4, 3)], links: [bluebells] }
+  tab = open_canyon(saved: one_arc, has_gpu: true, is_paused: true)
+  tab.click("Cut")
   double_click(tab, place_of(crossed))
   expect saved_canyon(tab) == Blueprint { trampolines: [peg(4, 3)], links: [bluebells] }
   wait(1s)
@@ -112,8 +109,8 @@ test "a tap or a press cuts what's under it, unless a cut was that near in the l
     for to in 0..26 { fan.links.push(Link { from, to }) }
   }
 
-  tab = open_canyon(width: width, height: height, saved: fan)
-  for button in ["Pause", "Cut"] { tab.click(button) }
+  tab = open_canyon(saved: fan, window: (width, height), has_gpu: true, is_paused: true)
+  tab.click("Cut")
   framed = framing(tab)
   (middle_x, middle_y) = framed.pixel_of(vec2(800, 300))
   var world = World(fan), dice = random.new(1), cuts = List<Cut>(), time = 0ms, spared = 0

@@ -1,10 +1,13 @@
 // Nothing that the player has built should be lost.
 import json
 import random
-import test_tabs { BrowserTab, css, open_blank_tab, open_tab }
+import test_tabs { BrowserTab, css, open_blank_tab }
 import ./helpers/acting { choose_layout, keep, link_by_keys, show_cog, toasts_undo, use_by_keys }
 import ./helpers/reading { count, hint }
-import ./helpers/visiting { open_saved, saved_canyon }
+import ./helpers/visiting {
+  bottleneck, braid, carousel, empty, has_saved, open_canyon, saved_canyon, store_canyon,
+  stored_canyon,
+}
 import ./rules/blueprint { Blueprint, Link }
 import ./rules/canyon { nest, peg }
 import ./rules/changes { Change }
@@ -14,7 +17,7 @@ import ./world { World }
 with test_tabs
 
 test "a change in one tab keeps what was built in another" {
-  (first, second) = (open_tab("/"), open_tab("/"))
+  (first, second) = (open_canyon(), open_canyon())
   choose_layout(first, "Empty canyon")
   link_by_keys(first, nest(:red), peg(0, 2))
   link_by_keys(second, nest(:yellow), peg(1, 2))
@@ -24,7 +27,7 @@ test "a change in one tab keeps what was built in another" {
 
 test "every arc is kept, whichever tabs build and reload, and in whatever order" {
   set_time_limit(5m)
-  tabs = [open_tab("/"), open_tab("/"), open_tab("/")]
+  tabs = [open_canyon(), open_canyon(), open_canyon()]
   var dice = random.new(each(1..4)), built = Set<Link>()
   choose_layout(tabs[0], "Empty canyon")
   for _ in 0..16 {
@@ -42,7 +45,7 @@ test "every arc is kept, whichever tabs build and reload, and in whatever order"
 }
 
 test "a tab takes up another's canyon at once, and keeps its own eggs" {
-  (first, second) = (open_tab("/"), open_tab("/"))
+  (first, second) = (open_canyon(), open_canyon())
   score = second.texts(css(".scoreboard dd"))
   choose_layout(first, "Empty canyon")
   expect hint(second).starts_with("Poppy has no route.")
@@ -50,13 +53,35 @@ test "a tab takes up another's canyon at once, and keeps its own eggs" {
 }
 
 test "an open tab keeps its canyon if the saved one is spoiled" {
-  tab = open_tab("/")
+  tab = open_canyon()
   choose_layout(tab, "Empty canyon")
   link_by_keys(tab, nest(:red), peg(0, 0))
   tab.store(:unsent, "canyon", "scrambled")
   link_by_keys(tab, peg(0, 0), peg(0, 1))
   expect saved_canyon(tab).links
     == [Link { from: nest(:red), to: peg(0, 0) }, Link { from: peg(0, 0), to: peg(0, 1) }]
+}
+
+// ## Earlier versions' saves
+
+fn open_with_local_text(text: Str) -> BrowserTab {
+  tab = open_blank_tab()
+  tab.store(:local, "canyon", text)
+  tab.visit("/")
+  tab
+}
+
+test "a canyon that was saved before there were settings opens whole, and all open" {
+  set_time_limit(5m)
+  (old_canyon, flying) = each((braid, 424), (bottleneck, 66), (carousel, 346), (empty, 0))
+  (trampolines, links) = (json.encode(old_canyon.trampolines), json.encode(old_canyon.links))
+  tab = open_with_local_text("\{\"trampolines\":{trampolines},\"links\":{links}}")
+  expect count(tab, "Beat") == 80 and count(tab, "In the air") == flying and not has_saved(tab)
+
+  added = peg(5, 12)
+  use_by_keys(tab, "Build", [added, added])
+  expect Set.of(saved_canyon(tab).trampolines) == Set.of(old_canyon.trampolines + [added])
+  expect saved_canyon(tab).links == old_canyon.links and saved_canyon(tab).cogs.is_empty()
 }
 
 // The page wrote this text when it kept its canyon in :local.
@@ -71,15 +96,13 @@ const shared_bottleneck =
 
 test "a canyon that was saved in :local opens with its slots, and a change to it is kept" {
   set_time_limit(5m)
-  tab = open_blank_tab()
-  tab.store(:local, "canyon", shared_bottleneck)
-  tab.visit("/")
+  tab = open_with_local_text(shared_bottleneck)
   shared: List<Text> = [
     "Poppy", "Poppy", "Saffron", "Saffron", "Clover", "Clover", "Bluebell", "Damson",
   ]
   expect show_cog(tab, peg(0, 6)) == shared
   use_by_keys(tab, "Cut", [nest(:red)])
-  links = Layout.bottleneck.blueprint().links
+  links = bottleneck.links
   expect links.size == 20 and links[0] == Link { from: nest(:red), to: peg(0, 3) }
 
   tab.reload()
@@ -88,15 +111,6 @@ test "a canyon that was saved in :local opens with its slots, and a change to it
 }
 
 // ## A tab that hasn't heard of another's save
-
-fn save_unheard(tab: BrowserTab, world: World) {
-  tab.store(
-    :unsent,
-    "canyon",
-    json.encode(Blueprint.of_network(world.relay.network)),
-    is_heard: false,
-  )
-}
 
 fn make_by_keys(tab: BrowserTab, change: Change) {
   match change {
@@ -130,41 +144,41 @@ test "a change is made to the canyon that another tab has saved, as if it had be
     Change.remove(peg(2, 2)),
     Change.set(near, :turn),
   )
-  tab = open_saved(:bottleneck)
-  var world = World(Layout.bottleneck.blueprint())
+  tab = open_canyon(saved: bottleneck)
+  var world = World(bottleneck)
   _ = show_cog(tab, near)
   keep(tab, 4, "Poppy")
   world.apply(:set(near, :keep(3, :red)))
   world.apply(theirs)
-  save_unheard(tab, world)
+  store_canyon(tab, Blueprint.of_network(world.relay.network), is_heard: false)
   make_by_keys(tab, ours)
   _ = world.apply(ours) catch _ {}
-  expect saved_canyon(tab).lists(world.relay.network)
+  expect stored_canyon(tab).lists(world.relay.network)
 }
 
 test "Undo, a layout and its toast take nothing of another tab's that they haven't heard of" {
   set_time_limit(5m)
-  (tab, way) = (open_saved(:empty), each("undo", "layout", "toast"))
+  (tab, way) = (open_canyon(saved: empty), each("undo", "layout", "toast"))
   choose_layout(tab, "Bottleneck")
-  var world = World(Layout.bottleneck.blueprint())
+  var world = World(bottleneck)
   world.apply(:place(peg(5, 5)))
-  save_unheard(tab, world)
+  store_canyon(tab, Blueprint.of_network(world.relay.network), is_heard: false)
   match way {
     "undo" => tab.press("ctrl+z")
     "layout" => choose_layout(tab, "Loom")
     else => tab.click(toasts_undo)
   }
 
-  expect saved_canyon(tab).lists(world.relay.network)
+  expect stored_canyon(tab).lists(world.relay.network)
   expect tab.is_visible("Replace it") == (way != "undo")
 }
 
 test "a layout that the player agrees to replaces what was saved while they were asked" {
   set_time_limit(5m)
-  tab = open_saved(:empty)
+  tab = open_canyon(saved: empty)
   link_by_keys(tab, nest(:red), peg(0, 0))
   choose_layout(tab, "Loom")
-  save_unheard(tab, World(Layout.bottleneck.blueprint()))
+  store_canyon(tab, bottleneck, is_heard: false)
   tab.click("Replace it")
   expect saved_canyon(tab).links == Layout.loom.blueprint().links
 }
@@ -172,7 +186,7 @@ test "a layout that the player agrees to replaces what was saved while they were
 // ## Layouts
 
 test "one click on a layout doesn't replace a canyon that was built by hand" {
-  tab = open_tab("/")
+  tab = open_canyon()
   link_by_keys(tab, nest(:red), peg(1, 0))
   choose_layout(tab, "Loom")
   tab.reload()
@@ -181,7 +195,7 @@ test "one click on a layout doesn't replace a canyon that was built by hand" {
 
 test "one click on Undo doesn't take away what was built after the layout was chosen" {
   set_time_limit(5m)
-  tab = open_tab("/")
+  tab = open_canyon()
   choose_layout(tab, "Empty canyon")
   link_by_keys(tab, nest(:red), peg(0, 0))
   tab.click(toasts_undo)
@@ -190,7 +204,7 @@ test "one click on Undo doesn't take away what was built after the layout was ch
 
 test "the player can keep their canyon, or replace it and then have it back by Undo" {
   set_time_limit(5m)
-  tab = open_tab("/")
+  tab = open_canyon()
   link_by_keys(tab, nest(:red), peg(1, 0))
   own = saved_canyon(tab)
   choose_layout(tab, "Empty canyon")

@@ -1,17 +1,16 @@
 // Plays by the keys. Most of these tests draw nothing, so they need no GPU.
 import random
 import shading { Vec2, vec2 }
-import test_tabs { BrowserTab, css, open_tab, wait }
+import test_tabs { BrowserTab, css, wait }
 import ./hand { Hand, Tool }
 import ./helpers/acting { choose_layout, steer, tap, toolbars_undo, use_by_keys }
 import ./helpers/looking { brightness, color_by, draw, framing }
 import ./helpers/reading { count, hint }
-import ./helpers/visiting { open_canyon, saved_canyon }
+import ./helpers/visiting { bottleneck, has_saved, open_canyon, saved_canyon }
 import ./picking
 import ./rules/blueprint { Blueprint, Link }
 import ./rules/breed { Breed }
 import ./rules/canyon { nest, peg }
-import ./rules/layouts { Layout }
 import ./rules/ways { warning }
 import ./scene/curve { Curve }
 import ./scene/stage { place_of }
@@ -23,7 +22,7 @@ import ./world { World }
 with test_tabs
 
 test "the keys link a nest to a peg, and go on from there" {
-  tab = open_tab("/")
+  tab = open_canyon()
   choose_layout(tab, "Empty canyon")
   tab.focus(css("canvas"))
   for key in ["down", "enter", "right", "enter", "space", "right", "space"] { tab.press(key) }
@@ -32,7 +31,7 @@ test "the keys link a nest to a peg, and go on from there" {
 }
 
 test "Escape drops what the hand holds, and leaves the hand where it is" {
-  tab = open_tab("/")
+  tab = open_canyon()
   choose_layout(tab, "Empty canyon")
   tab.focus(css("canvas"))
   for key in ["down", "enter", "right", "escape", "enter", "enter"] { tab.press(key) }
@@ -42,7 +41,7 @@ test "Escape drops what the hand holds, and leaves the hand where it is" {
 // The hand wanders at random with every tool. A second world is given the same taps and drags.
 test "the keys do whatever a tap or a drag would, anywhere in the canyon" {
   set_time_limit(5m)
-  tab = open_tab("/")
+  tab = open_canyon()
   choose_layout(tab, "Braid")
   tab.focus(css("canvas"))
   var world = World(), dice = random.new(1), at = place_of(nest(:red)), useful = Set<Tool>()
@@ -103,7 +102,7 @@ fn wander(tab: BrowserTab, edit at: Vec2, edit dice: random.Rng) {
 
 test "after a click or the help, Space and Enter bring back the hand, and cut nothing of Poppy's" {
   set_time_limit(12m)
-  (tab, middle) = (open_canyon(saved: Layout.bottleneck.blueprint()), peg(0, 6))
+  (tab, middle) = (open_canyon(saved: bottleneck, has_gpu: true), peg(0, 6))
   poppys = Link { from: nest(:red), to: peg(0, 3) }
   tab.click("Pause")
   tab.click("Cut")
@@ -130,7 +129,7 @@ fn state(tab: BrowserTab) -> (Text, Blueprint) { (tab.screen(), saved_canyon(tab
 test "under any tool, a hand that's out of sight costs one press, and goes on from where it was" {
   set_time_limit(12m)
   (tool, way) = (each("b", "m", "c", "g", "f"), each("unused", "help", "toolbar", "mouse", "click"))
-  (steady, other) = (open_tab("/", browser: "steady"), open_tab("/", browser: "other"))
+  (steady, other) = (open_canyon(browser: "steady"), open_canyon(browser: "other"))
   canvas = css("canvas")
   for tab in [steady, other] {
     choose_layout(tab, "Loom")
@@ -168,11 +167,8 @@ test "under any tool, a hand that's out of sight costs one press, and goes on fr
 test "the keys can't take the hand off the top of a low window, to cut an arc that's unseen" {
   set_time_limit(12m)
   (from, to) = (peg(0, 4), peg(0, 9))
-  tab = open_canyon(width: 1000, height: 360, saved: Blueprint {
-    trampolines: [from, to],
-    links: [Link { from, to }],
-  })
-
+  one_arc = Blueprint { trampolines: [from, to], links: [Link { from, to }] }
+  tab = open_canyon(saved: one_arc, window: (1000, 360), has_gpu: true)
   top = Curve(from, to, 19).at(9.5)
   expect framing(tab).pixel_of(top).1 < -10.0
   use_by_keys(tab, "Cut", [])
@@ -180,5 +176,5 @@ test "the keys can't take the hand off the top of a low window, to cut an arc th
   steer(tab, edit at, vec2(top.x, at.y))
   steer(tab, edit at, top)
   for _ in 0..2 { tab.press("enter") }
-  expect saved_canyon(tab).links.size == 1
+  expect not has_saved(tab)
 }

@@ -1,6 +1,5 @@
 // A saved canyon should open at once, and not hold up the page, however many arcs it has.
-import json
-import test_tabs { open_tab, wait }
+import test_tabs { wait }
 import ./helpers/acting { tap }
 import ./helpers/reading { count }
 import ./helpers/visiting { open_canyon, saved_canyon }
@@ -32,14 +31,13 @@ fn densest() -> Blueprint {
 
 test "a canyon of 4,240 arcs opens whole with no head start, and runs one beat in a late frame" {
   set_time_limit(12m)
-  (tab, blueprint) = (open_canyon(), densest())
+  blueprint = densest()
   expect blueprint.trampolines.size == 78 and blueprint.links.size == 4240
-  tab.store(:unsent, "canyon", json.encode(blueprint), is_heard: false)
-  tab.set_frame_rate(2)
-  tab.reload()
-  tab.set_gpu_drawing(false)
+  tab = open_canyon(saved: blueprint, has_gpu: true, is_paused: true)
   expect count(tab, "Beat") == 0
 
+  tab.set_frame_rate(2)
+  tab.click("Pause")
   tab.type("Beats a second", "16")
   wait(1s)
   start = count(tab, "Beat")
@@ -88,9 +86,7 @@ test "each layout opens at beat 80, with the eggs of its whole head start" {
     (Layout.carousel, 346, 42697100),
     (Layout.empty, 0, 0),
   )
-  tab = open_tab("/")
-  tab.store(:unsent, "canyon", json.encode(layout.blueprint()))
-  tab.reload()
+  tab = open_canyon(saved: layout.blueprint())
   expect count(tab, "Beat") == 80 and count(tab, "In the air") == flying
   flights = World(layout.blueprint()).relay.timetable.flights
   expect flights.sum(flight => flight.chain.sum(it => it.stop * it.beat)) == checksum

@@ -1,16 +1,16 @@
 // Sets the cogs on the page. These tests draw nothing, so they need no GPU.
-import test_tabs { BrowserTab, css, open_tab }
+import test_tabs { BrowserTab, css }
 import ./helpers/acting {
   choose_layout, keep, link_by_keys, show_cog, slot_button, toasts_undo, use_by_keys,
 }
 import ./helpers/reading { all_open, board, count, hint, keepers, only }
-import ./helpers/visiting { open_saved, saved_canyon }
+import ./helpers/visiting { bottleneck, braid, empty, open_canyon, saved_canyon }
 import ./rules/canyon { basket, nest, peg }
 
 with test_tabs
 
 test "a cog is set by the keys, and its settings last through a move and a visit, but not a cut" {
-  (tab, first, second) = (open_saved(:empty), peg(1, 1), peg(1, 2))
+  (tab, first, second) = (open_canyon(saved: empty), peg(1, 1), peg(1, 2))
   use_by_keys(tab, "Build", [first, first])
   expect show_cog(tab, first) == all_open and tab.texts(css(".slots h2")) == ["Cable 2, peg 2"]
   for key in ["tab", "tab", "tab", "enter"] { tab.press(key) }
@@ -33,7 +33,7 @@ test "a cog is set by the keys, and its settings last through a move and a visit
 }
 
 test "a hen is picked by her first letter, and then the letters are shortcuts again" {
-  tab = open_saved(:braid)
+  tab = open_canyon(saved: braid)
   _ = show_cog(tab, peg(0, 1))
   for slot, letter in ["p", "s", "c", "b", "d"] {
     tab.press_in(slot_button(slot + 1), "enter")
@@ -48,7 +48,7 @@ test "a hen is picked by her first letter, and then the letters are shortcuts ag
 }
 
 test "a cog is shared evenly, and opened one slot at a time or all at once" {
-  tab = open_saved(:bottleneck)
+  tab = open_canyon(saved: bottleneck)
   _ = show_cog(tab, peg(0, 6))
   tab.click("Share evenly")
   keep(tab, 4, "Open")
@@ -58,8 +58,8 @@ test "a cog is shared evenly, and opened one slot at a time or all at once" {
   expect keepers(tab) == all_open and saved_canyon(tab).cogs.is_empty()
 }
 
-test "an old canyon is all open, and with one slot kept it's asked about, and comes back by Undo" {
-  tab = open_saved(:braid)
+test "a layout is all open, and with one slot kept it's asked about, and comes back by Undo" {
+  tab = open_canyon(saved: braid)
   expect count(tab, "Beat") == 80 and count(tab, "In the air") == 424
   expect show_cog(tab, peg(0, 1)) == all_open
   keep(tab, 3, "Clover")
@@ -73,7 +73,7 @@ test "an old canyon is all open, and with one slot kept it's asked about, and co
 }
 
 test "two tabs set one cog in turn, and its slots go when the other tab removes it" {
-  (first, second) = (open_tab("/"), open_tab("/"))
+  (first, second) = (open_canyon(), open_canyon())
   for tab in [first, second] { _ = show_cog(tab, peg(0, 1)) }
   keep(first, 1, "Poppy")
   second.click("Turn")
@@ -92,7 +92,7 @@ fn deliveries(tab: BrowserTab) -> List<Text> { tab.texts(css(".board td:last-chi
 
 test "the board shows one hen taking every beat of the bottleneck, until its cog is shared" {
   set_time_limit(5m)
-  tab = open_saved(:bottleneck)
+  tab = open_canyon(saved: bottleneck)
   use_by_keys(tab, "Move", [peg(2, 2), peg(3, 1)])
   tab.click("Hens' board")
   step_to(tab, 320)
@@ -107,7 +107,7 @@ test "the board shows one hen taking every beat of the bottleneck, until its cog
 
 test "the board warns of no route and of a shut-out, as soon as a change is made" {
   set_time_limit(5m)
-  (tab, near, far) = (open_saved(:empty), peg(0, 3), peg(0, 8))
+  (tab, near, far) = (open_canyon(saved: empty), peg(0, 3), peg(0, 8))
   for (from, to) in [(nest(:red), near), (near, far), (far, basket(:red))] {
     link_by_keys(tab, from, to)
   }
@@ -128,7 +128,7 @@ test "the board warns of no route and of a shut-out, as soon as a change is made
   ]
 
   // The board stays open while the other tab sets the cog.
-  other = open_tab("/")
+  other = open_canyon()
   _ = show_cog(other, far)
   keep(other, 4, "Saffron")
   expect board(tab)[0] == "Poppy 14 Shut out 8"
@@ -137,7 +137,7 @@ test "the board warns of no route and of a shut-out, as soon as a change is made
 }
 
 test "the board, a cog's slots and a ticket take each other's place" {
-  tab = open_tab("/")
+  tab = open_canyon()
   _ = show_cog(tab, peg(0, 1))
   for (key, shown) in [
     ("o", "Hens' board"), ("o", "Slots"), ("o", "Hens' board"), ("enter", "Slots"),
@@ -157,7 +157,7 @@ fn hint_under_build(tab: BrowserTab) -> Text {
 }
 
 test "the hint names the top hen with no route, or else who's shut out, or else with a full nest" {
-  tab = open_saved(:bottleneck)
+  tab = open_canyon(saved: bottleneck)
   tab.press("o")
   expect tab.texts(css(".board td:nth-child(2)")) == ["14", "15", "15", "15", "15"]
   expect hint_under_build(tab)

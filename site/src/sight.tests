@@ -1,19 +1,19 @@
 // Nothing on the page should hide a hen, a nest, a basket or a peg.
-import json
 import random
 import shading { vec2 }
-import test_tabs { BoundingBox, BrowserTab, css, open_blank_tab, role, wait }
+import test_tabs { BoundingBox, BrowserTab, css, role, wait }
 import ./helpers/acting { choose_layout, point_to, slot_button, tap, use_by_keys }
 import ./helpers/looking {
   Framing, brightness, color_by, draw, framing, is_color_of, shows_trampoline,
 }
 import ./helpers/reading { count, hint, keepers }
-import ./helpers/visiting { open_canyon, saved_canyon }
+import ./helpers/visiting {
+  bottleneck, braid, carousel, empty, open_canyon, saved_canyon, store_canyon,
+}
 import ./rules/breed { Breed }
 import ./rules/canyon { Stop, basket, is_basket, is_nest, nest, peg, peg_count, stop_count }
 import ./rules/cog { Cog }
 import ./rules/flight { Flight, Landing }
-import ./rules/layouts { Layout }
 import ./scene/stage { place_of }
 import ./world { World }
 
@@ -56,14 +56,14 @@ fn hidden_stops(tab: BrowserTab) -> List<Stop> {
 
 test "on a phone held sideways, the lowest trampolines show whole, and a tap cuts each" {
   set_time_limit(12m)
-  tab = open_canyon(width: 800, height: 360)
+  tab = open_canyon(window: (800, 360), has_gpu: true)
   expect hidden_stops(tab) == []
   draw(tab)
   lowest = [peg(5, 1), peg(5, 3), peg(5, 6), peg(5, 8)]
   expect lowest.all(it => shows_trampoline(tab, it))
 
   tab.click("Cut")
-  var left = Set.of(Layout.braid.blueprint().trampolines)
+  var left = Set.of(braid.trampolines)
   for removed in lowest {
     tap(tab, place_of(removed) + vec2(0, 21))
     left.swap_remove(removed)
@@ -73,8 +73,8 @@ test "on a phone held sideways, the lowest trampolines show whole, and a tap cut
 
 test "an empty canyon is all in sight, and stays where it is as a drag changes the hint" {
   set_time_limit(12m)
-  (width, height) = each((640, 360), (360, 640), (390, 800), (1024, 768), (1280, 720))
-  tab = open_canyon(width: width, height: height)
+  window = each((640, 360), (360, 640), (390, 800), (1024, 768), (1280, 720))
+  tab = open_canyon(window: window, has_gpu: true)
   tab.click("Pause")
   choose_layout(tab, "Empty canyon")
   expect hint(tab).starts_with("Poppy has no route.") and hidden_stops(tab) == []
@@ -98,9 +98,7 @@ test "an empty canyon is all in sight, and stays where it is as a drag changes t
 
 test "on an upright phone, each bare peg stands out, and the page mentions pinching" {
   set_time_limit(12m)
-  tab = open_canyon(width: 360, height: 640)
-  tab.store(:unsent, "canyon", json.encode(Layout.empty.blueprint()))
-  tab.reload()
+  tab = open_canyon(saved: empty, window: (360, 640), has_gpu: true)
   draw(tab)
   (framed, canvas) = (framing(tab), css("canvas"))
   for bare in 0..peg_count {
@@ -134,18 +132,9 @@ fn windows() -> List<(Int, Int)> {
   sizes
 }
 
-// It has no GPU, so nothing is drawn and the beat stands still. A touch screen gets larger buttons.
-fn open_layout(layout: Layout, has_touch: Bool = false) -> BrowserTab {
-  tab = open_blank_tab()
-  if has_touch { tab.add_touch_screen() }
-  tab.store(:local, "canyon", json.encode(layout.blueprint()))
-  tab.visit("/")
-  tab
-}
-
 test "in any window, every stop is in sight, and no hint or tool moves the canyon" {
   set_time_limit(12m)
-  tab = open_layout(:empty, has_touch: each(false, true))
+  tab = open_canyon(saved: empty, has_touch: each(false, true))
   var first_seen = Map<(Int, Int), Framing>(), hints = Set<Text>()
 
   // Tab brings up the line about the keys. The first and last hints are among the longest.
@@ -165,7 +154,7 @@ test "in any window, every stop is in sight, and no hint or tool moves the canyo
 
 test "in any window, the hints about a full nest and a shut-out hide nothing" {
   set_time_limit(12m)
-  tab = open_layout(:bottleneck, has_touch: true)
+  tab = open_canyon(saved: bottleneck, has_touch: true)
   for trouble in ["nest is full", "is shut out"] {
     expect hint(tab).contains(trouble)
     for window in windows() {
@@ -173,15 +162,15 @@ test "in any window, the hints about a full nest and a shut-out hide nothing" {
       expect (window, hidden_stops(tab)) == (window, [])
     }
 
-    var blueprint = Layout.bottleneck.blueprint()
+    var blueprint = bottleneck
     blueprint.cogs[peg(0, 6)] = Cog { keepers: [:red; 8] }
-    tab.store(:unsent, "canyon", json.encode(blueprint))
+    store_canyon(tab, blueprint)
   }
 }
 
 test "in any window, the canyon fills the width, or else the height between the controls" {
   set_time_limit(12m)
-  tab = open_layout(:empty, has_touch: each(false, true))
+  tab = open_canyon(saved: empty, has_touch: each(false, true))
   for (width, height) in windows() {
     tab.resize(width, height)
     framed = framing(tab)
@@ -197,7 +186,7 @@ test "in any window, the canyon fills the width, or else the height between the 
 // These are the narrowest windows for each size of its buttons.
 test "in a low window, the toolbar keeps to one row" {
   set_time_limit(12m)
-  tab = open_layout(:empty, has_touch: each(false, true))
+  tab = open_canyon(saved: empty, has_touch: each(false, true))
   for width in [640, 768, 896, 1056] {
     tab.resize(width, 360)
     expect (width, tab.bounding_box(css(".toolbar")).height < 60.0) == (width, true)
@@ -206,11 +195,11 @@ test "in a low window, the toolbar keeps to one row" {
 
 test "at any size and zoom, a tap cuts the trampoline that's drawn under it" {
   set_time_limit(12m)
-  (width, height) = each((640, 360), (1000, 360), (560, 640))
-  tab = open_canyon(width: width, height: height)
+  window = each((640, 360), (1000, 360), (560, 640))
+  tab = open_canyon(window: window, has_gpu: true)
   tab.click("Cut")
   canvas = css("canvas")
-  var framed = framing(tab), left = Set.of(Layout.braid.blueprint().trampolines)
+  var framed = framing(tab), left = Set.of(braid.trampolines)
   for removed in [peg(5, 1), peg(5, 6), peg(4, 5), peg(3, 6)] {
     rim = place_of(removed) + vec2(23, 0)
     (x, y) = framed.pixel_of(rim)
@@ -230,8 +219,7 @@ test "at any size and zoom, a tap cuts the trampoline that's drawn under it" {
 
 test "in a low window, the help opens at its top, and the keys scroll it" {
   set_time_limit(12m)
-  tab = open_layout(:empty)
-  tab.resize(640, 360)
+  tab = open_canyon(saved: empty, window: (640, 360))
   tab.click("How it works")
   help = tab.bounding_box(css(".help"))
   expect is_inside(tab.bounding_box(css(".help h2")), help)
@@ -242,7 +230,7 @@ test "in a low window, the help opens at its top, and the keys scroll it" {
 
 test "in any window, the scoreboard's numbers are in line" {
   set_time_limit(12m)
-  tab = open_layout(:braid)
+  tab = open_canyon(saved: braid)
   for (width, height) in windows() {
     tab.resize(width, height)
     (header, numbers) = (tab.bounding_box(css("header")), tab.bounding_boxes(css(".scoreboard dd")))
@@ -254,9 +242,8 @@ test "in any window, the scoreboard's numbers are in line" {
 
 test "a toast takes the title's place, until it goes" {
   set_time_limit(12m)
-  (width, height) = each((1280, 720), (600, 700), (360, 640))
-  tab = open_layout(:braid)
-  tab.resize(width, height)
+  window = each((1280, 720), (600, 700), (360, 640))
+  tab = open_canyon(saved: braid, window: window)
   (title, framed) = (tab.bounding_box(css("h1")), framing(tab))
   choose_layout(tab, "Loom")
   expect not tab.is_visible("Egg Relay Canyon") and framing(tab) == framed
@@ -278,7 +265,7 @@ fn expect_note_to_be_clear(tab: BrowserTab, window: (Int, Int)) {
 // Follow starts with the egg that was launched last, which has a long time to circle.
 fn follow_circling_egg(tab: BrowserTab) -> Flight {
   tab.press("f")
-  flight = World(Layout.carousel.blueprint()).relay.timetable.flights.last() else panic("no egg")
+  flight = World(carousel).relay.timetable.flights.last() else panic("no egg")
   expect flight.chain.size >= 20
   flight
 }
@@ -314,9 +301,8 @@ fn whole_in(frame: BoundingBox, tab: BrowserTab, target: Str) -> List<Text> {
 
 test "a circling egg's ticket hides no hen, and always shows its next landing and its arrival" {
   set_time_limit(12m)
-  (width, height) = each((1280, 720), (800, 360))
-  tab = open_layout(:carousel)
-  tab.resize(width, height)
+  window = each((1280, 720), (800, 360))
+  tab = open_canyon(saved: carousel, window: window)
   flight = follow_circling_egg(tab)
   expect hidden_stops(tab) == []
   for beat in count(tab, "Beat")..=flight.arrival() {
@@ -330,7 +316,7 @@ test "a circling egg's ticket hides no hen, and always shows its next landing an
 
 test "in any window, a long ticket hides nothing, moves nothing, and shows its headlines" {
   set_time_limit(12m)
-  tab = open_layout(:carousel, has_touch: each(false, true))
+  tab = open_canyon(saved: carousel, has_touch: each(false, true))
   tab.press("tab")
   for window in windows() {
     tab.resize(window.0, window.1)
@@ -349,9 +335,8 @@ fn rows_in_sight(tab: BrowserTab) -> List<Text> {
 
 test "every landing can be read by the keys alone, by the wheel, or by a finger" {
   set_time_limit(12m)
-  (way, (width, height)) = (each("keys", "wheel", "finger"), each((1280, 720), (800, 360)))
-  (tab, list) = (open_layout(:carousel), css(".ticket ol"))
-  tab.resize(width, height)
+  (way, window) = (each("keys", "wheel", "finger"), each((1280, 720), (800, 360)))
+  (tab, list) = (open_canyon(saved: carousel, window: window), css(".ticket ol"))
   flight = follow_circling_egg(tab)
   if way == "keys" {
     for _ in 0..2 { tab.press("tab") }
@@ -380,7 +365,7 @@ test "every landing can be read by the keys alone, by the wheel, or by a finger"
 
 test "in any window, the board hides nothing, moves nothing, and shows all five hens whole" {
   set_time_limit(12m)
-  tab = open_layout(:empty, has_touch: each(false, true))
+  tab = open_canyon(saved: empty, has_touch: each(false, true))
   tab.press("tab")
   for window in windows() {
     tab.resize(window.0, window.1)
@@ -397,7 +382,7 @@ test "in any window, the board hides nothing, moves nothing, and shows all five 
 
 test "in any window, a cog's slots hide nothing, move nothing, and show whole" {
   set_time_limit(12m)
-  tab = open_layout(:bottleneck, has_touch: each(false, true))
+  tab = open_canyon(saved: bottleneck, has_touch: each(false, true))
   use_by_keys(tab, "Cog", [peg(0, 10)])
   tab.press_in("Share evenly", "enter")
   expect keepers(tab) == List<Text>.filled(8, "Damson")
@@ -416,9 +401,8 @@ test "in any window, a cog's slots hide nothing, move nothing, and show whole" {
 
 test "a finger can set all eight slots, on a phone held either way or in a large window" {
   set_time_limit(12m)
-  (width, height) = each((640, 360), (360, 640), (1280, 720))
-  tab = open_layout(:bottleneck, has_touch: true)
-  tab.resize(width, height)
+  window = each((640, 360), (360, 640), (1280, 720))
+  tab = open_canyon(saved: bottleneck, window: window, has_touch: true)
   use_by_keys(tab, "Cog", [peg(0, 6)])
   hens = List<Text>.filled_by(8, slot => Breed.all[slot % 5].hen)
   for slot, hen in hens {
@@ -431,7 +415,7 @@ test "a finger can set all eight slots, on a phone held either way or in a large
 
 test "a finger that chooses a cog doesn't also press the button that then appears under it" {
   set_time_limit(12m)
-  (tab, canvas) = (open_canyon(), css("canvas"))
+  (tab, canvas) = (open_canyon(has_gpu: true), css("canvas"))
   tab.press("g")
   tap(tab, place_of(peg(3, 6)))
   button = tab.bounding_box("Share evenly")

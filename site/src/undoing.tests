@@ -1,23 +1,17 @@
 // Takes changes back on the page. Most of these tests draw nothing, so they need no GPU.
-import test_tabs { BrowserTab, css, open_tab, wait }
+import test_tabs { BrowserTab, css, wait }
 import ./helpers/acting {
   choose_layout, keep, link_by_keys, show_cog, tap, toasts_undo, toolbars_undo, use_by_keys,
 }
 import ./helpers/looking { draw, shows_trampoline }
 import ./helpers/reading { all_open, count, keepers, only }
-import ./helpers/visiting { open_canyon, open_saved, saved_canyon }
+import ./helpers/visiting { bottleneck, empty, open_canyon, saved_canyon }
 import ./rules/blueprint { Blueprint, Link }
 import ./rules/canyon { Peg, nest, peg }
 import ./rules/layouts { Layout }
 import ./scene/stage { place_of }
 
 with test_tabs
-
-fn open_paused(layout: Layout) -> BrowserTab {
-  tab = open_saved(layout)
-  tab.click("Pause")
-  tab
-}
 
 fn place(tab: BrowserTab, bare: Peg) { use_by_keys(tab, "Build", [bare, bare]) }
 
@@ -33,7 +27,7 @@ fn warnings(tab: BrowserTab) -> List<Text> {
 
 test "a cut trampoline comes back with its arcs and slots, and then its slots are open again" {
   set_time_limit(5m)
-  (tab, middle) = (open_paused(:bottleneck), peg(0, 6))
+  (tab, middle) = (open_canyon(saved: bottleneck, is_paused: true), peg(0, 6))
   expect tab.is_disabled(toolbars_undo)
   _ = show_cog(tab, middle)
   tab.click("Share evenly")
@@ -41,7 +35,7 @@ test "a cut trampoline comes back with its arcs and slots, and then its slots ar
   expect saved_canyon(tab).links.size == 10 and warnings(tab) == List<Text>.filled(5, "No route")
 
   tab.click(toolbars_undo)
-  expect saved_canyon(tab).links == Layout.bottleneck.blueprint().links
+  expect saved_canyon(tab).links == bottleneck.links
   expect saved_canyon(tab).links.size == 20 and warnings(tab) == []
   expect show_cog(tab, middle)
     == ["Poppy", "Poppy", "Saffron", "Saffron", "Clover", "Clover", "Bluebell", "Damson"]
@@ -54,7 +48,7 @@ test "a cut trampoline comes back with its arcs and slots, and then its slots ar
 
 test "taking back a link takes away the trampoline that it placed, and no other" {
   set_time_limit(5m)
-  tab = open_paused(:empty)
+  tab = open_canyon(saved: empty, is_paused: true)
   place(tab, peg(0, 3))
   link_by_keys(tab, peg(0, 3), peg(0, 8))
   expect saved_canyon(tab).links.size == 1 and saved_canyon(tab).trampolines.size == 2
@@ -66,7 +60,7 @@ test "taking back a link takes away the trampoline that it placed, and no other"
 
 test "the keys take back a turn and a move, and what's left is there on the next visit" {
   set_time_limit(5m)
-  (tab, first, second) = (open_paused(:empty), peg(0, 3), peg(1, 2))
+  (tab, first, second) = (open_canyon(saved: empty, is_paused: true), peg(0, 3), peg(1, 2))
   link_by_keys(tab, nest(:red), first)
   _ = show_cog(tab, first)
   keep(tab, 2, "Poppy")
@@ -88,7 +82,7 @@ test "the keys take back a turn and a move, and what's left is there on the next
 
 test "what changes nothing doesn't count, and the keys do nothing under the help" {
   set_time_limit(5m)
-  tab = open_paused(:empty)
+  tab = open_canyon(saved: empty, is_paused: true)
   place(tab, peg(0, 3))
   _ = show_cog(tab, peg(0, 3))
   tab.click("Open all")
@@ -109,7 +103,7 @@ test "what changes nothing doesn't count, and the keys do nothing under the help
 
 test "of 55 trampolines, Undo takes back the last 50" {
   set_time_limit(5m)
-  (tab, pegs) = (open_paused(:empty), List<Peg>.filled_by(55, it => it))
+  (tab, pegs) = (open_canyon(saved: empty, is_paused: true), List<Peg>.filled_by(55, it => it))
   use_by_keys(tab, "Build", pegs.flat_map(it => [it, it]))
   for left in reverse 5..55 {
     tab.press_in(toolbars_undo, "enter")
@@ -122,7 +116,7 @@ test "of 55 trampolines, Undo takes back the last 50" {
 }
 
 test "a layout is taken back like any other change, once its toast has gone" {
-  tab = open_paused(:empty)
+  tab = open_canyon(saved: empty, is_paused: true)
   place(tab, peg(1, 1))
   choose_layout(tab, "Loom")
   tab.click("Replace it")
@@ -136,7 +130,7 @@ test "a layout is taken back like any other change, once its toast has gone" {
 
 test "the keys work under every tool, and leave it in the hand" {
   set_time_limit(5m)
-  tab = open_saved(:empty)
+  tab = open_canyon(saved: empty)
   for name in ["Build", "Move", "Cut", "Cog", "Follow"] {
     place(tab, peg(0, 0))
     tab.click(name)
@@ -148,7 +142,7 @@ test "the keys work under every tool, and leave it in the hand" {
 }
 
 test "the keys do nothing under a question, and a layout that's declined doesn't count" {
-  tab = open_paused(:empty)
+  tab = open_canyon(saved: empty, is_paused: true)
   place(tab, peg(0, 0))
   choose_layout(tab, "Loom")
   tab.press("ctrl+z")
@@ -160,7 +154,7 @@ test "the keys do nothing under a question, and a layout that's declined doesn't
 
 test "a toast that has the focus doesn't let the keys past the help or a question" {
   set_time_limit(5m)
-  tab = open_paused(:empty)
+  tab = open_canyon(saved: empty, is_paused: true)
   place(tab, peg(0, 0))
   link_by_keys(tab, peg(0, 0), peg(0, 7))
   if each(true, false) { tab.click("How it works") } else { choose_layout(tab, "Loom") }
@@ -169,7 +163,7 @@ test "a toast that has the focus doesn't let the keys past the help or a questio
 }
 
 test "Undo never erases what another tab has built" {
-  (first, second) = (open_saved(:empty), open_tab("/"))
+  (first, second) = (open_canyon(saved: empty), open_canyon())
   place(first, peg(0, 0))
   place(second, peg(0, 1))
   expect first.is_disabled(toolbars_undo)
@@ -182,7 +176,7 @@ test "Undo never erases what another tab has built" {
 }
 
 test "the help and the tooltip give Undo's keys" {
-  tab = open_saved(:empty)
+  tab = open_canyon(saved: empty)
   expect tab.attribute(toolbars_undo, "data-tip-keys") == "Ctrl/⌘ Z"
   tab.press("?")
   row = tab.texts(css(".shortcuts dt")).find("Undo") else panic("it isn't listed")
@@ -191,7 +185,7 @@ test "the help and the tooltip give Undo's keys" {
 
 test "while the relay runs, a trampoline that was cut is drawn again, and the beat goes on" {
   set_time_limit(12m)
-  (tab, removed) = (open_canyon(), peg(3, 12))
+  (tab, removed) = (open_canyon(has_gpu: true), peg(3, 12))
   tab.click("Cut")
   tap(tab, place_of(removed))
   wait(1s)
@@ -216,7 +210,7 @@ test "while the relay runs, a trampoline that was cut is drawn again, and the be
 const own = Blueprint { trampolines: [peg(1, 1)] }
 
 fn replace_own_by_loom() -> BrowserTab {
-  tab = open_paused(:empty)
+  tab = open_canyon(saved: empty, is_paused: true)
   place(tab, peg(1, 1))
   choose_layout(tab, "Loom")
   tab.click("Replace it")
@@ -282,7 +276,7 @@ test "choosing the layout that's there doesn't count, and its toast takes back n
 test "after another tab's change, the toast asks, and still brings back the player's canyon" {
   set_time_limit(5m)
   tab = replace_own_by_loom()
-  use_by_keys(open_tab("/"), "Cut", [peg(0, 0)])
+  use_by_keys(open_canyon(), "Cut", [peg(0, 0)])
   tab.click(toasts_undo)
   tab.click("Replace it")
   expect saved_canyon(tab) == own and tab.is_disabled(toolbars_undo)
