@@ -4,7 +4,7 @@ import shading { Vec2, vec2 }
 import test_tabs { BrowserTab, css, wait }
 import ./hand { Hand }
 import ./helpers/acting { point_to, tap, toolbars_undo }
-import ./helpers/looking { color, draw, framing }
+import ./helpers/looking { color, color_by, draw, framing, shows_trampoline }
 import ./helpers/reading { hint }
 import ./helpers/visiting { braid, open_canyon, saved_canyon }
 import ./rules/blueprint { Blueprint, Link }
@@ -30,6 +30,21 @@ fn double_click(tab: BrowserTab, at: Vec2) {
 fn is_braid_without(saved: Blueprint, removed: [Peg]) -> Bool {
   Set.of(saved.trampolines) == Set.of(braid.trampolines.filter(it => not removed.has(it)))
     and saved.links == braid.links.filter(it => not removed.any(at => at == it.from or at == it.to))
+}
+
+test "a removed trampoline turns faint, and goes only once its eggs have bounced" {
+  set_time_limit(12m)
+  tab = open_canyon(has_gpu: true)
+  removed = peg(3, 12)
+  tab.click("Cut")
+  tap(tab, place_of(removed))
+  wait(4s)
+  draw(tab)
+  expect not shows_trampoline(tab, removed) and color_by(tab, removed, 23, 0).g > 120
+
+  wait(7s)
+  draw(tab)
+  expect color_by(tab, removed, 23, 0).g < 80
 }
 
 test "a double click cuts just the trampoline, and while that's leaving, a tap cuts nothing" {

@@ -4,7 +4,7 @@ import shading { Vec2, vec2 }
 import test_tabs { BrowserTab, css, wait }
 import ./hand { Hand, Tool }
 import ./helpers/acting { choose_layout, steer, tap, toolbars_undo, use_by_keys }
-import ./helpers/looking { brightness, color_by, draw, framing }
+import ./helpers/looking { brightness, color, color_by, draw, framing }
 import ./helpers/reading { count, hint }
 import ./helpers/visiting { bottleneck, has_saved, open_canyon, saved_canyon }
 import ./picking
@@ -36,6 +36,20 @@ test "Escape drops what the hand holds, and leaves the hand where it is" {
   tab.focus(css("canvas"))
   for key in ["down", "enter", "right", "escape", "enter", "enter"] { tab.press(key) }
   expect saved_canyon(tab) == Blueprint { trampolines: [peg(0, 0)] }
+}
+
+test "the keys zoom in on the hand, which is drawn as a ring" {
+  set_time_limit(12m)
+  tab = open_canyon(has_gpu: true)
+  tab.press("tab")
+  expect tab.is_focused(css("canvas"))
+  for key in ["down", "right", "right", "+", "+", "+", "-", "right"] { tab.press(key) }
+  draw(tab)
+
+  // The ring's radius is 9, and it's in the middle of a picture that's 2.25 times the size.
+  for side in [vec2(20, 0), vec2(-20, 0), vec2(0, 20), vec2(0, -20)] {
+    expect brightness(color(tab, vec2(800, 450) + side)) > 700
+  }
 }
 
 // The hand wanders at random with every tool. A second world is given the same taps and drags.

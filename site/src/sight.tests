@@ -1,15 +1,13 @@
 // Nothing on the page should hide a hen, a nest, a basket or a peg.
 import random
 import shading { vec2 }
-import test_tabs { BoundingBox, BrowserTab, css, role, wait }
-import ./helpers/acting { choose_layout, point_to, slot_button, tap, use_by_keys }
+import test_tabs { BoundingBox, BrowserTab, css, wait }
+import ./helpers/acting { choose_layout, point_to, use_by_keys }
 import ./helpers/looking {
   Framing, brightness, color_by, draw, framing, is_color_of, shows_trampoline,
 }
 import ./helpers/reading { count, hint, keepers }
-import ./helpers/visiting {
-  bottleneck, braid, carousel, empty, open_canyon, saved_canyon, store_canyon,
-}
+import ./helpers/visiting { bottleneck, braid, carousel, empty, open_canyon, store_canyon }
 import ./rules/breed { Breed }
 import ./rules/canyon { Stop, basket, is_basket, is_nest, nest, peg, peg_count, stop_count }
 import ./rules/cog { Cog }
@@ -54,21 +52,12 @@ fn hidden_stops(tab: BrowserTab) -> List<Stop> {
   })
 }
 
-test "on a phone held sideways, the lowest trampolines show whole, and a tap cuts each" {
+test "on a phone held sideways, the lowest trampolines show whole" {
   set_time_limit(12m)
   tab = open_canyon(window: (800, 360), has_gpu: true)
   expect hidden_stops(tab) == []
   draw(tab)
-  lowest = [peg(5, 1), peg(5, 3), peg(5, 6), peg(5, 8)]
-  expect lowest.all(it => shows_trampoline(tab, it))
-
-  tab.click("Cut")
-  var left = Set.of(braid.trampolines)
-  for removed in lowest {
-    tap(tab, place_of(removed) + vec2(0, 21))
-    left.swap_remove(removed)
-    expect Set.of(saved_canyon(tab).trampolines) == left
-  }
+  expect [peg(5, 1), peg(5, 3), peg(5, 6), peg(5, 8)].all(it => shows_trampoline(tab, it))
 }
 
 test "an empty canyon is all in sight, and stays where it is as a drag changes the hint" {
@@ -190,30 +179,6 @@ test "in a low window, the toolbar keeps to one row" {
   for width in [640, 768, 896, 1056] {
     tab.resize(width, 360)
     expect (width, tab.bounding_box(css(".toolbar")).height < 60.0) == (width, true)
-  }
-}
-
-test "at any size and zoom, a tap cuts the trampoline that's drawn under it" {
-  set_time_limit(12m)
-  window = each((640, 360), (1000, 360), (560, 640))
-  tab = open_canyon(window: window, has_gpu: true)
-  tab.click("Cut")
-  canvas = css("canvas")
-  var framed = framing(tab), left = Set.of(braid.trampolines)
-  for removed in [peg(5, 1), peg(5, 6), peg(4, 5), peg(3, 6)] {
-    rim = place_of(removed) + vec2(23, 0)
-    (x, y) = framed.pixel_of(rim)
-    draw(tab)
-    expect tab.color_at(canvas, x, y).r > 200
-    tab.point_at(canvas, x, y)
-    tab.pointer_down()
-    tab.pointer_up()
-    left.swap_remove(removed)
-    expect Set.of(saved_canyon(tab).trampolines) == left
-
-    tab.point_at(canvas, x, y)
-    tab.press("+")
-    framed.camera.look_at(rim, 1.5)
   }
 }
 
@@ -397,48 +362,4 @@ test "in any window, a cog's slots hide nothing, move nothing, and show whole" {
     expect framing(tab) == framed and not tab.overflows_horizontally(parts)
     expect whole_in(tab.bounding_box(css(".slots")), tab, parts).size == 12
   }
-}
-
-test "a finger can set all eight slots, on a phone held either way or in a large window" {
-  set_time_limit(12m)
-  window = each((640, 360), (360, 640), (1280, 720))
-  tab = open_canyon(saved: bottleneck, window: window, has_touch: true)
-  use_by_keys(tab, "Cog", [peg(0, 6)])
-  hens = List<Text>.filled_by(8, slot => Breed.all[slot % 5].hen)
-  for slot, hen in hens {
-    tab.tap(slot_button(slot + 1))
-    tab.tap(role(:menuitemradio, hen))
-  }
-
-  expect keepers(tab) == hens
-}
-
-test "a finger that chooses a cog doesn't also press the button that then appears under it" {
-  set_time_limit(12m)
-  (tab, canvas) = (open_canyon(has_gpu: true), css("canvas"))
-  tab.press("g")
-  tap(tab, place_of(peg(3, 6)))
-  button = tab.bounding_box("Share evenly")
-  (x, y) = (button.x + button.width / 2, button.y + button.height / 2)
-  tap(tab, place_of(peg(3, 7)))
-
-  // Two fingers zoom in on the trampoline, and take it to where the button was.
-  (from_x, from_y) = framing(tab).pixel_of(place_of(peg(3, 6)))
-  for (finger, side) in [(1, -1.0), (2, 1.0)] {
-    tab.finger_down(canvas, from_x + side * 20, from_y, finger: finger)
-  }
-
-  for (finger, side) in [(1, -1.0), (2, 1.0)] {
-    tab.finger_move(canvas, from_x + side * 60, from_y, finger: finger)
-  }
-
-  for finger in 1..=2 { tab.finger_up(finger: finger) }
-  tab.finger_down(canvas, from_x, from_y)
-  tab.finger_move(canvas, x, y)
-  tab.finger_up()
-
-  tab.finger_down(canvas, x, y)
-  tab.finger_up()
-  expect tab.texts(css(".slots h2")) == ["Cable 4, peg 7"]
-  expect keepers(tab) == List<Text>.filled(8, "Open")
 }

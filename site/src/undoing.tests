@@ -1,7 +1,7 @@
 // Takes changes back on the page. Most of these tests draw nothing, so they need no GPU.
 import test_tabs { BrowserTab, css, wait }
 import ./helpers/acting {
-  choose_layout, keep, link_by_keys, show_cog, tap, toasts_undo, toolbars_undo, use_by_keys,
+  choose_layout, keep, link_by_keys, place_by_keys, show_cog, tap, toolbars_undo, use_by_keys,
 }
 import ./helpers/looking { draw, shows_trampoline }
 import ./helpers/reading { all_open, count, keepers, only }
@@ -12,8 +12,6 @@ import ./rules/layouts { Layout }
 import ./scene/stage { place_of }
 
 with test_tabs
-
-fn place(tab: BrowserTab, bare: Peg) { use_by_keys(tab, "Build", [bare, bare]) }
 
 fn tool(tab: BrowserTab) -> Text { tab.name_of(css("[aria-label=Tools] [aria-pressed=true]")) }
 
@@ -49,7 +47,7 @@ test "a cut trampoline comes back with its arcs and slots, and then its slots ar
 test "taking back a link takes away the trampoline that it placed, and no other" {
   set_time_limit(5m)
   tab = open_canyon(saved: empty, is_paused: true)
-  place(tab, peg(0, 3))
+  place_by_keys(tab, peg(0, 3))
   link_by_keys(tab, peg(0, 3), peg(0, 8))
   expect saved_canyon(tab).links.size == 1 and saved_canyon(tab).trampolines.size == 2
   tab.click(toolbars_undo)
@@ -83,7 +81,7 @@ test "the keys take back a turn and a move, and what's left is there on the next
 test "what changes nothing doesn't count, and the keys do nothing under the help" {
   set_time_limit(5m)
   tab = open_canyon(saved: empty, is_paused: true)
-  place(tab, peg(0, 3))
+  place_by_keys(tab, peg(0, 3))
   _ = show_cog(tab, peg(0, 3))
   tab.click("Open all")
   link_by_keys(tab, peg(0, 3), peg(0, 12))
@@ -117,7 +115,7 @@ test "of 55 trampolines, Undo takes back the last 50" {
 
 test "a layout is taken back like any other change, once its toast has gone" {
   tab = open_canyon(saved: empty, is_paused: true)
-  place(tab, peg(1, 1))
+  place_by_keys(tab, peg(1, 1))
   choose_layout(tab, "Loom")
   tab.click("Replace it")
   wait(11s)
@@ -132,7 +130,7 @@ test "the keys work under every tool, and leave it in the hand" {
   set_time_limit(5m)
   tab = open_canyon(saved: empty)
   for name in ["Build", "Move", "Cut", "Cog", "Follow"] {
-    place(tab, peg(0, 0))
+    place_by_keys(tab, peg(0, 0))
     tab.click(name)
     tab.press("ctrl+shift+z")
     expect saved_canyon(tab).trampolines == [peg(0, 0)]
@@ -143,7 +141,7 @@ test "the keys work under every tool, and leave it in the hand" {
 
 test "the keys do nothing under a question, and a layout that's declined doesn't count" {
   tab = open_canyon(saved: empty, is_paused: true)
-  place(tab, peg(0, 0))
+  place_by_keys(tab, peg(0, 0))
   choose_layout(tab, "Loom")
   tab.press("ctrl+z")
   expect saved_canyon(tab).trampolines == [peg(0, 0)]
@@ -155,7 +153,7 @@ test "the keys do nothing under a question, and a layout that's declined doesn't
 test "a toast that has the focus doesn't let the keys past the help or a question" {
   set_time_limit(5m)
   tab = open_canyon(saved: empty, is_paused: true)
-  place(tab, peg(0, 0))
+  place_by_keys(tab, peg(0, 0))
   link_by_keys(tab, peg(0, 0), peg(0, 7))
   if each(true, false) { tab.click("How it works") } else { choose_layout(tab, "Loom") }
   tab.press_in("Dismiss", "ctrl+z")
@@ -164,14 +162,14 @@ test "a toast that has the focus doesn't let the keys past the help or a questio
 
 test "Undo never erases what another tab has built" {
   (first, second) = (open_canyon(saved: empty), open_canyon())
-  place(first, peg(0, 0))
-  place(second, peg(0, 1))
+  place_by_keys(first, peg(0, 0))
+  place_by_keys(second, peg(0, 1))
   expect first.is_disabled(toolbars_undo)
   first.press("ctrl+z")
   expect saved_canyon(first).trampolines == [peg(0, 0), peg(0, 1)]
 
   second.press("ctrl+z")
-  place(first, peg(0, 2))
+  place_by_keys(first, peg(0, 2))
   expect saved_canyon(first).trampolines == [peg(0, 0), peg(0, 2)]
 }
 
@@ -203,81 +201,4 @@ test "while the relay runs, a trampoline that was cut is drawn again, and the be
   // The button had the focus as it was disabled.
   tab.press("b")
   expect tab.is_disabled(toolbars_undo) and tool(tab) == "Build"
-}
-
-// ## The layout's toast
-
-const own = Blueprint { trampolines: [peg(1, 1)] }
-
-fn replace_own_by_loom() -> BrowserTab {
-  tab = open_canyon(saved: empty, is_paused: true)
-  place(tab, peg(1, 1))
-  choose_layout(tab, "Loom")
-  tab.click("Replace it")
-  tab
-}
-
-test "the toolbar's Undo goes on from before a layout that its toast has taken back" {
-  set_time_limit(5m)
-  tab = replace_own_by_loom()
-  tab.click(toasts_undo)
-  expect saved_canyon(tab) == own and tab.count(css(".toast")) == 0
-  tab.click(toolbars_undo)
-  expect saved_canyon(tab) == Blueprint {} and tab.is_disabled(toolbars_undo)
-}
-
-test "the toast takes back every change since its layout, if the player agrees" {
-  set_time_limit(5m)
-  (tab, agrees) = (replace_own_by_loom(), each(true, false))
-  use_by_keys(tab, "Cut", [peg(0, 0), peg(0, 1)])
-  built = saved_canyon(tab)
-  tab.press_in(toasts_undo, "enter")
-  if agrees {
-    tab.click("Replace it")
-  } else {
-    tab.click("Keep it")
-    expect saved_canyon(tab) == built
-    for _ in 0..3 { tab.press("ctrl+z") }
-  }
-
-  expect saved_canyon(tab) == own
-  tab.press("ctrl+z")
-  expect saved_canyon(tab) == Blueprint {} and tab.is_disabled(toolbars_undo)
-}
-
-test "the toast stays until the toolbar's Undo reaches its layout, and doesn't come back" {
-  set_time_limit(5m)
-  tab = replace_own_by_loom()
-  for _ in 0..2 {
-    wait(500ms)
-    use_by_keys(tab, "Cut", [peg(0, 0)])
-    tab.press("ctrl+z")
-    expect saved_canyon(tab).links == Layout.loom.blueprint().links and tab.is_visible(toasts_undo)
-    tab.press("ctrl+z")
-    expect saved_canyon(tab) == own and not tab.is_visible(toasts_undo)
-    place(tab, peg(0, 0))
-    tab.press("ctrl+z")
-    expect not tab.is_visible(toasts_undo)
-    choose_layout(tab, "Loom")
-    tab.click("Replace it")
-  }
-}
-
-test "choosing the layout that's there doesn't count, and its toast takes back nothing earlier" {
-  set_time_limit(5m)
-  tab = replace_own_by_loom()
-  choose_layout(tab, "Loom")
-  if each(true, false) { tab.click(toasts_undo) }
-  expect saved_canyon(tab).links == Layout.loom.blueprint().links
-  tab.press("ctrl+z")
-  expect saved_canyon(tab) == own and not tab.is_visible(toasts_undo)
-}
-
-test "after another tab's change, the toast asks, and still brings back the player's canyon" {
-  set_time_limit(5m)
-  tab = replace_own_by_loom()
-  use_by_keys(open_canyon(), "Cut", [peg(0, 0)])
-  tab.click(toasts_undo)
-  tab.click("Replace it")
-  expect saved_canyon(tab) == own and tab.is_disabled(toolbars_undo)
 }

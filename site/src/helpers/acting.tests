@@ -2,7 +2,7 @@
 import shading { Vec2, vec2 }
 import test_tabs { BrowserTab, css, role }
 import ../picking
-import ../rules/canyon { Stop, nest, pegs_per_cable, stop_count }
+import ../rules/canyon { Peg, Stop, nest, pegs_per_cable, stop_count }
 import ../scene/stage { place_of }
 import ./looking { framing }
 import ./reading { keepers }
@@ -68,6 +68,7 @@ pub fn use_by_keys(tab: BrowserTab, tool: Str, stops: [Stop]) {
   }
 }
 
+pub fn place_by_keys(tab: BrowserTab, bare: Peg) { use_by_keys(tab, "Build", [bare, bare]) }
 pub fn link_by_keys(tab: BrowserTab, from: Stop, to: Stop) { use_by_keys(tab, "Build", [from, to]) }
 
 pub fn show_cog(tab: BrowserTab, stop: Stop) -> List<Text> {

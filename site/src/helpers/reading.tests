@@ -8,6 +8,9 @@ pub fn count(tab: BrowserTab, label: Str) -> Int {
   tab.texts(css(".scoreboard dd"))[place].replace(",", "").to_int() else panic("not a number")
 }
 
+pub const first_hint = "Drag from a hen to a peg, and on from peg to peg to her basket."
+pub const stranded_hint = "Poppy has no route. Drag from her nest, peg by peg, to the red basket."
+
 pub fn hint(tab: BrowserTab) -> Text { tab.texts(css(".hint"))[0] }
 
 // Each hen's name, her eggs waiting with any warning, and her deliveries.

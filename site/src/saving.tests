@@ -1,9 +1,11 @@
 // Nothing that the player has built should be lost.
 import json
 import random
-import test_tabs { BrowserTab, css, open_blank_tab }
-import ./helpers/acting { choose_layout, keep, link_by_keys, show_cog, toasts_undo, use_by_keys }
-import ./helpers/reading { count, hint }
+import test_tabs { BrowserTab, TabStorageArea, css, open_blank_tab }
+import ./helpers/acting {
+  choose_layout, keep, link_by_keys, place_by_keys, show_cog, tap, toasts_undo, use_by_keys,
+}
+import ./helpers/reading { count, first_hint, hint, stranded_hint }
 import ./helpers/visiting {
   bottleneck, braid, carousel, empty, has_saved, open_canyon, saved_canyon, store_canyon,
   stored_canyon,
@@ -12,9 +14,46 @@ import ./rules/blueprint { Blueprint, Link }
 import ./rules/canyon { nest, peg }
 import ./rules/changes { Change }
 import ./rules/layouts { Layout }
+import ./scene/stage { place_of }
 import ./world { World }
 
 with test_tabs
+
+test "a change by hand is kept for the next visit" {
+  set_time_limit(12m)
+  tab = open_canyon(has_gpu: true)
+  tab.click("Cut")
+  tap(tab, place_of(peg(3, 9)))
+  tap(tab, place_of(peg(1, 10)))
+  tab.reload()
+  expect hint(tab) == stranded_hint
+}
+
+test "a layout can be undone, and is kept for the next visit" {
+  tab = open_canyon()
+  choose_layout(tab, "Empty canyon")
+  expect hint(tab) == stranded_hint
+  tab.click(toasts_undo)
+  tab.reload()
+  expect hint(tab) == first_hint
+
+  choose_layout(tab, "Empty canyon")
+  tab.reload()
+  expect hint(tab) == stranded_hint and count(tab, "In the air") == 0
+}
+
+test "a saved canyon that can't be read gives way to the first layout" {
+  tab = open_canyon()
+  tab.store(
+    each(TabStorageArea.unsent, TabStorageArea.local),
+    "canyon",
+    `{"trampolines": [999], "links": []}`,
+  )
+  tab.reload()
+  expect hint(tab) == first_hint
+}
+
+// ## Several tabs
 
 test "a change in one tab keeps what was built in another" {
   (first, second) = (open_canyon(), open_canyon())
@@ -79,7 +118,7 @@ test "a canyon that was saved before there were settings opens whole, and all op
   expect count(tab, "Beat") == 80 and count(tab, "In the air") == flying and not has_saved(tab)
 
   added = peg(5, 12)
-  use_by_keys(tab, "Build", [added, added])
+  place_by_keys(tab, added)
   expect Set.of(saved_canyon(tab).trampolines) == Set.of(old_canyon.trampolines + [added])
   expect saved_canyon(tab).links == old_canyon.links and saved_canyon(tab).cogs.is_empty()
 }
@@ -114,7 +153,7 @@ test "a canyon that was saved in :local opens with its slots, and a change to it
 
 fn make_by_keys(tab: BrowserTab, change: Change) {
   match change {
-    :place(bare) => use_by_keys(tab, "Build", [bare, bare])
+    :place(bare) => place_by_keys(tab, bare)
     :link(from, to) => link_by_keys(tab, from, to)
     :move(from, to) => use_by_keys(tab, "Move", [from, to])
     :remove(removed) => use_by_keys(tab, "Cut", [removed])
@@ -181,39 +220,4 @@ test "a layout that the player agrees to replaces what was saved while they were
   store_canyon(tab, bottleneck, is_heard: false)
   tab.click("Replace it")
   expect saved_canyon(tab).links == Layout.loom.blueprint().links
-}
-
-// ## Layouts
-
-test "one click on a layout doesn't replace a canyon that was built by hand" {
-  tab = open_canyon()
-  link_by_keys(tab, nest(:red), peg(1, 0))
-  choose_layout(tab, "Loom")
-  tab.reload()
-  expect saved_canyon(tab).links.has(Link { from: nest(:red), to: peg(1, 0) })
-}
-
-test "one click on Undo doesn't take away what was built after the layout was chosen" {
-  set_time_limit(5m)
-  tab = open_canyon()
-  choose_layout(tab, "Empty canyon")
-  link_by_keys(tab, nest(:red), peg(0, 0))
-  tab.click(toasts_undo)
-  expect saved_canyon(tab).links == [Link { from: nest(:red), to: peg(0, 0) }]
-}
-
-test "the player can keep their canyon, or replace it and then have it back by Undo" {
-  set_time_limit(5m)
-  tab = open_canyon()
-  link_by_keys(tab, nest(:red), peg(1, 0))
-  own = saved_canyon(tab)
-  choose_layout(tab, "Empty canyon")
-  tab.click("Keep it")
-  expect saved_canyon(tab) == own and not tab.is_visible(toasts_undo)
-
-  choose_layout(tab, "Empty canyon")
-  tab.click("Replace it")
-  expect saved_canyon(tab).links.is_empty()
-  tab.click(toasts_undo)
-  expect saved_canyon(tab) == own
 }

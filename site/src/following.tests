@@ -1,0 +1,29 @@
+// Follows an egg, and reads its ticket.
+import test_tabs { css }
+import ./helpers/acting { tap }
+import ./helpers/looking { color_by, draw }
+import ./helpers/reading { count }
+import ./helpers/visiting { open_canyon }
+import ./rules/canyon { peg }
+import ./scene/curve { Curve }
+
+with test_tabs
+
+test "a tapped egg shows its ticket and the rest of its route" {
+  set_time_limit(12m)
+  tab = open_canyon(has_gpu: true)
+  tab.click("Step one beat")
+  beat = count(tab, "Beat")
+  tab.click("Follow")
+  tap(tab, Curve(peg(5, 3), peg(5, 8), 16).at(2))
+  expect tab.texts(css(".ticket h2")) == ["Damson's egg"]
+  expect tab.texts(css(".ticket span"))
+    == ["Nest", "Cable 6, peg 4", "Cable 6, peg 9", "Cable 4, peg 13", "Basket"]
+  expect tab.texts(css(".ticket b"))[1..3] == ["beat {beat - 2}", "beat {beat + 14}"]
+  expect tab.count(css(".punched")) == 2
+  draw(tab)
+  expect color_by(tab, peg(5, 8), 0, 44).b > 190 and color_by(tab, peg(5, 3), 0, 44).b < 120
+
+  tab.click("Build")
+  expect tab.count(css(".ticket")) == 0
+}
