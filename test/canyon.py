@@ -7,10 +7,13 @@ from chromium import SOFTWARE_GPU, Browser, Window, site, wait_until
 
 PEGS, NESTS, BASKETS = range(78), range(78, 83), range(83, 88)
 
+# This is where the page's :unsent has the canyon.
+STORED = "localStorage['stet-account/:unsent/canyon']"
 
-def peg(cable, number):
-    """Both are counted from 1."""
-    return (cable - 1) * 13 + number - 1
+
+def peg(cable, column):
+    """Both are counted from 0."""
+    return cable * 13 + column
 
 
 def place_of(stop):
@@ -41,9 +44,9 @@ def busy_canyon():
 
     arcs = [(nest, end) for nest in NESTS[:4] for end in PEGS if beats(nest, end)]
     arcs += [(start, end) for start in PEGS for end in PEGS if beats(start, end) >= 18]
-    arcs += [(peg(1, 10), basket) for basket in BASKETS]
+    arcs += [(peg(0, 9), basket) for basket in BASKETS]
     assert len(arcs) == 929
-    return blueprint(PEGS, arcs, [[peg(1, 10), {"keepers": [None] + ["violet"] * 7}]])
+    return blueprint(PEGS, arcs, [[peg(0, 9), {"keepers": [None] + ["violet"] * 7}]])
 
 
 class Canyon(Window):
@@ -57,7 +60,7 @@ class Canyon(Window):
             source="if (window.GPUQueue) GPUQueue.prototype.submit = () => {}")
         if saved is not None:
             self.call("Page.navigate", url=f"{site()}/licenses.txt")
-            self.run(f"localStorage.canyon = {json.dumps(json.dumps(saved))}")
+            self.run(f"{STORED} = {json.dumps(json.dumps(saved))}")
 
         self.call("Page.navigate", url=site())
 
@@ -71,9 +74,9 @@ class Canyon(Window):
     def beat(self):
         return int(self.text(".scoreboard dd").replace(",", ""))
 
-    def saved(self):
-        text = self.run("localStorage['stet-account/:unsent/canyon'] ?? localStorage.canyon")
-        return json.loads(text)
+    def stored(self):
+        """Until the page saves one, it's the canyon that the script began with."""
+        return json.loads(self.run(STORED))
 
     def framing(self):
         """Gives a function from the canyon's places to the window's pixels."""

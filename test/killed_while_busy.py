@@ -11,8 +11,8 @@ with new_profile() as profile:
         window.press("h")
         window.press("c")
         pixels = window.pixels()
-        for number in [1, 2, 3]:
-            window.click(*pixels[peg(6, number)])
+        for column in range(3):
+            window.click(*pixels[peg(5, column)])
 
         wait_until(lambda: window.beat() >= 58)
 
@@ -22,4 +22,4 @@ with new_profile() as profile:
 
     # The second visit follows a kill too.
     for _ in range(2):
-        expect_equal(set(PEGS) - next_visit(profile), {peg(6, 1), peg(6, 2)})
+        expect_equal(set(PEGS) - next_visit(profile), {peg(5, 0), peg(5, 1)})

@@ -139,7 +139,7 @@ def shrinkage(usual, larger):
 
 def any_window_shows_everything(browser, has_touch):
     """The canyon has one route, with slots kept for the hen who has the longest name."""
-    near, far = peg(1, 4), peg(1, 9)
+    near, far = peg(0, 3), peg(0, 8)
     page = open_page(browser, blueprint(
         [near, far],
         [(NESTS[0], near), (near, far), (far, BASKETS[0])],

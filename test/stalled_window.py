@@ -22,14 +22,14 @@ def it_keeps_what_was_saved_meanwhile(browser):
         other.click(*pixels[stop])
         time.sleep(0.2)
 
-    wait_until(lambda: len(other.saved()["trampolines"]) == 8)
+    wait_until(lambda: len(other.stored()["trampolines"]) == 8)
     other.close()
     for stop in [20, 21, 22]:
         stalled.click(*pixels[stop])
 
     stalled.press("z", ctrl=True)
     expect_equal(stalled.trampolines(), {*range(8), 20, 21})
-    expect_equal(set(Canyon(browser).saved()["trampolines"]), {*range(8), 20, 21})
+    expect_equal(set(Canyon(browser).stored()["trampolines"]), {*range(8), 20, 21})
 
 
 def it_saves_a_change_as_it_leaves(browser):
@@ -40,7 +40,7 @@ def it_saves_a_change_as_it_leaves(browser):
         pixels = window.pixels()
         window.run("addEventListener('pointerup', () => location = '/licenses.txt')")
         window.click(*pixels[stop])
-        wait_until(lambda: stop in watcher.saved()["trampolines"], seconds=60)
+        wait_until(lambda: stop in watcher.stored()["trampolines"], seconds=60)
         window.close()
 
 

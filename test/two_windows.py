@@ -15,13 +15,13 @@ with new_profile() as profile, Browser(profile, SOFTWARE_GPU) as browser:
 
     pixels = running.pixels()
     wait_until(lambda: running.beat() >= 55)
-    paused.click(*pixels[peg(6, 1)])
+    paused.click(*pixels[peg(5, 0)])
     time.sleep(0.5)
-    running.click(*pixels[peg(6, 2)])
+    running.click(*pixels[peg(5, 1)])
     time.sleep(3)
     running.press("p")
 
-    cut = {peg(6, 1), peg(6, 2)}
+    cut = {peg(5, 0), peg(5, 1)}
     for window in [running, paused]:
         expect_equal(set(PEGS) - window.trampolines(), cut)
         window.close()
