@@ -119,10 +119,13 @@ class Window:
     def point_at(self, x, y):
         self.call("Input.dispatchMouseEvent", type="mouseMoved", x=x, y=y)
 
+    def turn_wheel(self, x, y, down):
+        self.call("Input.dispatchMouseEvent", type="mouseWheel", x=x, y=y, deltaX=0, deltaY=down)
+
     # These two don't wait for a busy page, as a person wouldn't.
-    def click(self, x, y):
+    def click(self, x, y, button="left"):
         for kind in ["mousePressed", "mouseReleased"]:
-            self.send("Input.dispatchMouseEvent", type=kind, x=x, y=y, button="left", clickCount=1)
+            self.send("Input.dispatchMouseEvent", type=kind, x=x, y=y, button=button, clickCount=1)
 
     def press(self, key, ctrl=False):
         for kind in ["keyDown", "keyUp"]:

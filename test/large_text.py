@@ -182,8 +182,30 @@ def everything_grows_where_there_is_room(browser):
             assert after.right - after.left > (before.right - before.left) * 1.4, (window, after)
 
 
+def the_window_alone_decides_whether_the_tools_have_words(browser):
+    for has_touch, without, with_words in [
+        (False, (768, 1024), (769, 1024)),
+        (False, (895, 500), (896, 500)),
+        (True, (1055, 500), (1056, 500)),
+    ]:
+        page = open_page(browser, blueprint(), has_touch)
+        for window, text_size in itertools.product([without, with_words], [16, 24]):
+            words = [box.name for box in measure(page, *window, text_size)["words"]]
+            expect_equal(
+                (window, text_size, "Follow" in words), (window, text_size, window == with_words))
+
+
+def the_hint_grows_as_far_as_there_is_room(browser):
+    page = open_page(browser, blueprint(), has_touch=False)
+    for window, letters in [((640, 360), 14), ((1280, 720), 17), ((1920, 1080), 21)]:
+        [hint] = [box for box in measure(page, *window, 24)["covers"] if box.name == "hint"]
+        expect_equal((window, round(hint.text_size, 1)), (window, letters))
+
+
 with new_profile() as profile, Browser(profile) as browser:
     a_phone_shows_the_whole_canyon_and_its_board(browser)
     everything_grows_where_there_is_room(browser)
+    the_window_alone_decides_whether_the_tools_have_words(browser)
+    the_hint_grows_as_far_as_there_is_room(browser)
     for has_touch in [False, True]:
         any_window_shows_everything(browser, has_touch)

@@ -1,15 +1,11 @@
 // Reads the hens' board.
 import test_tabs { BrowserTab, css }
-import ./helpers/acting { keep, link_by_keys, show_cog, use_by_keys }
-import ./helpers/reading { board, count }
+import ./helpers/acting { keep, link_by_keys, show_cog, step_to, use_by_keys }
+import ./helpers/reading { board }
 import ./helpers/visiting { bottleneck, empty, open_canyon }
 import ./rules/canyon { basket, nest, peg }
 
 with test_tabs
-
-fn step_to(tab: BrowserTab, beat: Int) {
-  for _ in count(tab, "Beat")..beat { tab.press(".") }
-}
 
 fn deliveries(tab: BrowserTab) -> List<Text> { tab.texts(css(".board td:last-child")) }
 

@@ -3,9 +3,10 @@ import json
 import random
 import test_tabs { BrowserTab, TabStorageArea, css, open_blank_tab }
 import ./helpers/acting {
-  choose_layout, keep, link_by_keys, place_by_keys, show_cog, tap, toasts_undo, use_by_keys,
+  choose_layout, keep, link_by_keys, place_by_keys, show_cog, tap, toasts_undo, toolbars_undo,
+  use_by_keys,
 }
-import ./helpers/reading { count, first_hint, hint, stranded_hint }
+import ./helpers/reading { count, first_hint, hint, stranded_hint, tool }
 import ./helpers/visiting {
   bottleneck, braid, carousel, empty, has_saved, open_canyon, saved_canyon, store_canyon,
   stored_canyon,
@@ -26,6 +27,22 @@ test "a change by hand is kept for the next visit" {
   tap(tab, place_of(peg(3, 9)))
   tap(tab, place_of(peg(1, 10)))
   tab.reload()
+  expect hint(tab) == stranded_hint
+}
+
+test "the next visit has the canyon, but not the tool, the tempo, the music, the board or Undo" {
+  set_time_limit(5m)
+  tab = open_canyon(saved: bottleneck, is_paused: true)
+  use_by_keys(tab, "Cut", [peg(0, 3)])
+  for button in ["Music box", "Hens' board"] { tab.click(button) }
+  tab.type("Beats a second", "16")
+  pressed = css(".toolbar [aria-pressed=true]")
+  expect tab.count(pressed) == 4 and tab.count(css(".board")) == 1
+
+  tab.reload()
+  expect Set.of(saved_canyon(tab).trampolines).size == 10 and saved_canyon(tab).links.size == 18
+  expect tool(tab) == "Build" and tab.count(pressed) == 1 and tab.count(css(".board")) == 0
+  expect tab.value("Beats a second") == "6" and tab.is_disabled(toolbars_undo)
   expect hint(tab) == stranded_hint
 }
 

@@ -2,7 +2,7 @@
 import random
 import shading { vec2 }
 import test_tabs { BoundingBox, BrowserTab, css, wait }
-import ./helpers/acting { choose_layout, point_to, use_by_keys }
+import ./helpers/acting { choose_layout, start_drag, use_by_keys }
 import ./helpers/looking {
   Framing, brightness, color_by, draw, framing, is_color_of, shows_trampoline,
 }
@@ -74,9 +74,7 @@ test "an empty canyon is all in sight, and stays where it is as a drag changes t
   expect Breed.all.all(breed => is_color_of(breed, color_by(tab, nest(breed), -88, -2)))
   before = landmarks.map(stop => color_by(tab, stop, 0, 21))
 
-  point_to(tab, place_of(nest(:red)))
-  tab.pointer_down()
-  point_to(tab, place_of(peg(5, 12)))
+  start_drag(tab, place_of(nest(:red)), place_of(peg(5, 12)))
   expect hint(tab) == "That's too far for one bounce." and hidden_stops(tab) == []
   draw(tab)
   expect landmarks.map(stop => color_by(tab, stop, 0, 21)) == before

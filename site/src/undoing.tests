@@ -4,7 +4,7 @@ import ./helpers/acting {
   choose_layout, keep, link_by_keys, place_by_keys, show_cog, tap, toolbars_undo, use_by_keys,
 }
 import ./helpers/looking { draw, shows_trampoline }
-import ./helpers/reading { all_open, count, keepers, only }
+import ./helpers/reading { all_open, count, keepers, only, tool }
 import ./helpers/visiting { bottleneck, empty, open_canyon, saved_canyon }
 import ./rules/blueprint { Blueprint, Link }
 import ./rules/canyon { Peg, nest, peg }
@@ -12,8 +12,6 @@ import ./rules/layouts { Layout }
 import ./scene/stage { place_of }
 
 with test_tabs
-
-fn tool(tab: BrowserTab) -> Text { tab.name_of(css("[aria-label=Tools] [aria-pressed=true]")) }
 
 fn warnings(tab: BrowserTab) -> List<Text> {
   tab.click("Hens' board")

@@ -5,7 +5,7 @@ import ../picking
 import ../rules/canyon { Peg, Stop, nest, pegs_per_cable, stop_count }
 import ../scene/stage { place_of }
 import ./looking { framing }
-import ./reading { keepers }
+import ./reading { count, keepers }
 
 // ## By the mouse
 
@@ -14,10 +14,14 @@ pub fn point_to(tab: BrowserTab, at: Vec2) {
   tab.point_at(css("canvas"), x, y)
 }
 
-pub fn drag(tab: BrowserTab, from: Vec2, to: Vec2) {
+pub fn start_drag(tab: BrowserTab, from: Vec2, to: Vec2) {
   point_to(tab, from)
   tab.pointer_down()
   point_to(tab, to)
+}
+
+pub fn drag(tab: BrowserTab, from: Vec2, to: Vec2) {
+  start_drag(tab, from, to)
   tab.pointer_up()
 }
 
@@ -66,6 +70,10 @@ pub fn use_by_keys(tab: BrowserTab, tool: Str, stops: [Stop]) {
     steer(tab, edit at, place_of(stop))
     tab.press("enter")
   }
+}
+
+pub fn step_to(tab: BrowserTab, beat: Int) {
+  for _ in count(tab, "Beat")..beat { tab.press(".") }
 }
 
 pub fn place_by_keys(tab: BrowserTab, bare: Peg) { use_by_keys(tab, "Build", [bare, bare]) }

@@ -31,3 +31,5 @@ pub const all_open = List<Text>.filled(8, "Open")
 pub fn only(slot: Int, hen: Str) -> List<Text> {
   List.filled_by(8, i => if i + 1 == slot { hen } else { "Open" })
 }
+
+pub fn tool(tab: BrowserTab) -> Text { tab.name_of(css("[aria-label=Tools] [aria-pressed=true]")) }
