@@ -4,7 +4,6 @@ import gpu
 import graphics
 import page
 import shading { Vec2, vec2 }
-import storage
 import extra/gestures
 import widgets/dialog
 import ./camera { Band, Camera }
@@ -15,6 +14,7 @@ import ./rules/changes { Change }
 import ./rules/layouts { Layout, is_ready_made }
 import ./rules/relay { nest_capacity }
 import ./rules/ways
+import ./saving
 import ./scene/guides { Guides }
 import ./scene/scene
 import ./ui/pointer
@@ -23,33 +23,12 @@ import ./ui/sound
 import ./ui/ticket
 import ./world { World }
 
-// A browser tells a page of another's saves a piece at a time, with a few turns for each.
-const quiet_turns = 20
-
-// Where beats are this slow, the next one waits this long after a save.
-const slow_beat = 250ms
-const disk_time = 1s
-
 pub var has_gpu: Bool? = none
 var screen: HTMLCanvasElement? = none
-
-// Only :unsent outlasts a killed browser. Earlier versions of the page kept the canyon in :local.
-live saved_earlier = storage.slot("canyon", Layout.braid.blueprint())
-
-live saved =
-  storage.slot("canyon", @saved_earlier.value, area: :unsent, on.outside_change: catch_up())
 
 pub var world = opening_world()
 var history = History()
 
-// A change is in the world at once, and is saved a moment later.
-var is_saving = false
-var unsaved: List<Change> = []
-
-// It goes up whenever this tab or another has something new to save.
-var revision = 0
-
-var last_write = Clock.monotonic()
 var beat_time = 0ms
 
 pub var camera = Camera()
@@ -67,7 +46,7 @@ pub live score = @world.score()
 pub live changes = @history.changes
 pub live can_undo = @history.can_undo()
 
-fn opening_world() -> World { World(@saved.value) }
+fn opening_world() -> World { World(saving.stored_canyon) }
 
 pub fn show_on(canvas: HTMLCanvasElement) { @screen = canvas }
 
@@ -89,23 +68,37 @@ pub fn step() {
 pub fn feed(breed: Breed) { @world.feed(breed) }
 
 pub fn apply(change: Change) {
-  make(change)
-  save()
+  if apply_in_this_tab(change) { saving.remember(change) }
+  saving.start_sync()
 }
 
-fn make(change: Change) {
+// Returns false if it left everything as it was.
+fn apply_in_this_tab(change: Change) -> Bool {
   before = @changes
   @history.apply(edit @world, change)
-  if @changes > before { @unsaved.push(change) }
+  @changes > before
+}
+
+// Takes up another tab's canyon, and makes this tab's changes again on it. Returns those that still
+// could be made, and changed something.
+pub fn catch_up(theirs: Blueprint, ours: [Change]) -> List<Change> {
+  @history.catch_up(edit @world, theirs)
+  var remade = List<Change>()
+  for change in ours {
+    is_remade = apply_in_this_tab(change) catch _ { false }
+    if is_remade { remade.push(change) }
+  }
+
+  remade
 }
 
 pub fn undo() {
-  claim after History.undo(_, _) returned _ { save called }
+  claim after History.undo(_, _) returned _ { saving.start_sync called }
 
   if not @can_undo { return }
   @history.undo(edit @world)
-  _ = @unsaved.pop()
-  save()
+  saving.forget_last_change()
+  saving.start_sync()
 }
 
 // Returns a mark of the canyon that it replaced, or none if the player would rather keep that.
@@ -113,7 +106,7 @@ pub fn build(blueprint: Blueprint) -> Mark? {
   if not await may_replace_canyon() { return none }
   before = @history.mark(@world)
   @history.build(edit @world, blueprint)
-  save()
+  saving.start_sync()
   before
 }
 
@@ -122,15 +115,15 @@ pub fn go_back_to(mark: Mark) {
 }
 
 fn return_to(mark: Mark) {
-  claim after History.go_back_to(_, _, _) returned _ { save called }
+  claim after History.go_back_to(_, _, _) returned _ { saving.start_sync called }
 
   @history.go_back_to(edit @world, mark)
-  save()
+  saving.start_sync()
 }
 
 // Both the check and the answer are about the newest canyon, whichever tab made it.
 fn may_replace_canyon() -> Bool {
-  await settle()
+  await saving.sync()
   if is_ready_made(@network) { return true }
   is_agreed = await dialog.confirm(
     "Replace the canyon that you built?",
@@ -139,56 +132,8 @@ fn may_replace_canyon() -> Bool {
     decline: "Keep it",
     is_destructive: true,
   )
-  if is_agreed { await settle() }
+  if is_agreed { await saving.sync() }
   is_agreed
-}
-
-fn save() {
-  @is_saving = true
-  @revision += 1
-}
-
-fn settle() {
-  save()
-  await until not @is_saving
-}
-
-// A busy page gets its input before it hears of another tab's saves, and until then even its copy
-// of the storage is out of date. So the browser gets its turns first, until nothing is new.
-task write_when_quiet {
-  loop {
-    await until @is_saving
-    seen = @revision
-    for _ in 0..quiet_turns { await sleep(0ms) }
-    @saved.read_again()
-    if @revision == seen { write() }
-  }
-}
-
-fn write() {
-  @saved.set(Blueprint.of_network(@network))
-  @is_saving = false
-  @unsaved = []
-  @last_write = Clock.monotonic()
-}
-
-// A page that's closing gets no more turns.
-task write_on_leaving {
-  loop {
-    await Window.wait_for(["pagehide"])
-    if @is_saving { write() }
-  }
-}
-
-// Every tab shows the same canyon. This tab's unsaved changes are made again on it, if they still
-// can be.
-fn catch_up() {
-  blueprint = @saved.found else return
-  @history.catch_up(edit @world, blueprint)
-  @revision += 1
-  for change in replace(edit @unsaved, []) {
-    _ = make(change) catch _ {}
-  }
 }
 
 // A browser may take its GPU away, as after a long sleep. The world keeps nothing there, so it goes
@@ -211,9 +156,7 @@ task play {
   var last_frame = await Window.next_frame()
   loop {
     now = await Window.next_frame()
-
-    // During a slow frame, a save's copy of the storage could go out of date again.
-    if @is_saving { continue }
+    if saving.is_syncing { continue }
 
     // A hidden tab gets no frames, so the gap is limited.
     seconds = F32(min(now - last_frame, 250.0) / 1000.0)
@@ -224,10 +167,9 @@ task play {
   }
 }
 
-// The browser copies a save to disk in several steps, and each would have to wait for a slow beat.
 fn run_relay(seconds: F32) {
+  if saving.needs_rest(@beat_time) { return }
   (beat, start) = (@world.beat(), Clock.monotonic())
-  if @beat_time > slow_beat and start - @last_write < disk_time { return }
   @world.run(seconds * F32(@tempo))
   if @world.beat() > beat { @beat_time = Clock.monotonic() - start }
 }
