@@ -41,7 +41,7 @@ claim before History.go_back_to(_, _, _) {
 
 // These two claim to save the canyon that they leave.
 claim never uses History.undo except [game.undo]
-claim never uses History.go_back_to except [game.return_to]
+claim never uses History.go_back_to except [game.go_back_to]
 
 view Page() {
   var keys = shortcuts.Listener()

@@ -5,13 +5,11 @@ import graphics
 import page
 import shading { Vec2, vec2 }
 import extra/gestures
-import widgets/dialog
 import ./camera { Band, Camera }
 import ./history { History, Mark }
 import ./rules/blueprint { Blueprint }
 import ./rules/breed { Breed }
 import ./rules/changes { Change }
-import ./rules/layouts { Layout, is_ready_made }
 import ./rules/relay { nest_capacity }
 import ./rules/ways
 import ./saving
@@ -101,9 +99,8 @@ pub fn undo() {
   saving.start_sync()
 }
 
-// Returns a mark of the canyon that it replaced, or none if the player would rather keep that.
-pub fn build(blueprint: Blueprint) -> Mark? {
-  if not await may_replace_canyon() { return none }
+// Returns a mark of the canyon that it replaced.
+pub fn build(blueprint: Blueprint) -> Mark {
   before = @history.mark(@world)
   @history.build(edit @world, blueprint)
   saving.start_sync()
@@ -111,29 +108,10 @@ pub fn build(blueprint: Blueprint) -> Mark? {
 }
 
 pub fn go_back_to(mark: Mark) {
-  if await may_replace_canyon() { return_to(mark) }
-}
-
-fn return_to(mark: Mark) {
   claim after History.go_back_to(_, _, _) returned _ { saving.start_sync called }
 
   @history.go_back_to(edit @world, mark)
   saving.start_sync()
-}
-
-// Both the check and the answer are about the newest canyon, whichever tab made it.
-fn may_replace_canyon() -> Bool {
-  await saving.sync()
-  if is_ready_made(@network) { return true }
-  is_agreed = await dialog.confirm(
-    "Replace the canyon that you built?",
-    detail: "Only one canyon is kept.",
-    accept: "Replace it",
-    decline: "Keep it",
-    is_destructive: true,
-  )
-  if is_agreed { await saving.sync() }
-  is_agreed
 }
 
 // A browser may take its GPU away, as after a long sleep. The world keeps nothing there, so it goes

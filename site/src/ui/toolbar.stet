@@ -1,10 +1,8 @@
 import icons { Icon }
-import widgets/menus
-import widgets/toasts
 import ../game
-import ../rules/layouts { Layout }
 import ./board
 import ./commands { Command }
+import ./layout_menu { LayoutMenu }
 import ./pointer
 import ./sound
 
@@ -43,37 +41,6 @@ pub view Toolbar() {
       <IconButton command={:help} icon={icons.info}/>
     </div>
   </div>
-}
-
-// How many changes had been made once the last layout was built.
-var changes_with_layout = 0
-
-action switch_to(layout: Layout) {
-  restart if running
-
-  before = await game.build(layout.blueprint()) else return
-  @changes_with_layout = game.changes
-  if await toasts.show_with_button("The layout is now “{layout.title}”.", "Undo") {
-    await game.go_back_to(before)
-  }
-}
-
-// The toast goes once the toolbar's Undo has taken back its layout.
-task withdraw_toast {
-  run while game.changes < @changes_with_layout
-
-  switch_to.stop()
-}
-
-view LayoutMenu() {
-  <menus.Menu class="ghost" aria-label="Layouts">
-    view label() {
-      <Icon name={icons.waypoints}/><span class="word">"Layouts"</span>
-    }
-    for layout in Layout.all {
-      <menus.MenuItem on.click={switch_to(layout)}>{layout.title}</menus.MenuItem>
-    }
-  </menus.Menu>
 }
 
 view ToolButton(command: Command, icon: icons.Drawing, is_chosen: Bool) {
