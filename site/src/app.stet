@@ -4,10 +4,12 @@ import widgets/dialog
 import widgets/shortcuts
 import widgets/toasts
 import widgets/tooltips
+import ./frames
 import ./game
 import ./history { History }
 import ./rules/layouts { is_ready_made }
 import ./rules/relay { Relay }
+import ./saving
 import ./ui/board { Board }
 import ./ui/commands
 import ./ui/help { Help }
@@ -31,6 +33,7 @@ claim never uses World.apply except [History.apply]
 claim never uses World.build except [World.new, History.build, History.catch_up, history.restore]
 claim never uses history.restore except [History.undo, History.go_back_to]
 claim never uses History.catch_up except [game.catch_up]
+claim never uses game.catch_up except [saving.take_up_news]
 
 // Neither a layout nor its toast replaces the player's own work unless they've agreed to it.
 claim before History.build(_, _, _) { is_ready_made returned true or dialog.confirm returned true }
@@ -59,7 +62,7 @@ view Page() {
       tabindex="0"
       aria-describedby="keys"
       aria-label="Hens on one rim of a canyon bounce their eggs over trampolines to baskets on the other."
-      on.mount={game.show_on(element)}
+      on.mount={frames.show_on(element)}
       on.pointerdown={pointer.press(event)}
       on.pointermove={pointer.move(event)}
       on.pointerup={pointer.lift(event)}
@@ -89,7 +92,7 @@ view Page() {
       <p class="hint">{@hint}</p>
       <Toolbar/>
     </footer>
-    if game.has_gpu == false {
+    if frames.has_gpu == false {
       <p class="no-gpu" role="alert">"This page needs a browser with WebGPU."</p>
     }
     <Help/>

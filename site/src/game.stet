@@ -1,8 +1,4 @@
-// The page's state, and the loop that moves it and draws it.
-import browser
-import gpu
-import graphics
-import page
+// The page's state, and each thing that can be done to it.
 import shading { Vec2, vec2 }
 import extra/gestures
 import ./camera { Band, Camera }
@@ -13,21 +9,10 @@ import ./rules/changes { Change }
 import ./rules/relay { nest_capacity }
 import ./rules/ways
 import ./saving
-import ./scene/guides { Guides }
-import ./scene/scene
-import ./ui/pointer
-import ./ui/slots
-import ./ui/sound
-import ./ui/ticket
 import ./world { World }
-
-pub var has_gpu: Bool? = none
-var screen: HTMLCanvasElement? = none
 
 pub var world = opening_world()
 var history = History()
-
-var beat_time = 0ms
 
 pub var camera = Camera()
 
@@ -46,7 +31,9 @@ pub live can_undo = @history.can_undo()
 
 fn opening_world() -> World { World(saving.stored_canyon) }
 
-pub fn show_on(canvas: HTMLCanvasElement) { @screen = canvas }
+// ## The camera
+
+pub fn fit_camera(window: Vec2, clear: Band) { @camera.resize(window, clear) }
 
 pub fn move_camera(motion: gestures.Motion) {
   to = vec2(F32(motion.x), F32(motion.y))
@@ -54,6 +41,11 @@ pub fn move_camera(motion: gestures.Motion) {
 }
 
 pub fn look_at(place: Vec2, zoom: F32) { @camera.look_at(place, zoom) }
+
+// ## The relay
+
+pub fn run(seconds: F32) { @world.run(seconds * F32(@tempo)) }
+pub fn ease_looks(seconds: F32) { @world.ease_looks(seconds) }
 
 pub fn set_tempo(beats_a_second: Int) { @tempo = beats_a_second }
 pub fn toggle_pause() { @is_paused = not @is_paused }
@@ -65,6 +57,8 @@ pub fn step() {
 
 pub fn feed(breed: Breed) { @world.feed(breed) }
 
+// ## The canyon
+
 pub fn apply(change: Change) {
   if apply_in_this_tab(change) { saving.remember(change) }
   saving.start_sync()
@@ -75,19 +69,6 @@ fn apply_in_this_tab(change: Change) -> Bool {
   before = @changes
   @history.apply(edit @world, change)
   @changes > before
-}
-
-// Takes up another tab's canyon, and makes this tab's changes again on it. Returns those that still
-// could be made, and changed something.
-pub fn catch_up(theirs: Blueprint, ours: [Change]) -> List<Change> {
-  @history.catch_up(edit @world, theirs)
-  var remade = List<Change>()
-  for change in ours {
-    is_remade = apply_in_this_tab(change) catch _ { false }
-    if is_remade { remade.push(change) }
-  }
-
-  remade
 }
 
 pub fn undo() {
@@ -114,55 +95,15 @@ pub fn go_back_to(mark: Mark) {
   saving.start_sync()
 }
 
-// A browser may take its GPU away, as after a long sleep. The world keeps nothing there, so it goes
-// on from where it was once there's a GPU again.
-task find_gpu {
-  loop {
-    @has_gpu = await gpu.start()
-    if @has_gpu == true {
-      await gpu.lost()
-      @has_gpu = none
-    }
-
-    await sleep(2s)
+// Takes up another tab's canyon, and makes this tab's changes again on it. Returns those that still
+// could be made, and changed something.
+pub fn catch_up(theirs: Blueprint, ours: [Change]) -> List<Change> {
+  @history.catch_up(edit @world, theirs)
+  var remade = List<Change>()
+  for change in ours {
+    is_remade = apply_in_this_tab(change) catch _ { false }
+    if is_remade { remade.push(change) }
   }
-}
 
-task play {
-  run while @has_gpu == true and @screen is some(canvas)
-
-  var last_frame = await Window.next_frame()
-  loop {
-    now = await Window.next_frame()
-    if saving.is_syncing { continue }
-
-    // A hidden tab gets no frames, so the gap is limited.
-    seconds = F32(min(now - last_frame, 250.0) / 1000.0)
-    last_frame = now
-    if not @is_paused { run_relay(seconds) }
-    @world.ease_looks(seconds)
-    draw(canvas)
-  }
-}
-
-fn run_relay(seconds: F32) {
-  if saving.needs_rest(@beat_time) { return }
-  (beat, start) = (@world.beat(), Clock.monotonic())
-  @world.run(seconds * F32(@tempo))
-  if @world.beat() > beat { @beat_time = Clock.monotonic() - start }
-}
-
-fn draw(canvas: HTMLCanvasElement) {
-  graphics.resize_to_display(canvas)
-  @camera.resize(vec2(F32(canvas.client_width), F32(canvas.client_height)), between_controls())
-  var guides = Guides(@world, pointer.hand, ticket.followed, @camera.scale())
-  if slots.shown is some(peg) { guides.show_cog(peg) }
-  if sound.is_on { guides.show_tune(@world) }
-  scene.draw(canvas, @world, guides, @camera)
-}
-
-fn between_controls() -> Band {
-  header = page.rect("main > header") else panic("the page has a header")
-  footer = page.rect("main > footer") else panic("the page has a footer")
-  Band { top: F32(header.y + header.height), bottom: F32(footer.y) }
+  remade
 }
