@@ -70,9 +70,9 @@ view Page() {
       // Or a tap would go on to click any slot that it had brought up under the finger.
       on.touchend={event.prevent_default()}
       on.wheel={pointer.turn_wheel(event)}
-      on.pointerleave={pointer.let_go()}
+      on.pointerleave={pointer.withdraw()}
       on.keydown={pointer.press_key(event)}
-      on.blur={pointer.let_go()}
+      on.blur={pointer.withdraw()}
     ></canvas>
     <header>
       <h1>"Egg Relay Canyon"</h1>

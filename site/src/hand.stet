@@ -9,8 +9,9 @@ import ./scene/stage { place_of }
 
 pub type Tool = build | move | cut | cog | follow
 
-// A tap that misses every trampoline chooses no cog.
-pub type Intent = change(Change) | feed(Breed) | choose_cog(Peg?) | follow(Vec2)
+// A tap that misses every trampoline chooses no cog. Cut spares a trampoline that's leaving, and
+// any arc behind it.
+pub type Intent = change(Change) | spare_leaving | feed(Breed) | choose_cog(Peg?) | follow(Vec2)
 
 // It's drawn at `at`. While that's none, it waits at `left_at`. `held` is the stop that a drag
 // began on.
@@ -23,7 +24,12 @@ pub data Hand {
 
 pub fn Hand.place(self) -> Vec2 { @at else @left_at }
 
-pub fn Hand.let_go(edit self) { self = Hand { tool: @tool, left_at: @place() } }
+pub fn Hand.hide(edit self) {
+  @left_at = @place()
+  @at = none
+}
+
+pub fn Hand.drop(edit self) { @held = none }
 
 pub fn Hand.grab(edit self, at: Vec2, network: Network) {
   @at = at
@@ -37,27 +43,28 @@ pub fn Hand.grab(edit self, at: Vec2, network: Network) {
 
 // `leaving` has the trampolines that were removed, and are still drawn for their last eggs.
 pub fn Hand.intent(self, network: Network, leaving: Set<Stop>) -> Intent? {
-  if @is_cutting_at(leaving) { return none }
-  at = try @at
   match @tool {
     :build => {
-      stop = try picking.stop_at(at)
+      stop = try picking.stop_at(try @at)
       if @held is some(held) and held != stop {
         :change(link_between(held, stop))
       } else {
         tap(stop, network)
       }
     }
-    :move => :change(:move(try Peg.of(try @held), try bare_peg(try picking.stop_at(at), network)))
-    :cut => :change(try cut_at(at, network))
-    :cog => :choose_cog(cog_at(at, network))
-    :follow => :follow(at)
+    :move => {
+      stop = try picking.stop_at(try @at)
+      :change(:move(try Peg.of(try @held), try bare_peg(stop, network)))
+    }
+    // A hidden hand spares it too, so that the hint outlasts a finger's tap.
+    :cut => if picking.trampoline_at(@place(), leaving) is not none {
+      :spare_leaving
+    } else {
+      :change(try cut_at(try @at, network))
+    }
+    :cog => :choose_cog(cog_at(try @at, network))
+    :follow => :follow(try @at)
   }
-}
-
-// It's true of a hand that's out of sight too, so that the hint outlasts a finger's tap.
-pub fn Hand.is_cutting_at(self, trampolines: Set<Stop>) -> Bool {
-  @tool == :cut and picking.trampoline_at(@place(), trampolines) is not none
 }
 
 fn tap(stop: Stop, network: Network) -> Intent? {

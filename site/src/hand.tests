@@ -61,6 +61,15 @@ test "the cog tool chooses a trampoline, and a tap anywhere else chooses none" {
   }
 }
 
+test "a hand that drops what it holds stays in sight, and one that's hidden keeps its place" {
+  var hand = Hand {}
+  hand.grab(place_of(bare), Network())
+  hand.drop()
+  expect hand.held is none and hand.at == place_of(bare)
+  hand.hide()
+  expect hand.at is none and hand.place() == place_of(bare)
+}
+
 fn there_and_back(one: Peg, other: Peg) -> Network {
   var network = Network()
   for end in [one, other] { network.place(end) }
@@ -127,7 +136,7 @@ test "wherever a trampoline is drawn, the scissors take it, or nothing if it's l
       if trampoline.color_at(at, stage).a == 0 { continue }
       intent = Hand { tool: :cut, at }.intent(world.relay.network, world.relay.leaving)
       if trampoline.is_leaving {
-        expect (at, intent is some(:change(_))) == (at, false)
+        expect (at, intent) == (at, some(Intent.spare_leaving))
       } else {
         expect (at, intent) == (at, some(Intent.change(:remove(own))))
       }

@@ -76,6 +76,7 @@ test "the keys do whatever a tap or a drag would, anywhere in the canyon" {
     intent = mouse.intent(world.relay.network, world.relay.leaving) else continue
     match intent {
       :change(change) => world.apply(change) catch _ { continue }
+      :spare_leaving => continue
       :feed(breed) => world.feed(breed)
       :choose_cog(chosen) => {
         expect tab.texts(css(".slots h2")) == [chosen].filter_map(it => it.map(name_of))

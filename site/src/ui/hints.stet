@@ -12,10 +12,9 @@ pub const keys = "The arrows go from peg to peg, or with Shift a little way. Ent
 // `advice` is what to say under Build, when there's nothing else to.
 pub fn hint(hand: Hand, network: Network, leaving: Set<Stop>, advice: Text?) -> Text {
   match hand.intent(network, leaving) {
-    none if hand.is_cutting_at(leaving) =>
-      "That trampoline is leaving, once its last egg has bounced."
     none if hand.tool == :build and advice is some(text) => text
     none | some(:follow(_)) | some(:choose_cog(_)) => instructions(hand.tool)
+    some(:spare_leaving) => "That trampoline is leaving, once its last egg has bounced."
     some(:feed(breed)) => "Feed {breed.hen}, and she'll lay faster."
     some(:change(change)) => if change.refusal(network) is some(refusal) {
       reason(refusal)

@@ -40,18 +40,21 @@ pub fn take_up(tool: Tool) {
   if tool is :follow | :cog { board.close() }
 }
 
-pub fn let_go() { @hand.let_go() }
+pub fn withdraw() {
+  @hand.drop()
+  @hand.hide()
+}
 
 pub fn press(event: PointerEvent) {
   if event.button != main_button { return }
   @pointers.press(event)
   @press_time = event.time_stamp
-  if @pointers.count() == 1 { @hand.grab(place_under(event), game.network) } else { let_go() }
+  if @pointers.count() == 1 { @hand.grab(place_under(event), game.network) } else { withdraw() }
 }
 
 pub fn move(event: PointerEvent) {
   if @pointers.move(event) is some(motion) and @hand.held is none {
-    let_go()
+    withdraw()
     game.move_camera(motion)
   } else {
     @hand.at = place_under(event)
@@ -61,12 +64,12 @@ pub fn move(event: PointerEvent) {
 pub fn lift(event: PointerEvent) {
   is_tap = @pointers.lift(event)
   if is_tap or @hand.held is not none { carry_out(@press_time) }
-  let_go()
+  withdraw()
 }
 
 pub fn cancel(event: PointerEvent) {
   @pointers.cancel(event)
-  let_go()
+  withdraw()
 }
 
 pub fn turn_wheel(event: PointerEvent) {
@@ -89,7 +92,7 @@ pub fn press_key(event: KeyEvent) {
     "ArrowUp" => at = steered(at, vec2(0, -1), event.shift)
     "ArrowDown" => at = steered(at, vec2(0, 1), event.shift)
     "Enter" | " " => if is_in_sight and not event.repeat { grab_or_drop(at, event.time_stamp) }
-    "Escape" => let_go()
+    "Escape" => @hand.drop()
     "+" | "=" => zoom = zoom_step
     "-" => zoom = 1 / zoom_step
     else => return
@@ -113,7 +116,7 @@ fn grab_or_drop(at: Vec2, time: F64) {
   }
 
   carry_out(time)
-  let_go()
+  @hand.drop()
 }
 
 // `time` is when the player pressed, which a busy page may hear of much later.
@@ -122,6 +125,7 @@ fn carry_out(time: F64) {
   if intent is :follow(_) | :choose_cog(some(_)) { board.close() }
   match intent {
     :follow(at) => ticket.follow_egg_at(at)
+    :spare_leaving => {}
     :feed(breed) => game.feed(breed)
     :choose_cog(peg) => slots.choose(peg)
     :change(change) => if @hand.tool == :cut { cut(change, time) } else { make(change) }
