@@ -14,11 +14,13 @@ import ./ui/board { Board }
 import ./ui/commands
 import ./ui/help { Help }
 import ./ui/hints
+import ./ui/keyboard
 import ./ui/pointer
 import ./ui/scoreboard { Scoreboard }
 import ./ui/slots { Slots }
 import ./ui/ticket { Ticket }
 import ./ui/toolbar { Toolbar }
+import ./ui/tools
 import ./world { World }
 
 // The page makes one world, as it opens. A new one would have none of the eggs that are in the air.
@@ -49,7 +51,7 @@ claim never uses History.go_back_to except [game.go_back_to]
 view Page() {
   var keys = shortcuts.Listener()
   live advice = hints.advice(game.warnings, game.full_nests)
-  live hint = hints.hint(pointer.hand, game.network, game.leaving, @advice)
+  live hint = hints.hint(tools.hand, game.network, game.leaving, @advice)
 
   <main
     class="dark"
@@ -70,9 +72,9 @@ view Page() {
       // Or a tap would go on to click any slot that it had brought up under the finger.
       on.touchend={event.prevent_default()}
       on.wheel={pointer.turn_wheel(event)}
-      on.pointerleave={pointer.withdraw()}
-      on.keydown={pointer.press_key(event)}
-      on.blur={pointer.withdraw()}
+      on.pointerleave={tools.withdraw()}
+      on.keydown={keyboard.press(event)}
+      on.blur={tools.withdraw()}
     ></canvas>
     <header>
       <h1>"Egg Relay Canyon"</h1>

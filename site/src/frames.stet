@@ -9,10 +9,10 @@ import ./game
 import ./saving
 import ./scene/guides { Guides }
 import ./scene/scene
-import ./ui/pointer
 import ./ui/slots
 import ./ui/sound
 import ./ui/ticket
+import ./ui/tools
 
 pub var has_gpu: Bool? = none
 var screen: HTMLCanvasElement? = none
@@ -63,7 +63,7 @@ fn run_relay(seconds: F32) {
 fn draw(canvas: HTMLCanvasElement) {
   graphics.resize_to_display(canvas)
   game.fit_camera(vec2(F32(canvas.client_width), F32(canvas.client_height)), between_controls())
-  var guides = Guides(game.world, pointer.hand, ticket.followed, game.camera.scale())
+  var guides = Guides(game.world, tools.hand, ticket.followed, game.camera.scale())
   if slots.shown is some(peg) { guides.show_cog(peg) }
   if sound.is_on { guides.show_tune(game.world) }
   scene.draw(canvas, game.world, guides, game.camera)

@@ -4,8 +4,8 @@ import ../game
 import ../rules/breed { Breed }
 import ./board
 import ./help
-import ./pointer
 import ./sound
+import ./tools
 
 pub table Command | label: Str       | keys: Str {
   build           | "Build"          | "b"
@@ -27,11 +27,11 @@ pub live all_shortcuts =
 
 pub fn run(command: Command) {
   match command {
-    :build => pointer.take_up(:build)
-    :move => pointer.take_up(:move)
-    :cut => pointer.take_up(:cut)
-    :cog => pointer.take_up(:cog)
-    :follow => pointer.take_up(:follow)
+    :build => tools.take_up(:build)
+    :move => tools.take_up(:move)
+    :cut => tools.take_up(:cut)
+    :cog => tools.take_up(:cog)
+    :follow => tools.take_up(:follow)
     :undo => game.undo()
     :feed => for breed in Breed.all { game.feed(breed) }
     :board => board.toggle()

@@ -3,8 +3,9 @@ import ../hand { Hand, Tool }
 import ../rules/breed { Breed }
 import ../rules/canyon { Stop, flight_time }
 import ../rules/changes { Change }
-import ../rules/network { Network, Refusal }
+import ../rules/network { Network }
 import ../rules/ways { Warning }
+import ./refusals { reason }
 
 pub const keys = "The arrows go from peg to peg, or with Shift a little way. Enter takes hold and "
   + "lets go, so press it twice to place or feed. Escape cancels, and + and − zoom."
@@ -43,18 +44,6 @@ table instructions(tool: Tool) -> Str {
   :cut    => "Tap a trampoline or an arc to take it away."
   :cog    => "Tap a trampoline, and keep its cog's slots for the hens you choose."
   :follow => "Tap an egg to see every bounce that it has booked."
-}
-
-pub table reason(refusal: Refusal) -> Str {
-  :bad_start       => "An arc can't start at a basket."
-  :bad_end         => "An arc can't end at a nest."
-  :same_stop       => "An arc has to go somewhere else."
-  :too_far         => "That's too far for one bounce."
-  :already_linked  => "That arc is already there."
-  :nothing_to_move => "That trampoline has gone."
-  :peg_taken       => "That peg already has a trampoline."
-  :nothing_to_set  => "That peg has no cog to set."
-  :nobody_to_share => "No hen has a route through this trampoline."
 }
 
 fn describe(change: Change) -> Text {

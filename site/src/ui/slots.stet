@@ -4,13 +4,14 @@ import ../game
 import ../rules/breed { Breed }
 import ../rules/canyon { Peg }
 import ../rules/cog { Setting, Slot, slot_count }
-import ./pointer
+import ./refusals { apply_or_explain }
 import ./ticket { name_of }
+import ./tools
 
 var chosen: Peg? = none
 
 // Its trampoline may have gone since, by a layout or in another tab.
-pub live shown = if pointer.hand.tool == :cog
+pub live shown = if tools.hand.tool == :cog
     and @chosen is some(peg)
     and game.network.trampolines.has(peg) {
   @chosen
@@ -20,7 +21,7 @@ pub live shown = if pointer.hand.tool == :cog
 
 pub fn choose(peg: Peg?) { @chosen = peg }
 
-fn set(peg: Peg, setting: Setting) { pointer.make(:set(peg, setting)) }
+fn set(peg: Peg, setting: Setting) { apply_or_explain(:set(peg, setting)) }
 
 pub view Slots() {
   peg = @shown else return

@@ -4,11 +4,11 @@ import ../game
 import ../picking
 import ../rules/canyon { Stop, is_basket, is_nest, pegs_per_cable }
 import ../rules/flight { Flight }
-import ./pointer
+import ./tools
 
 var chosen: Flight? = none
 
-live is_following = pointer.hand.tool == :follow
+live is_following = tools.hand.tool == :follow
 pub live followed = if @is_following { @chosen } else { none }
 
 pub fn follow_egg_at(at: Vec2) { @chosen = picking.egg_nearest(at, game.world) }

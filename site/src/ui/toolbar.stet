@@ -3,11 +3,11 @@ import ../game
 import ./board
 import ./commands { Command }
 import ./layout_menu { LayoutMenu }
-import ./pointer
 import ./sound
+import ./tools
 
 pub view Toolbar() {
-  live tool = pointer.hand.tool
+  live tool = tools.hand.tool
 
   <div class="toolbar">
     <div role="group" aria-label="Tools">
