@@ -8,7 +8,7 @@ import ./relay { Relay }
 import ./timetable { eggs_at }
 
 // No hop is quicker than this, so the bookings for this many beats are final.
-pub const settled_beats = 8
+const settled_beats = 8
 
 // It lies on a route of a hen whose eggs are being kept waiting, and this beat and the next seven
 // are each booked, or kept for another hen.

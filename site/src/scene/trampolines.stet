@@ -7,7 +7,6 @@ import shading {
 }
 import ../rules/canyon { Stop, is_peg, peg_count }
 import ../rules/cog { Cog, all_open, slot_count, slot_of }
-import ../rules/congestion { settled_beats }
 import ../world { World }
 import ./cables { brass, peg_drop }
 import ./ink { Figure, Ink }
@@ -29,7 +28,7 @@ pub data Trampoline {
   size: F32,
   heat: F32,
   is_leaving: Bool,
-  pins: [Rgb; settled_beats] = [empty_pin; settled_beats],
+  pins: [Rgb; slot_count] = [empty_pin; slot_count],
   has_kept_slot: Bool,
   rims: [Rgb; slot_count],
   is_struck: Bool = false,
@@ -48,7 +47,7 @@ pub fn all(world: World) -> List<Trampoline> {
   for flight in world.relay.timetable.flights {
     for landing in flight.chain {
       wait = landing.beat - world.beat()
-      if not is_peg(landing.stop) or not (0 <= wait < settled_beats) { continue }
+      if not is_peg(landing.stop) or not (0 <= wait < slot_count) { continue }
       on_pegs[landing.stop].pins[wait] = color_of(flight.breed)
       if wait == 0 { on_pegs[landing.stop].is_struck = true }
     }
@@ -93,7 +92,7 @@ fn Trampoline.halo_radius(self) -> F32 { 40 + @heat * 45 }
 
 // The cog rests for the first part of a beat, and then snaps on to the next notch.
 fn Trampoline.paint_cog(self, edit ink: Ink, at: Vec2, phase: F32) {
-  notch: F32 = tau / F32(settled_beats)
+  notch: F32 = tau / F32(slot_count)
   turned = at.rotate(direction(smoothstep(0.55, 1, phase) * notch + tau / 4))
   angle = turned.y.atan2(turned.x + 0.001)
   teeth = smoothstep(-0.5, 0.5, cos(angle * 16))
@@ -107,7 +106,7 @@ fn Trampoline.paint_cog(self, edit ink: Ink, at: Vec2, phase: F32) {
   }
 
   ink.fill(turned.length() - 2.4, brass)
-  for wait in 0..settled_beats {
+  for wait in 0..slot_count {
     ink.fill(circle(turned, direction(F32(wait) * notch) * 7.8, 2.6), @pins[wait])
   }
 }
