@@ -10,13 +10,12 @@ import ./helpers/visiting { bottleneck, has_saved, open_canyon, saved_canyon }
 import ./picking
 import ./rules/blueprint { Blueprint, Link }
 import ./rules/breed { Breed }
-import ./rules/canyon { nest, peg }
+import ./rules/canyon { name_of, nest, peg }
 import ./rules/ways { warning }
 import ./scene/curve { Curve }
 import ./scene/stage { place_of }
 import ./ui/commands { Command }
 import ./ui/hints
-import ./ui/ticket { name_of }
 import ./world { World }
 
 with test_tabs

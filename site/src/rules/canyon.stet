@@ -33,6 +33,13 @@ pub fn owner(stop: Stop) -> Breed? {
   if is_peg(stop) { none } else { Breed.all[(stop - peg_count) % breed_count] }
 }
 
+// The player counts cables and pegs from 1.
+pub fn name_of(stop: Stop) -> Text {
+  if is_nest(stop) { return "Nest" }
+  if is_basket(stop) { return "Basket" }
+  "Cable {stop / pegs_per_cable + 1}, peg {stop % pegs_per_cable + 1}"
+}
+
 // The other claims speak of a breed's own nest and basket, so no two breeds may share one.
 pub proof fn has_its_own_ends(breed: Breed) {
   claim is_nest(nest(breed)) and owner(nest(breed)) == breed

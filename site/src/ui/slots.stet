@@ -2,10 +2,9 @@
 import widgets/menus
 import ../game
 import ../rules/breed { Breed }
-import ../rules/canyon { Peg }
+import ../rules/canyon { Peg, name_of }
 import ../rules/cog { Setting, Slot, slot_count }
 import ./refusals { apply_or_explain }
-import ./ticket { name_of }
 import ./tools
 
 var chosen: Peg? = none

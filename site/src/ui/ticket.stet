@@ -2,7 +2,7 @@
 import shading { Vec2 }
 import ../game
 import ../picking
-import ../rules/canyon { Stop, is_basket, is_nest, pegs_per_cable }
+import ../rules/canyon { name_of }
 import ../rules/flight { Flight }
 import ./tools
 
@@ -44,10 +44,4 @@ pub view Ticket() {
       }
     </ol>
   </aside>
-}
-
-pub fn name_of(stop: Stop) -> Text {
-  if is_nest(stop) { return "Nest" }
-  if is_basket(stop) { return "Basket" }
-  "Cable {stop / pegs_per_cable + 1}, peg {stop % pegs_per_cable + 1}"
 }
