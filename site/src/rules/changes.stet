@@ -3,7 +3,7 @@ import ./blueprint { Link }
 import ./breed { Breed }
 import ./canyon { Peg, Stop, flight_time, is_basket, is_nest }
 import ./cog { Cog, Setting, all_open }
-import ./network { Network, Refusal }
+import ./network { ArcFault, Network }
 import ./relay { Relay }
 
 // A link puts a trampoline on either of its ends that's a bare peg. A move takes the arcs and
@@ -15,6 +15,13 @@ pub type Change =
   | cut(from: Stop, to: Stop)
   | move(from: Peg, to: Peg)
   | set(peg: Peg, setting: Setting)
+
+pub type Refusal =
+  | bad_arc(ArcFault)
+  | nothing_to_move
+  | peg_taken
+  | nothing_to_set
+  | nobody_to_share
 
 fn Change.new_trampolines(self) -> List<Peg> {
   claim every peg: Peg { result.has(peg) == @adds_trampoline(peg) }
@@ -66,7 +73,7 @@ pub fn Change.refusal(self, network: Network) -> Refusal? {
     invariant is_extended(trial, network, pegs, links[..at])
     invariant every done in links[..at] { not network.is_linked(done.from, done.to) }
 
-    trial.link(link.from, link.to) catch refusal { return refusal }
+    trial.link(link.from, link.to) catch fault { return :bad_arc(fault) }
   }
 
   none
@@ -92,7 +99,7 @@ pub fn Change.apply(self, edit relay: Relay) {
     // The trial has shown that this can't fail.
     prove @adds_arc(link.from, link.to, before) and not links[..at].has(link)
     prove relay.network.can_carry(link.from, link.to)
-    relay.link(link.from, link.to)
+    relay.link(link.from, link.to) catch fault { fail Refusal.bad_arc(fault) }
   }
 
   spec extended = relay.network

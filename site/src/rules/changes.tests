@@ -10,7 +10,7 @@ fn two_hops() -> Relay {
 
 test "a link places the trampolines that it needs, unless it's refused" {
   var relay = two_hops()
-  expect Change.link(peg(0, 2), peg(0, 12)).apply(edit relay) fails Refusal.too_far
+  expect Change.link(peg(0, 2), peg(0, 12)).apply(edit relay) fails Refusal.bad_arc(:too_far)
   expect relay.network.trampolines == Set<Stop>.of([peg(0, 2), peg(2, 6)])
 }
 
@@ -26,7 +26,7 @@ test "a moved trampoline keeps its arcs, whose flight times change" {
 
 test "a move that would overstretch one arc changes nothing" {
   var relay = two_hops()
-  expect Change.move(peg(0, 2), peg(0, 0)).apply(edit relay) fails Refusal.too_far
+  expect Change.move(peg(0, 2), peg(0, 0)).apply(edit relay) fails Refusal.bad_arc(:too_far)
   expect relay == two_hops()
 }
 

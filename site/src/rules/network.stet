@@ -10,16 +10,8 @@ part proofs/network
 // An arc runs one way.
 pub data Arc { from: Stop, to: Stop, beats: FlightTime }
 
-pub type Refusal =
-  | bad_start
-  | bad_end
-  | same_stop
-  | too_far
-  | already_linked
-  | nothing_to_move
-  | peg_taken
-  | nothing_to_set
-  | nobody_to_share
+// Why two stops can't be linked.
+pub type ArcFault = bad_start | bad_end | same_stop | too_far | already_linked
 
 pub type Network {
   pub readonly trampolines: Set<Stop> = Set(),
@@ -88,11 +80,11 @@ pub fn Network.link(edit self, from: Stop, to: Stop) {
     if a != from or b != to { @is_linked(a, b) == old @is_linked(a, b) }
   }
 
-  if not is_nest(from) and not @trampolines.has(from) { fail Refusal.bad_start }
-  if not is_basket(to) and not @trampolines.has(to) { fail Refusal.bad_end }
-  if from == to { fail Refusal.same_stop }
-  if @is_linked(from, to) { fail Refusal.already_linked }
-  beats = flight_time(from, to) else fail Refusal.too_far
+  if not is_nest(from) and not @trampolines.has(from) { fail ArcFault.bad_start }
+  if not is_basket(to) and not @trampolines.has(to) { fail ArcFault.bad_end }
+  if from == to { fail ArcFault.same_stop }
+  if @is_linked(from, to) { fail ArcFault.already_linked }
+  beats = flight_time(from, to) else fail ArcFault.too_far
   @arcs.push(Arc { from, to, beats })
 }
 

@@ -16,13 +16,13 @@ fn one_route() -> Network {
 
 test "an arc that no egg could fly is refused, with the reason" {
   var network = one_route()
-  expect network.link(basket(:red), right) fails Refusal.bad_start
-  expect network.link(peg(0, 3), left) fails Refusal.bad_start
-  expect network.link(left, nest(:red)) fails Refusal.bad_end
-  expect network.link(left, peg(0, 3)) fails Refusal.bad_end
-  expect network.link(left, left) fails Refusal.same_stop
-  expect network.link(left, center) fails Refusal.already_linked
-  expect network.link(left, right) fails Refusal.too_far
+  expect network.link(basket(:red), right) fails ArcFault.bad_start
+  expect network.link(peg(0, 3), left) fails ArcFault.bad_start
+  expect network.link(left, nest(:red)) fails ArcFault.bad_end
+  expect network.link(left, peg(0, 3)) fails ArcFault.bad_end
+  expect network.link(left, left) fails ArcFault.same_stop
+  expect network.link(left, center) fails ArcFault.already_linked
+  expect network.link(left, right) fails ArcFault.too_far
 }
 
 test "cutting an arc leaves the one that runs the other way" {
