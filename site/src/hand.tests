@@ -3,7 +3,6 @@ import ./rules/canyon { basket, flight_time, nest, peg, peg_count }
 import ./rules/cog { Cog }
 import ./rules/layouts { Layout }
 import ./rules/network { Arc }
-import ./rules/relay { Relay }
 import ./scene/curve { Curve }
 import ./scene/light { Light }
 import ./scene/stage { Stage, place_of }
@@ -95,12 +94,7 @@ fn can_be_cut(arc: Arc, network: Network) -> Bool {
 
 test "every arc can be cut, in each layout and in a loop between any two pegs" {
   set_time_limit(2m)
-  var networks = Layout.all.map(layout => {
-    var relay = Relay()
-    layout.blueprint().build(edit relay)
-    relay.network
-  })
-
+  var networks = Layout.all.map(layout => layout.blueprint().network())
   for one in 0..peg_count {
     for other in 0..one {
       if flight_time(one, other) is not none { networks.push(there_and_back(one, other)) }

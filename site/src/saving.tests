@@ -168,6 +168,13 @@ test "a canyon that was saved in :local opens with its slots, and a change to it
 
 // ## A tab that hasn't heard of another's save
 
+// The stored lists have just the world's trampolines, arcs and settings, in any order.
+fn expect_to_be_stored(tab: BrowserTab, world: World) {
+  (stored, wanted) = (stored_canyon(tab), Blueprint.of_network(world.relay.network))
+  expect Set.of(stored.trampolines) == Set.of(wanted.trampolines)
+  expect Set.of(stored.links) == Set.of(wanted.links) and stored.cogs == wanted.cogs
+}
+
 fn make_by_keys(tab: BrowserTab, change: Change) {
   match change {
     :place(bare) => place_by_keys(tab, bare)
@@ -209,7 +216,7 @@ test "a change is made to the canyon that another tab has saved, as if it had be
   store_canyon(tab, Blueprint.of_network(world.relay.network), is_heard: false)
   make_by_keys(tab, ours)
   _ = world.apply(ours) catch _ {}
-  expect stored_canyon(tab).lists(world.relay.network)
+  expect_to_be_stored(tab, world)
 }
 
 test "Undo, a layout and its toast take nothing of another tab's that they haven't heard of" {
@@ -225,7 +232,7 @@ test "Undo, a layout and its toast take nothing of another tab's that they haven
     else => tab.click(toasts_undo)
   }
 
-  expect stored_canyon(tab).lists(world.relay.network)
+  expect_to_be_stored(tab, world)
   expect tab.is_visible("Replace it") == (way != "undo")
 }
 

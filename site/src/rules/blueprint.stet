@@ -41,16 +41,12 @@ pub fn Blueprint.of_network(network: Network) -> Blueprint {
   blueprint
 }
 
-// It lists just the network's trampolines, settings and arcs, in any order.
-pub fn Blueprint.lists(self, network: Network) -> Bool {
-  claim if result { @describes(network) }
+pub fn Blueprint.network(self) -> Network {
+  claim @describes(result)
 
-  built = Blueprint.of_network(network)
-  built.trampolines.all(peg => @trampolines.has(peg))
-    and @trampolines.all(peg => built.trampolines.has(peg))
-    and @trampolines.all(peg => network.cogs[peg] == @cog_on(peg))
-    and built.links.all(link => @links.has(link))
-    and @links.all(link => built.links.has(link))
+  var relay = Relay()
+  @build(edit relay)
+  relay.network
 }
 
 // Takes down whatever was there. The old trampolines stay for the eggs that are in the air.
