@@ -49,6 +49,12 @@ pub fn Blueprint.network(self) -> Network {
   relay.network
 }
 
+pub fn Blueprint.builds(self, network: Network) -> Bool {
+  claim if result { @describes(network) }
+
+  @network().is_same_as(network)
+}
+
 // Takes down whatever was there. The old trampolines stay for the eggs that are in the air.
 pub fn Blueprint.build(self, edit relay: Relay) {
   claim relay.has_same_eggs_as(old relay)

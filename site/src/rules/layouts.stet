@@ -38,7 +38,7 @@ pub fn is_ready_made(network: Network) -> Bool {
     any layout in Layout.all { layout.blueprint().describes(network) }
   }
 
-  Layout.all.any(layout => layout.blueprint().network().is_same_as(network))
+  Layout.all.any(layout => layout.blueprint().builds(network))
 }
 
 fn Layout.routes(self) -> List<Route> {
