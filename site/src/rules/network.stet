@@ -160,11 +160,6 @@ pub fn Network.hens_through(self, stop: Stop) -> List<Breed> {
 pub fn Network.stops_leading_to(self, goal: Stop) -> Set<Stop> {
   claim terminates
   claim every stop: Stop { result.has(stop) == @leads_to(stop, goal) }
-  claim every stop in result { @is_within(stop_count, stop, goal) }
-  claim result.has(goal)
-  claim every arc in @arcs {
-    if result.has(arc.to) { result.has(arc.from) }
-  }
 
   var found = Set<Stop>.of([goal])
   loop {

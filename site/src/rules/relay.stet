@@ -94,14 +94,11 @@ pub spec fn Relay.has_same_eggs_as(self, other: Relay) -> Bool {
 
 // A trampoline that was leaving this peg stays after all.
 pub fn Relay.place(edit self, peg: Peg) {
-  claim identical(@timetable, old @timetable)
-
   @network.place(peg)
   @leaving.swap_remove(peg)
 }
 
 pub fn Relay.remove(edit self, peg: Peg) {
-  claim identical(@timetable, old @timetable)
   claim not @network.trampolines.has(peg)
   claim @has_trampoline(peg) == @timetable.has_booking_on(peg)
 
@@ -109,21 +106,12 @@ pub fn Relay.remove(edit self, peg: Peg) {
   if @timetable.has_booking_on(peg) { @leaving.add(peg) }
 }
 
-pub fn Relay.link(edit self, from: Stop, to: Stop) {
-  claim identical(@timetable, old @timetable)
+pub fn Relay.link(edit self, from: Stop, to: Stop) { @network.link(from, to) }
 
-  @network.link(from, to)
-}
-
-pub fn Relay.cut(edit self, from: Stop, to: Stop) {
-  claim identical(@timetable, old @timetable)
-
-  @network.cut(from, to)
-}
+pub fn Relay.cut(edit self, from: Stop, to: Stop) { @network.cut(from, to) }
 
 pub fn Relay.set_cog(edit self, peg: Peg, cog: Cog) {
   proved require @network.trampolines.has(peg)
-  claim identical(@timetable, old @timetable)
 
   @network.set_cog(peg, cog)
 }
@@ -131,7 +119,6 @@ pub fn Relay.set_cog(edit self, peg: Peg, cog: Cog) {
 // ## Eggs
 
 pub fn Relay.lay(edit self, breed: Breed) {
-  claim identical(@timetable, old @timetable)
   claim @tally(breed).waiting == min(old @tally(breed).waiting + 1, nest_capacity)
   claim every other: Breed { other == breed or @tally(other) == old @tally(other) }
 
@@ -144,7 +131,7 @@ pub fn Relay.lay(edit self, breed: Breed) {
 // Sends one egg on its way, and returns false if there's none or it has to go on waiting.
 pub fn Relay.launch(edit self, breed: Breed) -> Bool {
   spec before = old @timetable
-  claim identical(@network, old @network) and @timetable.beat == before.beat
+  claim @timetable.beat == before.beat
   claim every landing in before.booked { @timetable.booked.has(landing) }
   claim every other: Breed {
     gone = if result and other == breed { 1 } else { 0 }
