@@ -1,11 +1,9 @@
 @import "stet/look";
 @palette { color: #ffc457 }
 
-/* The window's size in pixels chooses how things are arranged, so larger text makes nothing smaller.
-   Each arrangement needs so many rem across and down, and the rem stops growing when they fill it. */
+/* Text and controls grow with the browser's text, until the window is only --across rem wide or
+   --down rem high. The arrangements at the end of this file set those two. */
 :root {
-  --across: 40;
-  --down: 37;
   --edge: 0.7rem;
   font-size: min(1rem, max(16px, min(100vw / var(--across), 100dvh / var(--down))));
 }
@@ -76,7 +74,7 @@ canvas:focus-visible ~ header #keys { display: block; }
 }
 .toolbar [role="group"] > button { color: inherit; }
 .toolbar [role="group"] > button[aria-pressed="true"] { color: #2a1a08; background: #ffc457; }
-.toolbar input { width: 5.5rem; margin: 0 0.5rem; }
+.toolbar input { margin: 0 0.5rem; }
 
 .hint { margin: 0; padding: 0 0.7rem; border-radius: 0.7rem; text-align: center; background: #1c142999; }
 dialog, .toast, .floating-panel:not([role="tooltip"]) { background: #231a38; }
@@ -175,78 +173,109 @@ main:has(.toast) h1 { visibility: hidden; }
 .board b { display: block; border-radius: 0.2rem; background: var(--hen); }
 .board strong { display: block; font-size: 0.92em; font-weight: 700; color: #b3140a; }
 
-@media (width < 1056px) {
-  .toolbar input { width: 4.5rem; }
-}
+/* ## Arrangements
+   A window is roomy, narrow or low, and each of those has one block here. The toolbar's forms come
+   after them, and last is what large text changes.
 
-@media (width <= 768px) {
-  .toolbar .word { display: none; }
-}
+   These edges are in px, so that the window alone chooses. By rem, larger text would choose a
+   smaller window's arrangement, and make some things smaller. */
 
-/* This only closes gaps, so it can go by the size of the text. */
-@media (width < 48rem) {
-  .scoreboard { gap: 0.5rem; text-align: center; }
-}
+/* Roomy: 640 by 640 and up. The header's one row takes nearly 40rem, which is 640px with text of 16.
+   A note is 13.5% of the height, so 37rem down gives it 5rem, which the board's rows just fit. */
+:root { --across: 40; --down: 37; }
 
-/* The header takes two rows, and the hint may take two lines. */
+/* Narrow: under 640 wide. The header takes two rows, and the hint may take two lines. It's made for
+   448 by 640, which with text of 16 is 28rem by 40. */
 @media (width < 640px) {
   :root { --across: 28; --down: 40; }
   main > header { flex-direction: column; align-items: center; }
   main > footer { grid-template-rows: 2lh auto; }
+
+  /* On an upright phone, it's in the sky whenever nothing else is. */
+  @media (orientation: portrait) {
+    canvas:not(:focus-visible) ~ header .notes:not(:has(.note)) .pinch { display: block; font-size: 0.9rem; }
+  }
+
+  /* A note's 27rem and its margins no longer fit, so it's taller instead. This goes down to 360px,
+     which is 22.5rem. */
+  @media (width < 448px) {
+    :root { --across: 22.5; }
+    .scoreboard div { min-width: 3.2rem; }
+    .scoreboard dt { letter-spacing: 0.02em; }
+    .note { height: 6.4rem; }
+    .ticket { grid-template: auto minmax(0, 1fr) / 1fr; padding-right: 0.5rem; }
+  }
 }
 
-/* On an upright phone, it's in the sky whenever nothing else is. */
-@media (width < 640px) and (orientation: portrait) {
-  canvas:not(:focus-visible) ~ header .notes:not(:has(.note)) .pinch { display: block; font-size: 0.9rem; }
+/* Low: under 640 high. It goes down to 360px, which is 22.5rem. A window that's narrow too is
+   smaller than README.md allows for, and gets some of each. */
+@media (height < 640px) {
+  .toast { font-size: 0.85rem; line-height: 1.15; }
+
+  /* A note is too low for the slots' three rows, or for the board's warnings to have their own. */
+  @media (width >= 448px) {
+    .slots { grid-template: minmax(0, 1fr) / 9.6rem 1fr; gap: 1px; padding: 1px; }
+    .slots > div { display: grid; grid-template: 1fr 1fr / 3.8rem 1fr 2.5rem; }
+    .slots h2, .slots > div > button:last-child { grid-column: span 2; }
+    .slots h2 { font-size: 0.85rem; }
+    .slots > div > button { justify-content: center; padding: 0; }
+    .board { font-size: 0.7rem; white-space: nowrap; }
+    .board table { grid-template-columns: auto repeat(5, minmax(0, 1fr)); }
+    .board strong { display: inline; }
+  }
+
+  /* A second row of the toolbar would come out of the canyon. So --across is the width of its one
+     row, from the table below, with a little to spare. */
+  @media (width >= 640px) { :root { --across: 40; --down: 22.5; } }
+  @media (width >= 896px) { :root { --across: 57; } }
+  @media (pointer: coarse) and (width >= 768px) { :root { --across: 48; } }
+  @media (pointer: coarse) and (width >= 1056px) { :root { --across: 66; } }
 }
 
-@media (width < 448px) {
-  :root { --across: 22.5; }
-  .scoreboard div { min-width: 3.2rem; }
-  .scoreboard dt { letter-spacing: 0.02em; }
-  .note { height: 6.4rem; }
-  .ticket { grid-template: auto minmax(0, 1fr) / 1fr; padding-right: 0.5rem; }
+/* ## The toolbar's forms
+   A touch screen has larger buttons. Each form fits one row from the width that's given, with text
+   of 16. The rows were measured in Chromium, with the footer's padding.
+
+                                       One row    Fits from    --across
+     Icons, or squeezed for touch      39.2rem    640px        40
+     Icons, for touch                  46.5rem    768px        48
+     Words, with the short slider      54.2rem    896px        57
+     Words, with the long slider       55.2rem    1056px       57
+     Words, for touch                  64.7rem    1056px       66
+
+   From 1056px the toolbar is whole. Below that, it gives up one thing at a time. */
+.toolbar input { width: 5.5rem; }
+
+@media (width < 1056px) {
+  .toolbar input { width: 4.5rem; }
+
+  /* A roomy window keeps the words, even in two rows, if it's wider than an upright tablet. That's
+     exactly 768px, so this one edge has <=. A low window keeps them only in one row. */
+  @media (width <= 768px) or ((height < 640px) and ((width < 896px) or (pointer: coarse))) {
+    .toolbar .word { display: none; }
+  }
+
+  /* In a narrow or a low window, a touch screen's buttons are squeezed to save a row. */
+  @media (pointer: coarse) and (width < 768px) and ((width < 640px) or (height < 640px)) {
+    .toolbar [role="group"] > button { width: 2.25rem; min-width: 0; padding-inline: 0; }
+    .toolbar input { width: 3.5rem; }
+  }
+}
+
+/* ## Large text
+   Here a rem is the browser's size of text, whatever :root makes of it. So these two edges are 768px
+   and 640px with text of 16, and move out to 1152px and 960px with text of 24. They can, since they
+   shrink no text and no control. */
+@media (width < 48rem) {
+  .scoreboard { gap: 0.5rem; text-align: center; }
 }
 
 /* Toasts go side by side, since a second row would hide the top hen, and there's room for only
-   one note. That goes by the size of the text too. */
+   one note. */
 @media (height < 40rem) {
   :root { --edge: 0.3rem; }
   .notes .note + #keys { display: none; }
   .toasts { width: auto; }
   :has(> .toast) { display: flex; flex-direction: row; align-items: start; gap: 0.3rem; }
   .toast { margin: 0; }
-}
-
-@media (height < 640px) {
-  .toast { font-size: 0.85rem; line-height: 1.15; }
-
-  /* The toolbar has to keep to one row, and it's wider where it has words or larger buttons. */
-  @media (width >= 640px) { :root { --down: 22.5; } }
-  @media (width >= 896px) { :root { --across: 57; } }
-  @media (pointer: coarse) and (width >= 768px) { :root { --across: 48; } }
-  @media (pointer: coarse) and (width >= 1056px) { :root { --across: 66; } }
-}
-
-/* A note is too low there for the slots' three rows, or for the board's warnings to have their own. */
-@media (height < 640px) and (width >= 448px) {
-  .slots { grid-template: minmax(0, 1fr) / 9.6rem 1fr; gap: 1px; padding: 1px; }
-  .slots > div { display: grid; grid-template: 1fr 1fr / 3.8rem 1fr 2.5rem; }
-  .slots h2, .slots > div > button:last-child { grid-column: span 2; }
-  .slots h2 { font-size: 0.85rem; }
-  .slots > div > button { justify-content: center; padding: 0; }
-  .board { font-size: 0.7rem; white-space: nowrap; }
-  .board table { grid-template-columns: auto repeat(5, minmax(0, 1fr)); }
-  .board strong { display: inline; }
-}
-
-/* With its words, the toolbar would take a second row from the canyon. */
-@media (height < 640px) and ((width < 896px) or ((pointer: coarse) and (width < 1056px))) {
-  .toolbar .word { display: none; }
-}
-
-/* So would buttons as wide as a touch screen's usually are. */
-@media (pointer: coarse) and (width < 768px) and ((height < 640px) or (width < 640px)) {
-  .toolbar [role="group"] > button { width: 2.25rem; min-width: 0; padding-inline: 0; }
-  .toolbar input { width: 3.5rem; }
 }
