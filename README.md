@@ -59,7 +59,7 @@ The pins on a trampoline's cog are its bookings, and one that's overbooked glows
 | A change or a layout that's followed at once by Undo leaves just the trampolines, arcs and slots that were there before it. One that's refused, or leaves everything as it was, doesn't count. | history.stet, and `Network.is_same_as` |
 | Neither the toolbar's Undo nor a toast's touches an egg, and each starts a save. | `History.undo`, `History.go_back_to`, game.stet and app.stet |
 | When a tab takes up another tab's change, its toolbar's Undo forgets all that came before. | `History.catch_up` and `History.can_undo` |
-| A layout, or the Undo on its toast, replaces a canyon only once the page has found that it's an unchanged layout, or you've agreed. That it checks the right canyon is only tested. | app.stet, and `is_ready_made` in layouts.stet |
+| A layout replaces a canyon only once the page has found that it's an unchanged layout, or you've agreed. That it checks the right canyon, and checks again for the Undo on the layout's toast, is only tested. | app.stet, and `is_ready_made` in layouts.stet |
 | A trampoline is overbooked just when it lies on a route of a hen whose eggs are waiting, and this beat and the next seven are each booked or kept for another hen. That holds after every beat and every change. | `overbooked` in congestion.stet, and `World` |
 | A hen's warning is "No route" just when no arcs lead to her basket. It's "Shut out" just when some do, but the cogs would allow her no chain on any beat, even in an empty sky. | `warning` in ways.stet |
 
